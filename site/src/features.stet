@@ -1,20 +1,33 @@
 // The features that can be grown on a part, and the profile of each.
 import json { Json }
 
-pub table Kind | title: Str    | lesson: Str {
-  hook         | "Snap hook"   | "Steel under the barb can't rise past it, and the floor below is trapped too."
-  rib          | "Rib"         | "A rib is safe along the pull. Across it, anything in line with it shuts steel in."
-  groove       | "Groove"      | "A groove is safe only if it opens straight toward a half."
-  lip          | "Lip"         | "A lip roofs over the steel beneath it, as far out as it reaches."
-  notch        | "Notch"       | "A notch lets go only if a half can see both of its sides."
-  fin          | "Leaning fin" | "A fin that leans across the pull hides its own underside."
-  dovetail     | "Dovetail"    | "A dovetail is wider inside than at its mouth, so it holds in any direction."
-  stud         | "Stud"        | "The head of a stud shades its neck, and the floor on each side."
-  tee_slot     | "T-slot"      | "Steel in the arms of a T-slot can't come out through its neck."
-  barbs        | "Barbs"       | "Each barb that points across the pull hooks a wedge of steel."
+pub table Kind | title: Str {
+  hook         | "Snap hook"
+  rib          | "Rib"
+  groove       | "Groove"
+  lip          | "Lip"
+  notch        | "Notch"
+  fin          | "Leaning fin"
+  dovetail     | "Dovetail"
+  stud         | "Stud"
+  tee_slot     | "T-slot"
+  barbs        | "Barbs"
 }
 
 pub Kind is Json
+
+pub table lesson(kind: Kind) -> Str {
+  :hook     => "A hook traps the steel behind its barb, right down to the floor."
+  :rib      => "A rib holds steel wherever something else is in line with it."
+  :groove   => "A groove is safe only if it opens straight toward a half."
+  :lip      => "A lip roofs over the steel beneath it, as far out as it reaches."
+  :notch    => "A notch lets go only if one half can see both of its sides."
+  :fin      => "A fin that leans across the pull hides its own underside."
+  :dovetail => "A dovetail is wider inside than at its mouth, so it always holds."
+  :stud     => "The head of a stud shades its neck, and the floor beside it."
+  :tee_slot => "Steel in the arms of a T-slot can't come out through its neck."
+  :barbs    => "Each barb that points across the pull hooks a wedge of steel."
+}
 
 // A corner of a profile, in steps along the surface that it grows on and out from that surface.
 pub data Step { along: Int, out: Int }

@@ -1,0 +1,55 @@
+// One part, as it's put to the apprentice.
+import json { Json }
+import ./geometry { points }
+import ./outline { Outline }
+import ./parts { Graft, Part }
+import ./pull { Pull }
+
+// He either marks the faces that are trapped, or aims the mold so that none is.
+pub type Task = mark | aim
+
+// How a feature that was missed comes back.
+pub table Twist | title: Str {
+  turned        | "turned"
+  shrunk        | "shrunk"
+  tucked        | "tucked away"
+}
+
+pub Twist is Json
+
+// One of the part's features, which is there because its kind was missed before.
+pub data Return { feature: Size, twist: Twist }
+
+// A part stays on its grid, where its geometry is exact. The mold opens `tilt` degrees clockwise
+// from the grid's upright, and the whole drawing is then shown turned by `turn` degrees.
+pub data Puzzle {
+  part: Part,
+  task: Task = :mark,
+  tilt: Int = 0,
+  turn: Int = 0,
+  returns: List<Return> = [],
+}
+
+pub fn Puzzle.pull(self) -> Pull { Pull.at(@tilt) }
+
+// The way that a feature faces on the screen, from 0 to 359 degrees.
+pub fn Puzzle.heading_of(self, feature: Size) -> Int {
+  (@part.features[feature].heading + @turn).floor_mod(360)
+}
+
+// Everyone starts with this part. Its hook and its side groove are traps, and its rib and its
+// bottom groove aren't.
+pub fn first_puzzle() -> Puzzle {
+  slab = Outline.through(points([(0, 0), (320, 0), (320, 130), (0, 130)]))
+  var part = Part.bare(slab else panic("a rectangle is an outline"))
+  for graft in [
+    Graft { kind: :groove, edge: 2, offset: 17 },
+    Graft { kind: :groove, edge: 1, offset: 5 },
+    Graft { kind: :rib, edge: 0, offset: 21 },
+    Graft { kind: :hook, edge: 0, offset: 6 },
+  ] {
+    part = part.grafted(graft) else panic("the first part's features all fit")
+  }
+
+  Puzzle { part }
+}

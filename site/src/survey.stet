@@ -1,0 +1,74 @@
+// Adds to each face what the page needs to show it: where it lies, and which feature traps it.
+import ./faces { Face, faces_of }
+import ./outline { Outline }
+import ./parts { Part }
+import ./pull { Pull, Way }
+import ./vector { Line, Vector }
+
+// `blame` is the feature that a trapped face is put down to.
+pub data Surface { face: Face, line: Line, blame: Size? }
+
+pub fn Surface.is_trapped(self) -> Bool { @face.is_trapped() }
+
+// The first edge that steel runs into, and where.
+pub data Hit { edge: Size, at: Vector }
+
+// The part's faces, in order round its outline.
+pub fn survey(part: Part, pull: Pull) -> List<Surface> {
+  claim is_permutation(result.map(surface => surface.face), faces_of(part.outline, pull))
+
+  var faces = faces_of(part.outline, pull)
+  faces.sort_by(face => {
+    (face.edge, if pull.run(part.outline.edges[face.edge]) < 0 { -face.low } else { face.low })
+  })
+
+  faces.map(face => {
+    line = line_of(face, part.outline, pull)
+    Surface { face, line, blame: blame_for(face, line, part, pull) }
+  })
+}
+
+pub fn line_of(face: Face, outline: Outline, pull: Pull) -> Line {
+  edge = outline.edges[face.edge]
+  (whole, run) = (Line.of(edge), pull.run(edge))
+  if run == 0 { return whole }
+
+  start = pull.across(edge.from)
+  (a, b) = (F64(face.low - start) / F64(run), F64(face.high - start) / F64(run))
+  Line { from: whole.at(min(a, b)), to: whole.at(max(a, b)) }
+}
+
+// A feature answers for its own faces. A face of the body is put down to the feature that shades
+// it.
+fn blame_for(face: Face, line: Line, part: Part, pull: Pull) -> Size? {
+  if not face.is_trapped() { return none }
+  if part.owners[face.edge] is some(owner) { return owner }
+
+  start = steel_beside(line)
+  var hits = Way.all.filter_map(way => first_hit(part.outline, start, heading(pull, way)))
+  hits.sort_by(hit => (hit.at - start).length())
+  hits.filter_map(hit => part.owners[hit.edge]).first()
+}
+
+// A speck of the steel that touches a face. It's a hair off the middle, so that its path doesn't
+// run exactly through a corner.
+pub fn steel_beside(line: Line) -> Vector { line.at(0.50003) + line.outward() * 0.0001 }
+
+pub fn heading(pull: Pull, way: Way) -> Vector {
+  forward = Vector { x: F64(pull.x), y: F64(pull.y) }
+  forward / if way == :forward { forward.length() } else { -forward.length() }
+}
+
+pub fn first_hit(outline: Outline, start: Vector, toward: Vector) -> Hit? {
+  var hits = List<Hit>()
+  for index, edge in outline.edges {
+    line = Line.of(edge)
+    (a, b) = (toward.cross(line.from - start), toward.cross(line.to - start))
+    if (a < 0.0) == (b < 0.0) { continue }
+
+    at = line.at(a / (a - b))
+    if (at - start).dot(toward) > 0.0 { hits.push(Hit { edge: index, at }) }
+  }
+
+  hits.min_by(hit => (hit.at - start).length())
+}
