@@ -1,0 +1,28 @@
+// What shows the opening direction: faint lanes along it, and a dial with an arrow for each half.
+import ./frame { dial_radius }
+
+pub view Lanes(angle: Int) {
+  <g class="lanes" transform="rotate({angle})">
+    for lane in -40..=40 {
+      <line x1={lane * 24} y1="-1000" x2={lane * 24} y2="1000"/>
+    }
+  </g>
+}
+
+pub view Dial(angle: Int) {
+  <g class="dial">
+    <circle r={dial_radius}/>
+    for degrees in 0..360 by 5 {
+      length = if degrees % 45 == 0 { 12.0 } else { 5.0 }
+      <line y1={-dial_radius} y2={length - dial_radius} transform="rotate({degrees})"/>
+    }
+  </g>
+  <Arrow angle={angle}/>
+  <Arrow angle={angle + 180}/>
+}
+
+view Arrow(angle: Int) {
+  <g class="arrow" transform="rotate({angle}) translate(0 {-dial_radius})">
+    <path d="M0 -27 L19 -1 H7 V25 H-7 V-1 H-19 Z"/>
+  </g>
+}

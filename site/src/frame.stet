@@ -1,0 +1,39 @@
+// Fits a part onto the stage, a square whose middle is at 0, 0.
+import ./puzzle { Puzzle }
+import ./vector { Line, Vector }
+
+pub const stage_size = 640.0
+pub const dial_radius = 286.0
+const part_radius = 246.0
+
+pub data Frame { center: Vector, scale: F64, turn: Int }
+
+pub fn Frame.around(puzzle: Puzzle) -> Frame {
+  corners = puzzle.part.outline.corners().map(Vector.of)
+  center = Vector { x: midpoint(corners.map(it => it.x)), y: midpoint(corners.map(it => it.y)) }
+  (_, radius) = extent(corners.map(corner => (corner - center).length()))
+  Frame { center, scale: part_radius / radius, turn: puzzle.turn }
+}
+
+pub fn Frame.place(self, point: Vector) -> Vector { (point - @center).turned(@turn) * @scale }
+
+pub fn Frame.place_line(self, line: Line) -> Line {
+  Line { from: @place(line.from), to: @place(line.to) }
+}
+
+// The least and the greatest of some numbers.
+pub fn extent(values: [F64]) -> (F64, F64) {
+  var low = F64.infinity(), high = -F64.infinity()
+  for value in values { (low, high) = (min(low, value), max(high, value)) }
+  (low, high)
+}
+
+fn midpoint(values: [F64]) -> F64 {
+  (low, high) = extent(values)
+  (low + high) / 2.0
+}
+
+// The corners of a polygon, as SVG writes them.
+pub fn svg_points(corners: [Vector]) -> Text {
+  corners.map(corner => "{corner.x.to_fixed(2)},{corner.y.to_fixed(2)}").join(" ")
+}

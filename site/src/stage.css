@@ -1,0 +1,20 @@
+.stage {
+  display: grid;
+  place-items: center;
+  container-type: size;
+  overflow: hidden;
+  background: radial-gradient(circle at center, #17293b 0, #0e1925 70%);
+}
+
+/* The svg stays square so that the pointer maps onto it exactly, and the rest spills round it. */
+svg {
+  width: min(100cqw, 100cqh);
+  max-width: none;
+  overflow: visible;
+  user-select: none;
+  -webkit-tap-highlight-color: transparent;
+}
+
+.resin { fill: var(--plastic) }
+.resin-hatch { stroke: #00000024; stroke-width: 1.2 }
+.plastic { stroke: #ffe6bd; stroke-width: 1.5; stroke-linejoin: round }
