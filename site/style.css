@@ -5,6 +5,7 @@
 :root {
   --plastic: #f2a93b;
   --pull: #7cc4ff;
+  --marked: #ff4fa3;
   --line: #8fc1ee2b;
 }
 
@@ -25,4 +26,9 @@
 
 h1 { margin: 0; font-size: 1.2rem; letter-spacing: -0.01em; white-space: nowrap }
 
-.app > main { display: grid; padding: 0 }
+.app > main { display: grid; grid-template-columns: minmax(0, 1fr) 23rem; padding: 0 }
+
+@media (max-width: 52rem) {
+  .app { height: auto; min-height: 100dvh }
+  .app > main { grid-template: min(100vw, 62dvh) 1fr / minmax(0, 1fr) }
+}

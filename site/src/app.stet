@@ -1,3 +1,4 @@
+import ./panel { Panel }
 import ./stage { Stage }
 
 view Page() {
@@ -5,6 +6,6 @@ view Page() {
     <header>
       <h1>"Will it leave the mold?"</h1>
     </header>
-    <main><Stage/></main>
+    <main><Stage/><Panel/></main>
   </div>
 }

@@ -1,5 +1,5 @@
 import test_tabs { css, open_tab }
-import ./helpers { drawn_angle, on_first_part, polygon }
+import ./helpers { drawn_angle, faces_with, is_at, on_first_part, polygon, tap }
 
 with test_tabs
 
@@ -11,4 +11,51 @@ test "the first part is drawn upright, with an arrow for each half" {
   expect (corners[4] - on_first_part(110.0, -40.0)).length() < 0.01
   expect drawn_angle(tab) == 0.0
   expect tab.count(css(".arrow")) == 2
+}
+
+test "a tap near a face marks it, and a second tap takes the mark off" {
+  tab = open_tab("/")
+  tap(tab, on_first_part(97.0, -34.0))
+  marked = faces_with(tab, "marked")
+  expect marked.size == 1 and is_at(marked[0], 95.0, -40.0)
+  expect tab.is_visible("1 face marked")
+
+  tap(tab, on_first_part(97.0, -44.0))
+  expect tab.is_visible("0 faces marked") and tab.is_disabled("Clear")
+}
+
+test "the floor that's partly under the hook is two faces before anything is marked" {
+  tab = open_tab("/")
+  tap(tab, on_first_part(105.0, 3.0))
+  tap(tab, on_first_part(115.0, 3.0))
+  marked = faces_with(tab, "marked")
+  expect marked.size == 2 and is_at(marked[0], 95.0, 0.0) and is_at(marked[1], 160.0, 0.0)
+
+  tab.click("Clear")
+  expect faces_with(tab, "marked").is_empty()
+}
+
+test "a tap far from every face marks nothing" {
+  tab = open_tab("/")
+  tap(tab, on_first_part(60.0, 65.0))
+  expect tab.is_visible("0 faces marked")
+}
+
+test "a finger marks a face on a phone's screen" {
+  tab = open_tab("/")
+  tab.resize(390, 800)
+  at = on_first_part(276.0, 65.0)
+  tab.finger_down(css("#stage"), at.x, at.y)
+  tab.finger_up()
+  marked = faces_with(tab, "marked")
+  expect marked.size == 1 and is_at(marked[0], 280.0, 65.0)
+}
+
+test "the arrows go round the outline, and Space marks a face" {
+  tab = open_tab("/")
+  tab.press_in("Face 1, facing up", "left")
+  expect tab.is_focused("Face 23, facing left")
+  for _ in 0..5 { tab.press("right") }
+  tab.press("space")
+  expect tab.is_checked("Face 5, facing down") and tab.is_visible("1 face marked")
 }

@@ -1,4 +1,6 @@
-.lanes line { stroke: #8fc1ee; stroke-opacity: 0.11 }
+.lanes line { pointer-events: none; stroke: #8fc1ee; stroke-opacity: 0.11 }
+
+.straightedge { stroke: #dff0ff; stroke-opacity: 0.7; stroke-dasharray: 5 4; pointer-events: none }
 
 .dial circle, .dial line { fill: none; stroke: #8fc1ee; stroke-opacity: 0.35 }
 

@@ -1,5 +1,6 @@
 // What shows the opening direction: faint lanes along it, and a dial with an arrow for each half.
 import ./frame { dial_radius }
+import ./vector { Vector }
 
 pub view Lanes(angle: Int) {
   <g class="lanes" transform="rotate({angle})">
@@ -7,6 +8,16 @@ pub view Lanes(angle: Int) {
       <line x1={lane * 24} y1="-1000" x2={lane * 24} y2="1000"/>
     }
   </g>
+}
+
+// A line along the pull that follows the pointer, for sighting what's in line with what.
+pub view Straightedge(through: Vector, angle: Int) {
+  <line
+    class="straightedge"
+    y1="-1200"
+    y2="1200"
+    transform="translate({through.x} {through.y}) rotate({angle})"
+  />
 }
 
 pub view Dial(angle: Int) {

@@ -37,3 +37,19 @@ fn midpoint(values: [F64]) -> F64 {
 pub fn svg_points(corners: [Vector]) -> Text {
   corners.map(corner => "{corner.x.to_fixed(2)},{corner.y.to_fixed(2)}").join(" ")
 }
+
+// Where on the stage a pointer is. The event counts pixels, and the stage may be drawn at any size.
+pub fn stage_point(event: PointerEvent) -> Vector {
+  Vector { x: event.x / event.width - 0.5, y: event.y / event.height - 0.5 } * stage_size
+}
+
+// The nearest line that's within reach. Faces are thin, so a tap doesn't have to land on one.
+pub fn nearest(lines: [Line], point: Vector, reach: F64) -> Size? {
+  var best: Size? = none, least = reach
+  for index, line in lines {
+    distance = line.distance_to(point)
+    if distance < least { (best, least) = (some(index), distance) }
+  }
+
+  best
+}

@@ -1,6 +1,6 @@
 // Reads the drawing back from the page.
 import test_tabs { BrowserTab, css }
-import ./vector { Vector }
+import ./vector { Line, Vector }
 
 pub fn number(text: Str?) -> F64 { text?.to_float() else panic("expected a number") }
 
@@ -21,4 +21,32 @@ pub fn drawn_angle(tab: BrowserTab) -> F64 {
 // is scaled so that its bottom corners are 246 from the middle.
 pub fn on_first_part(x: F64, y: F64) -> Vector {
   Vector { x: x - 160.0, y: y - 25.0 } * (246.0 / F64.hypot(160.0, 105.0))
+}
+
+pub fn tap(tab: BrowserTab, at: Vector) {
+  tab.point_at(css("#stage"), at.x, at.y)
+  tab.pointer_down()
+  tab.pointer_up()
+}
+
+// The lines of the faces that have this class, in order round the outline.
+pub fn faces_with(tab: BrowserTab, class: Str) -> List<Line> {
+  var lines = List<Line>()
+  for index in 0..tab.count(css(".face")) {
+    if tab.count(css("#face-{index}.{class}")) == 0 { continue }
+    [x1, y1, x2, y2] = ["x1", "y1", "x2", "y2"].map(
+      name => number(tab.attribute(css("#face-{index}"), name))
+    ) else {
+      panic("there are four names")
+    }
+
+    lines.push(Line { from: Vector { x: x1, y: y1 }, to: Vector { x: x2, y: y2 } })
+  }
+
+  lines
+}
+
+// Whether a line's middle is at this point of the first part.
+pub fn is_at(line: Line, x: F64, y: F64) -> Bool {
+  (line.at(0.5) - on_first_part(x, y)).length() < 0.01
 }

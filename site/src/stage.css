@@ -11,9 +11,12 @@ svg {
   width: min(100cqw, 100cqh);
   max-width: none;
   overflow: visible;
+  touch-action: manipulation;
   user-select: none;
   -webkit-tap-highlight-color: transparent;
 }
+
+svg.on-face { cursor: pointer }
 
 .resin { fill: var(--plastic) }
 .resin-hatch { stroke: #00000024; stroke-width: 1.2 }

@@ -1,15 +1,49 @@
 // The drawing: the part in cross section, on a dial that shows which way the mold opens.
-import ./dial { Dial, Lanes }
+import ./dial { Dial, Lanes, Straightedge }
 import ./drill
-import ./frame { svg_points }
+import ./face_layer { Faces }
+import ./frame { nearest, stage_point, svg_points }
 import ./vector { Vector }
 
+// How near to a face the pointer has to be, in the stage's units.
+const mouse_reach = 24.0
+const finger_reach = 40.0
+
+fn face_under(event: PointerEvent) -> Size? {
+  nearest(drill.lines, stage_point(event), if event.touch { finger_reach } else { mouse_reach })
+}
+
 pub view Stage() {
+  var pointer: Vector? = none
+
+  fn follow(event: PointerEvent) {
+    if event.touch { return }
+    @pointer = stage_point(event)
+    drill.point_at(face_under(event))
+  }
+
+  fn leave(event: PointerEvent) {
+    if event.touch { return }
+    @pointer = none
+    drill.point_at(none)
+  }
+
   <div class="stage">
-    <svg id="stage" viewBox="-320 -320 640 640" role="group" aria-label="The part in cross section">
+    <svg
+      id="stage"
+      viewBox="-320 -320 640 640"
+      role="group"
+      aria-label="The part in cross section"
+      class.on-face={drill.current is not none}
+      on.pointermove={follow(event)}
+      on.pointerleave={leave(event)}
+      on.click={if face_under(event) is some(face) { drill.choose(face) }}
+    >
       <Lanes angle={drill.angle}/>
       <Dial angle={drill.angle}/>
       <Plastic/>
+      if @pointer is some(pointer) { <Straightedge through={pointer} angle={drill.angle}/> }
+      <Faces/>
     </svg>
   </div>
 }

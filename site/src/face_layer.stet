@@ -1,0 +1,57 @@
+// The faces that are laid over the part's outline. Each is a checkbox for the keyboard. The pointer
+// is left to the stage, which finds the nearest one.
+import widgets/list_keys
+import ./drill
+import ./vector { Line }
+
+const directions: List<Text> = [
+  "up", "up and right", "right", "down and right", "down", "down and left", "left", "up and left",
+]
+
+pub view Faces() {
+  // Only one face is a stop for Tab, and the arrows go on from there.
+  var tab_stop: Size = 0
+
+  fn move_focus(event: KeyEvent) {
+    move =
+      (list_keys.move_for(event.key, :row) else list_keys.move_for(event.key, :column)) else return
+    event.prevent_default()
+    count = drill.lines.size
+    next =
+      list_keys.item_after(move, min(@tab_stop, count - 1), count, :wrap, _ => true) else return
+    Window.focus("face-{next}")
+  }
+
+  <g class="faces" on.keydown={move_focus(event)}>
+    for index, line in drill.lines key index {
+      <line
+        id="face-{index}"
+        class="face"
+        class.marked={drill.marks.has(index)}
+        class.current={drill.current == index}
+        x1={line.from.x}
+        y1={line.from.y}
+        x2={line.to.x}
+        y2={line.to.y}
+        role="checkbox"
+        aria-checked={drill.marks.has(index)}
+        aria-label="Face {index + 1}, facing {facing(line)}"
+        tabindex={if index == min(@tab_stop, drill.lines.size - 1) { 0 } else { -1 }}
+        on.focus={
+          @tab_stop = index
+          drill.point_at(index)
+        }
+        on.blur={drill.point_at(none)}
+        on.keydown.space.prevent={if not event.repeat { drill.choose(index) }}
+      />
+    }
+    for index, line in drill.lines key index {
+      <circle class="joint" cx={line.from.x} cy={line.from.y} r="2.6"/>
+    }
+  </g>
+}
+
+fn facing(line: Line) -> Text {
+  eighth = (line.outward().degrees() / 45.0).round().to_int_clamped()
+  directions[eighth.floor_mod(8)]
+}
