@@ -4,8 +4,11 @@
 
 :root {
   --plastic: #f2a93b;
-  --pull: #7cc4ff;
-  --marked: #ff4fa3;
+  --pull: #e3f1ff;
+  --marked: #35c8ff;
+  --found: #2fe08d;
+  --missed: #ff3d55;
+  --false-alarm: #b79bff;
   --line: #8fc1ee2b;
 }
 
@@ -27,6 +30,48 @@
 h1 { margin: 0; font-size: 1.2rem; letter-spacing: -0.01em; white-space: nowrap }
 
 .app > main { display: grid; grid-template-columns: minmax(0, 1fr) 23rem; padding: 0 }
+
+/* The panel beside the drawing. */
+.panel {
+  display: flex;
+  flex-direction: column;
+  gap: 1rem;
+  padding: 1.5rem 1.5rem 0;
+  overflow-y: auto;
+  border-left: 1px solid var(--line);
+}
+
+.panel :is(h2, h3, p, ul) { margin: 0 }
+.panel h2 { font-size: 1.5rem; line-height: 1.2; letter-spacing: -0.015em }
+.panel ul { padding: 0; list-style: none }
+.brief { display: grid; gap: 0.5rem }
+.brief p { color: var(--muted-foreground) }
+
+.panel footer {
+  position: sticky;
+  bottom: 0;
+  display: flex;
+  gap: 0.5rem;
+  margin-top: auto;
+  padding: 0.75rem 0 1.25rem;
+  background: #0b131c;
+}
+
+.panel footer button { min-height: 3rem; font-size: 1rem }
+.panel footer .primary { flex: 1; font-weight: 600 }
+
+.tally { display: grid; grid-template-columns: repeat(3, 1fr); gap: 0.75rem }
+.tally li { padding-top: 0.4rem; border-top: 5px solid var(--ink); font-size: 0.85rem }
+.tally strong { display: block; font-size: 1.5rem; line-height: 1.2 }
+.tally .found { --ink: var(--found) }
+.tally .missed { --ink: var(--missed) }
+.tally .false_alarm { --ink: var(--false-alarm); border-top-style: dashed }
+
+.outcomes li { padding: 0.5rem 0; border-top: 1px solid var(--line) }
+.outcomes div { display: flex; justify-content: space-between; gap: 1rem }
+.outcomes span { color: var(--found); white-space: nowrap }
+.outcomes .missed span { color: #ff8593 }
+.outcomes p { font-size: 0.85rem; color: var(--muted-foreground) }
 
 @media (max-width: 52rem) {
   .app { height: auto; min-height: 100dvh }

@@ -2,6 +2,7 @@
 // is left to the stage, which finds the nearest one.
 import widgets/list_keys
 import ./drill
+import ./marking { Verdict }
 import ./vector { Line }
 
 const directions: List<Text> = [
@@ -24,9 +25,10 @@ pub view Faces() {
 
   <g class="faces" on.keydown={move_focus(event)}>
     for index, line in drill.lines key index {
+      verdict = drill.report?.verdicts.get(index)
       <line
         id="face-{index}"
-        class="face"
+        class="face {verdict?.name else "unjudged"}"
         class.marked={drill.marks.has(index)}
         class.current={drill.current == index}
         x1={line.from.x}
@@ -35,7 +37,8 @@ pub view Faces() {
         y2={line.to.y}
         role="checkbox"
         aria-checked={drill.marks.has(index)}
-        aria-label="Face {index + 1}, facing {facing(line)}"
+        aria-label="Face {index + 1}, facing {facing(line)}{spoken(verdict)}"
+        aria-readonly={verdict is not none}
         tabindex={if index == min(@tab_stop, drill.lines.size - 1) { 0 } else { -1 }}
         on.focus={
           @tab_stop = index
@@ -54,4 +57,12 @@ pub view Faces() {
 fn facing(line: Line) -> Text {
   eighth = (line.outward().degrees() / 45.0).round().to_int_clamped()
   directions[eighth.floor_mod(8)]
+}
+
+table spoken(verdict: Verdict?) -> Str {
+  some(:found)       => ", trapped and found"
+  some(:missed)      => ", trapped and missed"
+  some(:false_alarm) => ", marked but free"
+  some(:clear)       => ", free"
+  none               => ""
 }

@@ -1,5 +1,5 @@
 // Reads the drawing back from the page.
-import test_tabs { BrowserTab, css }
+import test_tabs { BrowserTab, css, wait }
 import ./vector { Line, Vector }
 
 pub fn number(text: Str?) -> F64 { text?.to_float() else panic("expected a number") }
@@ -49,4 +49,19 @@ pub fn faces_with(tab: BrowserTab, class: Str) -> List<Line> {
 // Whether a line's middle is at this point of the first part.
 pub fn is_at(line: Line, x: F64, y: F64) -> Bool {
   (line.at(0.5) - on_first_part(x, y)).length() < 0.01
+}
+
+// The middles of the first part's trapped faces: three under its hook, and three in its side
+// groove.
+pub const hook_traps: List<(F64, F64)> = [(95.0, -40.0), (80.0, -20.0), (95.0, 0.0)]
+pub const groove_traps: List<(F64, F64)> = [(300.0, 50.0), (280.0, 65.0), (300.0, 80.0)]
+
+pub fn tap_first_part(tab: BrowserTab, places: [(F64, F64)]) {
+  for (x, y) in places { tap(tab, on_first_part(x, y)) }
+}
+
+// Opens the mold, and waits for the verdict.
+pub fn open_mold(tab: BrowserTab) {
+  tab.click("Open the mold")
+  wait(2s)
 }

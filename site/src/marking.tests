@@ -1,0 +1,21 @@
+import ./puzzle { first_puzzle }
+import ./survey { survey }
+
+// The first part's hook traps faces 4 to 6, and its side groove faces 13 to 15.
+fn report_for(marks: [Size]) -> Report {
+  puzzle = first_puzzle()
+  grade(puzzle, survey(puzzle.part, puzzle.pull()), Set.of(marks))
+}
+
+test "marking just the trapped faces is perfect, and one more or one fewer isn't" {
+  expect report_for([4, 5, 6, 13, 14, 15]).is_perfect()
+  expect not report_for([4, 5, 6, 7, 13, 14, 15]).is_perfect()
+  expect not report_for([4, 5, 13, 14, 15]).is_perfect()
+}
+
+test "a miss counts against its feature, and features that trap nothing are left out" {
+  report = report_for([4, 5, 7, 8, 13, 14, 15])
+  expect [Verdict.found, :missed, :false_alarm].map(it => report.count(it)) == [5, 1, 2]
+  expect report.outcomes.map(it => (it.kind, it.heading, it.trapped, it.missed))
+    == [(:groove, 90, 3, 0), (:hook, 0, 3, 1)]
+}

@@ -1,0 +1,65 @@
+// The panel for a round in which he marks the trapped faces.
+import ./drill
+import ./features { lesson }
+import ./marking { Outcome, Report }
+
+pub view MarkingPrompt() {
+  <div class="brief">
+    <h2>"Tap every trapped face"</h2>
+    <p>
+      "Two steel halves pull away along the arrows. A face is trapped when the part blocks it "
+      "in both directions. Dots show where one face ends and the next begins."
+    </p>
+  </div>
+  <p class="count" role="status">"{drill.marks.size.with_noun("face", "faces")} marked"</p>
+  <footer>
+    <button class="primary" on.click={drill.open_mold()}>"Open the mold"</button>
+    <button disabled={drill.marks.is_empty()} on.click={drill.clear_marks()}>"Clear"</button>
+  </footer>
+}
+
+pub view MarkingResult(report: Report) {
+  <div class="brief">
+    <h2>{headline(report)}</h2>
+    <p>
+      if report.outcomes.is_empty() {
+        "Nothing holds the steel, and the part drops out."
+      } else {
+        "The halves caught on {report.outcomes.size.with_noun("feature", "features")}."
+      }
+    </p>
+  </div>
+  <ul class="tally">
+    <li class="found"><strong>"{report.count(:found)}"</strong>" found"</li>
+    <li class="missed"><strong>"{report.count(:missed)}"</strong>" missed"</li>
+    <li class="false_alarm"><strong>"{report.count(:false_alarm)}"</strong>" marked but free"</li>
+  </ul>
+  <ul class="outcomes">
+    for outcome in report.outcomes key outcome.feature { <OutcomeRow outcome={outcome}/> }
+  </ul>
+}
+
+fn headline(report: Report) -> Text {
+  (missed, false_alarms) = (report.count(:missed), report.count(:false_alarm))
+  if report.is_perfect() {
+    if report.outcomes.is_empty() { "Right: it leaves the mold" } else { "You found every trap" }
+  } else if missed > 0 {
+    "You missed {missed.with_noun("trapped face", "trapped faces")}"
+  } else {
+    "You marked {false_alarms.with_noun("free face", "free faces")}"
+  }
+}
+
+view OutcomeRow(outcome: Outcome) {
+  <li class.missed={outcome.missed > 0}>
+    <div>
+      <strong>
+        {outcome.kind.title}
+        if outcome.twist is some(twist) { ", {twist.title}" }
+      </strong>
+      " "
+      <span>"{outcome.trapped - outcome.missed} of {outcome.trapped} found"</span>
+    </div>
+    if outcome.missed > 0 { <p>{lesson(outcome.kind)}</p> }
+  </li>
+}
