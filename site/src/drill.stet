@@ -4,7 +4,13 @@ import ./marking { Report, grade }
 import ./puzzle { first_puzzle }
 import ./survey { survey }
 
+// How long the halves take to catch. The verdict waits for that.
+const time_to_catch = 1.2s
+
+pub type Phase = asking | opening | opened
+
 pub var puzzle = first_puzzle()
+pub var phase = Phase.asking
 
 // The positions in `surfaces` of the faces that he has marked.
 pub var marks = Set<Size>()
@@ -28,14 +34,20 @@ pub fn point_at(face: Size?) { @current = face }
 
 // Marks a face or takes its mark off. Once the mold is open, it only picks the face to explain.
 pub fn choose(face: Size) {
-  if @report is not none { return point_at(face) }
+  if @phase != :asking { return point_at(face) }
   if @marks.has(face) { @marks.swap_remove(face) } else { @marks.add(face) }
 }
 
-pub fn clear_marks() { @marks = Set<Size>() }
+pub fn clear_marks() {
+  if @phase == :asking { @marks = Set<Size>() }
+}
 
-pub fn open_mold() {
-  if @report is not none { return }
-  @report = grade(@puzzle, @surfaces, @marks)
-  @current = none
+pub action open_mold() {
+  skip if running
+
+  if @phase != :asking { return }
+  graded = grade(@puzzle, @surfaces, @marks)
+  (@phase, @current) = (:opening, none)
+  await sleep(time_to_catch)
+  (@phase, @report) = (:opened, graded)
 }

@@ -65,3 +65,9 @@ pub fn open_mold(tab: BrowserTab) {
   tab.click("Open the mold")
   wait(2s)
 }
+
+pub fn area(corners: [Vector]) -> F64 {
+  var twice = 0.0
+  for i, corner in corners { twice += corner.cross(corners[(i + 1) % corners.size]) }
+  twice.abs() / 2.0
+}

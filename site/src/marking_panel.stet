@@ -13,8 +13,15 @@ pub view MarkingPrompt() {
   </div>
   <p class="count" role="status">"{drill.marks.size.with_noun("face", "faces")} marked"</p>
   <footer>
-    <button class="primary" on.click={drill.open_mold()}>"Open the mold"</button>
-    <button disabled={drill.marks.is_empty()} on.click={drill.clear_marks()}>"Clear"</button>
+    <button class="primary" disabled={drill.phase != :asking} on.click={drill.open_mold()}>
+      "Open the mold"
+    </button>
+    <button
+      disabled={drill.marks.is_empty() or drill.phase != :asking}
+      on.click={drill.clear_marks()}
+    >
+      "Clear"
+    </button>
   </footer>
 }
 

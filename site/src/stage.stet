@@ -3,6 +3,7 @@ import ./dial { Dial, Lanes, Straightedge }
 import ./drill
 import ./face_layer { Faces }
 import ./frame { nearest, stage_point, svg_points }
+import ./mold { Mold }
 import ./vector { Vector }
 
 // How near to a face the pointer has to be, in the stage's units.
@@ -40,8 +41,9 @@ pub view Stage() {
       on.click={if face_under(event) is some(face) { drill.choose(face) }}
     >
       <Lanes angle={drill.angle}/>
-      <Dial angle={drill.angle}/>
       <Plastic/>
+      if drill.phase != :asking { <Mold/> }
+      <Dial angle={drill.angle}/>
       if @pointer is some(pointer) { <Straightedge through={pointer} angle={drill.angle}/> }
       <Faces/>
     </svg>

@@ -1,0 +1,42 @@
+// The two halves of the mold as they open. The motion is all in mold.css: a half that's free glides
+// away, and one that's locked strains against the part until its pockets tear off.
+import ./drill
+import ./frame { svg_points }
+import ./steel { Half, halves }
+
+pub view Mold() {
+  live both = halves(drill.puzzle.part.outline, drill.puzzle.pull(), drill.surfaces, drill.frame)
+
+  <defs>
+    <Hatching id="steel-forward" angle={-45}/>
+    <Hatching id="steel-backward" angle={45}/>
+  </defs>
+  <g class="mold" transform="rotate({drill.angle})">
+    for half in @both { <MoldHalf half={half}/> }
+  </g>
+}
+
+view Hatching(id: HtmlName, angle: Int) {
+  <pattern
+    id={id}
+    width="14"
+    height="14"
+    patternUnits="userSpaceOnUse"
+    patternTransform="rotate({angle})"
+  >
+    <rect class="steel" width="14" height="14"/>
+    <line class="steel-hatch" x1="7" y1="0" x2="7" y2="14"/>
+  </pattern>
+}
+
+view MoldHalf(half: Half) {
+  <g class="half {half.way.name}" class.caught={not half.pockets.is_empty()}>
+    <polygon class="block" points={svg_points(half.block)}/>
+    for i, pocket in half.pockets key i {
+      <g class="pocket">
+        <polygon points={svg_points(pocket)}/>
+        <polygon class="heat" points={svg_points(pocket)}/>
+      </g>
+    }
+  </g>
+}
