@@ -22,7 +22,9 @@ pub var current: Size? = none
 pub var report: Report? = none
 
 pub live frame = Frame.around(@puzzle)
-pub live surfaces = survey(@puzzle.part, @puzzle.pull())
+pub live pull = @puzzle.pull()
+pub live surfaces = survey(@puzzle.part, @pull)
+pub live current_surface = if @current is some(face) { @surfaces.get(face) } else { none }
 
 // Where each surface is on the stage.
 pub live lines = @surfaces.map(surface => @frame.place_line(surface.line))

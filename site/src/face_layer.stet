@@ -1,13 +1,9 @@
 // The faces that are laid over the part's outline. Each is a checkbox for the keyboard. The pointer
 // is left to the stage, which finds the nearest one.
 import widgets/list_keys
+import ./compass { direction_name }
 import ./drill
 import ./marking { Verdict }
-import ./vector { Line }
-
-const directions: List<Text> = [
-  "up", "up and right", "right", "down and right", "down", "down and left", "left", "up and left",
-]
 
 pub view Faces() {
   // Only one face is a stop for Tab, and the arrows go on from there.
@@ -37,7 +33,7 @@ pub view Faces() {
         y2={line.to.y}
         role="checkbox"
         aria-checked={drill.marks.has(index)}
-        aria-label="Face {index + 1}, facing {facing(line)}{spoken(verdict)}"
+        aria-label="Face {index + 1}, facing {direction_name(line.outward())}{spoken(verdict)}"
         aria-readonly={verdict is not none}
         tabindex={if index == min(@tab_stop, drill.lines.size - 1) { 0 } else { -1 }}
         on.focus={
@@ -52,11 +48,6 @@ pub view Faces() {
       <circle class="joint" cx={line.from.x} cy={line.from.y} r="2.6"/>
     }
   </g>
-}
-
-fn facing(line: Line) -> Text {
-  eighth = (line.outward().degrees() / 45.0).round().to_int_clamped()
-  directions[eighth.floor_mod(8)]
 }
 
 table spoken(verdict: Verdict?) -> Str {

@@ -18,7 +18,7 @@
 
 .caught .block { animation: strain 2.6s, tear 2.6s }
 .pocket { animation: strain 2.6s }
-.heat { fill: #b3182e; opacity: 0.85; animation: heat 2.6s }
+.heat { fill: #e8f1fa; opacity: 0.35; animation: heat 2.6s }
 
 @keyframes appear { from { opacity: 0 } }
 

@@ -1,4 +1,5 @@
 .stage {
+  position: relative;
   display: grid;
   place-items: center;
   container-type: size;

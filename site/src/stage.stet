@@ -1,6 +1,7 @@
 // The drawing: the part in cross section, on a dial that shows which way the mold opens.
 import ./dial { Dial, Lanes, Straightedge }
 import ./drill
+import ./explanation { Caption, Paths }
 import ./face_layer { Faces }
 import ./frame { nearest, stage_point, svg_points }
 import ./mold { Mold }
@@ -44,9 +45,15 @@ pub view Stage() {
       <Plastic/>
       if drill.phase != :asking { <Mold/> }
       <Dial angle={drill.angle}/>
-      if @pointer is some(pointer) { <Straightedge through={pointer} angle={drill.angle}/> }
+      if drill.phase == :asking and @pointer is some(pointer) {
+        <Straightedge through={pointer} angle={drill.angle}/>
+      }
       <Faces/>
+      if drill.phase == :opened and drill.current_surface is some(surface) {
+        <Paths surface={surface}/>
+      }
     </svg>
+    if drill.phase == :opened { <Caption surface={drill.current_surface}/> }
   </div>
 }
 
