@@ -21,8 +21,8 @@ pub data Part { outline: Outline, owners: List<Size?>, features: List<Feature> =
 // how far the feature slants along it for each step out. One that's tucked has a lip grown over it.
 pub data Graft {
   kind: Kind,
-  edge: Size,
-  offset: Int,
+  edge: Size = 0,
+  offset: Int = 0,
   scale: Scale = :full,
   lean: Int = 0,
   is_mirrored: Bool = false,
@@ -75,7 +75,7 @@ pub fn Part.grafted(self, graft: Graft) -> Part? {
 // Puts each feature's run of corners into an edge. The last corner of a run is back on the body.
 fn Part.spliced(
   self,
-  edge: Size,
+  edge: Size = 0,
   runs: [(Size, List<Point>)],
   take features: List<Feature>,
 ) -> Part? {

@@ -1,0 +1,36 @@
+// Whether a part can be judged by eye and marked with a finger. One that can't is never shown.
+import ./outline { Outline }
+import ./pull { Pull }
+import ./survey { Surface, heading }
+import ./vector { Line, Vector }
+
+pub const shortest_face = 13.0
+const narrowest_gap = 11.0
+
+// The sine of 8 degrees. A wall that's nearer to the pull than that looks parallel to it.
+const least_slant = 0.139
+
+// No corner comes close to an edge that isn't its own, so there are no slits or thin skins.
+pub fn is_roomy(outline: Outline) -> Bool {
+  corners = outline.corners()
+  outline.edges.all(edge => {
+    line = Line.of(edge)
+    corners.all(corner => {
+      corner == edge.from
+        or corner == edge.to
+        or line.distance_to(Vector.of(corner)) >= narrowest_gap
+    })
+  })
+}
+
+// Every face is long enough to tap, and is either exactly parallel to the pull or plainly not.
+// Every trap is some feature's doing, so that a miss always has something to bring back.
+pub fn is_readable(surfaces: [Surface], pull: Pull) -> Bool {
+  surfaces.all(surface => {
+    (face, line) = (surface.face, surface.line)
+    slant = heading(pull, :forward).cross(line.span()).abs() / line.length()
+    line.length() >= shortest_face
+      and (face.low == face.high or slant >= least_slant)
+      and (surface.blame is not none or not surface.is_trapped())
+  })
+}

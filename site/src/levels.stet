@@ -1,0 +1,25 @@
+// What's asked at each level of the drill.
+import json { Json }
+import ./features { Kind }
+
+// A drawing is turned by some multiple of `turn_step` degrees.
+pub table Level | title: Str      | feature_count: Int | turn_step: Int {
+  straight      | "Straight pull" | 3                  | 180
+  hidden        | "Hidden traps"  | 4                  | 90
+  slanted       | "On the slant"  | 5                  | 15
+}
+
+pub Level is Json
+
+pub fn Level.kinds(self) -> List<Kind> {
+  if self == :straight { [:hook, :rib, :groove, :lip, :notch] } else { Kind.all }
+}
+
+// The angles between a body's own upright and the pull.
+pub fn Level.tilts(self) -> List<Int> {
+  match self {
+    :straight => [0]
+    :hidden => [0, 0, 90]
+    :slanted => [0, 90, 45, 135, 30, 150]
+  }
+}
