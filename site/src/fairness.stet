@@ -4,11 +4,13 @@ import ./pull { Pull }
 import ./survey { Surface, heading }
 import ./vector { Line, Vector }
 
-pub const shortest_face = 13.0
+const shortest_face = 13.0
 const narrowest_gap = 11.0
 
 // The sine of 8 degrees. A wall that's nearer to the pull than that looks parallel to it.
 const least_slant = 0.139
+
+const least_miss = 5.0
 
 // No corner comes close to an edge that isn't its own, so there are no slits or thin skins.
 pub fn is_roomy(outline: Outline) -> Bool {
@@ -33,4 +35,22 @@ pub fn is_readable(surfaces: [Surface], pull: Pull) -> Bool {
       and (face.low == face.high or slant >= least_slant)
       and (surface.blame is not none or not surface.is_trapped())
   })
+}
+
+// Whether a wall that's parallel to the pull is in line, or nearly, with the tip of a barb or the
+// like. Its fate would then hang on a hair.
+pub fn has_close_call(outline: Outline, pull: Pull) -> Bool {
+  walls = outline.edges.filter(edge => pull.run(edge) == 0)
+  for index, edge in outline.edges {
+    next = outline.edges[(index + 1) % outline.edges.size]
+    is_tip = pull.run(edge) * pull.run(next) < 0
+    if not is_tip { continue }
+
+    for wall in walls {
+      miss = heading(pull, :forward).cross(Vector.of(edge.to) - Vector.of(wall.from))
+      if miss.abs() < least_miss { return true }
+    }
+  }
+
+  false
 }

@@ -1,25 +1,35 @@
-// Grows parts to be marked. It works by trial: a graft that spoils the part is thrown away.
+// Grows parts to be marked, around the features that he has missed. It works by trial: a graft that
+// spoils the part is thrown away.
 import random { Rng }
 import ./bodies { Body }
 import ./faces { leaves_mold }
-import ./fairness { is_readable }
+import ./fairness { has_close_call, is_readable }
 import ./grafting { grown_somewhere, pick }
 import ./levels { Level }
 import ./parts { Graft }
-import ./puzzle { Puzzle }
+import ./puzzle { Heading, Puzzle, Return, Twist }
+import ./standing { Standing }
 import ./survey { survey }
 
-const attempts = 200
+const attempts = 400
+
+// After this many attempts to fit two missed features on one part, the second waits for the next.
+const attempts_at_a_pair = 40
 
 // Now and then a part has no trap at all, so that he can't count on there being one.
 const chance_of_no_trap = 0.12
 
-// Returns none if every attempt fails, which the tests have never seen.
-pub fn grow_for_marking(level: Level, edit rng: Rng) -> Puzzle? {
-  is_free = level != :straight and rng.chance(chance_of_no_trap)
-  for _ in 0..attempts {
-    bare = bare_puzzle(level, edit rng) else continue
-    puzzle = filled(bare, level, is_free, edit rng)
+// A feature that comes back turned faces at least this many degrees from where it was missed.
+const least_turn = 60
+
+// `due` has the features that have to come back, the most urgent first. Returns none if every
+// attempt fails, which the tests have never seen.
+pub fn grow_for_marking(level: Level, due: [Standing], edit rng: Rng) -> Puzzle? {
+  is_free = due.is_empty() and level != :straight and rng.chance(chance_of_no_trap)
+  for attempt in 0..attempts {
+    wanted = due[..min(due.size, if attempt < attempts_at_a_pair { 2 } else { 1 })]
+    seeded = grown_around(wanted, level, edit rng) else continue
+    puzzle = filled(seeded, level, is_free, edit rng)
     is_full = puzzle.part.features.size >= level.feature_count
     if is_full and leaves_mold(puzzle.part.outline, puzzle.pull()) == is_free { return puzzle }
   }
@@ -27,14 +37,40 @@ pub fn grow_for_marking(level: Level, edit rng: Rng) -> Puzzle? {
   none
 }
 
+fn grown_around(wanted: [Standing], level: Level, edit rng: Rng) -> Puzzle? {
+  // Even the first level turns its drawing on its side for a feature that's to come back turned.
+  is_turning = wanted.any(standing => standing.due == Twist.turned)
+  turn_step = if is_turning { min(level.turn_step, 90) } else { level.turn_step }
+  var puzzle = try bare_puzzle(level, turn_step * rng.below(360 / turn_step), edit rng)
+  for standing in wanted { puzzle = try brought_back(puzzle, standing, edit rng) }
+  puzzle
+}
+
 // A body with no features, which leaves the mold as it is.
-fn bare_puzzle(level: Level, edit rng: Rng) -> Puzzle? {
+fn bare_puzzle(level: Level, turn: Int, edit rng: Rng) -> Puzzle? {
   body = pick(Body.all, edit rng)
-  tilt = pick(level.tilts(), edit rng)
-  turn = level.turn_step * rng.below(360 / level.turn_step)
-  puzzle = Puzzle { part: body.made(edit rng), tilt, turn }
+  puzzle = Puzzle { part: body.made(edit rng), tilt: pick(level.tilts(), edit rng), turn }
   if leaves_mold(puzzle.part.outline, puzzle.pull()) and is_fair(puzzle) { puzzle } else { none }
 }
+
+fn brought_back(puzzle: Puzzle, standing: Standing, edit rng: Rng) -> Puzzle? {
+  twist = try standing.due
+  graft = Graft {
+    kind: standing.kind,
+    scale: if twist == :shrunk { :small } else { :full },
+    is_tucked: twist == :tucked,
+  }
+
+  // A tucked feature is added after its lip.
+  feature = puzzle.part.features.size + if graft.is_tucked { 1 } else { 0 }
+  expecting = Puzzle { ..puzzle, returns: puzzle.returns + [Return { feature, twist }] }
+  grown_somewhere(expecting, graft, edit rng, candidate => {
+    turn = angle_between(candidate.heading_of(feature), standing.heading)
+    (twist != :turned or turn >= least_turn) and is_fair(candidate)
+  })
+}
+
+fn angle_between(a: Heading, b: Heading) -> Int { min((a - b).abs(), 360 - (a - b).abs()) }
 
 fn filled(take start: Puzzle, level: Level, is_free: Bool, edit rng: Rng) -> Puzzle {
   var puzzle = start
@@ -53,6 +89,10 @@ fn filled(take start: Puzzle, level: Level, is_free: Bool, edit rng: Rng) -> Puz
   puzzle
 }
 
+// The part can be read, and each feature that has come back is a trap again.
 fn is_fair(puzzle: Puzzle) -> Bool {
-  is_readable(survey(puzzle.part, puzzle.pull()), puzzle.pull())
+  if has_close_call(puzzle.part.outline, puzzle.pull()) { return false }
+  surfaces = survey(puzzle.part, puzzle.pull())
+  is_readable(surfaces, puzzle.pull())
+    and puzzle.returns.all(it => surfaces.any(surface => surface.blame == it.feature))
 }

@@ -1,10 +1,12 @@
+import ./features { Kind, profile }
 import ./frame { Frame }
 import ./model { holds_steel }
-import ./vector { Vector }
+import ./survey { first_hit }
+import ./vector { Line, Vector }
 
-fn grown(level: Level, seed: Int) -> Puzzle {
+fn grown(level: Level, seed: Int, due: List<Standing> = []) -> Puzzle {
   var rng = random.new(seed)
-  grow_for_marking(level, edit rng) else panic("no part was grown")
+  grow_for_marking(level, due, edit rng) else panic("no part was grown")
 }
 
 test "each level's parts have its number and kinds of features" (level: Level, seed: u32) {
@@ -27,8 +29,8 @@ test "every face of a grown part agrees with the model, near its ends and in its
   }
 }
 
-test "no face is drawn too short to tap" (level: Level, seed: u32) {
-  puzzle = grown(level, seed)
+test "no face is drawn too short to tap" (level: Level, seed: u32, kind: Kind, twist: Twist) {
+  puzzle = grown(level, seed, due: [Standing { kind, due: twist }])
   frame = Frame.around(puzzle)
   expect survey(puzzle.part, puzzle.pull()).all(it => frame.place_line(it.line).length() >= 10.0)
 }
@@ -38,4 +40,62 @@ test "past the first level, a few parts have no trap, and most have one" {
     .filled_by(60, seed => grown(:hidden, seed))
     .count(it => leaves_mold(it.part.outline, it.pull()))
   expect 2 <= free <= 15
+}
+
+fn lines_of(puzzle: Puzzle, feature: Size) -> List<Line> {
+  owned =
+    List.filled_by(puzzle.part.owners.size, i => i).filter(i => puzzle.part.owners[i] == feature)
+  owned.map(i => Line.of(puzzle.part.outline.edges[i]))
+}
+
+// Measures a returned feature on the outline itself, from the gap that it makes in its surface.
+fn expect_twist(puzzle: Puzzle, back: Return, missed: Standing) {
+  expect puzzle.part.features[back.feature].kind == missed.kind and back.twist == missed.due
+  expect survey(puzzle.part, puzzle.pull()).any(it => it.is_trapped() and it.blame == back.feature)
+
+  (lines, corners) = (lines_of(puzzle, back.feature), profile(missed.kind))
+  base = Line { from: lines[0].from, to: lines[lines.size - 1].to }
+  step = base.length() / F64(corners[corners.size - 1].along - corners[0].along)
+  expect if back.twist == :shrunk { step < 7.1 } else { step > 9.8 }
+
+  if back.twist == :turned {
+    expect base.outward().turned(puzzle.turn).dot(Vector.heading(missed.heading)) < 0.501
+  }
+
+  if back.twist == :tucked {
+    // Looking in from far outside, something else is in front of it.
+    far = base.at(0.51) + base.outward() * 105.0
+    hit = first_hit(puzzle.part.outline, far, base.outward() * -1.0) else panic("nothing is there")
+    expect puzzle.part.owners[hit.edge] != back.feature
+  }
+}
+
+test "every kind comes back as a trap, with every twist and at every level" {
+  set_time_limit(120s)
+  var seed = 0
+  for level in Level.all {
+    for kind in Kind.all {
+      for twist in Twist.all {
+        seed += 1
+        missed = Standing { kind, due: twist, heading: seed % 8 * 45 }
+        puzzle = grown(level, seed, due: [missed])
+        expect puzzle.returns.size == 1
+        expect_twist(puzzle, puzzle.returns[0], missed)
+      }
+    }
+  }
+}
+
+test "the most urgent feature always comes back, and at most the next one with it" (
+  level: Level,
+  seed: u32,
+  first: Standing,
+  second: Standing,
+  third: Standing,
+  twist: Twist,
+) {
+  due = [first, second, third].map(it => Standing { ..it, due: it.due else twist })
+  puzzle = grown(level, seed, due: due)
+  expect 1 <= puzzle.returns.size <= 2
+  for i, back in puzzle.returns { expect_twist(puzzle, back, due[i]) }
 }

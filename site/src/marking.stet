@@ -1,6 +1,6 @@
 // Marks the apprentice's answer.
 import ./features { Kind }
-import ./puzzle { Puzzle, Twist }
+import ./puzzle { Heading, Puzzle, Twist }
 import ./survey { Surface }
 
 pub type Verdict = found | missed | false_alarm | clear
@@ -16,7 +16,7 @@ pub table verdict_on(is_trapped: Bool, is_marked: Bool) -> Verdict {
 pub data Outcome {
   feature: Size,
   kind: Kind,
-  heading: Int,
+  heading: Heading,
   twist: Twist?,
   trapped: Size,
   missed: Size,

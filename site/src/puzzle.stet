@@ -5,6 +5,9 @@ import ./outline { Outline }
 import ./parts { Graft, Part }
 import ./pull { Pull }
 
+// Degrees clockwise from straight up on the screen.
+pub type Heading = Int where 0 <= it < 360
+
 // He either marks the faces that are trapped, or aims the mold so that none is.
 pub type Task = mark | aim
 
@@ -32,8 +35,8 @@ pub data Puzzle {
 
 pub fn Puzzle.pull(self) -> Pull { Pull.at(@tilt) }
 
-// The way that a feature faces on the screen, from 0 to 359 degrees.
-pub fn Puzzle.heading_of(self, feature: Size) -> Int {
+// The way that a feature faces on the screen.
+pub fn Puzzle.heading_of(self, feature: Size) -> Heading {
   (@part.features[feature].heading + @turn).floor_mod(360)
 }
 

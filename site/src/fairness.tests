@@ -1,0 +1,46 @@
+import ./geometry { points }
+import ./parts { Graft, Part }
+import ./survey { survey }
+
+fn outline_of(corners: [(Int, Int)]) -> Outline {
+  Outline.through(points(corners)) else panic("the test's outline crosses itself")
+}
+
+// A wall at x = 90, with a barb below it whose tip is at `tip`.
+fn wall_over_barb(tip: Int) -> Outline {
+  outline_of([
+    (0, 0),
+    (190, 0),
+    (190, 200),
+    (130, 200),
+    (tip, 190),
+    (130, 150),
+    (130, 60),
+    (90, 60),
+    (90, 110),
+    (0, 110),
+  ])
+}
+
+test "a tip that's exactly in line with a wall traps it, but that's too close to ask" {
+  wall = survey(Part.bare(wall_over_barb(90)), Pull.at(0)).first_where(it => it.face.edge == 7)
+  expect wall?.is_trapped() == true
+  expect has_close_call(wall_over_barb(90), Pull.at(0))
+  expect has_close_call(wall_over_barb(93), Pull.at(0))
+  expect not has_close_call(wall_over_barb(110), Pull.at(0))
+}
+
+test "a groove that leaves a thin skin isn't roomy" {
+  for (depth, expected) in [(50, false), (60, true)] {
+    slab = Part.bare(outline_of([(0, 0), (200, 0), (200, depth), (0, depth)]))
+    grooved = slab.grafted(Graft { kind: :groove, offset: 5 }) else panic("the groove fits")
+    expect is_roomy(grooved.outline) == expected
+  }
+}
+
+test "a wall that's only nearly parallel to the pull isn't readable" {
+  slab = Part.bare(outline_of([(0, 0), (200, 0), (200, 100), (0, 100)]))
+  readable =
+    [0, 3, 10].map(degrees => is_readable(survey(slab, Pull.at(degrees)), Pull.at(degrees)))
+  expect readable == [true, false, true]
+}

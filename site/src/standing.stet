@@ -1,0 +1,55 @@
+// How the apprentice stands with one kind of feature. One that he misses comes back turned, then
+// shrunk, then tucked away, and he has to find it each time to move it on.
+import json { Json }
+import ./features { Kind }
+import ./marking { Outcome }
+import ./puzzle { Heading, Twist }
+
+// `met` counts the times that it was a trap. `due` is how it has to come back, if it does. It's
+// been waiting since round `since`, and it faced `heading` when it was last missed.
+pub data Standing {
+  key kind: Kind,
+  met: Int = 0,
+  missed: Int = 0,
+  due: Twist? = none,
+  since: Int = 0,
+  heading: Heading = 0,
+}
+
+pub Standing is Json
+
+pub fn Standing.after(self, outcomes: [Outcome], round: Int) -> Standing {
+  spec was_missed = any it in outcomes { it.kind == @kind and it.missed > 0 }
+  spec was_found_tucked = any it in outcomes { it.kind == @kind and it.twist == Twist.tucked }
+  claim result.kind == @kind
+
+  // A miss always comes back, and never moves him on.
+  claim if was_missed { result.due == (@due else Twist.turned) }
+
+  // Nothing comes back that he didn't miss.
+  claim if @due is none and not was_missed { result.due is none }
+
+  // He's only let off once he has found it in its last disguise.
+  claim if @due is not none and result.due is none { @due == Twist.tucked and was_found_tucked }
+
+  own = outcomes.filter(it => it.kind == @kind)
+  var next = Standing {
+    ..self,
+    met: @met + own.size,
+    missed: @missed + own.count(it => it.missed > 0),
+  }
+
+  if own.first_where(it => it.missed > 0) is some(miss) {
+    (next.due, next.since, next.heading) = (some(@due else :turned), round, miss.heading)
+  } else if @due is some(twist) and own.any(it => it.twist == twist) {
+    (next.due, next.since) = (twist_after(twist), round)
+  }
+
+  next
+}
+
+table twist_after(twist: Twist) -> Twist? {
+  :turned => some(:shrunk)
+  :shrunk => some(:tucked)
+  :tucked => none
+}

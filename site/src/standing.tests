@@ -1,0 +1,26 @@
+fn outcome(kind: Kind, missed: Size, twist: Twist? = none) -> Outcome {
+  Outcome { feature: 0, kind, heading: 90, twist, trapped: 3, missed }
+}
+
+test "a missed hook comes back turned, shrunk and tucked, and is then let off" {
+  var hook = Standing { kind: :hook }.after([outcome(:hook, 1), outcome(:rib, 2)], 4)
+  expect hook == Standing { kind: :hook, met: 1, missed: 1, due: :turned, since: 4, heading: 90 }
+
+  for twist in Twist.all {
+    expect hook.due == twist
+    hook = hook.after([outcome(:hook, 0, twist: twist)], 5)
+  }
+
+  expect hook.due is none and hook.met == 4 and hook.missed == 1
+}
+
+test "an ordinary hook doesn't stand in for the one that's due" {
+  hook = Standing { kind: :hook, due: :shrunk, since: 2 }.after([outcome(:hook, 0)], 7)
+  expect hook.due == Twist.shrunk and hook.since == 2
+}
+
+test "finding the hook that came back doesn't count if he misses another on the same part" {
+  outcomes = [outcome(:hook, 0, twist: :shrunk), outcome(:hook, 1)]
+  hook = Standing { kind: :hook, due: :shrunk }.after(outcomes, 7)
+  expect hook.due == Twist.shrunk and hook.since == 7 and hook.met == 2 and hook.missed == 1
+}
