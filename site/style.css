@@ -21,8 +21,9 @@
 
 .app > header {
   display: flex;
+  flex-wrap: wrap;
   align-items: center;
-  gap: 0.5rem 1.5rem;
+  gap: 0.25rem 1rem;
   padding: 0.6rem 1.25rem;
   border-bottom: 1px solid var(--line);
 }
@@ -72,6 +73,32 @@ h1 { margin: 0; font-size: 1.2rem; letter-spacing: -0.01em; white-space: nowrap 
 .outcomes span { color: var(--found); white-space: nowrap }
 .outcomes .missed span { color: #ff8593 }
 .outcomes p { font-size: 0.85rem; color: var(--muted-foreground) }
+
+.eyebrow, .panel h3 {
+  font-size: 0.75rem;
+  font-weight: 600;
+  letter-spacing: 0.08em;
+  text-transform: uppercase;
+  color: var(--muted-foreground);
+}
+
+.panel .eyebrow { display: flex; justify-content: space-between; margin-bottom: -0.6rem }
+.streak { color: var(--plastic) }
+.promotion { padding: 0.6rem 0.8rem; border-radius: var(--radius); background: #f2a93b24; color: #ffd695 }
+
+.coming-back li { display: flex; align-items: center; gap: 0.3rem; padding-top: 0.45rem }
+.coming-back strong { flex: 1; font-weight: 500 }
+
+.coming-back span {
+  padding: 0.05rem 0.5rem;
+  border: 1px solid var(--line);
+  border-radius: 1rem;
+  font-size: 0.75rem;
+  color: var(--muted-foreground);
+}
+
+.coming-back [aria-current="step"] { border-color: var(--plastic); color: var(--plastic) }
+.coming-back .done { border-color: transparent; color: var(--found); text-decoration: line-through }
 
 @media (max-width: 52rem) {
   .app { height: auto; min-height: 100dvh }

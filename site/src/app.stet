@@ -1,3 +1,4 @@
+import ./level_picker { LevelPicker }
 import ./panel { Panel }
 import ./stage { Stage }
 
@@ -5,6 +6,7 @@ view Page() {
   <div class="app dark">
     <header>
       <h1>"Will it leave the mold?"</h1>
+      <LevelPicker/>
     </header>
     <main><Stage/><Panel/></main>
   </div>

@@ -1,7 +1,9 @@
 // The state of the drill.
+import storage
 import ./frame { Frame }
-import ./marking { Report, grade }
-import ./puzzle { first_puzzle }
+import ./levels { Level }
+import ./marking { Outcome, Report, grade }
+import ./progress { Progress }
 import ./survey { survey }
 
 // How long the halves take to catch. The verdict waits for that.
@@ -9,7 +11,14 @@ const time_to_catch = 1.2s
 
 pub type Phase = asking | opening | opened
 
-pub var puzzle = first_puzzle()
+// If he goes on in another tab, this one follows, so that no part is counted twice.
+live saved = storage.slot("progress", Progress {}, on.outside_change: deal())
+
+// His progress as it was when this part was dealt. An answer is saved as soon as it's given, but
+// the page shows what it changed only along with the verdict.
+pub var dealt = @saved.value
+pub live progress = if @phase == :opened { @saved.value } else { @dealt }
+
 pub var phase = Phase.asking
 
 // The positions in `surfaces` of the faces that he has marked.
@@ -21,6 +30,7 @@ pub var current: Size? = none
 // It's there once he has opened the mold on his marks.
 pub var report: Report? = none
 
+pub live puzzle = @dealt.next_puzzle()
 pub live frame = Frame.around(@puzzle)
 pub live pull = @puzzle.pull()
 pub live surfaces = survey(@puzzle.part, @pull)
@@ -49,7 +59,29 @@ pub action open_mold() {
 
   if @phase != :asking { return }
   graded = grade(@puzzle, @surfaces, @marks)
+  record(graded.is_perfect(), graded.outcomes)
   (@phase, @current) = (:opening, none)
   await sleep(time_to_catch)
   (@phase, @report) = (:opened, graded)
 }
+
+// Only the first answer to a part counts.
+fn record(is_right: Bool, outcomes: [Outcome]) {
+  (seed, next_seed) = (@dealt.seed, new_seed())
+  @saved.change(it => if it.seed == seed { it.record(is_right, outcomes, next_seed) })
+}
+
+pub fn choose_level(level: Level) {
+  if level == @progress.level { return }
+  seed = new_seed()
+  @saved.change(it => it.choose_level(level, seed))
+  deal()
+}
+
+pub fn deal() {
+  open_mold.stop()
+  @dealt = @saved.value
+  (@phase, @marks, @current, @report) = (:asking, Set<Size>(), none, none)
+}
+
+fn new_seed() -> Int { Random.below(1_000_000_000_000) }

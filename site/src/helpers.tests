@@ -1,5 +1,6 @@
 // Reads the drawing back from the page.
 import test_tabs { BrowserTab, css, wait }
+import ./model { holds_steel }
 import ./vector { Line, Vector }
 
 pub fn number(text: Str?) -> F64 { text?.to_float() else panic("expected a number") }
@@ -70,4 +71,12 @@ pub fn area(corners: [Vector]) -> F64 {
   var twice = 0.0
   for i, corner in corners { twice += corner.cross(corners[(i + 1) % corners.size]) }
   twice.abs() / 2.0
+}
+
+// Answers whatever part is drawn, going only by the drawing and the model.
+pub fn mark_every_trap(tab: BrowserTab) {
+  (corners, angle) = (polygon(tab, ".plastic"), drawn_angle(tab))
+  for index, face in faces_with(tab, "face") {
+    if holds_steel(corners, face, 0.47, angle) { tab.press_in(css("#face-{index}"), "space") }
+  }
 }

@@ -12,17 +12,22 @@ pub view MarkingPrompt() {
     </p>
   </div>
   <p class="count" role="status">"{drill.marks.size.with_noun("face", "faces")} marked"</p>
-  <footer>
-    <button class="primary" disabled={drill.phase != :asking} on.click={drill.open_mold()}>
-      "Open the mold"
-    </button>
-    <button
-      disabled={drill.marks.is_empty() or drill.phase != :asking}
-      on.click={drill.clear_marks()}
-    >
-      "Clear"
-    </button>
-  </footer>
+}
+
+pub view MarkingButtons() {
+  is_asking = drill.phase == :asking
+
+  // A double click on "Next part" mustn't also answer the part that it deals.
+  <button
+    class="primary"
+    disabled={not is_asking}
+    on.click={if event.click_count <= 1 { drill.open_mold() }}
+  >
+    "Open the mold"
+  </button>
+  <button disabled={drill.marks.is_empty() or not is_asking} on.click={drill.clear_marks()}>
+    "Clear"
+  </button>
 }
 
 pub view MarkingResult(report: Report) {

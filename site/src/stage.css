@@ -12,6 +12,7 @@ svg {
   width: min(100cqw, 100cqh);
   max-width: none;
   overflow: visible;
+  outline: none;
   touch-action: manipulation;
   user-select: none;
   -webkit-tap-highlight-color: transparent;

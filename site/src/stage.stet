@@ -34,6 +34,7 @@ pub view Stage() {
     <svg
       id="stage"
       viewBox="-320 -320 640 640"
+      tabindex="-1"
       role="group"
       aria-label="The part in cross section"
       class.on-face={drill.current is not none}
@@ -48,7 +49,7 @@ pub view Stage() {
       if drill.phase == :asking and @pointer is some(pointer) {
         <Straightedge through={pointer} angle={drill.angle}/>
       }
-      <Faces/>
+      <Faces key={drill.dealt.seed else 0}/>
       if drill.phase == :opened and drill.current_surface is some(surface) {
         <Paths surface={surface}/>
       }

@@ -1,0 +1,27 @@
+.levels { display: flex; gap: 0.25rem; margin-inline: auto }
+
+button {
+  display: flex;
+  gap: 0.5rem;
+  align-items: center;
+  width: auto;
+  padding: 0.45rem 0.8rem;
+  border-radius: var(--radius);
+  color: var(--muted-foreground);
+  white-space: nowrap;
+}
+
+button:hover { color: var(--foreground) }
+button[aria-pressed="true"] { background: #1b2d40; color: var(--foreground) }
+
+.stars { color: #44566a; font-size: 0.8rem; letter-spacing: 1px }
+.earned { color: var(--plastic) }
+
+@media (max-width: 72rem) {
+  .levels { order: 1; width: 100%; gap: 0 }
+  button { flex: 1; justify-content: center }
+}
+
+@media (max-width: 52rem) {
+  button { flex-direction: column; gap: 0; padding: 0.3rem 0.2rem; font-size: 0.78rem }
+}

@@ -1,0 +1,71 @@
+// All that's remembered about the apprentice, and which part he's given next.
+import json { Json }
+import random
+import ./features { Kind }
+import ./grower { grow_for_marking }
+import ./levels { Level }
+import ./marking { Outcome }
+import ./puzzle { Puzzle, first_puzzle }
+import ./standing { Standing }
+
+// Each part that he gets right earns a star at its level, and this many move him up.
+pub const stars_to_pass = 3
+
+// `seed` decides the next part, so a reload shows the same one. It's none until he has begun.
+pub data Progress {
+  seed: Int? = none,
+  level: Level = :straight,
+  answered: Int = 0,
+  stars: Map<Level, Int> = Map(),
+  right: Int = 0,
+  streak: Int = 0,
+  best_streak: Int = 0,
+  standings: List<Standing> = [],
+}
+
+pub Progress is Json
+
+pub fn Progress.stars_at(self, level: Level) -> Int { @stars.get(level) else 0 }
+
+pub fn Progress.standing(self, kind: Kind) -> Standing {
+  @standings.first_where(it => it.kind == kind) else Standing { kind }
+}
+
+// The features that have to come back, with the one that has waited longest first.
+pub fn Progress.due(self) -> List<Standing> {
+  Kind.all.map(kind => @standing(kind)).filter(it => it.due is not none).sorted_by(it => it.since)
+}
+
+pub fn Progress.next_puzzle(self) -> Puzzle {
+  var rng = random.new(@seed else return first_puzzle())
+  grow_for_marking(@level, @due(), edit rng) else first_puzzle()
+}
+
+pub fn Progress.record(edit self, is_right: Bool, outcomes: [Outcome], next_seed: Int) {
+  // Whatever he missed on this part is due to come back.
+  claim every outcome in outcomes {
+    outcome.missed == 0 or @standing(outcome.kind).due is not none
+  }
+
+  @answered += 1
+  @seed = next_seed
+  @standings = Kind.all.map(kind => @standing(kind).after(outcomes, @answered))
+  @streak = if is_right { @streak + 1 } else { 0 }
+  @best_streak = max(@best_streak, @streak)
+  if is_right {
+    @right += 1
+    @earn_star()
+  }
+}
+
+// Only the last star moves him up, so he can go back to a level that he has passed and stay there.
+fn Progress.earn_star(edit self) {
+  earned = @stars_at(@level) + 1
+  if earned > stars_to_pass { return }
+  @stars[@level] = earned
+  if earned == stars_to_pass { @level = Level.all.get(Int(@level) + 1) else @level }
+}
+
+pub fn Progress.choose_level(edit self, level: Level, next_seed: Int) {
+  (@level, @seed) = (level, some(next_seed))
+}

@@ -1,0 +1,45 @@
+import ./puzzle { Twist }
+
+fn miss(kind: Kind) -> Outcome {
+  Outcome { feature: 0, kind, heading: 0, twist: none, trapped: 2, missed: 1 }
+}
+
+test "three right answers move him up, and a wrong one only ends his streak" {
+  var progress = Progress {}
+  for is_right in [true, true, false] { progress.record(is_right, [], 1) }
+  expect progress.level == :straight and progress.stars_at(:straight) == 2
+
+  progress.record(true, [], 1)
+  expect progress.level == :hidden and progress.stars_at(:hidden) == 0
+  expect (progress.answered, progress.right, progress.streak, progress.best_streak) == (4, 3, 1, 2)
+}
+
+test "he can stay at a level that he has passed" {
+  var progress = Progress {}
+  for _ in 0..3 { progress.record(true, [], 1) }
+  progress.choose_level(:straight, 2)
+  progress.record(true, [], 3)
+  expect progress.level == :straight and progress.stars_at(:straight) == 3
+}
+
+test "the feature that has waited longest comes back first" {
+  var progress = Progress {}
+  progress.record(false, [miss(:stud), miss(:hook)], 1)
+  progress.record(false, [miss(:rib)], 2)
+  progress.record(false, [miss(:hook)], 3)
+  expect progress.due().map(it => it.kind) == [:stud, :rib, :hook]
+
+  puzzle = progress.next_puzzle()
+  expect puzzle.part.features[puzzle.returns[0].feature].kind == :stud
+  expect puzzle.returns[0].twist == Twist.turned
+}
+
+test "progress that's saved and read back gives the same part" (
+  seed: Int,
+  level: Level,
+  kind: Kind,
+) {
+  var progress = Progress { level }
+  progress.record(true, [miss(kind)], seed)
+  expect json.decode<Progress>(json.encode(progress)).next_puzzle() == progress.next_puzzle()
+}
