@@ -23,3 +23,18 @@ pub fn holds_steel(corners: [Vector], face: Line, fraction: F64, degrees: F64) -
   cuts_outline(corners, Line { from: speck, to: speck + stroke })
     and cuts_outline(corners, Line { from: speck, to: speck - stroke })
 }
+
+// Whether nothing is trapped, judged in another way again: on a walk round such a part, you only
+// turn back across the pull twice, once at each side.
+pub fn frees_part(corners: [Vector], degrees: F64) -> Bool {
+  pull = Vector { x: degrees.to_radians().sin(), y: -degrees.to_radians().cos() }
+  runs = List.filled_by(corners.size, i => pull.cross(corners[(i + 1) % corners.size] - corners[i]))
+  rightward = runs.filter(run => run.abs() > 1e-6).map(run => run > 0.0)
+
+  var turns = 0
+  for i, is_rightward in rightward {
+    if is_rightward != rightward[(i + 1) % rightward.size] { turns += 1 }
+  }
+
+  turns == 2
+}

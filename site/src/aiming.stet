@@ -1,0 +1,93 @@
+// Advanced rounds, in which a part is trapped as it's drawn, and he has to find a direction that
+// frees it. No answer is stored: whatever he offers is judged on the part itself.
+import random { Rng }
+import ./bodies { Body }
+import ./faces { leaves_mold }
+import ./features { Kind }
+import ./grafting { grown_somewhere, pick }
+import ./parts { Graft }
+import ./pull { Pull }
+import ./puzzle { Puzzle }
+
+// Degrees clockwise from the direction that was given. A mold opens both ways, so a quarter turn to
+// each side reaches every direction.
+pub type Swing = Int where -90 <= it <= 90
+
+const attempts = 400
+const feature_count = 5
+
+// The kinds that some spread of directions can free. Ribs are listed twice, to be chosen more
+// often.
+const kinds: List<Kind> = [:rib, :rib, :fin, :barbs, :notch]
+
+// There are at least 7 whole degrees that work, and few enough that a guess is unlikely to.
+const leeway = 3
+const widest_answer = 24
+
+pub fn pull_at(puzzle: Puzzle, swing: Swing) -> Pull { Pull.at(puzzle.tilt + swing) }
+
+pub fn works(puzzle: Puzzle, swing: Swing) -> Bool {
+  leaves_mold(puzzle.part.outline, pull_at(puzzle, swing))
+}
+
+pub fn workable_swings(puzzle: Puzzle) -> List<Swing> {
+  claim every swing: Swing { result.has(swing) == works(puzzle, swing) }
+
+  var swings = List<Swing>()
+  for swing in -90..=90 {
+    if works(puzzle, swing) { swings.push(swing) }
+  }
+
+  swings
+}
+
+// The swing that points an arrow at this many degrees from the given direction.
+pub fn swing_toward(degrees: F64) -> Swing {
+  (degrees.round().to_int_clamped(-720, 720) + 90).floor_mod(180) - 90
+}
+
+// Returns none if every attempt fails, which the tests have never seen.
+pub fn grow_for_aiming(edit rng: Rng) -> Puzzle? {
+  // He's never asked for a better direction when there's none, or when the given one would do.
+  claim if result is some(puzzle) {
+    not works(puzzle, 0) and any swing: Swing { works(puzzle, swing) }
+  }
+
+  for _ in 0..attempts {
+    secret = rng.between(15, 75) * pick([-1, 1], edit rng)
+    puzzle = grown_toward(secret, edit rng) else continue
+    if not works(puzzle, 0)
+        and works(puzzle, secret)
+        and is_one_narrow_spread(workable_swings(puzzle)) {
+      return puzzle
+    }
+  }
+
+  none
+}
+
+// Grows features at random slants, and keeps those that leave the secret direction working.
+fn grown_toward(secret: Int, edit rng: Rng) -> Puzzle? {
+  body = pick(Body.all, edit rng)
+  turn = 90 * rng.below(4)
+  var puzzle = Puzzle { part: body.made(edit rng), task: :aim, tilt: -turn, turn }
+  if not has_leeway(puzzle, secret) { return none }
+
+  for _ in 0..8 * feature_count {
+    graft = Graft { kind: pick(kinds, edit rng), lean: rng.between(-7, 7) }
+    if puzzle.part.features.count(feature => feature.kind == graft.kind) >= 2 { continue }
+    puzzle = grown_somewhere(puzzle, graft, edit rng, it => has_leeway(it, secret)) else continue
+    if puzzle.part.features.size == feature_count { return puzzle }
+  }
+
+  none
+}
+
+fn has_leeway(puzzle: Puzzle, secret: Int) -> Bool {
+  works(puzzle, secret - leeway) and works(puzzle, secret + leeway)
+}
+
+fn is_one_narrow_spread(swings: [Swing]) -> Bool {
+  [first, .., last] = swings else return false
+  last - first + 1 == swings.size and 2 * leeway < swings.size <= widest_answer
+}
