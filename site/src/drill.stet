@@ -1,5 +1,6 @@
 // The state of the drill.
 import storage
+import ./aiming { Swing, pull_at, workable_swings, works }
 import ./frame { Frame }
 import ./levels { Level }
 import ./marking { Outcome, Report, grade }
@@ -14,10 +15,11 @@ pub type Phase = asking | opening | opened
 // If he goes on in another tab, this one follows, so that no part is counted twice.
 live saved = storage.slot("progress", Progress {}, on.outside_change: deal())
 
-// His progress as it was when this part was dealt. An answer is saved as soon as it's given, but
-// the page shows what it changed only along with the verdict.
+// His progress as it was when this part was dealt.
 pub var dealt = @saved.value
-pub live progress = if @phase == :opened { @saved.value } else { @dealt }
+
+// His progress as it's shown. An answer is saved as soon as it's given, but shows with its verdict.
+pub var progress = @saved.value
 
 pub var phase = Phase.asking
 
@@ -30,9 +32,13 @@ pub var current: Size? = none
 // It's there once he has opened the mold on his marks.
 pub var report: Report? = none
 
+// How far he has turned the mold, and whether he had to be shown how far.
+pub var swing: Swing = 0
+pub var was_shown = false
+
 pub live puzzle = @dealt.next_puzzle()
 pub live frame = Frame.around(@puzzle)
-pub live pull = @puzzle.pull()
+pub live pull = pull_at(@puzzle, @swing)
 pub live surfaces = survey(@puzzle.part, @pull)
 pub live current_surface = if @current is some(face) { @surfaces.get(face) } else { none }
 
@@ -40,13 +46,17 @@ pub live current_surface = if @current is some(face) { @surfaces.get(face) } els
 pub live lines = @surfaces.map(surface => @frame.place_line(surface.line))
 
 // The opening direction as it's drawn, in degrees clockwise from upright.
-pub live angle = @puzzle.tilt + @puzzle.turn
+pub live angle = @puzzle.tilt + @puzzle.turn + @swing
+
+pub live is_aiming = @puzzle.task == :aim and @phase == :asking
+pub live is_solved = @puzzle.task == :aim and @phase == :opened and works(@puzzle, @swing)
+pub live workable = if @puzzle.task == :aim { workable_swings(@puzzle) } else { [] }
 
 pub fn point_at(face: Size?) { @current = face }
 
 // Marks a face or takes its mark off. Once the mold is open, it only picks the face to explain.
 pub fn choose(face: Size) {
-  if @phase != :asking { return point_at(face) }
+  if @phase != :asking or @puzzle.task != :mark { return point_at(face) }
   if @marks.has(face) { @marks.swap_remove(face) } else { @marks.add(face) }
 }
 
@@ -54,15 +64,40 @@ pub fn clear_marks() {
   if @phase == :asking { @marks = Set<Size>() }
 }
 
+pub fn aim(chosen: Swing) {
+  if @is_aiming { @swing = chosen }
+}
+
 pub action open_mold() {
   skip if running
 
   if @phase != :asking { return }
-  graded = grade(@puzzle, @surfaces, @marks)
-  record(graded.is_perfect(), graded.outcomes)
+  graded = if @puzzle.task == :mark { grade(@puzzle, @surfaces, @marks) } else { none }
+  match graded {
+    some(marked) => record(marked.is_perfect(), marked.outcomes)
+    none => record(works(@puzzle, @swing), [])
+  }
+
   (@phase, @current) = (:opening, none)
   await sleep(time_to_catch)
-  (@phase, @report) = (:opened, graded)
+  (@phase, @report, @progress) = (:opened, graded, @saved.value)
+}
+
+pub fn try_again() {
+  if @puzzle.task == :aim and @phase == :opened { @phase = :asking }
+}
+
+// Opens the mold in the middle of the directions that work.
+pub action show_answer() {
+  skip if running
+
+  try_again()
+  aim(@workable[@workable.size / 2])
+  @was_shown = true
+
+  // The halves have to be taken off the stage, or their motion wouldn't start again.
+  await next_draw()
+  open_mold()
 }
 
 // Only the first answer to a part counts.
@@ -80,7 +115,8 @@ pub fn choose_level(level: Level) {
 
 pub fn deal() {
   open_mold.stop()
-  @dealt = @saved.value
+  (@dealt, @progress) = (@saved.value, @saved.value)
+  (@swing, @was_shown) = (0, false)
   (@phase, @marks, @current, @report) = (:asking, Set<Size>(), none, none)
 }
 

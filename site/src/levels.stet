@@ -3,10 +3,11 @@ import json { Json }
 import ./features { Kind }
 
 // A drawing is turned by some multiple of `turn_step` degrees.
-pub table Level | title: Str      | feature_count: Int | turn_step: Int {
-  straight      | "Straight pull" | 3                  | 180
-  hidden        | "Hidden traps"  | 4                  | 90
-  slanted       | "On the slant"  | 5                  | 15
+pub table Level | title: Str         | feature_count: Int | turn_step: Int {
+  straight      | "Straight pull"    | 3                  | 180
+  hidden        | "Hidden traps"     | 4                  | 90
+  slanted       | "On the slant"     | 5                  | 15
+  master        | "Better direction" | 5                  | 15
 }
 
 pub Level is Json
@@ -20,6 +21,6 @@ pub fn Level.tilts(self) -> List<Int> {
   match self {
     :straight => [0]
     :hidden => [0, 0, 90]
-    :slanted => [0, 90, 45, 135, 30, 150]
+    :slanted | :master => [0, 90, 45, 135, 30, 150]
   }
 }

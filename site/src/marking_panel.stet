@@ -14,22 +14,6 @@ pub view MarkingPrompt() {
   <p class="count" role="status">"{drill.marks.size.with_noun("face", "faces")} marked"</p>
 }
 
-pub view MarkingButtons() {
-  is_asking = drill.phase == :asking
-
-  // A double click on "Next part" mustn't also answer the part that it deals.
-  <button
-    class="primary"
-    disabled={not is_asking}
-    on.click={if event.click_count <= 1 { drill.open_mold() }}
-  >
-    "Open the mold"
-  </button>
-  <button disabled={drill.marks.is_empty() or not is_asking} on.click={drill.clear_marks()}>
-    "Clear"
-  </button>
-}
-
 pub view MarkingResult(report: Report) {
   <div class="brief">
     <h2>{headline(report)}</h2>

@@ -1,6 +1,7 @@
 // The words and buttons beside the drawing.
+import ./aiming_panel { AimingPrompt, AimingResult }
 import ./drill
-import ./marking_panel { MarkingButtons, MarkingPrompt, MarkingResult }
+import ./marking_panel { MarkingPrompt, MarkingResult }
 import ./puzzle { Twist }
 
 pub view Panel() {
@@ -11,28 +12,69 @@ pub view Panel() {
         <span class="streak">"{drill.progress.streak} right in a row"</span>
       }
     </p>
-    if drill.report is some(report) { <MarkingResult report={report}/> } else { <MarkingPrompt/> }
+    match drill.puzzle.task {
+      :mark => if drill.report is some(report) {
+        <MarkingResult report={report}/>
+      } else {
+        <MarkingPrompt/>
+      }
+      :aim => if drill.phase == :opened { <AimingResult/> } else { <AimingPrompt/> }
+    }
     if drill.progress.level != drill.dealt.level {
       <p class="promotion">
         "Three stars. You move up to " <strong>{drill.progress.level.title}</strong> "."
       </p>
     }
     <ComingBack/>
-    <footer>
-      if drill.phase == :opened { <NextButton/> } else { <MarkingButtons/> }
-    </footer>
+    <footer><Buttons/></footer>
   </aside>
 }
 
-view NextButton() {
-  fn go_on(event: PointerEvent) {
-    // The second half of a double click was meant for the button that was here before.
-    if event.click_count > 1 { return }
-    drill.deal()
-    Window.focus("stage")
-  }
+view Buttons() {
+  is_marking = drill.puzzle.task == :mark
 
-  <button class="primary" autofocus on.click={go_on(event)}>"Next part"</button>
+  if drill.phase != :opened {
+    is_ready = drill.phase == :asking and (is_marking or drill.swing != 0)
+    <MainButton disabled={not is_ready} on.press={drill.open_mold()}>"Open the mold"</MainButton>
+    if is_marking {
+      <button disabled={drill.marks.is_empty() or not is_ready} on.click={drill.clear_marks()}>
+        "Clear"
+      </button>
+    }
+  } else if is_marking or drill.is_solved {
+    <MainButton
+      autofocus
+      on.press={
+        drill.deal()
+        focus_on_task()
+      }
+    >
+      "Next part"
+    </MainButton>
+  } else {
+    <MainButton
+      autofocus
+      on.press={
+        drill.try_again()
+        focus_on_task()
+      }
+    >
+      "Try again"
+    </MainButton>
+    <button on.click={drill.show_answer()}>"Show me"</button>
+  }
+}
+
+// Each step's main button takes the place of the last one's, so it ignores the second half of a
+// double click, which was meant for that one.
+view MainButton(children: view(), on.press, ...button) {
+  <button class="primary" on.click={if event.click_count <= 1 { on.press() }} ...>
+    children()
+  </button>
+}
+
+fn focus_on_task() {
+  Window.focus(if drill.puzzle.task == :aim { "swing" } else { "stage" })
 }
 
 view ComingBack() {

@@ -1,11 +1,12 @@
 // All that's remembered about the apprentice, and which part he's given next.
 import json { Json }
 import random
+import ./aiming { grow_for_aiming }
 import ./features { Kind }
 import ./grower { grow_for_marking }
 import ./levels { Level }
 import ./marking { Outcome }
-import ./puzzle { Puzzle, first_puzzle }
+import ./puzzle { Puzzle, Task, first_puzzle }
 import ./standing { Standing }
 
 // Each part that he gets right earns a star at its level, and this many move him up.
@@ -21,6 +22,7 @@ pub data Progress {
   streak: Int = 0,
   best_streak: Int = 0,
   standings: List<Standing> = [],
+  has_just_aimed: Bool = false,
 }
 
 pub Progress is Json
@@ -36,9 +38,19 @@ pub fn Progress.due(self) -> List<Standing> {
   Kind.all.map(kind => @standing(kind)).filter(it => it.due is not none).sorted_by(it => it.since)
 }
 
+// The last level is for aiming, but it takes turns with marking while anything has to come back.
+fn Progress.next_task(self) -> Task {
+  if @level == :master and (not @has_just_aimed or @due().is_empty()) { :aim } else { :mark }
+}
+
 pub fn Progress.next_puzzle(self) -> Puzzle {
   var rng = random.new(@seed else return first_puzzle())
-  grow_for_marking(@level, @due(), edit rng) else first_puzzle()
+  grown = match @next_task() {
+    :mark => grow_for_marking(@level, @due(), edit rng)
+    :aim => grow_for_aiming(edit rng)
+  }
+
+  grown else first_puzzle()
 }
 
 pub fn Progress.record(edit self, is_right: Bool, outcomes: [Outcome], next_seed: Int) {
@@ -47,6 +59,7 @@ pub fn Progress.record(edit self, is_right: Bool, outcomes: [Outcome], next_seed
     outcome.missed == 0 or @standing(outcome.kind).due is not none
   }
 
+  @has_just_aimed = @next_task() == :aim
   @answered += 1
   @seed = next_seed
   @standings = Kind.all.map(kind => @standing(kind).after(outcomes, @answered))

@@ -43,3 +43,13 @@ test "progress that's saved and read back gives the same part" (
   progress.record(true, [miss(kind)], seed)
   expect json.decode<Progress>(json.encode(progress)).next_puzzle() == progress.next_puzzle()
 }
+
+test "the last level asks for directions, and takes turns with marking while something is due" {
+  var progress = Progress { level: :master, seed: 1 }, tasks = List<Task>()
+  for outcomes in [List<Outcome>(), [], [miss(:hook)], [], [], []] {
+    tasks.push(progress.next_puzzle().task)
+    progress.record(false, outcomes, tasks.size)
+  }
+
+  expect tasks == [:aim, :aim, :aim, :mark, :aim, :mark]
+}

@@ -1,4 +1,6 @@
 // The drawing: the part in cross section, on a dial that shows which way the mold opens.
+import ./aiming { swing_toward }
+import ./aiming_layer { Catches, Spread }
 import ./dial { Dial, Lanes, Straightedge }
 import ./drill
 import ./explanation { Caption, Paths }
@@ -11,14 +13,36 @@ import ./vector { Vector }
 const mouse_reach = 24.0
 const finger_reach = 40.0
 
+// This near to the middle, the least movement would spin the dial.
+const dead_zone = 24.0
+
 fn face_under(event: PointerEvent) -> Size? {
   nearest(drill.lines, stage_point(event), if event.touch { finger_reach } else { mouse_reach })
+}
+
+fn turn_dial(event: PointerEvent) {
+  point = stage_point(event)
+  if point.length() > dead_zone { drill.aim(swing_toward(point.degrees())) }
 }
 
 pub view Stage() {
   var pointer: Vector? = none
 
+  // The pointer that's turning the dial.
+  var held_by: Int? = none
+
+  fn grab(event: PointerEvent) {
+    if not drill.is_aiming or event.button != 0 { return }
+    @held_by = event.id
+    turn_dial(event)
+  }
+
+  fn let_go(event: PointerEvent) {
+    if @held_by == event.id { @held_by = none }
+  }
+
   fn follow(event: PointerEvent) {
+    if @held_by == event.id { turn_dial(event) }
     if event.touch { return }
     @pointer = stage_point(event)
     drill.point_at(face_under(event))
@@ -38,18 +62,26 @@ pub view Stage() {
       role="group"
       aria-label="The part in cross section"
       class.on-face={drill.current is not none}
+      class.aiming={drill.is_aiming}
+      on.pointerdown={grab(event)}
+      on.pointerup={let_go(event)}
+      on.pointercancel={let_go(event)}
       on.pointermove={follow(event)}
       on.pointerleave={leave(event)}
       on.click={if face_under(event) is some(face) { drill.choose(face) }}
     >
       <Lanes angle={drill.angle}/>
+      if drill.is_solved { <Spread/> }
       <Plastic/>
       if drill.phase != :asking { <Mold/> }
       <Dial angle={drill.angle}/>
       if drill.phase == :asking and @pointer is some(pointer) {
         <Straightedge through={pointer} angle={drill.angle}/>
       }
-      <Faces key={drill.dealt.seed else 0}/>
+      match drill.puzzle.task {
+        :mark => <Faces key={drill.dealt.seed else 0}/>
+        :aim => if drill.phase == :opened or drill.swing == 0 { <Catches/> }
+      }
       if drill.phase == :opened and drill.current_surface is some(surface) {
         <Paths surface={surface}/>
       }

@@ -1,0 +1,61 @@
+// The panel for a round in which he aims the mold.
+import ./aiming { Swing }
+import ./drill
+
+pub view AimingPrompt() {
+  <div class="brief">
+    <h2>"Find a better direction"</h2>
+    <p>
+      "Opened straight up and down, the mold catches on this part. Drag the arrows round until "
+      "nothing would be trapped. Any direction that works is right."
+    </p>
+  </div>
+  <div class="swing">
+    <label for="swing">"Opening direction"</label>
+    <output for="swing">{in_words(drill.swing)}</output>
+    <button aria-label="Turn 1° left" disabled={not drill.is_aiming} on.click={nudge(-1)}>
+      "−"
+    </button>
+    <input
+      id="swing"
+      type="range"
+      min="-90"
+      max="90"
+      aria-valuetext={in_words(drill.swing)}
+      disabled={not drill.is_aiming}
+      value={drill.swing}
+      on.input={drill.aim(value)}
+    />
+    <button aria-label="Turn 1° right" disabled={not drill.is_aiming} on.click={nudge(1)}>
+      "+"
+    </button>
+  </div>
+}
+
+fn nudge(degrees: Int) { drill.aim(Swing.of(drill.swing + degrees) else return) }
+
+pub view AimingResult() {
+  <div class="brief">
+    if drill.is_solved and drill.workable is [first, .., last] {
+      <h2>
+        if drill.was_shown { "This way, it leaves the mold" } else { "It leaves the mold" }
+      </h2>
+      <p>
+        "At {in_words(drill.swing)}, nothing holds the steel. Every direction from "
+        "{in_words(first)} to {in_words(last)} works, as the green on the dial shows."
+      </p>
+    } else {
+      trapped = drill.surfaces.count(surface => surface.is_trapped())
+      <h2>"It still catches"</h2>
+      <p>
+        "At {in_words(drill.swing)}, the steel is locked against {trapped} faces. Look for the "
+        "feature that allows the least choice, and start from there."
+      </p>
+    }
+  </div>
+}
+
+fn in_words(swing: Swing) -> Text {
+  if swing == 0 { return "upright" }
+  "{swing.abs()}° {if swing < 0 { "left" } else { "right" }}"
+}

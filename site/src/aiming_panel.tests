@@ -1,0 +1,89 @@
+import test_tabs { BrowserTab, css, open_tab, wait }
+import ./helpers { drawn_angle, open_mold, polygon }
+import ./model { frees_part }
+
+with test_tabs
+
+// Opens a round, and finds its answers from the drawing, with the model.
+fn start() -> (BrowserTab, List<Int>) {
+  tab = open_tab("/")
+  tab.click("Better direction, 0 of 3 stars")
+  corners = polygon(tab, ".plastic")
+  (tab, List.filled_by(181, n => n - 90).filter(swing => frees_part(corners, F64(swing))))
+}
+
+fn offer(tab: BrowserTab, swing: Int) {
+  tab.type("Opening direction", "{swing}")
+  open_mold(tab)
+}
+
+test "a round starts by showing where the given direction catches, which can't be offered" {
+  (tab, _) = start()
+  expect tab.count(css(".catches line")) >= 2 and tab.is_disabled("Open the mold")
+  tab.click("Turn 1° left")
+  expect tab.is_visible("1° left") and drawn_angle(tab) == -1.0
+  expect tab.count(css(".catches line")) == 0 and tab.is_enabled("Open the mold")
+}
+
+test "a direction that works is accepted, and the page names all that do" {
+  (tab, answers) = start()
+  (first, last) = (answers[0], answers[answers.size - 1])
+  offer(tab, last - 1)
+  expect tab.texts(css(".panel h2")) == ["It leaves the mold"]
+  expect tab.has_text(css(".brief p"), "from {in_words(first)} to {in_words(last)} works")
+  expect tab.count(css(".caught")) == 0 and tab.count(css(".earned")) == 1
+
+  rim = polygon(tab, `.spread[transform="rotate(0)"] polyline`)
+  expect rim.map(point => point.degrees().round()) == answers.map(swing => F64(swing))
+}
+
+test "a near miss catches, and a second try is accepted but earns no star" {
+  (tab, answers) = start()
+  offer(tab, answers[0] - 2)
+  expect tab.texts(css(".panel h2")) == ["It still catches"] and tab.count(css(".spread")) == 0
+  expect tab.has_text(css(".brief p"), "against {tab.count(css(".catches line"))} faces")
+  expect tab.count(css(".caught")) > 0
+
+  tab.click("Try again")
+  expect tab.is_focused("Opening direction")
+  offer(tab, answers[1])
+  expect tab.texts(css(".panel h2")) == ["It leaves the mold"] and tab.count(css(".earned")) == 0
+  tab.click("Next part")
+  expect tab.is_visible("Part 2") and tab.is_visible("upright")
+}
+
+test "he can be shown an answer, which earns no star" {
+  (tab, answers) = start()
+  offer(tab, -answers[0])
+  tab.click("Show me")
+  wait(2s)
+  expect tab.texts(css(".panel h2")) == ["This way, it leaves the mold"]
+  expect answers.any(swing => F64(swing) == drawn_angle(tab)) and tab.count(css(".earned")) == 0
+}
+
+test "dragging either arrow turns the mold, until it's let go or the mold opens" {
+  (tab, _) = start()
+  tab.point_at(css("#stage"), 0.0, 280.0)
+  tab.pointer_down()
+  tab.point_at(css("#stage"), -200.0, 200.0)
+  tab.pointer_up()
+  tab.point_at(css("#stage"), 100.0, 0.0)
+  expect drawn_angle(tab) == 45.0 and tab.value("Opening direction") == "45"
+
+  tab.click("Open the mold")
+  tab.point_at(css("#stage"), 100.0, 0.0)
+  tab.pointer_down()
+  tab.pointer_up()
+  expect drawn_angle(tab) == 45.0
+}
+
+test "a touch that's interrupted leaves the dial where it was, and the next one turns it" {
+  (tab, _) = start()
+  tab.finger_down(css("#stage"), 0.0, -200.0)
+  tab.finger_move(css("#stage"), -200.0, -200.0)
+  tab.cancel_touch()
+  expect drawn_angle(tab) == -45.0
+  tab.finger_down(css("#stage"), 200.0, -200.0)
+  tab.finger_up()
+  expect drawn_angle(tab) == 45.0
+}
