@@ -28,6 +28,8 @@
   border-bottom: 1px solid var(--line);
 }
 
+.app > header > button { margin-inline-start: auto }
+
 h1 { margin: 0; font-size: 1.2rem; letter-spacing: -0.01em; white-space: nowrap }
 
 .app > main { display: grid; grid-template-columns: minmax(0, 1fr) 23rem; padding: 0 }
@@ -104,6 +106,9 @@ h1 { margin: 0; font-size: 1.2rem; letter-spacing: -0.01em; white-space: nowrap 
 
 .coming-back [aria-current="step"] { border-color: var(--plastic); color: var(--plastic) }
 .coming-back .done { border-color: transparent; color: var(--found); text-decoration: line-through }
+
+.logbook { width: min(34rem, 100vw - 1rem) }
+.logbook .stats { display: grid; grid-template-columns: repeat(3, 1fr) }
 
 @media (max-width: 52rem) {
   .app { height: auto; min-height: 100dvh }

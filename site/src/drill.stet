@@ -113,6 +113,11 @@ pub fn choose_level(level: Level) {
   deal()
 }
 
+pub fn start_over() {
+  @saved.set(Progress {})
+  deal()
+}
+
 pub fn deal() {
   open_mold.stop()
   (@dealt, @progress) = (@saved.value, @saved.value)

@@ -2,6 +2,7 @@
 import ./drill
 import ./features { lesson }
 import ./marking { Outcome, Report }
+import ./thumbnail { Thumbnail }
 
 pub view MarkingPrompt() {
   <div class="brief">
@@ -50,6 +51,7 @@ view OutcomeRow(outcome: Outcome) {
   <li class.missed={outcome.missed > 0}>
     <div>
       <strong>
+        <Thumbnail kind={outcome.kind}/>
         {outcome.kind.title}
         if outcome.twist is some(twist) { ", {twist.title}" }
       </strong>

@@ -3,6 +3,7 @@ import ./aiming_panel { AimingPrompt, AimingResult }
 import ./drill
 import ./marking_panel { MarkingPrompt, MarkingResult }
 import ./puzzle { Twist }
+import ./thumbnail { Thumbnail }
 
 pub view Panel() {
   <aside class="panel">
@@ -87,7 +88,7 @@ view ComingBack() {
       for standing in @due {
         next = standing.due else continue
         <li>
-          <strong>{standing.kind.title}</strong>
+          <strong><Thumbnail kind={standing.kind}/>{standing.kind.title}</strong>
           for twist in Twist.all {
             " "
             <span
