@@ -2,6 +2,7 @@
 import ./drill
 import ./features { lesson }
 import ./marking { Outcome, Report }
+import ./primer { Primer }
 import ./thumbnail { Thumbnail }
 
 pub view MarkingPrompt() {
@@ -12,6 +13,7 @@ pub view MarkingPrompt() {
       "in both directions. Dots show where one face ends and the next begins."
     </p>
   </div>
+  <Primer/>
   <p class="count" role="status">"{drill.marks.size.with_noun("face", "faces")} marked"</p>
 }
 
