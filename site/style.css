@@ -12,6 +12,9 @@
   --line: #8fc1ee2b;
 }
 
+dialog { --card: #132233; --background: #132233; --popover: #132233; background: #132233 }
+.panel button:not(.primary) { background: #1b2d40 }
+
 .app {
   display: grid;
   grid-template-rows: auto minmax(0, 1fr);
@@ -48,6 +51,7 @@ h1 { margin: 0; font-size: 1.2rem; letter-spacing: -0.01em; white-space: nowrap 
 .panel h2 { font-size: 1.5rem; line-height: 1.2; letter-spacing: -0.015em }
 .panel ul { padding: 0; list-style: none }
 .brief { display: grid; gap: 0.5rem }
+.brief.right h2 { color: var(--found) }
 .brief p { color: var(--muted-foreground) }
 
 .panel footer {
@@ -63,6 +67,9 @@ h1 { margin: 0; font-size: 1.2rem; letter-spacing: -0.01em; white-space: nowrap 
 .panel footer button { min-height: 3rem; font-size: 1rem }
 .panel footer .primary { flex: 1; font-weight: 600 }
 
+.keys { font-size: 0.85rem; color: var(--muted-foreground) }
+@media (hover: none) { .keys { display: none } }
+
 .tally { display: grid; grid-template-columns: repeat(3, 1fr); gap: 0.75rem }
 .tally li { padding-top: 0.4rem; border-top: 5px solid var(--ink); font-size: 0.85rem }
 .tally strong { display: block; font-size: 1.5rem; line-height: 1.2 }
@@ -71,10 +78,10 @@ h1 { margin: 0; font-size: 1.2rem; letter-spacing: -0.01em; white-space: nowrap 
 .tally .false_alarm { --ink: var(--false-alarm); border-top-style: dashed }
 
 .outcomes li { padding: 0.5rem 0; border-top: 1px solid var(--line) }
-.outcomes div { display: flex; justify-content: space-between; gap: 1rem }
+.outcomes div { display: flex; justify-content: space-between; align-items: baseline; gap: 1rem }
 .outcomes span { color: var(--found); white-space: nowrap }
 .outcomes .missed span { color: #ff8593 }
-.outcomes p { font-size: 0.85rem; color: var(--muted-foreground) }
+.outcomes p { padding: 0.15rem 0 0 2.3rem; font-size: 0.85rem; color: var(--muted-foreground) }
 
 .swing { display: grid; grid-template-columns: auto 1fr auto; align-items: center; gap: 0.5rem }
 .swing label { grid-area: 1 / 1 / 2 / 3 }
@@ -108,9 +115,20 @@ h1 { margin: 0; font-size: 1.2rem; letter-spacing: -0.01em; white-space: nowrap 
 .coming-back .done { border-color: transparent; color: var(--found); text-decoration: line-through }
 
 .logbook { width: min(34rem, 100vw - 1rem) }
+.logbook td { vertical-align: middle }
 .logbook .stats { display: grid; grid-template-columns: repeat(3, 1fr) }
 
+/* On a phone, the drawing and the main button stay in view, and the words between them scroll. */
 @media (max-width: 52rem) {
-  .app { height: auto; min-height: 100dvh }
-  .app > main { grid-template: min(100vw, 62dvh) 1fr / minmax(0, 1fr) }
+  .app > header { padding: 0.25rem 0.5rem }
+  h1 { padding-inline-start: 0.5rem; font-size: 1.05rem }
+  .app > main { grid-template-columns: minmax(0, 1fr) 17rem }
+  .panel { gap: 0.75rem; padding: 0.75rem 1rem 0 }
+  .panel h2 { font-size: 1.2rem }
+  .panel footer { padding: 0.5rem 0 }
+}
+
+@media (max-width: 52rem) and (orientation: portrait) {
+  .app > main { grid-template: min(100vw, 54dvh) minmax(0, 1fr) / minmax(0, 1fr) }
+  .panel { border: 0 }
 }

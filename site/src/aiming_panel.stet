@@ -3,10 +3,10 @@ import ./aiming { Swing }
 import ./drill
 
 pub view AimingPrompt() {
-  <div class="brief">
+  <div id="brief" class="brief">
     <h2>"Find a better direction"</h2>
     <p>
-      "Opened straight up and down, the mold catches on this part. Drag the arrows round until "
+      "Opened straight up and down, the mold catches on this part. Drag an arrow round until "
       "nothing would be trapped. Any direction that works is right."
     </p>
   </div>
@@ -35,7 +35,7 @@ pub view AimingPrompt() {
 fn nudge(degrees: Int) { drill.aim(Swing.of(drill.swing + degrees) else return) }
 
 pub view AimingResult() {
-  <div class="brief">
+  <div id="brief" class="brief" class.right={drill.is_solved}>
     if drill.is_solved and drill.workable is [first, .., last] {
       <h2>
         if drill.was_shown { "This way, it leaves the mold" } else { "It leaves the mold" }

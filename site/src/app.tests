@@ -1,5 +1,5 @@
 import test_tabs { css, open_tab }
-import ./helpers { drawn_angle, faces_with, is_at, on_first_part, polygon, tap }
+import ./helpers { drawn_angle, faces_with, is_at, on_first_part, open_mold, polygon, tap }
 
 with test_tabs
 
@@ -58,4 +58,28 @@ test "the arrows go round the outline, and Space marks a face" {
   for _ in 0..5 { tab.press("right") }
   tab.press("space")
   expect tab.is_checked("Face 5, facing down") and tab.is_visible("1 face marked")
+}
+
+test "on a phone, the drawing, the main button and the logbook all fit the screen" {
+  tab = open_tab("/")
+  for (width, height) in [(360, 640), (740, 360)] {
+    tab.resize(width, height)
+    open_mold(tab)
+    for target in [css("#stage"), "Next part"] {
+      box = tab.bounding_box(target)
+      expect box.y >= 0.0 and box.y + box.height <= F64(height)
+    }
+
+    expect not tab.overflows_horizontally(css("html, .app > header, .panel"))
+    tab.click("Logbook")
+    table = tab.bounding_box(css(".logbook table"))
+    expect table.x + table.width <= F64(width) - 16.0
+    tab.click("Close")
+    tab.click("Next part")
+  }
+}
+
+test "random use never breaks the page" {
+  set_time_limit(120s)
+  open_tab("/").run_random_steps(60)
 }

@@ -1,7 +1,9 @@
-.lanes line { pointer-events: none; stroke: #8fc1ee; stroke-opacity: 0.11 }
+.lanes line { pointer-events: none; stroke: #8fc1ee; stroke-opacity: 0.14 }
 
 .straightedge { stroke: #dff0ff; stroke-opacity: 0.7; stroke-dasharray: 5 4; pointer-events: none }
 
 .dial circle, .dial line { fill: none; stroke: #8fc1ee; stroke-opacity: 0.35 }
 
 .arrow path { fill: var(--pull); stroke: #0e1925; stroke-width: 3; stroke-linejoin: round }
+.arrow circle { fill: #1b2d40; stroke: var(--marked); stroke-width: 2 }
+.arrow .turn { fill: none; stroke: var(--marked); stroke-linecap: round }

@@ -20,7 +20,7 @@ pub view Straightedge(through: Vector, angle: Int) {
   />
 }
 
-pub view Dial(angle: Int) {
+pub view Dial(angle: Int, can_turn: Bool) {
   <g class="dial">
     <circle r={dial_radius}/>
     for degrees in 0..360 by 5 {
@@ -28,12 +28,16 @@ pub view Dial(angle: Int) {
       <line y1={-dial_radius} y2={length - dial_radius} transform="rotate({degrees})"/>
     }
   </g>
-  <Arrow angle={angle}/>
-  <Arrow angle={angle + 180}/>
+  <Arrow angle={angle} is_handle={can_turn}/>
+  <Arrow angle={angle + 180} is_handle={can_turn}/>
 }
 
-view Arrow(angle: Int) {
+view Arrow(angle: Int, is_handle: Bool) {
   <g class="arrow" transform="rotate({angle}) translate(0 {-dial_radius})">
+    if is_handle {
+      <circle r="31"/>
+      <path class="turn" d="M42 -5 l8 9 l-10 7 M-42 -5 l-8 9 l10 7"/>
+    }
     <path d="M0 -27 L19 -1 H7 V25 H-7 V-1 H-19 Z"/>
   </g>
 }

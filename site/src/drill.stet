@@ -120,6 +120,7 @@ pub fn start_over() {
 
 pub fn deal() {
   open_mold.stop()
+  show_answer.stop()
   (@dealt, @progress) = (@saved.value, @saved.value)
   (@swing, @was_shown) = (0, false)
   (@phase, @marks, @current, @report) = (:asking, Set<Size>(), none, none)

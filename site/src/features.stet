@@ -17,7 +17,7 @@ pub table Kind | title: Str {
 pub Kind is Json
 
 pub table lesson(kind: Kind) -> Str {
-  :hook     => "A hook traps the steel behind its barb, right down to the floor."
+  :hook     => "A hook shuts in the steel behind it. Sight along the pull from its tip."
   :rib      => "A rib holds steel wherever something else is in line with it."
   :groove   => "A groove is safe only if it opens straight toward a half."
   :lip      => "A lip roofs over the steel beneath it, as far out as it reaches."

@@ -23,7 +23,7 @@ pub fn grown_somewhere(
     offset = margin + rng.between(0, spare[edge])
     placed = Graft { ..graft, edge, offset, is_mirrored: rng.chance(0.5) }
     part = puzzle.part.grafted(placed) else continue
-    candidate = Puzzle { ..puzzle, part }
+    candidate = Puzzle { ..copy puzzle, part }
     if is_roomy(part.outline) and suits(candidate) { return candidate }
   }
 

@@ -53,7 +53,7 @@ fn bare_puzzle(level: Level, turn: Int, edit rng: Rng) -> Puzzle? {
   if leaves_mold(puzzle.part.outline, puzzle.pull()) and is_fair(puzzle) { puzzle } else { none }
 }
 
-fn brought_back(puzzle: Puzzle, standing: Standing, edit rng: Rng) -> Puzzle? {
+fn brought_back(take puzzle: Puzzle, standing: Standing, edit rng: Rng) -> Puzzle? {
   twist = try standing.due
   graft = Graft {
     kind: standing.kind,
@@ -63,7 +63,8 @@ fn brought_back(puzzle: Puzzle, standing: Standing, edit rng: Rng) -> Puzzle? {
 
   // A tucked feature is added after its lip.
   feature = puzzle.part.features.size + if graft.is_tucked { 1 } else { 0 }
-  expecting = Puzzle { ..puzzle, returns: puzzle.returns + [Return { feature, twist }] }
+  var expecting = puzzle
+  expecting.returns.push(Return { feature, twist })
   grown_somewhere(expecting, graft, edit rng, candidate => {
     turn = angle_between(candidate.heading_of(feature), standing.heading)
     (twist != :turned or turn >= least_turn) and is_fair(candidate)

@@ -17,11 +17,11 @@ button[aria-pressed="true"] { background: #1b2d40; color: var(--foreground) }
 .stars { color: #44566a; font-size: 0.8rem; letter-spacing: 1px }
 .earned { color: var(--plastic) }
 
-@media (max-width: 72rem) {
+@media (max-width: 66rem) and (min-height: 30rem) {
   .levels { order: 1; width: 100%; gap: 0 }
   button { flex: 1; justify-content: center }
 }
 
-@media (max-width: 52rem) {
-  button { flex-direction: column; gap: 0; padding: 0.3rem 0.2rem; font-size: 0.78rem }
+@media (max-width: 52rem), (max-height: 30rem) {
+  button { flex-direction: column; gap: 0; padding: 0.2rem 0.35rem; font-size: 0.75rem }
 }

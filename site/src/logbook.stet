@@ -25,7 +25,7 @@ live entries = drill.progress.standings.filter(standing => standing.met > 0).map
 })
 
 pub view Logbook(on.close) {
-  live table = data_table.table(@entries, entry => entry.kind.name, columns, is_paged: false)
+  live table = data_table.table(@entries, entry => entry.kind.name, columns)
 
   fn start_over() {
     detail = "Your stars, your streak and the features that are coming back will be forgotten."
@@ -52,7 +52,7 @@ pub view Logbook(on.close) {
         "Each trap that you meet will be listed here, with how often you missed it."
       </p>
     } else {
-      <data_table.Table table={@table} label="Traps" cards={false}>
+      <data_table.Table table={@table} label="Traps">
         view cell(entry, field) {
           if field == "feature" { <Thumbnail kind={entry.kind}/> }
           "{@table.cell_text(entry, field)}"
@@ -61,7 +61,7 @@ pub view Logbook(on.close) {
     }
     <footer>
       <button class="ghost" on.click={await start_over()}>"Start over"</button>
-      <button class="primary" autofocus on.click={on.close()}>"Close"</button>
+      <button class="primary" on.click={on.close()}>"Close"</button>
     </footer>
   </dialog.Dialog>
 }

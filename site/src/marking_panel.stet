@@ -6,19 +6,23 @@ import ./primer { Primer }
 import ./thumbnail { Thumbnail }
 
 pub view MarkingPrompt() {
-  <div class="brief">
+  <div id="brief" class="brief">
     <h2>"Tap every trapped face"</h2>
     <p>
       "Two steel halves pull away along the arrows. A face is trapped when the part blocks it "
       "in both directions. Dots show where one face ends and the next begins."
+      if drill.dealt.level != :straight { " Some parts have no trap at all." }
     </p>
   </div>
   <Primer/>
   <p class="count" role="status">"{drill.marks.size.with_noun("face", "faces")} marked"</p>
+  <p class="keys">
+    "With a keyboard, Tab to the part, go round it with the arrows, and mark with Space."
+  </p>
 }
 
 pub view MarkingResult(report: Report) {
-  <div class="brief">
+  <div id="brief" class="brief" class.right={report.is_perfect()}>
     <h2>{headline(report)}</h2>
     <p>
       if report.outcomes.is_empty() {
@@ -34,7 +38,10 @@ pub view MarkingResult(report: Report) {
     <li class="false_alarm"><strong>"{report.count(:false_alarm)}"</strong>" marked but free"</li>
   </ul>
   <ul class="outcomes">
-    for outcome in report.outcomes key outcome.feature { <OutcomeRow outcome={outcome}/> }
+    for outcome in report.outcomes key outcome.feature {
+      first_miss = report.outcomes.first_where(it => it.kind == outcome.kind and it.missed > 0)
+      <OutcomeRow outcome={outcome} has_lesson={first_miss == outcome}/>
+    }
   </ul>
 }
 
@@ -49,7 +56,7 @@ fn headline(report: Report) -> Text {
   }
 }
 
-view OutcomeRow(outcome: Outcome) {
+view OutcomeRow(outcome: Outcome, has_lesson: Bool) {
   <li class.missed={outcome.missed > 0}>
     <div>
       <strong>
@@ -60,6 +67,6 @@ view OutcomeRow(outcome: Outcome) {
       " "
       <span>"{outcome.trapped - outcome.missed} of {outcome.trapped} found"</span>
     </div>
-    if outcome.missed > 0 { <p>{lesson(outcome.kind)}</p> }
+    if has_lesson { <p>{lesson(outcome.kind)}</p> }
   </li>
 }

@@ -6,7 +6,8 @@ import ./puzzle { Twist }
 import ./thumbnail { Thumbnail }
 
 pub view Panel() {
-  <aside class="panel">
+  // The key starts the panel afresh for each question and each verdict, scrolled to its top.
+  <aside class="panel" key={(drill.dealt.seed else 0, drill.phase == :opened)}>
     <p class="eyebrow">
       <span>"Part {drill.dealt.answered + 1}"</span>
       if drill.progress.streak >= 2 {
@@ -43,25 +44,9 @@ view Buttons() {
       </button>
     }
   } else if is_marking or drill.is_solved {
-    <MainButton
-      autofocus
-      on.press={
-        drill.deal()
-        focus_on_task()
-      }
-    >
-      "Next part"
-    </MainButton>
+    <MainButton autofocus on.press={go_to_next_part()}>"Next part"</MainButton>
   } else {
-    <MainButton
-      autofocus
-      on.press={
-        drill.try_again()
-        focus_on_task()
-      }
-    >
-      "Try again"
-    </MainButton>
+    <MainButton autofocus on.press={try_again()}>"Try again"</MainButton>
     <button on.click={drill.show_answer()}>"Show me"</button>
   }
 }
@@ -69,13 +54,24 @@ view Buttons() {
 // Each step's main button takes the place of the last one's, so it ignores the second half of a
 // double click, which was meant for that one.
 view MainButton(children: view(), on.press, ...button) {
-  <button class="primary" on.click={if event.click_count <= 1 { on.press() }} ...>
+  <button
+    class="primary"
+    aria-describedby="brief"
+    on.click={if event.click_count <= 1 { on.press() }}
+    ...
+  >
     children()
   </button>
 }
 
-fn focus_on_task() {
-  Window.focus(if drill.puzzle.task == :aim { "swing" } else { "stage" })
+fn try_again() {
+  drill.try_again()
+  Window.focus("swing")
+}
+
+fn go_to_next_part() {
+  drill.deal()
+  Window.focus(if drill.puzzle.task == :aim { "swing" } else { "drawing" })
 }
 
 view ComingBack() {

@@ -58,7 +58,7 @@ pub fn Part.grafted(self, graft: Graft) -> Part? {
 
   edge = @outline.edges[graft.edge]
   heading = Line.of(edge).outward().degrees().round().to_int_clamped()
-  var features = @features, runs = List<(Size, List<Point>)>()
+  var features = copy @features, runs = List<(Size, List<Point>)>()
   for (feature, corners) in graft.profiles() {
     runs.push((features.size, corners.map(step => graft.place(step, edge))))
     features.push(Feature { ..feature, heading })
@@ -79,7 +79,7 @@ fn Part.spliced(
   runs: [(Size, List<Point>)],
   take features: List<Feature>,
 ) -> Part? {
-  var corners = @outline.corners(), owners = @owners, at = edge + 1
+  var corners = @outline.corners(), owners = copy @owners, at = edge + 1
   for (owner, run) in runs {
     for i, corner in run {
       corners.insert(at, corner)

@@ -4,11 +4,11 @@ pub view Primer() {
   <div class="primer">
     <figure>
       <Example x={88}><path class="free" d="M88 58 V14 M82 22 L88 14 L94 22"/></Example>
-      <figcaption><strong>"Free."</strong> " Its steel has a way out."</figcaption>
+      <figcaption><strong>"Free."</strong> " One way is open."</figcaption>
     </figure>
     <figure>
       <Example x={46}><path d="M46 58 V30"/><Stop x={46} y={30}/></Example>
-      <figcaption><strong>"Trapped."</strong> " Both ways are blocked."</figcaption>
+      <figcaption><strong>"Trapped."</strong> " Neither is."</figcaption>
     </figure>
   </div>
 }

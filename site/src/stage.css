@@ -4,6 +4,7 @@
   place-items: center;
   container-type: size;
   overflow: hidden;
+  outline: none;
   background: radial-gradient(circle at center, #17293b 0, #0e1925 70%);
 }
 
@@ -12,7 +13,6 @@ svg {
   width: min(100cqw, 100cqh);
   max-width: none;
   overflow: visible;
-  outline: none;
   touch-action: manipulation;
   user-select: none;
   -webkit-tap-highlight-color: transparent;

@@ -54,13 +54,11 @@ pub view Stage() {
     drill.point_at(none)
   }
 
-  <div class="stage">
+  <div id="drawing" class="stage" tabindex="-1" role="group" aria-label="The part in cross section">
     <svg
       id="stage"
       viewBox="-320 -320 640 640"
-      tabindex="-1"
-      role="group"
-      aria-label="The part in cross section"
+      role="presentation"
       class.on-face={drill.current is not none}
       class.aiming={drill.is_aiming}
       on.pointerdown={grab(event)}
@@ -74,7 +72,7 @@ pub view Stage() {
       if drill.is_solved { <Spread/> }
       <Plastic/>
       if drill.phase != :asking { <Mold/> }
-      <Dial angle={drill.angle}/>
+      <Dial angle={drill.angle} can_turn={drill.is_aiming}/>
       if drill.phase == :asking and @pointer is some(pointer) {
         <Straightedge through={pointer} angle={drill.angle}/>
       }
@@ -93,14 +91,16 @@ pub view Stage() {
 view Plastic() {
   live corners = drill.puzzle.part.outline.corners().map(it => drill.frame.place(Vector.of(it)))
 
+  // While he aims, the hatching carries the lanes on through the plastic, to sight along.
+  live hatch_angle = if drill.puzzle.task == :aim { 0 } else { 52 }
+
   <defs>
-    // The hatching is kept off the pull's line, so that it can't be taken for a guide.
     <pattern
       id="plastic"
       width="9"
       height="9"
       patternUnits="userSpaceOnUse"
-      patternTransform="rotate({drill.angle + 52})"
+      patternTransform="rotate({drill.angle + @hatch_angle})"
     >
       <rect class="resin" width="9" height="9"/>
       <line class="resin-hatch" x1="4" y1="0" x2="4" y2="9"/>
