@@ -24,10 +24,8 @@ const kinds: List<Kind> = [:rib, :rib, :fin, :barbs, :notch]
 const leeway = 3
 const widest_answer = 24
 
-pub fn pull_at(puzzle: Puzzle, swing: Swing) -> Pull { Pull.at(puzzle.tilt + swing) }
-
 pub fn works(puzzle: Puzzle, swing: Swing) -> Bool {
-  leaves_mold(puzzle.part.outline, pull_at(puzzle, swing))
+  leaves_mold(puzzle.part.outline, Pull.at(puzzle.tilt + swing))
 }
 
 pub fn workable_swings(puzzle: Puzzle) -> List<Swing> {

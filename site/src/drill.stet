@@ -1,10 +1,11 @@
 // The state of the drill.
 import storage
-import ./aiming { Swing, pull_at, workable_swings, works }
+import ./aiming { Swing, workable_swings, works }
 import ./frame { Frame }
 import ./levels { Level }
 import ./marking { Outcome, Report, grade }
 import ./progress { Progress }
+import ./pull { Pull }
 import ./survey { survey }
 
 // How long the halves take to catch. The verdict waits for that.
@@ -38,7 +39,8 @@ pub var was_shown = false
 
 pub live puzzle = @dealt.next_puzzle()
 pub live frame = Frame.around(@puzzle)
-pub live pull = pull_at(@puzzle, @swing)
+pub live tilt = @puzzle.tilt + @swing
+pub live pull = Pull.at(@tilt)
 pub live surfaces = survey(@puzzle.part, @pull)
 pub live current_surface = if @current is some(face) { @surfaces.get(face) } else { none }
 
@@ -46,7 +48,7 @@ pub live current_surface = if @current is some(face) { @surfaces.get(face) } els
 pub live lines = @surfaces.map(surface => @frame.place_line(surface.line))
 
 // The opening direction as it's drawn, in degrees clockwise from upright.
-pub live angle = @puzzle.tilt + @puzzle.turn + @swing
+pub live angle = @tilt + @puzzle.turn
 
 pub live is_aiming = @puzzle.task == :aim and @phase == :asking
 pub live is_solved = @puzzle.task == :aim and @phase == :opened and works(@puzzle, @swing)

@@ -13,10 +13,15 @@ pub fn polygon(tab: BrowserTab, selector: Str) -> List<Vector> {
   })
 }
 
-// The opening direction, from the transform of the lanes, which is "rotate(DEGREES)".
-pub fn drawn_angle(tab: BrowserTab) -> F64 {
-  number(tab.attribute(css(".lanes"), "transform")?.strip_prefix("rotate(")?.strip_suffix(")"))
+// The angle in an element's transform, which has it as "rotate(DEGREES)".
+pub fn rotation(tab: BrowserTab, selector: Str) -> F64 {
+  transform = tab.attribute(css(selector), "transform") else panic("{selector} has no transform")
+  (_, rest) = transform.cut_text("rotate(")
+  number(rest?.cut(')').0)
 }
+
+// The opening direction, as the lanes show it.
+pub fn drawn_angle(tab: BrowserTab) -> F64 { rotation(tab, ".lanes") }
 
 // Where a point of the first part is drawn. That part is 320 wide, runs from -80 down to 130, and
 // is scaled so that its bottom corners are 246 from the middle.

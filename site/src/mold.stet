@@ -5,7 +5,7 @@ import ./frame { svg_points }
 import ./steel { Half, halves }
 
 pub view Mold() {
-  live both = halves(drill.puzzle.part.outline, drill.pull, drill.surfaces, drill.frame)
+  live both = halves(drill.puzzle.part.outline, drill.tilt, drill.surfaces, drill.frame)
 
   <defs>
     <Hatching id="steel-forward" angle={-45}/>

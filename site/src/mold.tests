@@ -1,5 +1,7 @@
 import test_tabs { css, open_tab, wait }
-import ./helpers { hook_traps, on_first_part, polygon, tap_first_part }
+import ./helpers {
+  drawn_angle, faces_with, hook_traps, on_first_part, open_mold, polygon, rotation, tap_first_part,
+}
 
 with test_tabs
 
@@ -23,4 +25,26 @@ test "the verdict waits for the halves to catch, and taps in the meantime change
   expect tab.is_disabled("Open the mold") and tab.count(css(".face.missed")) == 0
   wait(2s)
   expect tab.count(css(".face.missed")) == 6 and tab.count(css(".face.marked")) == 0
+}
+
+test "on a slanted part, the arrows, the steel and the traced paths all follow the pull" {
+  tab = open_tab("/")
+  tab.click("On the slant, 0 of 3 stars")
+  open_mold(tab)
+  angle = drawn_angle(tab)
+  expect angle.floor_mod(90.0) != 0.0
+  expect rotation(tab, ".dial + .arrow") == angle
+    and rotation(tab, ".arrow + .arrow") == angle + 180.0
+  expect rotation(tab, ".mold") == angle
+
+  // Each corner of a pocket is the end of a trapped face.
+  way = if tab.count(css(".forward.caught")) == 1 { "forward" } else { "backward" }
+  ends = faces_with(tab, "missed").flat_map(line => [line.from, line.to])
+  for corner in polygon(tab, ".{way} .pocket:nth-of-type(1) .heat") {
+    expect ends.any(end => (end - corner.turned(angle.to_int_clamped())).length() < 0.1)
+  }
+
+  tab.focus(css("#face-0"))
+  expect rotation(tab, ".path.forward") == angle
+    and rotation(tab, ".path.backward") == angle + 180.0
 }

@@ -3,7 +3,7 @@ import ./frame { Frame, extent }
 import ./outline { Outline }
 import ./pull { Pull, Way }
 import ./survey { Surface }
-import ./vector { Line, Vector }
+import ./vector { Vector }
 
 // The least steel that there is round the part.
 const wall = 34.0
@@ -11,33 +11,26 @@ const wall = 34.0
 // `block` is the steel that can leave. Each pocket is steel that the part has locked in.
 pub data Half { key way: Way, block: List<Vector>, pockets: List<List<Vector>> }
 
-pub fn halves(outline: Outline, pull: Pull, surfaces: [Surface], frame: Frame) -> List<Half> {
-  upright = Frame {
-    ..frame,
-    turn: -Vector { x: F64(pull.x), y: F64(pull.y) }.degrees().round().to_int_clamped(),
-  }
-
+// The mold opens `tilt` degrees from the upright of the part's grid.
+pub fn halves(outline: Outline, tilt: Int, surfaces: [Surface], frame: Frame) -> List<Half> {
+  upright = Frame { ..frame, turn: -tilt }
   corners = outline.corners().map(corner => upright.place(Vector.of(corner)))
-  (left, right) = parting_corners(outline, pull)
+  placed = surfaces.map(surface => Surface { ..surface, line: upright.place_line(surface.line) })
+  (left, right) = parting_corners(outline, Pull.at(tilt))
 
   // The outline runs clockwise, so the forward half has the edges from the left round to the right.
-  [(Way.forward, left, right), (Way.backward, right, left)].map(((way, first, last)) => {
-    var own = List<(Line, Bool)>()
-    for step in 0..(last - first).floor_mod(corners.size) {
-      for surface in surfaces {
-        if surface.face.edge != (first + step) % corners.size { continue }
-        own.push((upright.place_line(surface.line), surface.is_trapped()))
-      }
-    }
+  [half(:forward, left, right, placed, corners), half(:backward, right, left, placed, corners)]
+}
 
-    cavity =
-      own.filter(((_, is_trapped)) => not is_trapped).flat_map(((line, _)) => [line.from, line.to])
-    Half {
-      way,
-      block: cavity + outside(way, corners[last], corners[first], corners),
-      pockets: pockets_along(own),
-    }
-  })
+// The half that touches the outline from corner `first` round to corner `last`.
+fn half(way: Way, first: Size, last: Size, surfaces: [Surface], corners: [Vector]) -> Half {
+  count = corners.size
+  own = surfaces
+    .filter(it => (it.face.edge - first).floor_mod(count) < (last - first).floor_mod(count))
+    .sorted_by(it => (it.face.edge - first).floor_mod(count))
+  cavity = own.filter(it => not it.is_trapped()).flat_map(it => [it.line.from, it.line.to])
+  block = cavity + outside(way, corners[last], corners[first], corners)
+  Half { way, block, pockets: pockets_along(own) }
 }
 
 // The halves meet at the part's leftmost and rightmost corners, and at the lower one if there's a
@@ -66,12 +59,12 @@ fn outside(way: Way, from: Vector, to: Vector, corners: [Vector]) -> List<Vector
 }
 
 // A run of trapped faces begins and ends on one line along the pull, which closes it as a pocket.
-fn pockets_along(faces: [(Line, Bool)]) -> List<List<Vector>> {
-  var pockets = List<List<Vector>>(), is_in_pocket = false
-  for (line, is_trapped) in faces {
-    if is_trapped and not is_in_pocket { pockets.push([line.from]) }
-    if is_trapped { pockets[pockets.size - 1].push(line.to) }
-    is_in_pocket = is_trapped
+fn pockets_along(surfaces: [Surface]) -> List<List<Vector>> {
+  var pockets = List<List<Vector>>()
+  for i, surface in surfaces {
+    if not surface.is_trapped() { continue }
+    if i == 0 or not surfaces[i - 1].is_trapped() { pockets.push([surface.line.from]) }
+    pockets[pockets.size - 1].push(surface.line.to)
   }
 
   pockets

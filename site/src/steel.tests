@@ -4,7 +4,11 @@ import ./survey { survey }
 
 fn first_halves(degrees: Int) -> List<Half> {
   (part, pull) = (first_puzzle().part, Pull.at(degrees))
-  halves(part.outline, pull, survey(part, pull), Frame { center: Vector {}, scale: 1.0, turn: 0 })
+  halves(part.outline, degrees, survey(part, pull), Frame {
+    center: Vector {},
+    scale: 1.0,
+    turn: 0,
+  })
 }
 
 test "the top half is locked under the hook and in the side groove, and the bottom one is free" {
@@ -20,8 +24,8 @@ test "under any pull, the steel and the part fill the mold exactly" (degrees: u8
   mold = (right - left + 2.0 * wall) * (bottom - top + 2.0 * wall)
 
   var filled = area(corners)
-  for half in first_halves(degrees) {
-    for shape in [half.block] + half.pockets { filled += area(shape) }
+  for steel in first_halves(degrees) {
+    for shape in [steel.block] + steel.pockets { filled += area(shape) }
   }
 
   expect filled.is_near(mold, 1.0)
