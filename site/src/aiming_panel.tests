@@ -1,15 +1,19 @@
 import test_tabs { BrowserTab, css, open_tab, wait }
-import ./helpers { drawn_angle, open_mold, polygon }
-import ./model { frees_part }
+import ./helpers { drawn_angle, drawn_line, open_mold, polygon }
+import ./model { frees_part, holds_steel }
 
 with test_tabs
 
-// Opens a round, and finds its answers from the drawing, with the model.
+// Finds the directions that work from the drawing, with the model.
+fn answers_on(tab: BrowserTab) -> List<Int> {
+  corners = polygon(tab, ".plastic")
+  List.filled_by(181, n => n - 90).filter(swing => frees_part(corners, F64(swing)))
+}
+
 fn start() -> (BrowserTab, List<Int>) {
   tab = open_tab("/")
   tab.click("Better direction, 0 of 3 stars")
-  corners = polygon(tab, ".plastic")
-  (tab, List.filled_by(181, n => n - 90).filter(swing => frees_part(corners, F64(swing))))
+  (tab, answers_on(tab))
 }
 
 fn offer(tab: BrowserTab, swing: Int) {
@@ -23,6 +27,8 @@ test "a round starts by showing where the given direction catches, which can't b
   tab.click("Turn 1° left")
   expect tab.is_visible("1° left") and drawn_angle(tab) == -1.0
   expect tab.count(css(".catches line")) == 0 and tab.is_enabled("Open the mold")
+  for _ in 0..3 { tab.click("Turn 1° right") }
+  expect tab.is_visible("2° right") and drawn_angle(tab) == 2.0
 }
 
 test "a direction that works is accepted, and the page names all that do" {
@@ -43,6 +49,10 @@ test "a near miss catches, and a second try is accepted but earns no star" {
   expect tab.texts(css(".panel h2")) == ["It still catches"] and tab.count(css(".spread")) == 0
   expect tab.has_text(css(".brief p"), "against {tab.count(css(".catches line"))} faces")
   expect tab.count(css(".caught")) > 0
+  for n in 1..=tab.count(css(".catches line")) {
+    line = drawn_line(tab, ".catches line:nth-of-type({n})")
+    expect holds_steel(polygon(tab, ".plastic"), line, 0.47, drawn_angle(tab))
+  }
 
   tab.click("Try again")
   expect tab.is_focused("Opening direction")
@@ -59,6 +69,11 @@ test "he can be shown an answer, which earns no star" {
   wait(2s)
   expect tab.texts(css(".panel h2")) == ["This way, it leaves the mold"]
   expect answers.any(swing => F64(swing) == drawn_angle(tab)) and tab.count(css(".earned")) == 0
+
+  // The next part is his own work again.
+  tab.click("Next part")
+  offer(tab, answers_on(tab)[1])
+  expect tab.texts(css(".panel h2")) == ["It leaves the mold"] and tab.count(css(".earned")) == 1
 }
 
 test "dragging either arrow turns the mold, until it's let go or the mold opens" {

@@ -35,21 +35,15 @@ pub fn tap(tab: BrowserTab, at: Vector) {
   tab.pointer_up()
 }
 
+pub fn drawn_line(tab: BrowserTab, selector: Str) -> Line {
+  ends = ["x1", "y1", "x2", "y2"].map(name => number(tab.attribute(css(selector), name)))
+  Line { from: Vector { x: ends[0], y: ends[1] }, to: Vector { x: ends[2], y: ends[3] } }
+}
+
 // The lines of the faces that have this class, in order round the outline.
 pub fn faces_with(tab: BrowserTab, class: Str) -> List<Line> {
-  var lines = List<Line>()
-  for index in 0..tab.count(css(".face")) {
-    if tab.count(css("#face-{index}.{class}")) == 0 { continue }
-    [x1, y1, x2, y2] = ["x1", "y1", "x2", "y2"].map(
-      name => number(tab.attribute(css("#face-{index}"), name))
-    ) else {
-      panic("there are four names")
-    }
-
-    lines.push(Line { from: Vector { x: x1, y: y1 }, to: Vector { x: x2, y: y2 } })
-  }
-
-  lines
+  selectors = List.filled_by(tab.count(css(".face")), index => "#face-{index}.{class}")
+  selectors.filter(it => tab.count(css(it)) == 1).map(it => drawn_line(tab, it))
 }
 
 // Whether a line's middle is at this point of the first part.

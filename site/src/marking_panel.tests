@@ -1,5 +1,8 @@
-import test_tabs { css, open_tab }
+import json
+import test_tabs { css, open_blank_tab, open_tab }
+import ./faces { leaves_mold }
 import ./helpers { faces_with, groove_traps, hook_traps, is_at, open_mold, tap_first_part }
+import ./progress { Progress }
 
 with test_tabs
 
@@ -31,6 +34,7 @@ test "marking too much isn't perfect" {
   tap_first_part(tab, hook_traps + groove_traps + [(0.0, 65.0)])
   open_mold(tab)
   expect tab.texts(css(".panel h2")) == ["You marked 1 free face"]
+    and tab.count(css(".earned")) == 0
 }
 
 test "nothing gives the traps away before the mold opens, and marks can't be changed after" {
@@ -39,4 +43,18 @@ test "nothing gives the traps away before the mold opens, and marks can't be cha
   open_mold(tab)
   tap_first_part(tab, hook_traps)
   expect tab.count(css(".face.marked")) == 0 and tab.count(css(".face.missed")) == 6
+}
+
+test "when a part has no trap, marking nothing is right, and both halves glide away" {
+  free = List.filled_by(40, seed => Progress { seed, level: :hidden }).first_where(progress => {
+    puzzle = progress.next_puzzle()
+    leaves_mold(puzzle.part.outline, puzzle.pull())
+  })
+
+  tab = open_blank_tab()
+  tab.store(:local, "progress", json.encode(free else panic("all forty parts have traps")))
+  tab.visit("/")
+  open_mold(tab)
+  expect tab.texts(css(".panel h2")) == ["Right: it leaves the mold"]
+  expect tab.count(css(".half")) == 2 and tab.count(css(".caught")) == 0
 }

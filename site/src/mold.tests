@@ -27,11 +27,14 @@ test "the verdict waits for the halves to catch, and taps in the meantime change
   expect tab.count(css(".face.missed")) == 6 and tab.count(css(".face.marked")) == 0
 }
 
-test "on a slanted part, the arrows, the steel and the traced paths all follow the pull" {
+test "on a slanted part, the guides, the steel and the traced paths all follow the pull" {
   tab = open_tab("/")
   tab.click("On the slant, 0 of 3 stars")
-  open_mold(tab)
   angle = drawn_angle(tab)
+  tab.point_at(css("#stage"), 10.0, 10.0)
+  expect rotation(tab, ".straightedge") == angle
+
+  open_mold(tab)
   expect angle.floor_mod(90.0) != 0.0
   expect rotation(tab, ".dial + .arrow") == angle
     and rotation(tab, ".arrow + .arrow") == angle + 180.0

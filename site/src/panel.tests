@@ -19,8 +19,9 @@ test "a missed hook comes back turned, shrunk and tucked away, and then leaves t
   tab = open_tab("/")
   tap_first_part(tab, groove_traps)
   open_mold(tab)
-  for twist in Twist.all {
+  for passed, twist in Twist.all {
     expect coming_back(tab) == ["Snap hook", twist.name]
+    expect tab.count(css(".coming-back .done")) == passed
     tab.click("Next part")
     answer_rightly(tab)
     expect tab.texts(css(".outcomes strong")).has("Snap hook, {twist.title}")
@@ -109,4 +110,11 @@ test "the drill goes on when nothing can be saved, or what's saved can't be read
   open_mold(tab)
   tab.click("Next part")
   expect tab.is_visible("Part 2")
+}
+
+test "pressing the level that he's already on keeps the part and his marks" {
+  tab = open_tab("/")
+  tab.press_in(css("#face-4"), "space")
+  tab.click("Straight pull, 0 of 3 stars")
+  expect tab.is_visible("1 face marked")
 }
