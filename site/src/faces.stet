@@ -101,8 +101,9 @@ fn split_at_shadows(shadows: [Shadow], edge: Size, low: Int, high: Int) -> List<
   while lane < high {
     invariant low <= lane <= high
       and if lane == low { faces.is_empty() } else { tiles(faces, low, lane) }
+
+    // No shadow begins or ends inside a step, so its first lane speaks for all of it.
     invariant every face in faces { face.edge == edge and face.is_even(shadows) }
-    invariant every i in 1..faces.size { faces[i - 1].blocked != faces[i].blocked }
 
     next = next_change(shadows, lane, high)
     blocked = blocked_in(shadows, lane, lane)

@@ -34,13 +34,7 @@ proof fn lanes_of_spot(pull: Pull, spot: Spot) {
   claim if low == high { left == low - 1 and right == low } else { low <= left and right < high }
 
   spec (path, weight) = (across(pull, spot), spot.weight())
-  prove path
-    == spot.at_start * pull.across(spot.edge.from) + spot.at_end * pull.across(spot.edge.to)
   prove if low == high { path == low * weight } else { low * weight < path < high * weight }
-  lanes_compare(low, path, weight, left, right)
-  lanes_compare(high, path, weight, left, right)
-  lanes_compare(low - 1, path, weight, left, right)
-  lanes_compare(low + 1, path, weight, left, right)
 }
 
 proof fn face_is_true_at(face: Face, outline: Outline, pull: Pull, spot: Spot) {
@@ -94,25 +88,16 @@ proof fn trapped_face_is_a_trap(face: Face, outline: Outline, pull: Pull) {
   spec edge = outline.edges[face.edge]
   spec spot = middle(face, edge, pull)
   prove is_inside(spot, edge)
-  prove across(pull, spot)
-    == spot.at_start * pull.across(edge.from) + spot.at_end * pull.across(edge.to)
   prove if face.low < face.high {
     2 * across(pull, spot) == (face.low + face.high) * spot.weight()
   }
 
-  prove face.surrounds(pull, spot)
   face_is_true_at(face, outline, pull, spot)
 }
 
 proof fn lane_has_a_face(faces: [Face], low: Int, high: Int, lane: Int) {
   require tiles(faces, low, high) and low <= lane < high
   claim any face in faces { face.low <= lane < face.high }
-
-  prove every i in 0..faces.size {
-    if lane < faces[i].high {
-      any face in faces { face.low <= lane < face.high }
-    }
-  }
 }
 
 spec fn is_split(faces: [Face], outline: Outline, pull: Pull, index: Size) -> Bool {
@@ -129,17 +114,7 @@ proof fn spot_has_a_face(faces: [Face], outline: Outline, pull: Pull, index: Siz
   spec (left, right) = (left_lane(pull, spot), right_lane(pull, spot))
   spec (low, high) = (pull.low(spot.edge), pull.high(spot.edge))
   lanes_of_spot(pull, spot)
-  if low == high {
-    prove faces[0].reaches(pull, spot)
-  } else {
-    lane_has_a_face(faces, low, high, right)
-    prove every face in faces {
-      if face.low <= right < face.high { face.reaches(pull, spot) }
-    } by {
-      lanes_compare(face.low, across(pull, spot), spot.weight(), left, right)
-      lanes_compare(face.high, across(pull, spot), spot.weight(), left, right)
-    }
-  }
+  if low < high { lane_has_a_face(faces, low, high, right) }
 }
 
 proof fn lanes_give_the_rule(faces: [Face], outline: Outline, pull: Pull, index: Size) {

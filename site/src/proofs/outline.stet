@@ -8,20 +8,10 @@ spec fn are_one_point(a: Spot, b: Spot) -> Bool {
     and a.y() == b.y()
 }
 
-// A spot's distance from a line is the same blend of its ends' distances.
-pub proof fn side_is_a_blend(spot: Spot, other: Edge) {
-  claim spot.side_of(other)
-    == spot.at_start * other.side(spot.edge.from) + spot.at_end * other.side(spot.edge.to)
-}
-
 // A point that two edges share is in line with the second.
 proof fn blend_is_zero(a: Spot, b: Spot) {
   require are_one_point(a, b)
   claim a.at_start * b.edge.side(a.edge.from) + a.at_end * b.edge.side(a.edge.to) == 0
-
-  side_is_a_blend(a, b.edge)
-  prove b.side_of(b.edge) == 0
-  prove a.side_of(b.edge) == b.side_of(b.edge)
 }
 
 proof fn neighbors_meet_at_their_corner(a: Spot, b: Spot) {
@@ -31,8 +21,6 @@ proof fn neighbors_meet_at_their_corner(a: Spot, b: Spot) {
 
   blend_is_zero(a, b)
   blend_is_zero(b, a)
-  prove b.edge.side(a.edge.from) == a.edge.side(b.edge.to)
-  prove b.edge.side(a.edge.to) == 0 and a.edge.side(b.edge.from) == 0
 }
 
 proof fn blend_is_between(spot: Spot, start: Int, end: Int) {

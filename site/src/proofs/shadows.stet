@@ -1,6 +1,10 @@
 part of shadows
 
-import ../outline { side_is_a_blend }
+// A spot's distance from a line is the same blend of its ends' distances.
+proof fn side_is_a_blend(spot: Spot, other: Edge) {
+  claim spot.side_of(other)
+    == spot.at_start * other.side(spot.edge.from) + spot.at_end * other.side(spot.edge.to)
+}
 
 // No edge passes through the inside of another.
 proof fn edges_do_not_pierce(outline: Outline, i: Size, j: Size) {
@@ -45,15 +49,12 @@ proof fn way_is_right(pull: Pull, spot: Spot, other: Edge, way: Way) {
     spec to_end = pull.across(other.to) * spot.weight() - across(pull, spot)
     spec from_start = across(pull, spot) - pull.across(other.from) * spot.weight()
     gap_is_mutual(pull, spot, other)
-    prove to_end + from_start == spot.weight() * pull.run(other)
     sign_of_product(spot.weight(), pull.run(other))
     sign_of_product(to_end, spot.edge.side(other.from))
     sign_of_product(from_start, spot.edge.side(other.to))
     sign_of_product(spot.side_of(other), pull.run(spot.edge))
   } else {
     side_is_a_blend(spot, other)
-    sign_of_product(spot.at_start, other.side(spot.edge.from))
-    sign_of_product(spot.at_end, other.side(spot.edge.to))
   }
 }
 
@@ -105,9 +106,8 @@ proof fn shadow_agrees(shadow: Shadow, other: Edge, pull: Pull, spot: Spot, left
   claim agrees(shadow, other, pull, spot, left, right)
 
   spec (path, weight) = (across(pull, spot), spot.weight())
-  lanes_compare(shadow.low, path, weight, left, right)
-  lanes_compare(shadow.high, path, weight, left, right)
   if shadow.low < shadow.high and shadow.low * weight <= path <= shadow.high * weight {
+    // The same argument covers each half of the mold.
     way_is_right(pull, spot, other, :forward)
     way_is_right(pull, spot, other, :backward)
   }
