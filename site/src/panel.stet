@@ -37,31 +37,24 @@ view Buttons() {
 
   if drill.phase != :opened {
     is_ready = drill.phase == :asking and (is_marking or drill.swing != 0)
-    <MainButton disabled={not is_ready} on.press={drill.open_mold()}>"Open the mold"</MainButton>
+    <MainButton disabled={not is_ready} on.click={drill.open_mold()}>"Open the mold"</MainButton>
     if is_marking {
       <button disabled={drill.marks.is_empty() or not is_ready} on.click={drill.clear_marks()}>
         "Clear"
       </button>
     }
   } else if is_marking or drill.is_solved {
-    <MainButton autofocus on.press={go_to_next_part()}>"Next part"</MainButton>
+    <MainButton autofocus on.click={go_to_next_part()}>"Next part"</MainButton>
   } else {
-    <MainButton autofocus on.press={try_again()}>"Try again"</MainButton>
+    <MainButton autofocus on.click={try_again()}>"Try again"</MainButton>
     <button on.click={drill.show_answer()}>"Show me"</button>
   }
 }
 
-// Each step's main button takes the place of the last one's, so it ignores the second half of a
-// double click, which was meant for that one.
-view MainButton(children: view(), on.press, ...button) {
-  <button
-    class="primary"
-    aria-describedby="brief"
-    on.click={if event.click_count <= 1 { on.press() }}
-    ...
-  >
-    children()
-  </button>
+// It's described by the question or the verdict, so a screen reader says that when it gets the
+// focus.
+view MainButton(children: view(), ...button) {
+  <button class="primary" aria-describedby="brief" ...>children()</button>
 }
 
 fn try_again() {
