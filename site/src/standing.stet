@@ -21,6 +21,9 @@ pub Standing is Json
 pub fn Standing.after(self, outcomes: [Outcome], round: Int) -> Standing {
   spec was_missed = any it in outcomes { it.kind == @kind and it.missed > 0 }
   spec was_found_tucked = any it in outcomes { it.kind == @kind and it.twist == Twist.tucked }
+  spec has_passed = not was_missed
+    and @due is not none
+    and any it in outcomes { it.kind == @kind and it.twist == @due }
   claim result.kind == @kind
 
   // A miss always comes back, and never moves him on.
@@ -31,6 +34,27 @@ pub fn Standing.after(self, outcomes: [Outcome], round: Int) -> Standing {
 
   // He's only let off once he has found it in its last disguise.
   claim if @due is not none and result.due is none { @due == Twist.tucked and was_found_tucked }
+
+  // Finding it with the twist that was due moves it on by one twist, and nothing else moves it.
+  claim if has_passed {
+    (@due, result.due) is (some(:turned), some(:shrunk))
+      | (some(:shrunk), some(:tucked))
+      | (some(:tucked), none)
+  }
+
+  claim if not has_passed and not was_missed { result.due == @due }
+
+  // It keeps its place in the queue until it's missed or moves on, and then goes to the back.
+  claim result.since == if was_missed or has_passed { round } else { @since }
+
+  // It's turned from the way that it faced when he last missed it.
+  claim if was_missed {
+    any it in outcomes {
+      it.kind == @kind and it.missed > 0 and it.heading == result.heading
+    }
+  } else {
+    result.heading == @heading
+  }
 
   own = outcomes.filter(it => it.kind == @kind)
   var next = Standing {

@@ -24,3 +24,18 @@ test "finding the hook that came back doesn't count if he misses another on the 
   hook = Standing { kind: :hook, due: :shrunk }.after(outcomes, 7)
   expect hook.due == Twist.shrunk and hook.since == 7 and hook.met == 2 and hook.missed == 1
 }
+
+test "a hook that's found with some other twist, or a rib with this one, doesn't move it on" {
+  for due in Twist.all {
+    hook = Standing { kind: :hook, due, since: 2 }
+    expect hook.after([outcome(:rib, 0, twist: due)], 7) == hook
+    for twist in Twist.all.filter(it => it != due) {
+      expect hook.after([outcome(:hook, 0, twist: twist)], 7) == Standing { ..hook, met: 1 }
+    }
+  }
+}
+
+test "a hook moves on by one twist, even if the same part has it with the next one too" {
+  outcomes = [outcome(:hook, 0, twist: :turned), outcome(:hook, 0, twist: :shrunk)]
+  expect Standing { kind: :hook, due: :turned }.after(outcomes, 7).due == Twist.shrunk
+}
