@@ -40,15 +40,76 @@ pub fn grade(puzzle: Puzzle, surfaces: [Surface], marks: Set<Size>) -> Report {
       and (result.verdicts[i] is :found | :false_alarm) == marks.has(i)
   }
 
+  // A trapped face that he left unmarked counts against the kind of feature that it's put down to.
+  claim every i, surface in surfaces {
+    every index, feature in puzzle.part.features {
+      if surface.is_trapped() and not marks.has(i) and surface.blame == index {
+        any it in result.outcomes { it.kind == feature.kind and it.missed > 0 }
+      }
+    }
+  }
+
+  // Nothing else does, so marking a free face brings no feature back.
+  claim every it in result.outcomes {
+    if it.missed > 0 {
+      any i, surface in surfaces {
+        surface.is_trapped() and not marks.has(i) and surface.blame == it.feature
+      }
+    }
+  }
+
+  claim every it in result.outcomes { it.describes(puzzle) }
+
   verdicts = List.filled_by(surfaces.size, i => verdict_on(surfaces[i].is_trapped(), marks.has(i)))
   Report { outcomes: outcomes_of(puzzle, surfaces, verdicts), verdicts }
 }
 
+// The outcome has its own feature's kind and heading, and a twist only if that feature came back.
+pub spec fn Outcome.describes(self, puzzle: Puzzle) -> Bool {
+  @feature < puzzle.part.features.size
+    and @kind == puzzle.part.features[@feature].kind
+    and @heading == (puzzle.part.features[@feature].heading + puzzle.turn).floor_mod(360)
+    and match @twist {
+      some(twist) => any it in puzzle.returns { it.feature == @feature and it.twist == twist }
+      none => every it in puzzle.returns { it.feature != @feature }
+    }
+}
+
+spec fn faces_blamed_on(feature: Int, surfaces: [Surface]) -> Int {
+  surfaces.count(surface => surface.blame == feature)
+}
+
+spec fn misses_blamed_on(feature: Int, surfaces: [Surface], verdicts: [Verdict]) -> Int {
+  range_list(0, min(surfaces.size, verdicts.size))
+    .count(i => surfaces[i].blame == feature and verdicts[i] == :missed)
+}
+
 fn outcomes_of(puzzle: Puzzle, surfaces: [Surface], verdicts: [Verdict]) -> List<Outcome> {
+  require verdicts.size == surfaces.size
+
+  // Each feature that's to blame for a face is listed once, and no other is.
+  claim every index in 0..puzzle.part.features.size {
+    (any it in result { it.feature == index }) == any surface in surfaces { surface.blame == index }
+  }
+
+  claim every i in 1..result.size { result[i - 1].feature < result[i].feature }
+  claim every it in result {
+    it.describes(puzzle)
+      and it.trapped == faces_blamed_on(it.feature, surfaces)
+      and it.missed == misses_blamed_on(it.feature, surfaces, verdicts)
+  }
+
   var outcomes = List<Outcome>()
   for index, feature in puzzle.part.features {
+    invariant every it in outcomes { it.feature < index and it.trapped > 0 }
+    invariant every done in 0..index {
+      faces_blamed_on(done, surfaces) == 0 or any it in outcomes { it.feature == done }
+    }
+
     var trapped: Size = 0, missed: Size = 0
     for i, surface in surfaces {
+      invariant trapped == faces_blamed_on(index, surfaces[..i])
+
       if surface.blame != index { continue }
       trapped += 1
       if verdicts[i] == :missed { missed += 1 }

@@ -1,4 +1,4 @@
-import ./puzzle { first_puzzle }
+import ./puzzle { Return, first_puzzle }
 import ./survey { survey }
 
 // The first part's hook traps faces 4 to 6, and its side groove faces 13 to 15.
@@ -18,4 +18,11 @@ test "a miss counts against its feature, and features that trap nothing are left
   expect [Verdict.found, :missed, :false_alarm].map(it => report.count(it)) == [5, 1, 2]
   expect report.outcomes.map(it => (it.kind, it.heading, it.trapped, it.missed))
     == [(:groove, 90, 3, 0), (:hook, 0, 3, 1)]
+}
+
+test "an outcome has the way that its feature faces on the screen, and its own twist" {
+  puzzle = Puzzle { ..first_puzzle(), turn: 300, returns: [Return { feature: 3, twist: :shrunk }] }
+  report = grade(puzzle, survey(puzzle.part, puzzle.pull()), Set<Size>())
+  expect report.outcomes.map(it => (it.kind, it.heading, it.twist))
+    == [(:groove, 30, none), (:hook, 300, some(:shrunk))]
 }
