@@ -14,7 +14,7 @@ const time_to_catch = 1.2s
 pub type Phase = asking | opening | opened
 
 // If he goes on in another tab, this one follows, so that no part is counted twice.
-live saved = storage.slot("progress", Progress {}, on.outside_change: deal())
+live saved = storage.slot("progress", Progress(), on.outside_change: deal())
 
 // His progress as it was when this part was dealt.
 pub var dealt = @saved.value
@@ -116,7 +116,7 @@ pub fn choose_level(level: Level) {
 }
 
 pub fn start_over() {
-  @saved.set(Progress {})
+  @saved.set(Progress())
   deal()
 }
 

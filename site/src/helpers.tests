@@ -1,7 +1,16 @@
 // Reads the drawing back from the page.
 import test_tabs { BrowserTab, css, wait }
+import ./levels { Level }
 import ./model { holds_steel }
+import ./progress { Progress }
 import ./vector { Line, Vector }
+
+// The progress of a beginner who has just been dealt a part at this level.
+pub fn dealt(level: Level, seed: Int) -> Progress {
+  var progress = Progress()
+  progress.choose_level(level, seed)
+  progress
+}
 
 pub fn number(text: Str?) -> F64 { text?.to_float() else panic("expected a number") }
 

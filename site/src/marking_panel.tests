@@ -1,8 +1,7 @@
 import json
 import test_tabs { css, open_blank_tab, open_tab }
 import ./faces { leaves_mold }
-import ./helpers { faces_with, groove_traps, hook_traps, is_at, open_mold, tap_first_part }
-import ./progress { Progress }
+import ./helpers { dealt, faces_with, groove_traps, hook_traps, is_at, open_mold, tap_first_part }
 
 with test_tabs
 
@@ -46,7 +45,7 @@ test "nothing gives the traps away before the mold opens, and marks can't be cha
 }
 
 test "when a part has no trap, marking nothing is right, and both halves glide away" {
-  free = List.filled_by(40, seed => Progress { seed, level: :hidden }).first_where(progress => {
+  free = List.filled_by(40, seed => dealt(:hidden, seed)).first_where(progress => {
     puzzle = progress.next_puzzle()
     leaves_mold(puzzle.part.outline, puzzle.pull())
   })

@@ -1,7 +1,5 @@
-import json
 import test_tabs { BrowserTab, css, open_blank_tab, open_tab, wait }
 import ./helpers { groove_traps, mark_every_trap, open_mold, polygon, tap_first_part }
-import ./progress { Progress }
 
 with test_tabs
 
@@ -28,6 +26,16 @@ test "a missed hook comes back turned, shrunk and tucked away, and then leaves t
   }
 
   expect coming_back(tab).is_empty()
+}
+
+test "a missed hook follows him to another level" {
+  tab = open_tab("/")
+  tap_first_part(tab, groove_traps)
+  open_mold(tab)
+  tab.click("On the slant, 0 of 3 stars")
+  expect coming_back(tab) == ["Snap hook", "turned"]
+  answer_rightly(tab)
+  expect tab.texts(css(".outcomes strong")).has("Snap hook, turned")
 }
 
 test "three right answers earn three stars and the next level" {
@@ -96,7 +104,7 @@ test "two tabs that answer the same part count it once" {
   expect second.is_visible("Part 2") and first.is_visible("Next part")
 
   // A tab that slept through a save still can't count its old part.
-  second.store(:local, "progress", json.encode(Progress { seed: 5, answered: 7 }), is_heard: false)
+  second.store(:local, "progress", `{"seed":5,"answered":7}`, is_heard: false)
   open_mold(second)
   second.reload()
   expect second.is_visible("Part 8")

@@ -13,19 +13,23 @@ import ./standing { Standing }
 pub const stars_to_pass = 3
 
 // `seed` decides the next part, so a reload shows the same one. It's none until he has begun.
-pub data Progress {
-  seed: Int? = none,
-  level: Level = :straight,
-  answered: Int = 0,
-  stars: Map<Level, Int> = Map(),
-  right: Int = 0,
-  streak: Int = 0,
-  best_streak: Int = 0,
-  standings: List<Standing> = [],
-  has_just_aimed: Bool = false,
+pub type Progress {
+  pub readonly seed: Int? = none,
+  pub readonly level: Level = :straight,
+  pub readonly answered: Int = 0,
+  pub readonly stars: Map<Level, Int> = Map(),
+  pub readonly right: Int = 0,
+  pub readonly streak: Int = 0,
+  pub readonly best_streak: Int = 0,
+  pub readonly standings: List<Standing> = [],
+  pub readonly has_just_aimed: Bool = false,
 }
+  // Only an answer changes what's due, whatever methods are added later.
+  claim every method except [record] { @standings == old @standings }
 
 pub Progress is Json
+
+pub fn Progress.new() -> Progress { Progress {} }
 
 pub fn Progress.stars_at(self, level: Level) -> Int { @stars.get(level) else 0 }
 
@@ -35,6 +39,10 @@ pub fn Progress.standing(self, kind: Kind) -> Standing {
 
 // The features that have to come back, with the one that has waited longest first.
 pub fn Progress.due(self) -> List<Standing> {
+  claim every kind: Kind { @standing(kind).due is none or result.has(@standing(kind)) }
+  claim every it in result { it.due is not none and it == @standing(it.kind) }
+  claim every i in 1..result.size { result[i - 1].since <= result[i].since }
+
   Kind.all.map(kind => @standing(kind)).filter(it => it.due is not none).sorted_by(it => it.since)
 }
 
@@ -59,6 +67,25 @@ pub fn Progress.record(edit self, is_right: Bool, outcomes: [Outcome], next_seed
     outcome.missed == 0 or @standing(outcome.kind).due is not none
   }
 
+  // Every kind moves just as `Standing.after` says, so the claims there hold of what's saved.
+  claim every kind: Kind {
+    @standing(kind) == (old @standing(kind)).after(outcomes, @answered)
+  }
+
+  // A right answer earns a star at its own level, and only the last star there moves him up.
+  spec level = old @level
+  spec had = old @stars_at(@level)
+  spec earns = is_right and had < stars_to_pass
+  claim every each: Level {
+    @stars_at(each) == if earns and each == level { had + 1 } else { old @stars_at(each) }
+  }
+
+  claim if earns and had + 1 == stars_to_pass and level != :master {
+    Int(@level) == Int(level) + 1
+  } else {
+    @level == level
+  }
+
   @has_just_aimed = @next_task() == :aim
   @answered += 1
   @seed = next_seed
@@ -80,5 +107,7 @@ fn Progress.earn_star(edit self) {
 }
 
 pub fn Progress.choose_level(edit self, level: Level, next_seed: Int) {
+  claim identical(self, Progress { ..old self, level, seed: next_seed })
+
   (@level, @seed) = (level, some(next_seed))
 }

@@ -53,3 +53,18 @@ test "the last level asks for directions, and takes turns with marking while som
 
   expect tasks == [:aim, :aim, :aim, :mark, :aim, :mark]
 }
+
+test "changing level keeps his record, and the features that are due" (level: Level) {
+  var progress = Progress {}
+  progress.record(true, [], 1)
+  progress.record(false, [miss(:stud), miss(:hook)], 2)
+  expected = Progress { ..copy progress, level, seed: 3 }
+  progress.choose_level(level, 3)
+  expect progress == expected and progress.due().map(it => it.kind) == [:hook, :stud]
+}
+
+test "three stars at the last level leave him there" {
+  var progress = Progress { level: :master }
+  for _ in 0..4 { progress.record(true, [], 1) }
+  expect progress.level == :master and progress.stars_at(:master) == 3
+}
