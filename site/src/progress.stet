@@ -2,6 +2,7 @@
 import json { Json }
 import random
 import ./aiming { grow_for_aiming }
+import ./counts { counted_on, largest_count }
 import ./features { Kind }
 import ./grower { grow_for_marking }
 import ./levels { Level }
@@ -24,6 +25,19 @@ pub type Progress {
   pub readonly standings: List<Standing> = [],
   pub readonly has_just_aimed: Bool = false,
 }
+  // What's saved can be damaged or edited. These are tested as it's read, and if one fails, he
+  // starts afresh.
+  claim 0 <= @streak <= @best_streak <= @right <= @answered <= largest_count
+  claim every _, earned in @stars { 0 <= earned <= stars_to_pass }
+  claim every it in @standings {
+    0 <= it.missed <= it.met <= largest_count and 0 <= it.since <= @answered
+  }
+
+  // allow(slow-guard): there are only ten kinds, so a long list fails at its eleventh item.
+  claim every later in 0..@standings.size {
+    every earlier in 0..later { @standings[earlier].kind != @standings[later].kind }
+  }
+
   // Only an answer changes what's due, whatever methods are added later.
   claim every method except [record] { @standings == old @standings }
 
@@ -62,6 +76,8 @@ pub fn Progress.next_puzzle(self) -> Puzzle {
 }
 
 pub fn Progress.record(edit self, is_right: Bool, outcomes: [Outcome], next_seed: Int) {
+  claim never panics
+
   // Whatever he missed on this part is due to come back.
   claim every outcome in outcomes {
     outcome.missed == 0 or @standing(outcome.kind).due is not none
@@ -86,14 +102,14 @@ pub fn Progress.record(edit self, is_right: Bool, outcomes: [Outcome], next_seed
     @level == level
   }
 
+  round = counted_on(@answered)
+  standings = Kind.all.map(kind => @standing(kind).after(outcomes, round))
   @has_just_aimed = @next_task() == :aim
-  @answered += 1
-  @seed = next_seed
-  @standings = Kind.all.map(kind => @standing(kind).after(outcomes, @answered))
-  @streak = if is_right { @streak + 1 } else { 0 }
+  (@answered, @seed, @standings) = (round, some(next_seed), standings)
+  @streak = if is_right { counted_on(@streak) } else { 0 }
   @best_streak = max(@best_streak, @streak)
   if is_right {
-    @right += 1
+    @right = counted_on(@right)
     @earn_star()
   }
 }

@@ -1,6 +1,7 @@
 // How the apprentice stands with one kind of feature. One that he misses comes back turned, then
 // shrunk, then tucked away, and he has to find it each time to move it on.
 import json { Json }
+import ./counts { counted_on }
 import ./features { Kind }
 import ./marking { Outcome }
 import ./puzzle { Heading, Twist }
@@ -59,8 +60,8 @@ pub fn Standing.after(self, outcomes: [Outcome], round: Int) -> Standing {
   own = outcomes.filter(it => it.kind == @kind)
   var next = Standing {
     ..self,
-    met: @met + own.size,
-    missed: @missed + own.count(it => it.missed > 0),
+    met: counted_on(@met, more: own.size),
+    missed: counted_on(@missed, more: own.count(it => it.missed > 0)),
   }
 
   if own.first_where(it => it.missed > 0) is some(miss) {

@@ -1,0 +1,77 @@
+// What the page does with the progress that it finds in the browser.
+import test_tabs { BrowserTab, css, open_blank_tab }
+import ./helpers { mark_every_trap, open_mold }
+
+with test_tabs
+
+// Each saved text gets a browser of its own.
+fn open_with(saved: Str) -> BrowserTab {
+  tab = open_blank_tab(browser: saved)
+  tab.store(:local, "progress", saved)
+  tab.visit("/")
+  tab
+}
+
+test "progress from before the counts had bounds is still read" {
+  tab = open_with("""
+    \{"seed":775100665160,"level":"hidden","answered":6,"stars":[["straight",3],["hidden",1]],
+    "right":4,"streak":1,"best_streak":3,"standings":[
+    \{"kind":"hook","met":5,"missed":2,"due":"shrunk","since":6,"heading":180},
+    \{"kind":"rib","met":0,"missed":0,"since":0,"heading":0}],"has_just_aimed":false}
+    """)
+  expect tab.is_visible("Part 7")
+  expect tab.attribute("Hidden traps, 1 of 3 stars", "aria-pressed") == "true"
+  tab.click("Logbook")
+  expect tab.texts(css(".stats dd")) == ["6", "4", "3"]
+  expect tab.texts(css(".logbook tbody tr")) == ["Snap hook 5 2 shrunk"]
+}
+
+test "progress that can't be true is set aside, and he starts afresh" {
+  for saved in [
+    `{"answered":-3}`,
+    `{"answered":1000000001}`,
+    `{"answered":9223372036854775807}`,
+    `{"answered":4,"right":5}`,
+    `{"answered":4,"right":2,"best_streak":3}`,
+    `{"answered":4,"right":2,"best_streak":1,"streak":2}`,
+    `{"answered":4,"streak":-1}`,
+    `{"answered":4,"stars":[["hidden",4]]}`,
+    `{"answered":4,"stars":[["hidden",-1]]}`,
+    `{"answered":4,"standings":[{"kind":"hook","met":9223372036854775807}]}`,
+    `{"answered":4,"standings":[{"kind":"hook","met":1,"missed":2}]}`,
+    `{"answered":4,"standings":[{"kind":"hook","missed":-1}]}`,
+    `{"answered":4,"standings":[{"kind":"hook","due":"turned","since":5}]}`,
+    `{"answered":4,"standings":[{"kind":"hook","met":1},{"kind":"hook","met":2}]}`,
+  ] {
+    tab = open_with(saved)
+    expect tab.is_visible("Part 1")
+    open_mold(tab)
+    tab.reload()
+    expect tab.is_visible("Part 2") and tab.stored(:local, "progress.unread") == saved
+    tab.close()
+  }
+}
+
+test "counts that are at their limit stay there, and the drill goes on" {
+  tab = open_with("""
+    \{"answered":1000000000,"right":1000000000,"streak":1000000000,"best_streak":1000000000,
+    "standings":[\{"kind":"hook","met":1000000000,"missed":1000000000}]}
+    """)
+  mark_every_trap(tab)
+  open_mold(tab)
+  tab.reload()
+  tab.click("Logbook")
+  expect tab.texts(css(".stats dd")) == ["1000000000", "1000000000", "1000000000"]
+  expect tab.is_visible("Straight pull, 1 of 3 stars")
+}
+
+test "any seed that's saved deals a part that can be answered" {
+  for seed in [Int.min_value(), -1, 0, Int.max_value()] {
+    tab = open_with("\{\"seed\":{seed},\"answered\":4}")
+    mark_every_trap(tab)
+    open_mold(tab)
+    tab.reload()
+    expect tab.is_visible("Part 6") and tab.is_visible("Straight pull, 1 of 3 stars")
+    tab.close()
+  }
+}
