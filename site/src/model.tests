@@ -6,13 +6,24 @@ fn splits(line: Line, a: Vector, b: Vector) -> Bool {
   (line.span().cross(a - line.from) > 0.0) != (line.span().cross(b - line.from) > 0.0)
 }
 
-fn cuts_outline(corners: [Vector], stroke: Line) -> Bool {
+// The edges that a stroke cuts, each given by the corner that it starts from.
+fn edges_cut(corners: [Vector], stroke: Line) -> List<Size> {
+  var cut = List<Size>()
   for i, from in corners {
     edge = Line { from, to: corners[(i + 1) % corners.size] }
-    if splits(stroke, edge.from, edge.to) and splits(edge, stroke.from, stroke.to) { return true }
+    if splits(stroke, edge.from, edge.to) and splits(edge, stroke.from, stroke.to) { cut.push(i) }
   }
 
-  false
+  cut
+}
+
+fn cuts_outline(corners: [Vector], stroke: Line) -> Bool {
+  not edges_cut(corners, stroke).is_empty()
+}
+
+// A stroke from inside the part to far away cuts the outline an odd number of times.
+pub fn is_in_plastic(corners: [Vector], point: Vector) -> Bool {
+  edges_cut(corners, Line { from: point, to: Vector { x: 3001.0, y: 1777.0 } }).size % 2 == 1
 }
 
 // Whether the steel is trapped at this fraction of the way along a face, for a mold that opens at

@@ -1,5 +1,6 @@
 // The outline of a part's cross section. The only way to get an Outline is to pass the check in
-// `Outline.through`, so every one that the page holds is closed and never crosses itself.
+// `Outline.through`, so every one that the page holds is closed, runs clockwise and never crosses
+// itself.
 import ./geometry { Edge, Point, are_apart }
 
 part proofs/outline
@@ -7,6 +8,7 @@ part proofs/outline
 pub type Outline { pub readonly edges: List<Edge> }
   claim is_closed(@edges)
   claim is_simple(@edges)
+  claim is_clockwise(@edges)
 
 // Each edge ends where the next begins, and the last ends where the first begins.
 pub spec fn is_closed(edges: [Edge]) -> Bool {
@@ -23,6 +25,12 @@ pub spec fn is_simple(edges: [Edge]) -> Bool {
   }
 }
 
+// The area inside the outline, by the shoelace formula, comes out positive. With y pointing down,
+// that puts the plastic to the right of every edge.
+pub spec fn is_clockwise(edges: [Edge]) -> Bool {
+  edges.sum(edge => edge.from.x * edge.to.y - edge.from.y * edge.to.x) > 0
+}
+
 // Whether edge `j` comes straight after edge `i`, in a ring of `count`.
 pub fn follows(i: Size, j: Size, count: Size) -> Bool { j == i + 1 or (j == 0 and i + 1 == count) }
 
@@ -37,7 +45,7 @@ fn keep_clear(edges: [Edge], i: Size, j: Size) -> Bool {
 }
 
 // Joins the corners in order, and the last to the first. Returns none if that outline would touch
-// itself, or if it doesn't turn at every corner.
+// itself, if it doesn't turn at every corner, or if it runs counterclockwise.
 pub fn Outline.through(corners: [Point]) -> Outline? {
   claim if result is some(outline) { outline.edges.map(edge => edge.from) == corners }
 
@@ -52,6 +60,8 @@ pub fn Outline.through(corners: [Point]) -> Outline? {
     }
   }
 
+  origin = Point { x: 0, y: 0 }
+  if edges.sum(edge => edge.side(origin)) <= 0 { return none }
   Outline { edges }
 }
 

@@ -1,4 +1,6 @@
 import ./geometry { points }
+import ./model { is_in_plastic }
+import ./vector { Line, Vector }
 
 fn is_accepted(corners: [(Int, Int)]) -> Bool { Outline.through(points(corners)) is not none }
 
@@ -13,7 +15,37 @@ test "a channel is accepted, though the tops of its walls are in line" {
   expect is_accepted([(0, 0), (1, 0), (1, 2), (3, 2), (3, 0), (4, 0), (4, 3), (0, 3)])
 }
 
-test "a bow tie is refused" { expect not is_accepted([(0, 0), (4, 4), (4, 0), (0, 4)]) }
+test "a bow tie is refused, even if its larger loop runs clockwise" {
+  expect not is_accepted([(0, 0), (4, 4), (4, 0), (0, 4)])
+  expect not is_accepted([(0, 0), (4, 4), (4, 2), (0, 8)])
+}
+
+test "an outline that runs counterclockwise is refused" {
+  expect not is_accepted([(0, 0), (0, 3), (4, 0)])
+  expect not is_accepted([(10, 10), (10, 13), (14, 13), (14, 10), (12, 12)])
+}
+
+// Each number is a corner on a grid of 3 by 3, which is kept away from the origin.
+fn corners_numbered(number: Int, count: Size) -> List<Point> {
+  List.filled_by(count, i => number / 9.pow(i) % 9).map(n => Point { x: 20 + n % 3, y: n / 3 - 7 })
+}
+
+test "on a small grid, outward from every edge is out of the plastic, and inward is into it" {
+  var accepted = 0
+  for number in 0..9.pow(5) {
+    corners = corners_numbered(number, 5)
+    outline = Outline.through(corners) else continue
+    accepted += 1
+    expect Outline.through(corners.reversed()) is none
+    for line in outline.edges.map(Line.of) {
+      step = line.outward() * 0.01
+      expect not is_in_plastic(corners.map(Vector.of), line.at(0.47) + step)
+      expect is_in_plastic(corners.map(Vector.of), line.at(0.47) - step)
+    }
+  }
+
+  expect accepted > 500
+}
 
 test "a notch that just touches the far side is refused, and one that stops short isn't" {
   expect not is_accepted([(0, 0), (2, 4), (4, 0), (5, 4), (-1, 4)])
