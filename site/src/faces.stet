@@ -35,6 +35,31 @@ spec fn Face.is_true_to(self, outline: Outline, pull: Pull) -> Bool {
   }
 }
 
+// The face doesn't reach past either corner of its edge, and only a wall's face has no width.
+pub spec fn Face.lies_on(self, outline: Outline, pull: Pull) -> Bool {
+  if @edge >= outline.edges.size { return false }
+  edge = outline.edges[@edge]
+  pull.low(edge) <= @low <= @high <= pull.high(edge) and (@low == @high) == (pull.run(edge) == 0)
+}
+
+// Faces of one edge share no more than an end, and a wall has just one face.
+spec fn do_not_overlap(faces: [Face]) -> Bool {
+  every j in 0..faces.size {
+    every i in 0..j {
+      faces[i].edge < faces[j].edge
+        or (faces[i].edge == faces[j].edge and faces[i].low < faces[i].high <= faces[j].low)
+    }
+  }
+}
+
+// An edge is only split where its fate changes, so faces that meet on it are blocked differently.
+spec fn is_split_sparingly(faces: [Face]) -> Bool {
+  every i in 1..faces.size {
+    faces[i - 1].edge != faces[i].edge
+      or (faces[i - 1].high == faces[i].low and faces[i - 1].blocked != faces[i].blocked)
+  }
+}
+
 // No point of this edge is left without a face.
 spec fn covers(faces: [Face], outline: Outline, pull: Pull, index: Size) -> Bool {
   index < outline.edges.size and every spot: Spot {
@@ -53,6 +78,9 @@ spec fn has_trap(outline: Outline, pull: Pull, index: Size) -> Bool {
 pub fn faces_of(outline: Outline, pull: Pull) -> List<Face> {
   claim every face in result { face.is_true_to(outline, pull) }
   claim every index in 0..outline.edges.size { covers(result, outline, pull, index) }
+  claim every face in result { face.lies_on(outline, pull) }
+  claim do_not_overlap(result)
+  claim is_split_sparingly(result)
 
   var faces = List<Face>()
   for index in 0..outline.edges.size { faces.append(split(outline, pull, index)) }
@@ -75,6 +103,8 @@ fn split(outline: Outline, pull: Pull, index: Size) -> List<Face> {
   claim every face in result { face.is_true_to(outline, pull) }
   claim covers(result, outline, pull, index)
   claim has_trap(outline, pull, index) == any face in result { face.is_trapped() }
+  claim every face in result { face.edge == index and face.lies_on(outline, pull) }
+  claim do_not_overlap(result) and is_split_sparingly(result)
 
   edge = outline.edges[index]
   shadows = shadows_on(edge, outline, pull)
@@ -93,6 +123,7 @@ fn split_at_shadows(shadows: [Shadow], edge: Size, low: Int, high: Int) -> List<
   require low < high
   claim tiles(result, low, high)
   claim every face in result { face.edge == edge and face.is_even(shadows) }
+  claim do_not_overlap(result)
 
   // An edge is only split where its fate changes.
   claim every i in 1..result.size { result[i - 1].blocked != result[i].blocked }
