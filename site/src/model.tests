@@ -35,6 +35,19 @@ pub fn holds_steel(corners: [Vector], face: Line, fraction: F64, degrees: F64) -
     and cuts_outline(corners, Line { from: speck, to: speck - stroke })
 }
 
+// The edge that steel runs into first, and how far it has to go. It's found by halving the stroke
+// until it only just reaches the outline.
+pub fn first_edge_met(corners: [Vector], speck: Vector, toward: Vector) -> (Size, F64)? {
+  var clear = 0.0, blocked = 1000.0
+  for _ in 0..24 {
+    middle = (clear + blocked) / 2.0
+    stroke = Line { from: speck, to: speck + toward * middle }
+    if cuts_outline(corners, stroke) { blocked = middle } else { clear = middle }
+  }
+
+  (try edges_cut(corners, Line { from: speck, to: speck + toward * blocked }).first(), blocked)
+}
+
 // Whether nothing is trapped, judged in another way again: on a walk round such a part, you only
 // turn back across the pull twice, once at each side.
 pub fn frees_part(corners: [Vector], degrees: F64) -> Bool {

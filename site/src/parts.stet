@@ -15,7 +15,15 @@ pub table Scale | straight: Int | diagonal: Int {
 pub data Feature { kind: Kind, scale: Scale, heading: Int, is_tucked: Bool = false }
 
 // `owners` has the feature that each edge belongs to, or none for an edge of the body.
-pub data Part { outline: Outline, owners: List<Size?>, features: List<Feature> = [] }
+pub type Part {
+  pub readonly outline: Outline,
+  pub readonly owners: List<Size?>,
+  pub readonly features: List<Feature> = [],
+}
+  claim @owners.size == @outline.edges.size
+  claim every owner in @owners {
+    if owner is some(feature) { feature < @features.size }
+  }
 
 // Where and how to grow a feature. `offset` is in steps from the start of the edge, and `lean` is
 // how far the feature slants along it for each step out. One that's tucked has a lip grown over it.
@@ -79,6 +87,8 @@ fn Part.spliced(
   runs: [(Size, List<Point>)],
   take features: List<Feature>,
 ) -> Part? {
+  proved require @features.size <= features.size and every run in runs { run.0 < features.size }
+
   var corners = @outline.corners(), owners = copy @owners, at = edge + 1
   for (owner, run) in runs {
     for i, corner in run {

@@ -20,6 +20,7 @@ pub data Hit { edge: Size, at: Vector }
 pub fn survey(part: Part, pull: Pull) -> List<Surface> {
   claim is_permutation(result.map(surface => surface.face), faces_of(part.outline, pull))
   claim every it in result { draws(it.line, it.face, part.outline, pull) }
+  claim every it in result { is_fair_blame(it.blame, it.face, part) }
 
   var faces = faces_of(part.outline, pull)
   faces.sort_by(face => {
@@ -71,9 +72,20 @@ spec fn is_drawn_at(point: Vector, edge: Edge, pull: Pull, across: Int) -> Bool 
   (point.x - x).abs() <= 1e-6 and (point.y - y).abs() <= 1e-6
 }
 
+// Only a trapped face is put down to a feature. That's one that the part has, and if the face is a
+// feature's own, it's that one.
+spec fn is_fair_blame(blame: Size?, face: Face, part: Part) -> Bool {
+  face.edge < part.owners.size
+    and (if blame is some(feature) { face.is_trapped() and feature < part.features.size })
+    and (if face.is_trapped() and part.owners[face.edge] is some(owner) { blame == owner })
+}
+
 // A feature answers for its own faces. A face of the body is put down to the feature that shades
-// it.
+// it, and to the nearer one if there's one each way.
 fn blame_for(face: Face, line: Line, part: Part, pull: Pull) -> Size? {
+  require face.edge < part.owners.size
+  claim is_fair_blame(result, face, part)
+
   if not face.is_trapped() { return none }
   if part.owners[face.edge] is some(owner) { return owner }
 
