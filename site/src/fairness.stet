@@ -25,9 +25,17 @@ pub fn is_roomy(outline: Outline) -> Bool {
   })
 }
 
+pub spec fn blames_every_trap(surfaces: [Surface]) -> Bool {
+  every surface in surfaces {
+    if surface.is_trapped() { surface.blame is not none }
+  }
+}
+
 // Every face is long enough to tap, and is either exactly parallel to the pull or plainly not.
 // Every trap is some feature's doing, so that a miss always has something to bring back.
 pub fn is_readable(surfaces: [Surface], pull: Pull) -> Bool {
+  claim if result { blames_every_trap(surfaces) }
+
   surfaces.all(surface => {
     (face, line) = (surface.face, surface.line)
     slant = heading(pull, :forward).cross(line.span()).abs() / line.length()

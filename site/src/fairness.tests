@@ -44,3 +44,19 @@ test "a wall that's only nearly parallel to the pull isn't readable" {
     [0, 3, 10].map(degrees => is_readable(survey(slab, Pull.at(degrees)), Pull.at(degrees)))
   expect readable == [true, false, true]
 }
+
+test "a part isn't readable if its body traps it, with no feature to blame" {
+  channel = Part.bare(outline_of([
+    (0, 0), (160, 0), (160, 50), (100, 50), (100, 150), (160, 150), (160, 200), (0, 200),
+  ]))
+  readable =
+    [0, 90].map(degrees => is_readable(survey(channel, Pull.at(degrees)), Pull.at(degrees)))
+  expect readable == [false, true]
+}
+
+test "a face that's too short to tap isn't readable" {
+  for (depth, expected) in [(12, false), (13, true)] {
+    strip = Part.bare(outline_of([(0, 0), (200, 0), (200, depth), (0, depth)]))
+    expect is_readable(survey(strip, Pull.at(0)), Pull.at(0)) == expected
+  }
+}

@@ -14,6 +14,12 @@ pub fn grown_somewhere(
   edit rng: Rng,
   suits: fn(Puzzle) -> Bool,
 ) -> Puzzle? {
+  claim if result is some(grown) {
+    suits(grown)
+      and is_roomy(grown.part.outline)
+      and identical(grown, Puzzle { ..puzzle, part: grown.part })
+  }
+
   spare = List.filled_by(puzzle.part.owners.size, edge => {
     puzzle.part.room(edge, graft.scale) - graft.width() - 2 * margin
   })

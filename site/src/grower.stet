@@ -3,7 +3,7 @@
 import random { Rng }
 import ./bodies { Body }
 import ./faces { leaves_mold }
-import ./fairness { has_close_call, is_readable }
+import ./fairness { blames_every_trap, has_close_call, is_readable, is_roomy }
 import ./grafting { grown_somewhere, pick }
 import ./levels { Level }
 import ./parts { Graft }
@@ -22,9 +22,22 @@ const chance_of_no_trap = 0.12
 // A feature that comes back turned faces at least this many degrees from where it was missed.
 const least_turn = 60
 
+// The part passed every check of fairness, and no trap on it can be missed without a feature to
+// bring back.
+pub spec fn is_fit_to_mark(puzzle: Puzzle) -> Bool {
+  surfaces = survey(puzzle.part, puzzle.pull())
+  puzzle.task == :mark
+    and is_roomy(puzzle.part.outline)
+    and not has_close_call(puzzle.part.outline, puzzle.pull())
+    and is_readable(surfaces, puzzle.pull())
+    and blames_every_trap(surfaces)
+}
+
 // `due` has the features that have to come back, the most urgent first. Returns none if every
 // attempt fails, which the tests have never seen.
 pub fn grow_for_marking(level: Level, due: [Standing], edit rng: Rng) -> Puzzle? {
+  claim if result is some(puzzle) { is_fit_to_mark(puzzle) }
+
   is_free = due.is_empty() and level != :straight and rng.chance(chance_of_no_trap)
   for attempt in 0..attempts {
     wanted = due[..min(due.size, if attempt < attempts_at_a_pair { 2 } else { 1 })]

@@ -1,6 +1,10 @@
 import ./features { Kind, profile }
 import ./frame { Frame }
+import ./geometry { points }
 import ./model { holds_steel }
+import ./outline { Outline }
+import ./parts { Part }
+import ./puzzle { first_puzzle }
 import ./survey { first_hit }
 import ./vector { Line, Vector }
 
@@ -33,6 +37,18 @@ test "no face is drawn too short to tap" (level: Level, seed: u32, kind: Kind, t
   puzzle = grown(level, seed, due: [Standing { kind, due: twist }])
   frame = Frame.around(puzzle)
   expect survey(puzzle.part, puzzle.pull()).all(it => frame.place_line(it.line).length() >= 10.0)
+}
+
+test "a part isn't fair if a tip is nearly in line with a wall" {
+  for (wall, expected) in [(4, false), (6, true)] {
+    corners = points([(0, 100), (wall, 80), (wall, 0), (100, 0), (100, 200)])
+    part = Part.bare(Outline.through(corners) else panic("the test's outline crosses itself"))
+    expect is_fair(Puzzle { part }) == expected
+  }
+}
+
+test "the first part, which is also dealt if growing fails, is as fair as a grown one" {
+  expect is_fair(first_puzzle()) and is_roomy(first_puzzle().part.outline)
 }
 
 test "past the first level, a few parts have no trap, and most have one" {
