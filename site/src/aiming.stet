@@ -44,12 +44,14 @@ pub fn swing_toward(degrees: F64) -> Swing {
   (degrees.round().to_int_clamped(-720, 720) + 90).floor_mod(180) - 90
 }
 
+// He's never asked for a better direction when there's none, or when the given one would do.
+pub spec fn asks_for_better(puzzle: Puzzle) -> Bool {
+  puzzle.task == :aim and not works(puzzle, 0) and any swing: Swing { works(puzzle, swing) }
+}
+
 // Returns none if every attempt fails, which the tests have never seen.
 pub fn grow_for_aiming(edit rng: Rng) -> Puzzle? {
-  // He's never asked for a better direction when there's none, or when the given one would do.
-  claim if result is some(puzzle) {
-    not works(puzzle, 0) and any swing: Swing { works(puzzle, swing) }
-  }
+  claim if result is some(puzzle) { asks_for_better(puzzle) }
 
   for _ in 0..attempts {
     secret = rng.between(15, 75) * pick([-1, 1], edit rng)

@@ -16,6 +16,7 @@ pub fn grown_somewhere(
 ) -> Puzzle? {
   claim if result is some(grown) {
     suits(grown)
+      and grown.part.adds(graft, puzzle.part)
       and is_roomy(grown.part.outline)
       and identical(grown, Puzzle { ..puzzle, part: grown.part })
   }

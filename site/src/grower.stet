@@ -11,6 +11,8 @@ import ./puzzle { Heading, Puzzle, Return, Twist }
 import ./standing { Standing }
 import ./survey { survey }
 
+part proofs/grower
+
 const attempts = 400
 
 // After this many attempts to fit two missed features on one part, the second waits for the next.
@@ -25,6 +27,8 @@ const least_turn = 60
 // The part passed every check of fairness, and no trap on it can be missed without a feature to
 // bring back.
 pub spec fn is_fit_to_mark(puzzle: Puzzle) -> Bool {
+  opaque
+
   surfaces = survey(puzzle.part, puzzle.pull())
   puzzle.task == :mark
     and is_roomy(puzzle.part.outline)
@@ -33,40 +37,95 @@ pub spec fn is_fit_to_mark(puzzle: Puzzle) -> Bool {
     and blames_every_trap(surfaces)
 }
 
+// The feature is of the kind that he missed, and has the twist that's due.
+spec fn is_disguised(puzzle: Puzzle, back: Return, missed: Standing) -> Bool {
+  if back.feature >= puzzle.part.features.size { return false }
+  feature = puzzle.part.features[back.feature]
+  turn = (feature.heading + puzzle.turn - missed.heading).floor_mod(360)
+  feature.kind == missed.kind and back.twist == missed.due and match back.twist {
+    :turned => 60 <= turn <= 300
+    :shrunk => feature.scale == :small
+    :tucked => feature.is_tucked
+  }
+}
+
+spec fn are_disguised(puzzle: Puzzle, due: [Standing]) -> Bool {
+  puzzle.returns.size <= due.size
+    and every i, back in puzzle.returns { is_disguised(puzzle, back, due[i]) }
+}
+
+// If anything is due, the most urgent feature comes back, and perhaps the next. Each is a trap.
+pub spec fn brings_back(puzzle: Puzzle, due: [Standing]) -> Bool {
+  opaque
+
+  surfaces = survey(puzzle.part, puzzle.pull())
+  min(due.size, 1) <= puzzle.returns.size <= 2
+    and are_disguised(puzzle, due)
+    and every back in puzzle.returns {
+      any surface in surfaces { surface.is_trapped() and surface.blame == back.feature }
+    }
+}
+
 // `due` has the features that have to come back, the most urgent first. Returns none if every
 // attempt fails, which the tests have never seen.
 pub fn grow_for_marking(level: Level, due: [Standing], edit rng: Rng) -> Puzzle? {
   claim if result is some(puzzle) { is_fit_to_mark(puzzle) }
+  claim if result is some(puzzle) { brings_back(puzzle, due) }
 
   is_free = due.is_empty() and level != :straight and rng.chance(chance_of_no_trap)
   for attempt in 0..attempts {
     wanted = due[..min(due.size, if attempt < attempts_at_a_pair { 2 } else { 1 })]
     seeded = grown_around(wanted, level, edit rng) else continue
+    spec unfilled = seeded
     puzzle = filled(seeded, level, is_free, edit rng)
     is_full = puzzle.part.features.size >= level.feature_count
-    if is_full and leaves_mold(puzzle.part.outline, puzzle.pull()) == is_free { return puzzle }
+    if is_full and leaves_mold(puzzle.part.outline, puzzle.pull()) == is_free {
+      proof sound_is_fit(puzzle)
+      proof returns_are_kept(puzzle, unfilled, due, wanted.size)
+      return puzzle
+    }
   }
 
   none
 }
 
 fn grown_around(wanted: [Standing], level: Level, edit rng: Rng) -> Puzzle? {
+  claim if result is some(puzzle) {
+    is_sound(puzzle) and puzzle.returns.size == wanted.size and are_disguised(puzzle, wanted)
+  }
+
   // Even the first level turns its drawing on its side for a feature that's to come back turned.
   is_turning = wanted.any(standing => standing.due == Twist.turned)
   turn_step = if is_turning { min(level.turn_step, 90) } else { level.turn_step }
   var puzzle = try bare_puzzle(level, turn_step * rng.below(360 / turn_step), edit rng)
-  for standing in wanted { puzzle = try brought_back(puzzle, standing, edit rng) }
+  for i, standing in wanted {
+    invariant is_sound(puzzle) and puzzle.returns.size == i and are_disguised(puzzle, wanted)
+
+    puzzle = try brought_back(puzzle, standing, edit rng)
+  }
+
   puzzle
 }
 
 // A body with no features, which leaves the mold as it is.
 fn bare_puzzle(level: Level, turn: Int, edit rng: Rng) -> Puzzle? {
+  claim if result is some(puzzle) { is_sound(puzzle) and puzzle.returns.is_empty() }
+
   body = pick(Body.all, edit rng)
   puzzle = Puzzle { part: body.made(edit rng), tilt: pick(level.tilts(), edit rng), turn }
   if leaves_mold(puzzle.part.outline, puzzle.pull()) and is_fair(puzzle) { puzzle } else { none }
 }
 
 fn brought_back(take puzzle: Puzzle, standing: Standing, edit rng: Rng) -> Puzzle? {
+  proved require puzzle.task == :mark
+  claim if result is some(grown) {
+    builds_on(grown, old puzzle)
+      and is_sound(grown)
+      and grown.returns.last() is some(back)
+      and grown.returns == old puzzle.returns + [back]
+      and is_disguised(grown, back, standing)
+  }
+
   twist = try standing.due
   graft = Graft {
     kind: standing.kind,
@@ -87,8 +146,15 @@ fn brought_back(take puzzle: Puzzle, standing: Standing, edit rng: Rng) -> Puzzl
 fn angle_between(a: Heading, b: Heading) -> Int { min((a - b).abs(), 360 - (a - b).abs()) }
 
 fn filled(take start: Puzzle, level: Level, is_free: Bool, edit rng: Rng) -> Puzzle {
+  proved require is_sound(start)
+  claim is_sound(result) and builds_on(result, old start) and result.returns == old start.returns
+
   var puzzle = start
   for _ in 0..3 * level.feature_count {
+    invariant is_sound(puzzle)
+      and builds_on(puzzle, old start)
+      and puzzle.returns == old start.returns
+
     if puzzle.part.features.size >= level.feature_count { break }
     kind = pick(level.kinds(), edit rng)
     if puzzle.part.features.count(feature => feature.kind == kind) >= 2 { continue }

@@ -1,7 +1,8 @@
 // Marks the apprentice's answer.
+import ./fairness { blames_every_trap }
 import ./features { Kind }
 import ./puzzle { Heading, Puzzle, Twist }
-import ./survey { Surface }
+import ./survey { Surface, survey }
 
 pub type Verdict = found | missed | false_alarm | clear
 
@@ -40,11 +41,11 @@ pub fn grade(puzzle: Puzzle, surfaces: [Surface], marks: Set<Size>) -> Report {
       and (result.verdicts[i] is :found | :false_alarm) == marks.has(i)
   }
 
-  // A trapped face that he left unmarked counts against the kind of feature that it's put down to.
+  // A trapped face that he left unmarked counts against the feature that it's put down to.
   claim every i, surface in surfaces {
-    every index, feature in puzzle.part.features {
+    every index in 0..puzzle.part.features.size {
       if surface.is_trapped() and not marks.has(i) and surface.blame == index {
-        any it in result.outcomes { it.kind == feature.kind and it.missed > 0 }
+        any it in result.outcomes { it.feature == index and it.missed > 0 }
       }
     }
   }
@@ -62,6 +63,15 @@ pub fn grade(puzzle: Puzzle, surfaces: [Surface], marks: Set<Size>) -> Report {
 
   verdicts = List.filled_by(surfaces.size, i => verdict_on(surfaces[i].is_trapped(), marks.has(i)))
   Report { outcomes: outcomes_of(puzzle, surfaces, verdicts), verdicts }
+}
+
+// On a fair part, no miss is lost on its way to `Progress.record`, which makes its kind due.
+pub proof fn no_miss_is_lost(puzzle: Puzzle, surfaces: [Surface], marks: Set<Size>, i: Size) {
+  require identical(surfaces, survey(puzzle.part, puzzle.pull())) and blames_every_trap(surfaces)
+  require i < surfaces.size and surfaces[i].is_trapped() and not marks.has(i)
+  claim any it in grade(puzzle, surfaces, marks).outcomes {
+    it.missed > 0 and it.feature == surfaces[i].blame and it.describes(puzzle)
+  }
 }
 
 // The outcome has its own feature's kind and heading, and a twist only if that feature came back.

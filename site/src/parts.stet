@@ -58,9 +58,22 @@ pub fn Part.room(self, index: Size, scale: Scale) -> Int {
 
 pub fn Graft.width(self) -> Int { width(@profiles().flat_map(((_, corners)) => corners)) }
 
+// The part has all of the features that `before` had, and then the graft's, after its lip if it's
+// tucked.
+pub spec fn Part.adds(self, graft: Graft, before: Part) -> Bool {
+  had = before.features.size
+  if @features.size != had + (if graft.is_tucked { 2 } else { 1 }) { return false }
+  last = @features[@features.size - 1]
+  @features[..had] == before.features
+    and (last.kind, last.scale, last.is_tucked) == (graft.kind, graft.scale, graft.is_tucked)
+    and if graft.is_tucked { @features[had].kind == :lip }
+}
+
 // Returns none if the feature doesn't fit there, or would run into the rest of the part. It becomes
 // the last of the new part's features.
 pub fn Part.grafted(self, graft: Graft) -> Part? {
+  claim if result is some(grown) { grown.adds(graft, self) }
+
   room = @room(graft.edge, graft.scale)
   if graft.offset < margin or graft.offset + graft.width() + margin > room { return none }
 

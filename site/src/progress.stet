@@ -1,10 +1,10 @@
 // All that's remembered about the apprentice, and which part he's given next.
 import json { Json }
 import random
-import ./aiming { grow_for_aiming }
+import ./aiming { asks_for_better, grow_for_aiming }
 import ./counts { counted_on, largest_count }
 import ./features { Kind }
-import ./grower { grow_for_marking }
+import ./grower { brings_back, grow_for_marking, is_fit_to_mark }
 import ./levels { Level }
 import ./marking { Outcome }
 import ./puzzle { Puzzle, Task, first_puzzle }
@@ -66,6 +66,12 @@ fn Progress.next_task(self) -> Task {
 }
 
 pub fn Progress.next_puzzle(self) -> Puzzle {
+  // Unless he has yet to begin, or growing fails, the part has all that its grower claims.
+  claim identical(result, first_puzzle()) or match @next_task() {
+    :mark => is_fit_to_mark(result) and brings_back(result, @due())
+    :aim => asks_for_better(result)
+  }
+
   var rng = random.new(@seed else return first_puzzle())
   grown = match @next_task() {
     :mark => grow_for_marking(@level, @due(), edit rng)
