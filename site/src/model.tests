@@ -26,6 +26,11 @@ pub fn is_in_plastic(corners: [Vector], point: Vector) -> Bool {
   edges_cut(corners, Line { from: point, to: Vector { x: 3001.0, y: 1777.0 } }).size % 2 == 1
 }
 
+// The point is in the plastic, and isn't just sliding along its skin.
+pub fn is_deep_in_plastic(corners: [Vector], point: Vector) -> Bool {
+  [0, 90, 180, 270].all(degrees => is_in_plastic(corners, point + Vector.heading(degrees) * 0.5))
+}
+
 // Whether the steel is trapped at this fraction of the way along a face, for a mold that opens at
 // this many degrees from upright.
 pub fn holds_steel(corners: [Vector], face: Line, fraction: F64, degrees: F64) -> Bool {

@@ -29,7 +29,10 @@ fn half(way: Way, first: Size, last: Size, surfaces: [Surface], corners: [Vector
     .filter(it => (it.face.edge - first).floor_mod(count) < (last - first).floor_mod(count))
     .sorted_by(it => (it.face.edge - first).floor_mod(count))
   cavity = own.filter(it => not it.is_trapped()).flat_map(it => [it.line.from, it.line.to])
-  block = cavity + outside(way, corners[last], corners[first], corners)
+
+  // A pocket may begin right at the parting line, where no free face would give the block a corner.
+  (start, end) = (corners[first], corners[last])
+  block = [start] + cavity + [end] + outside(way, end, start, corners)
   Half { way, block, pockets: pockets_along(own) }
 }
 

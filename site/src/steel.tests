@@ -1,6 +1,11 @@
-import ./helpers { area }
+import ./geometry { points }
+import ./helpers { area, dealt }
+import ./levels { Level }
+import ./model { is_deep_in_plastic }
+import ./parts { Part }
 import ./puzzle { first_puzzle }
 import ./survey { survey }
+import ./vector { Line }
 
 fn first_halves(degrees: Int) -> List<Half> {
   (part, pull) = (first_puzzle().part, Pull.at(degrees))
@@ -17,6 +22,16 @@ test "the top half is locked under the hook and in the side groove, and the bott
   expect bottom.pockets.is_empty()
 }
 
+test "a pocket that begins at the parting line leaves the block's wall whole" {
+  // There's a notch in each side of a square, from its top corner to its bottom one.
+  corners = points([(0, 0), (100, 0), (80, 50), (100, 100), (0, 100), (20, 50)])
+  part = Part.bare(Outline.through(corners) else panic("the test's outline crosses itself"))
+  frame = Frame { center: Vector {}, scale: 1.0, turn: 0 }
+  [top, _] = halves(part.outline, 0, survey(part, Pull.at(0)), frame) else panic("there are two")
+  expect top.pockets.map(pocket => area(pocket).round()) == [1000.0, 1000.0]
+  expect area(top.block).round() == 168.0 * 134.0 - 100.0 * 100.0
+}
+
 test "under any pull, the steel and the part fill the mold exactly" (degrees: u8) {
   corners = first_puzzle().part.outline.corners().map(it => Vector.of(it).turned(-Int(degrees)))
   (left, right) = extent(corners.map(corner => corner.x))
@@ -29,4 +44,33 @@ test "under any pull, the steel and the part fill the mold exactly" (degrees: u8
   }
 
   expect filled.is_near(mold, 1.0)
+}
+
+test "on grown parts, the steel fills the mold, and each block can leave without touching the part" {
+  set_time_limit(120s)
+  for seed in 0..24 {
+    puzzle = dealt(Level.all[seed % Level.all.size], seed).next_puzzle()
+    (outline, surfaces) = (puzzle.part.outline, survey(puzzle.part, puzzle.pull()))
+    corners = outline.corners().map(it => Vector.of(it).turned(-puzzle.tilt))
+    (left, right) = extent(corners.map(corner => corner.x))
+    (top, bottom) = extent(corners.map(corner => corner.y))
+
+    var filled = area(corners)
+    for steel in halves(outline, puzzle.tilt, surfaces, Frame {
+      center: Vector {},
+      scale: 1.0,
+      turn: 0,
+    }) {
+      for shape in [steel.block] + steel.pockets { filled += area(shape) }
+      step = Vector { y: if steel.way == :forward { -7.0 } else { 7.0 } }
+      for i in 1..steel.block.size {
+        middle = Line { from: steel.block[i - 1], to: steel.block[i] }.at(0.47)
+        for n in 0..40 {
+          expect not is_deep_in_plastic(corners, middle + step * F64(n))
+        }
+      }
+    }
+
+    expect filled.is_near((right - left + 2.0 * wall) * (bottom - top + 2.0 * wall), 2.0)
+  }
 }
