@@ -31,3 +31,13 @@ expect Pull.at(0) == Pull { x: 0, y: -10_000 }
 expect Pull.at(90) == Pull { x: 10_000, y: 0 }
 expect Pull.at(135) == Pull { x: 7071, y: 7071 }
 expect Pull.at(-30) == Pull { x: -5000, y: -8660 }
+
+test "every whole degree gives a pull within 0.01° of it, and an exact one at multiples of 45°" {
+  for degrees in -360..720 {
+    pull = Pull.at(degrees)
+    error = F64(pull.x).atan2(-F64(pull.y)).to_degrees() - F64(degrees)
+    expect ((error + 180.0).floor_mod(360.0) - 180.0).abs() < 0.01
+    expect Pull.at(degrees + 180) == Pull { x: -pull.x, y: -pull.y }
+    expect (pull.x == 0 or pull.y == 0 or pull.x.abs() == pull.y.abs()) == (degrees % 45 == 0)
+  }
+}
