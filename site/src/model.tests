@@ -28,7 +28,11 @@ pub fn is_in_plastic(corners: [Vector], point: Vector) -> Bool {
 
 // The point is in the plastic, and isn't just sliding along its skin.
 pub fn is_deep_in_plastic(corners: [Vector], point: Vector) -> Bool {
-  [0, 90, 180, 270].all(degrees => is_in_plastic(corners, point + Vector.heading(degrees) * 0.5))
+  for i, from in corners {
+    if Line { from, to: corners[(i + 1) % corners.size] }.distance_to(point) < 0.5 { return false }
+  }
+
+  is_in_plastic(corners, point)
 }
 
 // Whether the steel is trapped at this fraction of the way along a face, for a mold that opens at

@@ -7,13 +7,11 @@ import ./puzzle { first_puzzle }
 import ./survey { survey }
 import ./vector { Line }
 
+const as_it_is = Frame { center: Vector {}, scale: 1.0, turn: 0 }
+
 fn first_halves(degrees: Int) -> List<Half> {
   (part, pull) = (first_puzzle().part, Pull.at(degrees))
-  halves(part.outline, degrees, survey(part, pull), Frame {
-    center: Vector {},
-    scale: 1.0,
-    turn: 0,
-  })
+  halves(part.outline, degrees, survey(part, pull), as_it_is)
 }
 
 test "the top half is locked under the hook and in the side groove, and the bottom one is free" {
@@ -26,8 +24,7 @@ test "a pocket that begins at the parting line leaves the block's wall whole" {
   // There's a notch in each side of a square, from its top corner to its bottom one.
   corners = points([(0, 0), (100, 0), (80, 50), (100, 100), (0, 100), (20, 50)])
   part = Part.bare(Outline.through(corners) else panic("the test's outline crosses itself"))
-  frame = Frame { center: Vector {}, scale: 1.0, turn: 0 }
-  [top, _] = halves(part.outline, 0, survey(part, Pull.at(0)), frame) else panic("there are two")
+  [top, _] = halves(part.outline, 0, survey(part, Pull.at(0)), as_it_is) else panic("there are two")
   expect top.pockets.map(pocket => area(pocket).round()) == [1000.0, 1000.0]
   expect area(top.block).round() == 168.0 * 134.0 - 100.0 * 100.0
 }
@@ -48,7 +45,7 @@ test "under any pull, the steel and the part fill the mold exactly" (degrees: u8
 
 test "on grown parts, the steel fills the mold, and each block can leave without touching the part" {
   set_time_limit(120s)
-  for seed in 0..24 {
+  for seed in 0..48 {
     puzzle = dealt(Level.all[seed % Level.all.size], seed).next_puzzle()
     (outline, surfaces) = (puzzle.part.outline, survey(puzzle.part, puzzle.pull()))
     corners = outline.corners().map(it => Vector.of(it).turned(-puzzle.tilt))
@@ -56,11 +53,7 @@ test "on grown parts, the steel fills the mold, and each block can leave without
     (top, bottom) = extent(corners.map(corner => corner.y))
 
     var filled = area(corners)
-    for steel in halves(outline, puzzle.tilt, surfaces, Frame {
-      center: Vector {},
-      scale: 1.0,
-      turn: 0,
-    }) {
+    for steel in halves(outline, puzzle.tilt, surfaces, as_it_is) {
       for shape in [steel.block] + steel.pockets { filled += area(shape) }
       step = Vector { y: if steel.way == :forward { -7.0 } else { 7.0 } }
       for i in 1..steel.block.size {
