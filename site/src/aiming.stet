@@ -30,6 +30,7 @@ pub fn works(puzzle: Puzzle, swing: Swing) -> Bool {
 
 pub fn workable_swings(puzzle: Puzzle) -> List<Swing> {
   claim every swing: Swing { result.has(swing) == works(puzzle, swing) }
+  claim every i in 1..result.size { result[i - 1] < result[i] }
 
   var swings = List<Swing>()
   for swing in -90..=90 {
@@ -49,9 +50,16 @@ pub spec fn asks_for_better(puzzle: Puzzle) -> Bool {
   puzzle.task == :aim and not works(puzzle, 0) and any swing: Swing { works(puzzle, swing) }
 }
 
+// The page names the first and the last direction that work, and says that all between them do.
+pub spec fn has_one_spread(puzzle: Puzzle) -> Bool {
+  [first, .., last] = workable_swings(puzzle) else return false
+  every swing: Swing { works(puzzle, swing) == (first <= swing <= last) }
+}
+
 // Returns none if every attempt fails, which the tests have never seen.
 pub fn grow_for_aiming(edit rng: Rng) -> Puzzle? {
   claim if result is some(puzzle) { asks_for_better(puzzle) }
+  claim if result is some(puzzle) { has_one_spread(puzzle) }
 
   for _ in 0..attempts {
     secret = rng.between(15, 75) * pick([-1, 1], edit rng)
@@ -88,6 +96,12 @@ fn has_leeway(puzzle: Puzzle, secret: Int) -> Bool {
 }
 
 fn is_one_narrow_spread(swings: [Swing]) -> Bool {
+  proved require every i in 1..swings.size { swings[i - 1] < swings[i] }
+  claim if result {
+    swings is [first, .., last]
+      and every swing: Swing { swings.has(swing) == (first <= swing <= last) }
+  }
+
   [first, .., last] = swings else return false
   last - first + 1 == swings.size and 2 * leeway < swings.size <= widest_answer
 }

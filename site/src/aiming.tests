@@ -29,3 +29,9 @@ test "the directions that are accepted are the ones that the model frees" {
 test "either arrow can be pointed" {
   expect [20.4, -159.6, -20.0, 160.0, 180.0].map(swing_toward) == [20, 20, -20, -20, 0]
 }
+
+test "a spread with a gap, or one that's too narrow or too wide, isn't asked for" {
+  expect [6, 7, 24, 25].map(size => is_one_narrow_spread(List.filled_by(size, n => Swing(n + 20))))
+    == [false, true, true, false]
+  expect not is_one_narrow_spread([20, 21, 22, 23, 25, 26, 27, 28]) and not is_one_narrow_spread([])
+}

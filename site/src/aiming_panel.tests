@@ -1,6 +1,8 @@
+import json
 import test_tabs { BrowserTab, css, open_tab, wait }
-import ./helpers { drawn_angle, drawn_line, open_mold, polygon }
+import ./helpers { dealt, drawn_angle, drawn_line, open_mold, open_with, polygon }
 import ./model { frees_part, holds_steel }
+import ./vector { Vector }
 
 with test_tabs
 
@@ -41,6 +43,40 @@ test "a direction that works is accepted, and the page names all that do" {
 
   rim = polygon(tab, `.spread[transform="rotate(0)"] polyline`)
   expect rim.map(point => point.degrees().round()) == answers.map(swing => F64(swing))
+}
+
+test "the first and the last direction that work each earn a star, and a degree more doesn't" {
+  for seed in 0..3 {
+    progress = dealt(:master, seed)
+    puzzle = progress.next_puzzle()
+
+    // The drawing is rounded, so the very ends are worked out from the part's own corners.
+    corners = puzzle.part.outline.corners().map(it => Vector.of(it).turned(puzzle.turn))
+    answers = List.filled_by(181, n => n - 90).filter(swing => frees_part(corners, F64(swing)))
+    [first, .., last] = answers else panic("several directions work")
+    for swing in [first - 1, first, last, last + 1] {
+      tab = open_with(json.encode(progress), browser: "{seed} {swing}")
+      offer(tab, swing)
+      expected = if answers.has(swing) {
+        ("It leaves the mold", 1)
+      } else {
+        ("It still catches", 0)
+      }
+
+      expect (tab.texts(css(".panel h2"))[0], tab.count(css(".earned"))) == expected
+      tab.close()
+    }
+  }
+}
+
+test "the slider reaches a quarter turn each way, and the buttons stop there" {
+  (tab, _) = start()
+  for (swing, further) in [(-90, "Turn 1° left"), (90, "Turn 1° right")] {
+    tab.type("Opening direction", "{swing}")
+    expect drawn_angle(tab) == F64(swing)
+    tab.click(further)
+    expect drawn_angle(tab) == F64(swing)
+  }
 }
 
 test "a near miss catches, and a second try is accepted but earns no star" {
@@ -90,6 +126,15 @@ test "dragging either arrow turns the mold, until it's let go or the mold opens"
   tab.pointer_down()
   tab.pointer_up()
   expect drawn_angle(tab) == 45.0
+}
+
+test "an arrow that's still held can't turn the mold once it's opening" {
+  (tab, _) = start()
+  tab.point_at(css("#stage"), 200.0, -200.0)
+  tab.pointer_down()
+  tab.press_in("Open the mold", "enter")
+  tab.point_at(css("#stage"), -200.0, -200.0)
+  expect drawn_angle(tab) == 45.0 and tab.count(css(".half")) == 2
 }
 
 test "a touch that's interrupted leaves the dial where it was, and the next one turns it" {

@@ -1,16 +1,8 @@
 // What the page does with the progress that it finds in the browser.
-import test_tabs { BrowserTab, css, open_blank_tab }
-import ./helpers { mark_every_trap, open_mold }
+import test_tabs { css }
+import ./helpers { mark_every_trap, open_mold, open_with }
 
 with test_tabs
-
-// Each saved text gets a browser of its own.
-fn open_with(saved: Str) -> BrowserTab {
-  tab = open_blank_tab(browser: saved)
-  tab.store(:local, "progress", saved)
-  tab.visit("/")
-  tab
-}
 
 test "progress from before the counts had bounds is still read" {
   tab = open_with("""
@@ -43,7 +35,7 @@ test "progress that can't be true is set aside, and he starts afresh" {
     `{"answered":4,"standings":[{"kind":"hook","due":"turned","since":5}]}`,
     `{"answered":4,"standings":[{"kind":"hook","met":1},{"kind":"hook","met":2}]}`,
   ] {
-    tab = open_with(saved)
+    tab = open_with(saved, browser: saved)
     expect tab.is_visible("Part 1")
     open_mold(tab)
     tab.reload()
@@ -67,7 +59,7 @@ test "counts that are at their limit stay there, and the drill goes on" {
 
 test "any seed that's saved deals a part that can be answered" {
   for seed in [Int.min_value(), -1, 0, Int.max_value()] {
-    tab = open_with("\{\"seed\":{seed},\"answered\":4}")
+    tab = open_with("\{\"seed\":{seed},\"answered\":4}", browser: "{seed}")
     mark_every_trap(tab)
     open_mold(tab)
     tab.reload()

@@ -1,5 +1,5 @@
 // Reads the drawing back from the page.
-import test_tabs { BrowserTab, css, wait }
+import test_tabs { BrowserTab, css, open_blank_tab, wait }
 import ./levels { Level }
 import ./model { holds_steel }
 import ./progress { Progress }
@@ -10,6 +10,14 @@ pub fn dealt(level: Level, seed: Int) -> Progress {
   var progress = Progress()
   progress.choose_level(level, seed)
   progress
+}
+
+// Opens the page on some saved progress. Tabs share their storage unless their browsers differ.
+pub fn open_with(saved: Str, browser: Str = "tab") -> BrowserTab {
+  tab = open_blank_tab(browser: browser)
+  tab.store(:local, "progress", saved)
+  tab.visit("/")
+  tab
 }
 
 pub fn number(text: Str?) -> F64 { text?.to_float() else panic("expected a number") }

@@ -1,7 +1,7 @@
 // All that's remembered about the apprentice, and which part he's given next.
 import json { Json }
 import random
-import ./aiming { asks_for_better, grow_for_aiming }
+import ./aiming { asks_for_better, grow_for_aiming, has_one_spread }
 import ./counts { counted_on, largest_count }
 import ./features { Kind }
 import ./grower { brings_back, grow_for_marking, is_fit_to_mark }
@@ -69,7 +69,7 @@ pub fn Progress.next_puzzle(self) -> Puzzle {
   // Unless he has yet to begin, or growing fails, the part has all that its grower claims.
   claim identical(result, first_puzzle()) or match @next_task() {
     :mark => is_fit_to_mark(result) and brings_back(result, @due())
-    :aim => asks_for_better(result)
+    :aim => asks_for_better(result) and has_one_spread(result)
   }
 
   var rng = random.new(@seed else return first_puzzle())
