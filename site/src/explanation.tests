@@ -1,5 +1,8 @@
 import test_tabs { css, open_tab }
-import ./helpers { number, on_first_part, open_mold, tap_first_part }
+import ./helpers {
+  drawn_angle, drawn_line, number, on_first_part, open_mold, polygon, tap_first_part,
+}
+import ./model { holds_steel }
 
 with test_tabs
 
@@ -30,4 +33,26 @@ test "a free face says which half takes its steel" {
 
   tap_first_part(tab, [(0.0, 65.0)])
   expect tab.is_visible("Free: either half can slide along it.")
+}
+
+test "on a slanted part, a free face's steel leaves with the half that the face looks toward" {
+  tab = open_tab("/")
+  tab.click("On the slant, 0 of 3 stars")
+  open_mold(tab)
+  (corners, angle) = (polygon(tab, ".plastic"), drawn_angle(tab))
+  pull = Vector.heading(angle.to_int_clamped())
+  expect direction_name(pull) is not "up" | "down"
+
+  for index in 0..tab.count(css(".face")) {
+    face = drawn_line(tab, "#face-{index}")
+    facing = face.outward().dot(pull)
+    if facing.abs() < 0.01 { continue }
+    tab.focus(css("#face-{index}"))
+    expect tab.texts(css(".caption"))
+      == if holds_steel(corners, face, 0.47, angle) {
+        ["Trapped: the part is in the way in both directions."]
+      } else {
+        ["Free: its steel leaves with the half that goes {direction_name(pull * facing)}."]
+      }
+  }
 }

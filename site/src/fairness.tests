@@ -30,6 +30,13 @@ test "a tip that's exactly in line with a wall traps it, but that's too close to
   expect not has_close_call(wall_over_barb(110), Pull.at(0))
 }
 
+test "a tip is a close call on either side of a wall, and whichever way it points" {
+  for degrees in [0, 180] {
+    calls = [85, 86, 94, 95].map(tip => has_close_call(wall_over_barb(tip), Pull.at(degrees)))
+    expect calls == [false, true, true, false]
+  }
+}
+
 test "a groove that leaves a thin skin isn't roomy" {
   for (depth, expected) in [(50, false), (60, true)] {
     slab = Part.bare(outline_of([(0, 0), (200, 0), (200, depth), (0, depth)]))
@@ -41,8 +48,8 @@ test "a groove that leaves a thin skin isn't roomy" {
 test "a wall that's only nearly parallel to the pull isn't readable" {
   slab = Part.bare(outline_of([(0, 0), (200, 0), (200, 100), (0, 100)]))
   readable =
-    [0, 3, 10].map(degrees => is_readable(survey(slab, Pull.at(degrees)), Pull.at(degrees)))
-  expect readable == [true, false, true]
+    [0, 3, 7, 8, 10].map(degrees => is_readable(survey(slab, Pull.at(degrees)), Pull.at(degrees)))
+  expect readable == [true, false, false, true, true]
 }
 
 test "a part isn't readable if its body traps it, with no feature to blame" {

@@ -72,6 +72,11 @@ pub fn grow_for_marking(level: Level, due: [Standing], edit rng: Rng) -> Puzzle?
   claim if result is some(puzzle) { is_fit_to_mark(puzzle) }
   claim if result is some(puzzle) { brings_back(puzzle, due) }
 
+  // At the first level he isn't warned that a part may have no trap, so each has one.
+  claim if result is some(puzzle) and level == :straight {
+    not leaves_mold(puzzle.part.outline, puzzle.pull())
+  }
+
   is_free = due.is_empty() and level != :straight and rng.chance(chance_of_no_trap)
   for attempt in 0..attempts {
     wanted = due[..min(due.size, if attempt < attempts_at_a_pair { 2 } else { 1 })]

@@ -51,6 +51,18 @@ test "the first part, which is also dealt if growing fails, is as fair as a grow
   expect is_fair(first_puzzle()) and is_roomy(first_puzzle().part.outline)
 }
 
+test "on the slant, the pull comes at every angle to the body, and at many on the screen" {
+  puzzles = List.filled_by(60, seed => grown(:slanted, seed))
+  expect Set.of(puzzles.map(it => it.tilt)) == Set.of([0, 30, 45, 90, 135, 150])
+  expect Set.of(puzzles.map(it => (it.tilt + it.turn) % 180)).size >= 10
+}
+
+test "every corner of a grown part is drawn inside the dial" (level: Level, seed: u32) {
+  puzzle = grown(level, seed, due: [Standing { kind: :hook, due: :tucked }])
+  frame = Frame.around(puzzle)
+  expect puzzle.part.outline.corners().all(it => frame.place(Vector.of(it)).length() < 250.0)
+}
+
 test "past the first level, a few parts have no trap, and most have one" {
   free = List
     .filled_by(60, seed => grown(:hidden, seed))
@@ -114,4 +126,32 @@ test "the most urgent feature always comes back, and at most the next one with i
   puzzle = grown(level, seed, due: due)
   expect 1 <= puzzle.returns.size <= 2
   for i, back in puzzle.returns { expect_twist(puzzle, back, due[i]) }
+}
+
+test "any two kinds that are due usually come back together, and the first always does" {
+  set_time_limit(120s)
+  var together = 0, seed = 0
+  for first in Kind.all {
+    for second in Kind.all.filter(it => it != first) {
+      seed += 1
+      due: List<Standing> = [
+        Standing { kind: first, due: :tucked },
+        Standing { kind: second, due: Twist.all[seed % 3] },
+      ]
+      puzzle = grown(Level.all[seed % 4], seed, due: due)
+      for i, back in puzzle.returns { expect_twist(puzzle, back, due[i]) }
+      expect not puzzle.returns.is_empty()
+      if puzzle.returns.size == 2 { together += 1 }
+    }
+  }
+
+  expect together >= 80
+}
+
+test "if the second feature can never be fitted, the first comes back alone" {
+  // No real pair is known to fail every time, but one that isn't due does.
+  due: List<Standing> = [Standing { kind: :hook, due: :shrunk }, Standing { kind: :rib }]
+  puzzle = grown(:hidden, 1, due: due)
+  expect puzzle.returns.size == 1
+  expect_twist(puzzle, puzzle.returns[0], due[0])
 }

@@ -1,7 +1,9 @@
 import json
-import test_tabs { css, open_blank_tab, open_tab }
+import test_tabs { css, open_tab }
 import ./faces { leaves_mold }
-import ./helpers { dealt, faces_with, groove_traps, hook_traps, is_at, open_mold, tap_first_part }
+import ./helpers {
+  dealt, faces_with, groove_traps, hook_traps, is_at, open_mold, open_with, tap_first_part,
+}
 
 with test_tabs
 
@@ -50,9 +52,8 @@ test "when a part has no trap, marking nothing is right, and both halves glide a
     leaves_mold(puzzle.part.outline, puzzle.pull())
   })
 
-  tab = open_blank_tab()
-  tab.store(:local, "progress", json.encode(free else panic("all forty parts have traps")))
-  tab.visit("/")
+  tab = open_with(json.encode(free else panic("all forty parts have traps")))
+  expect tab.has_text(css(".brief"), "Some parts have no trap at all.")
   open_mold(tab)
   expect tab.texts(css(".panel h2")) == ["Right: it leaves the mold"]
   expect tab.count(css(".half")) == 2 and tab.count(css(".caught")) == 0

@@ -37,6 +37,23 @@ test "a tucked rib stands under a lip that reaches as far as it does" {
   expect tucked.owners[5..8] == [some(0), none, some(1)]
 }
 
+test "every kind that's tucked is under its lip from end to end" (kind: Kind, is_mirrored: Bool) {
+  tucked = grown(slab(100), Graft { kind, edge: 0, offset: 2, is_mirrored, is_tucked: true })
+  var roofs = List<Edge>(), corners = List<Point>()
+  for i, edge in tucked.outline.edges {
+    if tucked.owners[i] == 0 and edge.to.x < edge.from.x { roofs.push(edge) }
+    if tucked.owners[i] == 1 { corners.extend([edge.from, edge.to]) }
+  }
+
+  [roof] = roofs else panic("a lip has one underside")
+  expect corners.size >= 4
+  expect corners.all(it => roof.to.x <= it.x <= roof.from.x and it.y > roof.from.y)
+}
+
+test "nothing grows on an edge that's neither straight nor diagonal" {
+  expect body([(0, 0), (400, 100), (0, 400)]).room(0, :full) == 0
+}
+
 test "a graft is refused if it overhangs its edge, breaks through, or is on a feature" {
   expect slab(100).grafted(Graft { kind: :groove, edge: 0, offset: 16 }) is none
   expect slab(40).grafted(Graft { kind: :groove, edge: 0, offset: 2 }) is none

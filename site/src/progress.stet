@@ -94,6 +94,19 @@ pub fn Progress.record(edit self, is_right: Bool, outcomes: [Outcome], next_seed
     @standing(kind) == (old @standing(kind)).after(outcomes, @answered)
   }
 
+  // Only the last level asks for a direction, and never twice running while anything is due.
+  claim if @next_task() == :aim {
+    @level == :master and (old @next_task() == :mark or @due().is_empty())
+  }
+
+  // The answer is counted once, and a wrong one ends his run without spoiling his best.
+  claim if old @answered < largest_count {
+    @answered == old @answered + 1
+      and @right == old @right + (if is_right { 1 } else { 0 })
+      and @streak == (if is_right { old @streak + 1 } else { 0 })
+      and @best_streak == max(old @best_streak, @streak)
+  }
+
   // A right answer earns a star at its own level, and only the last star there moves him up.
   spec level = old @level
   spec had = old @stars_at(@level)
