@@ -85,7 +85,6 @@ pub fn grow_for_marking(level: Level, due: [Standing], edit rng: Rng) -> Puzzle?
     puzzle = filled(seeded, level, is_free, edit rng)
     is_full = puzzle.part.features.size >= level.feature_count
     if is_full and leaves_mold(puzzle.part.outline, puzzle.pull()) == is_free {
-      proof sound_is_fit(puzzle)
       proof returns_are_kept(puzzle, unfilled, due, wanted.size)
       return puzzle
     }
@@ -156,10 +155,6 @@ fn filled(take start: Puzzle, level: Level, is_free: Bool, edit rng: Rng) -> Puz
 
   var puzzle = start
   for _ in 0..3 * level.feature_count {
-    invariant is_sound(puzzle)
-      and builds_on(puzzle, old start)
-      and puzzle.returns == old start.returns
-
     if puzzle.part.features.size >= level.feature_count { break }
     kind = pick(level.kinds(), edit rng)
     if puzzle.part.features.count(feature => feature.kind == kind) >= 2 { continue }

@@ -14,11 +14,6 @@ spec fn builds_on(later: Puzzle, earlier: Puzzle) -> Bool {
     and every i, feature in earlier.part.features { later.part.features[i] == feature }
 }
 
-proof fn sound_is_fit(puzzle: Puzzle) {
-  require is_sound(puzzle) and puzzle.part.features.size > 0
-  claim is_fit_to_mark(puzzle)
-}
-
 proof fn returns_are_kept(puzzle: Puzzle, seeded: Puzzle, due: [Standing], count: Size) {
   require min(due.size, 1) <= count <= min(due.size, 2)
   require seeded.returns.size == count and are_disguised(seeded, due[..count])

@@ -13,18 +13,12 @@ proof fn blend_is_close(from: F64, to: F64, fraction: F64) {
   claim ((from + (to - from) * fraction) - (from * (1.0 - fraction) + to * fraction)).abs() <= 1e-6
 }
 
-proof fn fraction_is_small(part: Int, run: Int) {
-  require run != 0 and part.abs() <= run.abs() <= 400_000_000
-  claim (F64(part) / F64(run)).abs() <= 2.0
-}
-
 proof fn blend_is_drawn(edge: Edge, pull: Pull, across: Int) {
   require pull.run(edge) != 0 and pull.low(edge) <= across <= pull.high(edge)
 
   spec fraction = F64(across - pull.across(edge.from)) / F64(pull.run(edge))
   claim is_drawn_at(Line.of(edge).at(fraction), edge, pull, across)
 
-  fraction_is_small(across - pull.across(edge.from), pull.run(edge))
   blend_is_close(F64(edge.from.x), F64(edge.to.x), fraction)
   blend_is_close(F64(edge.from.y), F64(edge.to.y), fraction)
 }

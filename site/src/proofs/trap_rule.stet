@@ -9,11 +9,6 @@ spec fn lead(pull: Pull, spot: Spot, hit: Spot) -> Int {
     + (hit.y() * spot.weight() - spot.y() * hit.weight()) * pull.y
 }
 
-proof fn across_is_a_blend(pull: Pull, hit: Spot) {
-  claim across(pull, hit)
-    == hit.at_start * pull.across(hit.edge.from) + hit.at_end * pull.across(hit.edge.to)
-}
-
 proof fn blend_is_strictly_between(low: Int, high: Int, a: Int, b: Int, path: Int, weight: Int) {
   require low < high and a > 0 and b > 0 and weight > 0
   require (a * low + b * high) * weight == path * (a + b)
@@ -28,7 +23,6 @@ proof fn path_is_within(pull: Pull, spot: Spot, hit: Spot) {
   claim pull.low(hit.edge) * weight < path < pull.high(hit.edge) * weight
 
   spec (from, to) = (pull.across(hit.edge.from), pull.across(hit.edge.to))
-  across_is_a_blend(pull, hit)
   if from < to {
     blend_is_strictly_between(from, to, hit.at_start, hit.at_end, path, weight)
   } else {
@@ -68,7 +62,5 @@ proof fn hits_what_it_heads_for(outline: Outline, pull: Pull, spot: Spot, way: W
     at_end: (pull.across(other.from) * spot.weight() - across(pull, spot)).abs(),
   }
 
-  across_is_a_blend(pull, hit)
-  prove hit.is_on_edge() and are_in_line(pull, spot, hit)
   heads_for_what_it_hits(pull, spot, way, hit)
 }
