@@ -6,6 +6,7 @@ apart, and catches wherever it's locked in.
 
     stet run --watch    # serves it at http://127.0.0.1:8080
     stet test           # runs the tests, some of them in Chromium
+    stet test --scripts # also watches the halves move, which needs Python
     stet prove          # proves the claims
     stet release        # writes the site to site/dist
 
@@ -25,7 +26,8 @@ Chromium.
   You can try again, but only your first answer counts. While any feature is due to come back, these
   rounds take turns with marking.
 - Your progress is kept in the browser, and the logbook can erase it. A reload keeps the part, but not
-  your marks on it.
+  your marks on it. If what's saved is damaged or can't be true, such as a count below zero, you start
+  afresh, and its text is set aside under the key "progress.unread". Counts stop at a billion.
 
 ## The rules
 
@@ -33,6 +35,8 @@ Chromium.
 2. An edge that's partly trapped is split before you mark it.
 3. Any direction that works is accepted.
 4. Every outline is closed and never crosses itself.
+5. A feature that's missed comes back turned, then shrunk, then tucked away.
+6. The halves slide apart along the pull, and catch where the part is trapped.
 
 The brief doesn't say what happens to a wall that's exactly parallel to the pull. Here, steel may
 slide along a wall or brush past a corner, so such a wall is trapped only if the steel beside it
@@ -42,44 +46,72 @@ runs into the part both ways. Draft, shrinkage and flexing play no part.
 
 Parts lie on a grid of whole numbers, so nothing in a verdict is rounded. The first rule is written
 out a point at a time in [trap_rule.stet](site/src/trap_rule.stet). These hold for every outline and
-every pull, whenever the code returns.
+every pull, whenever the code returns. They're about the functions that decide. No proof covers the
+page that calls them and shows their answers.
 
-- **Rules 1 and 2.** A face that's called trapped is blocked both ways at every point between its
-  ends, and one that's called free is at none. Every point between an edge's corners is on a face.
-- **Rule 3.** A direction is accepted exactly when no such point is trapped. A part that asks for a
-  better direction has one on the dial, and is trapped as given. That's checked on each part as it's
-  grown.
-- **Rule 4.** Each edge ends where the next begins, and two edges share no point but the corner
-  between neighbors. That's checked on every outline as it's made, and it's proved that the check is
-  enough and that nothing gets round it.
-- An answer is perfect exactly when the marked faces are the trapped ones.
-- A kind of feature that's recorded as missed becomes due to come back, and stays due until it's found
-  tucked away. No other kind becomes due.
+- **Rule 1.** A face that's called trapped is blocked both ways at every point between its ends, and
+  one that's called free is at none. Steel whose path cuts across an edge is always blocked, and
+  steel whose path never meets the outline never is.
+- **Rule 2.** Every point between an edge's corners is on a face. No face reaches past its edge or
+  overlaps another, and an edge is only split where the way that it's blocked changes. The line that's
+  worked out for a face has the face's own ends, to a millionth of a grid step.
+- **Rule 3.** A direction is accepted exactly when no such point is trapped. A part that's grown to
+  ask for a better direction is trapped as given, and the directions that free it are one unbroken
+  spread on the dial. That's checked on each part as it's grown.
+- **Rule 4.** Each edge ends where the next begins, two edges share no point but the corner between
+  neighbors, and the outline runs clockwise, going by the sign of its area. That's checked on every
+  outline as it's made, and it's proved that the check is enough and that nothing gets round it.
+- **Rule 5,** a link at a time:
+  - A part that's grown for marking has passed every check of fairness, so each of its trapped faces
+    is put down to one of its features. A feature's own faces are put down to it.
+  - A trapped face that's left unmarked counts as a miss of that feature, and nothing else does.
+  - Recording a miss makes its kind due, and no other kind becomes due. Only an answer changes what's
+    due, so choosing a level doesn't. Starting over replaces the whole record.
+  - A kind moves on by one twist at a time, exactly when it's found with the twist that's due and
+    isn't missed on the same part. It's let off only after it's found tucked away.
+  - Each part that's grown for marking brings back the kind that has waited longest, as a trap. Going
+    by the part's list of its features, it's turned by 60° or more, small, or tucked, whichever is
+    due. That's checked on each part as it's grown. While anything is due, you're never asked for a
+    direction twice running.
+- An answer is perfect exactly when the marked faces are the trapped ones. A right one earns a star
+  at its own level, up to three, and only the third moves you up.
+- Every part that's grown for the first level has a trap, which is checked as it's grown.
+- Saved counts stay within their bounds and agree with one another, and recording an answer never
+  panics. The bounds are checked whenever progress is read.
 
 ## What's only tested
 
-- Turning degrees into a pull, which is exact at multiples of 45° and otherwise within 0.01°.
-- The arithmetic for "across the pull", which the rule and the code share. Grown parts are compared
-  with two separate models, in [model.tests](site/src/model.tests).
-- Which feature a trapped face is put down to, and that it really comes back as a trap, with its twist.
-- That parts to be marked are fair to the eye: no slivers, no walls that are nearly parallel to the
-  pull, and no tips that are just in line with a wall.
+- **Rule 6,** and the shapes of the steel. On grown parts, the steel fills the mold, and each block
+  has a clear way out. A page test finds where the halves end up, and
+  [motion.py](test/motion.py) follows them all the way, on the first part.
+- Turning degrees into a pull, which is exact at multiples of 45° and otherwise within 0.01°. Every
+  whole degree is tried.
+- That the rule treats steel as described above where its path only touches a corner or runs along a
+  wall. Grown parts are also compared with two separate models, in [model.tests](site/src/model.tests).
+- That a good outline is accepted, and that running clockwise puts the plastic to the right of every
+  edge. All outlines of five corners on a grid of 3 by 3 are tried for that.
+- That a trapped face of the body is put down to the nearest feature that shades it.
+- That a part's outline has the features that its list says: that each owns its edges, and faces,
+  shrinks or lies under its lip as listed.
+- What the checks of fairness measure: no slivers, no walls that are nearly parallel to the pull, and
+  no tips that are just in line with a wall. That the first part passes them is only tested too.
 - That growing a part succeeds. It works by trial, and if every attempt failed you'd be given the
-  first part again.
-- All that's drawn, said and saved, including the shapes of the steel. Page tests read the drawing
-  back and answer it from the models. The motion of the halves has only been looked at.
+  first part again, which brings nothing back.
+- All that's drawn, said and saved, and that the page hands your marks and your direction to the
+  rules. Page tests read the drawing back and answer it from the models.
 
 ## The code
 
-It's all in site/src.
+It's all in site/src, with its tests, apart from the one script in test/.
 
 | Files | What they do |
 |-|-|
-| geometry, outline, pull, trap_rule, shadows, faces, proofs/ | The four rules, in exact arithmetic |
+| geometry, outline, pull, trap_rule, shadows, faces | The first four rules, in exact arithmetic |
 | features, bodies, parts, grafting, fairness, grower, aiming | Growing parts |
-| puzzle, survey, marking, standing, levels, progress | Judging answers, and choosing what's next |
+| puzzle, survey, marking, standing, levels, progress, counts | Judging answers, and choosing what's next |
 | drill | The page's state |
 | vector, frame, steel, compass | Geometry for the drawing |
+| proofs/ | The steps of the longer proofs |
 | app, and the rest | Views |
 
 The page uses Stet's look, icons, dialog, list keys and data table. It leaves out extra/zoomable,
