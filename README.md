@@ -27,7 +27,7 @@ Chromium.
   rounds take turns with marking.
 - Your progress is kept in the browser, and the logbook can erase it. A reload keeps the part, but not
   your marks on it. If what's saved is damaged or can't be true, such as a count below zero, you start
-  afresh, and its text is set aside under the key "progress.unread". Counts stop at a billion.
+  afresh. The next save sets its text aside under the key "progress.unread". Counts stop at a billion.
 
 ## The rules
 
@@ -71,8 +71,8 @@ page that calls them and shows their answers.
     isn't missed on the same part. It's let off only after it's found tucked away.
   - Each part that's grown for marking brings back the kind that has waited longest, as a trap. Going
     by the part's list of its features, it's turned by 60° or more, small, or tucked, whichever is
-    due. That's checked on each part as it's grown. While anything is due, you're never asked for a
-    direction twice running.
+    due. That's checked on each part as it's grown. While anything is due, an answer about a
+    direction is always followed by a part to mark.
 - An answer is perfect exactly when the marked faces are the trapped ones. A right one earns a star
   at its own level, up to three, and only the third moves you up.
 - Every part that's grown for the first level has a trap, which is checked as it's grown.
