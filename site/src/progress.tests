@@ -68,3 +68,14 @@ test "three stars at the last level leave him there" {
   for _ in 0..4 { progress.record(true, [], 1) }
   expect progress.level == :master and progress.stars_at(:master) == 3
 }
+
+test "each seed deals a new shape, with no kind on it more than twice" {
+  var shapes = Set<List<(Int, Int)>>()
+  for seed in 0..60 {
+    part = Progress { seed, level: :slanted }.next_puzzle().part
+    shapes.add(part.outline.corners().map(it => (Int(it.x), Int(it.y))))
+    expect Kind.all.all(kind => part.features.count(it => it.kind == kind) <= 2)
+  }
+
+  expect shapes.size == 60
+}
