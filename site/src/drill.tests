@@ -67,3 +67,11 @@ test "any seed that's saved deals a part that can be answered" {
     tab.close()
   }
 }
+
+test "a tab that slept through a save asks about the new part, with its mold still shut" {
+  tab = open_with(`{"seed":4,"answered":6}`)
+  tab.store(:local, "progress", `{"seed":5,"answered":7}`, is_heard: false)
+  open_mold(tab)
+  expect tab.is_visible("Part 8")
+  expect tab.count(css(".half")) == 0 and tab.is_enabled("Open the mold")
+}
