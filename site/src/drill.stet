@@ -22,7 +22,16 @@ pub var dealt = @saved.value
 // His progress as it's shown. An answer is saved as soon as it's given, but shows with its verdict.
 pub var progress = @saved.value
 
-pub var phase = Phase.asking
+var has_verdict = false
+
+// The mold is only opening while that action runs, so stopping it can't leave the mold half open.
+pub live phase: Phase = if open_mold.running {
+  :opening
+} else if @has_verdict {
+  :opened
+} else {
+  :asking
+}
 
 // The positions in `surfaces` of the faces that he has marked.
 pub var marks = Set<Size>()
@@ -73,20 +82,20 @@ pub fn aim(chosen: Swing) {
 pub action open_mold() {
   skip if running
 
-  if @phase != :asking { return }
+  if @has_verdict { return }
   graded = if @puzzle.task == :mark { grade(@puzzle, @surfaces, @marks) } else { none }
   match graded {
     some(marked) => record(marked.is_perfect(), marked.outcomes)
     none => record(works(@puzzle, @swing), [])
   }
 
-  (@phase, @current) = (:opening, none)
+  @current = none
   await sleep(time_to_catch)
-  (@phase, @report, @progress) = (:opened, graded, @saved.value)
+  (@has_verdict, @report, @progress) = (true, graded, @saved.value)
 }
 
 pub fn try_again() {
-  if @puzzle.task == :aim and @phase == :opened { @phase = :asking }
+  if @puzzle.task == :aim { @has_verdict = false }
 }
 
 // Opens the mold in the middle of the directions that work.
@@ -102,7 +111,8 @@ pub action show_answer() {
   open_mold()
 }
 
-// Only the first answer to a part counts.
+// Only the first answer to a part counts. If this finds a save that the tab hadn't heard of, the
+// next part is dealt at once, which stops `open_mold`.
 fn record(is_right: Bool, outcomes: [Outcome]) {
   (seed, next_seed) = (@dealt.seed, new_seed())
   @saved.change(it => if it.seed == seed { it.record(is_right, outcomes, next_seed) })
@@ -125,7 +135,7 @@ pub fn deal() {
   show_answer.stop()
   (@dealt, @progress) = (@saved.value, @saved.value)
   (@swing, @was_shown) = (0, false)
-  (@phase, @marks, @current, @report) = (:asking, Set<Size>(), none, none)
+  (@has_verdict, @marks, @current, @report) = (false, Set<Size>(), none, none)
 }
 
 fn new_seed() -> Int { Random.below(1_000_000_000_000) }
