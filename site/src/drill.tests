@@ -1,6 +1,8 @@
 // What the page does with the progress that it finds in the browser.
 import json
-import test_tabs { BrowserTab, css, wait }
+import random
+import test_tabs { BrowserTab, css, open_tab, wait }
+import ./grafting { pick }
 import ./helpers { dealt, mark_every_trap, open_mold, open_with }
 
 with test_tabs
@@ -78,39 +80,35 @@ test "a tab that slept through a save asks about the new part, with its mold sti
 }
 
 // What he can do, and what can happen to his progress in the meantime.
-type Event =
-  | go_on
-  | ask_to_be_shown
-  | wait_for_verdict
-  | saved_elsewhere(level: Level, is_heard: Bool)
-  | erased(is_heard: Bool)
+type Event = go_on | ask_to_be_shown | wait_for_verdict | saved_elsewhere | erased
 
-fn happen(tab: BrowserTab, event: Event, seed: Int) {
-  match event {
-    :go_on => {
-      if tab.count(css("#swing:enabled")) == 1 { tab.type("Opening direction", "2") }
-      if tab.is_enabled(css(".panel .primary")) { tab.press_in(css(".panel .primary"), "enter") }
-    }
-    :ask_to_be_shown => if tab.is_visible("Show me") { tab.press_in("Show me", "enter") }
-    :wait_for_verdict => wait(2s)
-    :saved_elsewhere(level, is_heard) => {
-      tab.store(:local, "progress", json.encode(dealt(level, seed)), is_heard: is_heard)
-    }
-    :erased(is_heard) => tab.store(:local, "progress", none, is_heard: is_heard)
-  }
+// The mold is shut for a question and open for a verdict, and either way he can go on.
+fn expect_at_rest(tab: BrowserTab) {
+  expect tab.count(css(".half")) == if tab.is_visible("Open the mold") { 0 } else { 2 }
+  expect tab.count(css(".panel .primary:enabled, #swing:enabled")) > 0
 }
 
-test "whatever happens to his progress, the page comes to rest on a question or on a verdict" (
-  level: Level,
-  events: [Event; 8],
-) {
+test "whatever happens to his progress, the page comes to rest on a question or on a verdict" {
   set_time_limit(120s)
-  tab = open_with(json.encode(dealt(level, 0)))
-  for i, event in events { happen(tab, event, i + 1) }
-  wait(2s)
-
-  // The mold is shut for a question and open for a verdict, and either way he can go on.
-  is_asking = tab.is_visible("Open the mold")
-  expect tab.count(css(".half")) == if is_asking { 0 } else { 2 }
-  expect tab.is_enabled(css(".panel .primary")) or tab.count(css("#swing:enabled")) == 1
+  tab = open_tab("/")
+  var rng = random.new(1)
+  for seed in 0..200 {
+    is_heard = rng.chance(0.5)
+    match pick(Event.all[..] + [:go_on, :go_on, :wait_for_verdict], edit rng) {
+      :go_on => {
+        if tab.count(css("#swing:enabled")) == 1 { tab.type("Opening direction", "2") }
+        if tab.is_enabled(css(".panel .primary")) { tab.press_in(css(".panel .primary"), "enter") }
+      }
+      :ask_to_be_shown => if tab.is_visible("Show me") { tab.press_in("Show me", "enter") }
+      :wait_for_verdict => {
+        wait(2s)
+        expect_at_rest(tab)
+      }
+      :saved_elsewhere => {
+        newer = dealt(pick([Level.hidden, Level.master], edit rng), seed)
+        tab.store(:local, "progress", json.encode(newer), is_heard: is_heard)
+      }
+      :erased => tab.store(:local, "progress", none, is_heard: is_heard)
+    }
+  }
 }
