@@ -1,5 +1,12 @@
-import test_tabs { css, open_tab }
-import ./helpers { open_mold }
+import json
+import test_tabs { BrowserTab, css, open_tab }
+import ./frame { Frame }
+import ./helpers { dealt, number, open_mold, open_with }
+import ./levels { Level }
+import ./pull { Pull }
+import ./puzzle { Puzzle }
+import ./survey { survey }
+import ./vector { Vector }
 
 with test_tabs
 
@@ -18,4 +25,57 @@ test "the keyboard has a straightedge too" {
   expect tab.count(css(".straightedge")) == 0
   tab.press_in("Logbook", "tab")
   expect tab.is_focused("Face 1, facing up") and tab.count(css(".straightedge")) == 1
+}
+
+// All that the stage's guides are showing: what's said, what's blocked, and where each line starts.
+fn guides(tab: BrowserTab) -> (List<Text>, Int, List<Vector>) {
+  places = [".straightedge", ".path.forward"].filter(it => tab.count(css(it)) > 0).map(selector => {
+    transform = tab.attribute(css(selector), "transform") else panic("{selector} has no transform")
+    (x, y) = (transform.strip_prefix("translate(")?.cut(')').0 else "").cut(' ')
+    Vector { x: number(x), y: number(y) }
+  })
+
+  (tab.texts(css(".caption")), tab.count(css(".path.blocked")), places)
+}
+
+// Points at the middle of each face, and then goes round them all with the keys.
+fn expect_keys_match_mouse(tab: BrowserTab, puzzle: Puzzle, swing: Int) {
+  var by_mouse = List<(List<Text>, Int, List<Vector>)>()
+  for surface in survey(puzzle.part, Pull.at(puzzle.tilt + swing)) {
+    middle = Frame.around(puzzle).place(surface.line.at(0.5))
+    tab.point_at(css("#stage"), middle.x, middle.y)
+    by_mouse.push(guides(tab))
+  }
+
+  tab.hover("Logbook")
+  tab.press_in("Logbook", "tab")
+  tab.press("home")
+  for (caption, blocked, places) in by_mouse {
+    by_keys = guides(tab)
+    expect by_keys.0 == caption and by_keys.1 == blocked
+    expect places.size == 1 and by_keys.2.size == 1 and (by_keys.2[0] - places[0]).length() < 1.0
+    tab.press("right")
+  }
+
+  tab.focus("Logbook")
+}
+
+test "whatever a mouse can find out about a face, the keyboard can, at every level" {
+  set_time_limit(120s)
+  for level in Level.all {
+    progress = dealt(level, 1)
+    (tab, puzzle) = (open_with(json.encode(progress), browser: level.name), progress.next_puzzle())
+
+    // While he aims there are no faces yet, and the hatching gives everyone lines to sight along.
+    swing = if puzzle.task == :aim { 10 } else { 0 }
+    if puzzle.task == :aim {
+      tab.type("Opening direction", "{swing}")
+    } else {
+      expect_keys_match_mouse(tab, puzzle, swing)
+    }
+
+    open_mold(tab)
+    expect_keys_match_mouse(tab, puzzle, swing)
+    tab.close()
+  }
 }
