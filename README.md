@@ -15,9 +15,10 @@ Chromium.
 
 ## Using it
 
-- **Mark** a face by tapping near it, or Tab to the part and use the arrows and Space. A mouse
-  carries a straightedge for sighting along the pull.
-- **Open the mold** for the verdict, and then point at any face to see why it's trapped or free.
+- **Mark** a face by tapping near it, or Tab to the part and use the arrows and Space. A straightedge
+  for sighting along the pull follows the mouse or the keyboard.
+- **Open the mold** for the verdict, and then point at any face, or go to it with the keys, to see
+  why it's trapped or free.
 - **A feature that you miss comes back** in new parts: turned, then shrunk, then tucked under a lip.
   You have to find it each time to move it on. Up to two come back on one part, and the one that has
   waited longest goes first. Marking a free face spoils the answer, but brings nothing back.

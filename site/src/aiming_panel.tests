@@ -29,6 +29,7 @@ test "a round starts by showing where the given direction catches, which can't b
   tab.click("Turn 1° left")
   expect tab.is_visible("1° left") and drawn_angle(tab) == -1.0
   expect tab.count(css(".catches line")) == 0 and tab.is_enabled("Open the mold")
+  expect tab.count(css(".face, .joint")) == 0
   for _ in 0..3 { tab.click("Turn 1° right") }
   expect tab.is_visible("2° right") and drawn_angle(tab) == 2.0
 }

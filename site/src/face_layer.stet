@@ -1,13 +1,17 @@
-// The faces that are laid over the part's outline. Each is a checkbox for the keyboard. The pointer
-// is left to the stage, which finds the nearest one.
+// The faces that are laid over the part's outline. The keyboard can go to each, and on a part to
+// mark, each is a checkbox. The pointer is left to the stage, which finds the nearest one.
 import widgets/list_keys
 import ./compass { direction_name }
+import ./dial { Straightedge }
 import ./drill
 import ./marking { Verdict }
 
 pub view Faces() {
   // Only one face is a stop for Tab, and the arrows go on from there.
   var tab_stop: Size = 0
+  var has_focus = false
+
+  live is_marking = drill.puzzle.task == :mark
 
   fn move_focus(event: KeyEvent) {
     move =
@@ -19,6 +23,9 @@ pub view Faces() {
     Window.focus("face-{next}")
   }
 
+  if @has_focus and drill.phase == :asking and drill.lines.get(@tab_stop) is some(line) {
+    <Straightedge through={line.at(0.5)} angle={drill.angle}/>
+  }
   <g class="faces" on.keydown={move_focus(event)}>
     for index, line in drill.lines key index {
       verdict = drill.report?.verdicts.get(index)
@@ -31,16 +38,19 @@ pub view Faces() {
         y1={line.from.y}
         x2={line.to.x}
         y2={line.to.y}
-        role="checkbox"
-        aria-checked={drill.marks.has(index)}
+        role={if @is_marking { "checkbox" } else { "img" }}
+        aria-checked={if @is_marking { drill.marks.has(index) } else { none }}
         aria-label="Face {index + 1}, facing {direction_name(line.outward())}{spoken(verdict)}"
-        aria-readonly={verdict is not none}
+        aria-readonly={if @is_marking { verdict is not none } else { none }}
         tabindex={if index == min(@tab_stop, drill.lines.size - 1) { 0 } else { -1 }}
         on.focus={
-          @tab_stop = index
+          (@tab_stop, @has_focus) = (index, true)
           drill.point_at(index)
         }
-        on.blur={drill.point_at(none)}
+        on.blur={
+          @has_focus = false
+          drill.point_at(none)
+        }
         on.keydown.space.prevent={if not event.repeat { drill.choose(index) }}
       />
     }

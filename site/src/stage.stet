@@ -76,9 +76,11 @@ pub view Stage() {
       if drill.phase == :asking and @pointer is some(pointer) {
         <Straightedge through={pointer} angle={drill.angle}/>
       }
-      match drill.puzzle.task {
-        :mark => <Faces key={drill.dealt.seed else 0}/>
-        :aim => if drill.phase == :opened or drill.swing == 0 { <Catches/> }
+      if drill.puzzle.task == :aim and (drill.phase == :opened or drill.swing == 0) { <Catches/> }
+
+      // While he aims, the places where edges are split would tell him whether it still catches.
+      if drill.puzzle.task == :mark or drill.phase == :opened {
+        <Faces key={drill.dealt.seed else 0}/>
       }
       if drill.phase == :opened and drill.current_surface is some(surface) {
         <Paths surface={surface}/>
