@@ -79,3 +79,10 @@ test "whatever a mouse can find out about a face, the keyboard can, at every lev
     tab.close()
   }
 }
+
+test "the face that has the focus stays lit when the mouse is nudged" {
+  tab = open_tab("/")
+  tab.focus("Face 5, facing down")
+  tab.point_at(css("#stage"), -300.0, -300.0)
+  expect tab.is_focused("Face 5, facing down") and tab.count(css("#face-4.current")) == 1
+}
