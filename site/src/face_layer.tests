@@ -1,4 +1,5 @@
 import json
+import random
 import test_tabs { BrowserTab, css, open_tab }
 import ./frame { Frame }
 import ./helpers { dealt, number, open_mold, open_with }
@@ -85,4 +86,23 @@ test "the face that has the focus stays lit when the mouse is nudged" {
   tab.focus("Face 5, facing down")
   tab.point_at(css("#stage"), -300.0, -300.0)
   expect tab.is_focused("Face 5, facing down") and tab.count(css("#face-4.current")) == 1
+}
+
+test "however mouse and keys are mixed, the keys' face is lit, and at most one other for the mouse" {
+  tab = open_tab("/")
+  var rng = random.new(1)
+  tab.focus(css("#face-0"))
+  for step in 0..60 {
+    if step == 30 { open_mold(tab) }
+    match rng.below(5) {
+      0 => tab.focus(css("#face-{rng.below(23)}"))
+      1 => tab.press(if rng.chance(0.7) { "right" } else { "shift+tab" })
+      2 => tab.point_at(css("#stage"), F64(rng.between(-200, 200)), F64(rng.between(-60, 160)))
+      3 => tab.point_at(css("#stage"), -300.0, -300.0)
+      else => tab.hover("Logbook")
+    }
+
+    expect tab.count(css(".face:focus:not(.current)")) == 0
+    expect tab.count(css(".face.current:not(:focus)")) <= tab.count(css("#stage:hover"))
+  }
 }
