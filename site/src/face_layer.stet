@@ -33,7 +33,7 @@ pub view Faces() {
         id="face-{index}"
         class="face {verdict?.name else "unjudged"}"
         class.marked={drill.marks.has(index)}
-        class.current={drill.current == index}
+        class.current={drill.current == index or (@has_focus and @tab_stop == index)}
         x1={line.from.x}
         y1={line.from.y}
         x2={line.to.x}
