@@ -126,3 +126,10 @@ test "pressing the level that he's already on keeps the part and his marks" {
   tab.click("Straight pull, 0 of 3 stars")
   expect tab.is_visible("1 face marked")
 }
+
+test "a reload keeps the faces that he has marked" {
+  tab = open_tab("/")
+  for face in [4, 5, 6] { tab.press_in(css("#face-{face}"), "space") }
+  tab.reload()
+  expect tab.is_visible("3 faces marked") and tab.is_checked("Face 5, facing down")
+}
