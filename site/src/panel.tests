@@ -1,5 +1,6 @@
+import random
 import test_tabs { BrowserTab, css, open_blank_tab, open_tab, wait }
-import ./helpers { groove_traps, mark_every_trap, open_mold, polygon, tap_first_part }
+import ./helpers { drawn_angle, groove_traps, mark_every_trap, open_mold, polygon, tap_first_part }
 
 with test_tabs
 
@@ -132,4 +133,32 @@ test "a reload keeps the faces that he has marked" {
   for face in [4, 5, 6] { tab.press_in(css("#face-{face}"), "space") }
   tab.reload()
   expect tab.is_visible("3 faces marked") and tab.is_checked("Face 5, facing down")
+}
+
+test "whatever he has done to a part, a reload changes nothing, and each new part starts bare" {
+  set_time_limit(120s)
+  tab = open_tab("/")
+  var rng = random.new(1)
+  for _ in 0..70 {
+    (faces, drawn) = (tab.count(css(".face")), polygon(tab, ".plastic"))
+    match rng.below(8) {
+      0 => tab.click(css(".levels button:nth-of-type({rng.between(3, 4)})"))
+      1 => if tab.is_enabled("Open the mold") {
+        open_mold(tab)
+        if tab.is_visible("Next part") { tab.click("Next part") } else { tab.reload() }
+      }
+      2 if faces > 0 => if tab.is_enabled("Clear") { tab.click("Clear") }
+      2 => tab.click("Turn 1° left")
+      _ if faces > 0 => tab.press_in(css("#face-{rng.below(faces)}"), "space")
+      else => tab.type("Opening direction", "{rng.between(-90, 90)}")
+    }
+
+    if polygon(tab, ".plastic") != drawn {
+      expect tab.is_visible("0 faces marked") or tab.is_visible("upright")
+    }
+
+    before = (tab.screen(), drawn_angle(tab))
+    tab.reload()
+    expect (tab.screen(), drawn_angle(tab)) == before
+  }
 }
