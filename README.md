@@ -26,9 +26,11 @@ Chromium.
 - **The last level asks for a better direction.** Drag an arrow, or use the slider, in whole degrees.
   You can try again, but only your first answer counts. While any feature is due to come back, these
   rounds take turns with marking.
-- Your progress is kept in the browser, and the logbook can erase it. A reload keeps the part, but not
-  your marks on it. If what's saved is damaged or can't be true, such as a count below zero, you start
-  afresh. The next save sets its text aside under the key "progress.unread". Counts stop at a billion.
+- Your progress is kept in the browser, and the logbook can erase it. A reload keeps the part, with
+  your marks or your direction, and every tab shows the same ones. Choosing another level deals a new
+  part.
+- If what's saved is damaged or can't be true, such as a count below zero, you start afresh. The next
+  save sets its text aside under the key "progress.unread". Counts stop at a billion.
 
 ## The rules
 
@@ -110,7 +112,7 @@ It's all in site/src, with its tests, apart from the one script in test/.
 | geometry, outline, pull, trap_rule, shadows, faces | The first four rules, in exact arithmetic |
 | features, bodies, parts, grafting, fairness, grower, aiming | Growing parts |
 | puzzle, survey, marking, standing, levels, progress, counts | Judging answers, and choosing what's next |
-| drill | The page's state |
+| drill, draft | The page's state, and the answer that's being made |
 | vector, frame, steel, compass | Geometry for the drawing |
 | proofs/ | The steps of the longer proofs |
 | app, and the rest | Views |

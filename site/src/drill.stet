@@ -1,6 +1,7 @@
 // The state of the drill.
 import storage
 import ./aiming { Swing, workable_swings, works }
+import ./draft { Draft }
 import ./frame { Frame }
 import ./levels { Level }
 import ./marking { Outcome, Report, grade }
@@ -15,6 +16,10 @@ pub type Phase = asking | opening | opened
 
 // If he goes on in another tab, this one follows, so that no part is counted twice.
 live saved = storage.slot("progress", Progress(), on.outside_change: deal())
+
+// A save that fails is reported when he answers, and not at every mark.
+live saved_draft =
+  storage.slot("draft", Draft {}, shows_notice: false, on.outside_change: resume_draft())
 
 // His progress as it was when this part was dealt.
 pub var dealt = @saved.value
@@ -63,20 +68,39 @@ pub live is_aiming = @puzzle.task == :aim and @phase == :asking
 pub live is_solved = @puzzle.task == :aim and @phase == :opened and works(@puzzle, @swing)
 pub live workable = if @puzzle.task == :aim { workable_swings(@puzzle) } else { [] }
 
+task resume_after_reload { resume_draft() }
+
 pub fn point_at(face: Size?) { @current = face }
 
 // Marks a face or takes its mark off. Once the mold is open, it only picks the face to explain.
 pub fn choose(face: Size) {
   if @phase != :asking or @puzzle.task != :mark { return point_at(face) }
   if @marks.has(face) { @marks.swap_remove(face) } else { @marks.add(face) }
+  save_draft()
 }
 
 pub fn clear_marks() {
-  if @phase == :asking { @marks = Set<Size>() }
+  if @phase != :asking { return }
+  @marks = Set<Size>()
+  save_draft()
 }
 
 pub fn aim(chosen: Swing) {
-  if @is_aiming { @swing = chosen }
+  if not @is_aiming or chosen == @swing { return }
+  @swing = chosen
+  save_draft()
+}
+
+// A part that has been answered is never dealt again, so a second try at it isn't saved.
+fn save_draft() {
+  if @dealt.seed != @saved.value.seed { return }
+  @saved_draft.set(Draft { seed: @dealt.seed, marks: @marks.keys(), swing: @swing })
+}
+
+fn resume_draft() {
+  if @phase != :asking or @saved_draft.value.seed != @dealt.seed { return }
+  draft = @saved_draft.value.fitted_to(@puzzle)
+  (@marks, @swing) = (Set.of(draft.marks), draft.swing)
 }
 
 pub action open_mold() {
@@ -127,6 +151,7 @@ pub fn choose_level(level: Level) {
 
 pub fn start_over() {
   @saved.set(Progress())
+  @saved_draft.set(Draft {})
   deal()
 }
 
@@ -136,6 +161,7 @@ pub fn deal() {
   (@dealt, @progress) = (@saved.value, @saved.value)
   (@swing, @was_shown) = (0, false)
   (@has_verdict, @marks, @current, @report) = (false, Set<Size>(), none, none)
+  resume_draft()
 }
 
 fn new_seed() -> Int { Random.below(1_000_000_000_000) }
