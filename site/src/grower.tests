@@ -155,3 +155,17 @@ test "if the second feature can never be fitted, the first comes back alone" {
   expect puzzle.returns.size == 1
   expect_twist(puzzle, puzzle.returns[0], due[0])
 }
+
+// How long one step of a feature's profile is on the stage.
+fn drawn_step(puzzle: Puzzle, feature: Size) -> F64 {
+  (lines, corners) = (lines_of(puzzle, feature), profile(puzzle.part.features[feature].kind))
+  base = Frame.around(puzzle).place_line(Line { from: lines[0].from, to: lines[lines.size - 1].to })
+  base.length() / F64(corners[corners.size - 1].along - corners[0].along)
+}
+
+test "a hook that's missed on a large part is drawn smaller when it comes back on a small one" {
+  missed_on = grown(:straight, 117)
+  hook = missed_on.part.features.find_where(it => it.kind == :hook) else panic("it has a hook")
+  puzzle = grown(:straight, 166, due: [Standing { kind: :hook, due: :shrunk }])
+  expect drawn_step(puzzle, puzzle.returns[0].feature) < drawn_step(missed_on, hook)
+}
