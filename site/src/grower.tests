@@ -1,5 +1,5 @@
 import ./features { Kind, profile }
-import ./frame { Frame }
+import ./frame { Frame, extent }
 import ./geometry { points }
 import ./model { holds_steel }
 import ./outline { Outline }
@@ -168,4 +168,25 @@ test "a hook that's missed on a large part is drawn smaller when it comes back o
   hook = missed_on.part.features.find_where(it => it.kind == :hook) else panic("it has a hook")
   puzzle = grown(:straight, 166, due: [Standing { kind: :hook, due: :shrunk }])
   expect drawn_step(puzzle, puzzle.returns[0].feature) < drawn_step(missed_on, hook)
+}
+
+test "on the stage, every shrunk feature is smaller than every full one, whatever parts they're on" {
+  set_time_limit(120s)
+  var shrunk = List<F64>(), full = List<F64>()
+  for seed in 0..120 {
+    // Tall features under lips make the largest parts, on which everything is drawn smallest.
+    due: List<Standing> = if seed % 2 == 0 {
+      [Standing { kind: Kind.all[seed / 2 % Kind.all.size], due: :shrunk }]
+    } else {
+      [Standing { kind: :hook, due: :tucked }, Standing { kind: :stud, due: :tucked }]
+    }
+
+    puzzle = grown(Level.all[seed % 3], seed, due: due)
+    for index, feature in puzzle.part.features {
+      step = drawn_step(puzzle, index)
+      if feature.scale == :small { shrunk.push(step) } else { full.push(step) }
+    }
+  }
+
+  expect shrunk.size == 60 and extent(shrunk).1 < extent(full).0
 }
