@@ -95,7 +95,8 @@ page that calls them and shows their answers.
   edge. All outlines of five corners on a grid of 3 by 3 are tried for that.
 - That a trapped face of the body is put down to the nearest feature that shades it.
 - That a part's outline has the features that its list says: that each owns its edges, and faces,
-  shrinks or lies under its lip as listed.
+  shrinks or lies under its lip as listed. And that a shrunk feature is drawn smaller than a full one
+  on any other part.
 - What the checks of fairness measure: no slivers, no walls that are nearly parallel to the pull, and
   no tips that are just in line with a wall. That the first part passes them is only tested too.
 - That growing a part succeeds. It works by trial, and if every attempt failed you'd be given the

@@ -6,13 +6,20 @@ pub const stage_size = 640.0
 pub const dial_radius = 286.0
 const part_radius = 246.0
 
+// A part with a shrunk feature is magnified no more than this, or the zoom could undo the shrinking.
+// The largest parts are drawn at just over 0.8, and a shrunk feature is 0.7 of a full one.
+const most_zoom_when_shrunk = 1.1
+
 pub data Frame { center: Vector, scale: F64, turn: Int }
 
 pub fn Frame.around(puzzle: Puzzle) -> Frame {
   corners = puzzle.part.outline.corners().map(Vector.of)
   center = Vector { x: midpoint(corners.map(it => it.x)), y: midpoint(corners.map(it => it.y)) }
   (_, radius) = extent(corners.map(corner => (corner - center).length()))
-  Frame { center, scale: part_radius / radius, turn: puzzle.turn }
+  to_fit = part_radius / radius
+  has_shrunk = puzzle.part.features.any(feature => feature.scale == :small)
+  scale = if has_shrunk { min(to_fit, most_zoom_when_shrunk) } else { to_fit }
+  Frame { center, scale, turn: puzzle.turn }
 }
 
 pub fn Frame.place(self, point: Vector) -> Vector { (point - @center).turned(@turn) * @scale }
