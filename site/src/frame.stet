@@ -6,8 +6,8 @@ pub const stage_size = 640.0
 pub const dial_radius = 286.0
 const part_radius = 246.0
 
-// A part with a shrunk feature is magnified no more than this, or the zoom could undo the shrinking.
-// The largest parts are drawn at just over 0.8, and a shrunk feature is 0.7 of a full one.
+// Any more than this could undo the shrinking, since a shrunk feature is 0.7 of a full one, and the
+// largest parts are drawn at just over 0.8.
 const most_zoom_when_shrunk = 1.1
 
 pub data Frame { center: Vector, scale: F64, turn: Int }
