@@ -2,7 +2,7 @@
 // frees it. No answer is stored: whatever he offers is judged on the part itself.
 import random { Rng }
 import ./bodies { Body }
-import ./faces { leaves_mold }
+import ./faces { has_trap, leaves_mold }
 import ./features { Kind }
 import ./grafting { grown_somewhere, pick }
 import ./parts { Graft }
@@ -25,6 +25,11 @@ const leeway = 3
 const widest_answer = 24
 
 pub fn works(puzzle: Puzzle, swing: Swing) -> Bool {
+  // No direction is refused for any reason but a trap, and none that has a trap is accepted.
+  claim result != any edge in 0..puzzle.part.outline.edges.size {
+    has_trap(puzzle.part.outline, Pull.at(puzzle.tilt + swing), edge)
+  }
+
   leaves_mold(puzzle.part.outline, Pull.at(puzzle.tilt + swing))
 }
 

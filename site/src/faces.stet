@@ -69,7 +69,7 @@ spec fn covers(faces: [Face], outline: Outline, pull: Pull, index: Size) -> Bool
   }
 }
 
-spec fn has_trap(outline: Outline, pull: Pull, index: Size) -> Bool {
+pub spec fn has_trap(outline: Outline, pull: Pull, index: Size) -> Bool {
   index < outline.edges.size and any spot: Spot {
     is_inside(spot, outline.edges[index]) and is_trapped_at(outline, pull, spot)
   }

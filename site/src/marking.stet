@@ -32,7 +32,7 @@ pub fn Report.is_perfect(self) -> Bool { @verdicts.all(it => it is :found | :cle
 
 pub fn grade(puzzle: Puzzle, surfaces: [Surface], marks: Set<Size>) -> Report {
   claim result.is_perfect()
-    == every i in 0..surfaces.size { marks.has(i) == surfaces[i].is_trapped() }
+    == every i in 0..surfaces.size { marks.has(i) == surfaces[i].face.is_trapped() }
   claim result.verdicts.size == surfaces.size
 
   // Nobody is told that he missed a face that's free, or that he was wrong to mark a trapped one.

@@ -72,6 +72,13 @@ pub fn Progress.next_puzzle(self) -> Puzzle {
     :aim => asks_for_better(result) and has_one_spread(result)
   }
 
+  // Nothing else is a reason to deal the first part again.
+  claim @seed is none
+    or grow_for_marking returned none
+    or grow_for_aiming returned none
+    or grow_for_marking returned some(result)
+    or grow_for_aiming returned some(result)
+
   var rng = random.new(@seed else return first_puzzle())
   grown = match @next_task() {
     :mark => grow_for_marking(@level, @due(), edit rng)
