@@ -190,3 +190,11 @@ test "on the stage, every shrunk feature is smaller than every full one, whateve
 
   expect shrunk.size == 60 and extent(shrunk).1 < extent(full).0
 }
+
+test "the first two levels pull along the body, or square to it, and are drawn that way too" {
+  for (level, tilts) in [(Level.straight, Set.of([0])), (Level.hidden, Set.of([0, 90]))] {
+    puzzles = List.filled_by(30, seed => grown(level, seed))
+    expect Set.of(puzzles.map(it => it.tilt)) == tilts
+    expect Set.of(puzzles.map(it => (it.tilt + it.turn) % 180)) == tilts
+  }
+}
