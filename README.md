@@ -13,6 +13,19 @@ apart, and catches wherever it's locked in.
 It has no server. It's written in Stet, whose pages are experimental, and has only been tried in
 Chromium.
 
+## Questions for the owner
+
+The brief doesn't settle these.
+
+- **Should a feature move on when the answer also marks free faces?** It does now, so marking every
+  face three times running clears a missed feature, though it earns no star. It could be made to wait
+  for an answer with no free face marked.
+- **Should a wrong direction bring back the features that caught?** Now only a face that's left
+  unmarked does.
+- **Should steel slide along a wall that's exactly parallel to the pull?** It does now, as set out
+  under the rules. A shop that insists on draft would count such a wall as held.
+- **Should he be told when his saved progress can't be read?** Now he's just back at the first part.
+
 ## Using it
 
 - **Mark** a face by tapping near it, or Tab to the part and use the arrows and Space. A straightedge
@@ -29,8 +42,8 @@ Chromium.
 - Your progress is kept in the browser, and the logbook can erase it. A reload keeps the part, with
   your marks or your direction, and every tab shows the same ones. Choosing another level deals a new
   part.
-- If what's saved is damaged or can't be true, such as a count below zero, you start afresh. The next
-  save sets its text aside under the key "progress.unread". Counts stop at a billion.
+- If what's saved is damaged, or breaks the bounds on its counts, you start afresh. The next save
+  sets its text aside under the key "progress.unread". Counts stop at a billion.
 
 ## The rules
 
@@ -79,8 +92,12 @@ page that calls them and shows their answers.
 - An answer is perfect exactly when the marked faces are the trapped ones. A right one earns a star
   at its own level, up to three, and only the third moves you up.
 - Every part that's grown for the first level has a trap, which is checked as it's grown.
-- Saved counts stay within their bounds and agree with one another, and recording an answer never
-  panics. The bounds are checked whenever progress is read.
+- Once you've begun, the first part is only dealt in place of a new one if growing that gives up.
+- Saved counts stay within their bounds: none is negative, no more parts are right than were
+  answered, no run is longer than the count of right ones, and no kind is missed more often than it
+  was met. That's checked whenever progress is read, but stars aren't compared with answers.
+  Recording an answer never panics.
+- What's restored after a reload never changes the pull on a part that you have to mark.
 
 ## What's only tested
 
@@ -101,6 +118,8 @@ page that calls them and shows their answers.
   no tips that are just in line with a wall. That the first part passes them is only tested too.
 - That growing a part succeeds. It works by trial, and if every attempt failed you'd be given the
   first part again, which brings nothing back.
+- That the page never jams, whatever other tabs save, that a reload keeps your marks, and that the
+  keyboard finds out all that a mouse does about a face.
 - All that's drawn, said and saved, and that the page hands your marks and your direction to the
   rules. Page tests read the drawing back and answer it from the models.
 
