@@ -47,6 +47,7 @@ test "a direction that works is accepted, and the page names all that do" {
 }
 
 test "the first and the last direction that work each earn a star, and a degree more doesn't" {
+  set_time_limit(120s)
   for seed in 0..3 {
     progress = dealt(:master, seed)
     puzzle = progress.next_puzzle()

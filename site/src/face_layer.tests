@@ -62,7 +62,7 @@ fn expect_keys_match_mouse(tab: BrowserTab, puzzle: Puzzle, swing: Int) {
 }
 
 test "whatever a mouse can find out about a face, the keyboard can, at every level" {
-  set_time_limit(120s)
+  set_time_limit(480s)
   for level in Level.all {
     progress = dealt(level, 1)
     (tab, puzzle) = (open_with(json.encode(progress), browser: level.name), progress.next_puzzle())

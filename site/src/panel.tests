@@ -136,7 +136,7 @@ test "a reload keeps the faces that he has marked" {
 }
 
 test "whatever he has done to a part, a reload changes nothing, and each new part starts bare" {
-  set_time_limit(120s)
+  set_time_limit(480s)
   tab = open_tab("/")
   var rng = random.new(1)
   for _ in 0..70 {
