@@ -13,19 +13,6 @@ apart, and catches wherever it's locked in.
 It has no server. It's written in Stet, whose pages are experimental, and has only been tried in
 Chromium.
 
-## Questions for the owner
-
-The brief doesn't settle these.
-
-- **Should a feature move on when the answer also marks free faces?** It does now, so marking every
-  face three times running clears a missed feature, though it earns no star. It could be made to wait
-  for an answer with no free face marked.
-- **Should a wrong direction bring back the features that caught?** Now only a face that's left
-  unmarked does.
-- **Should steel slide along a wall that's exactly parallel to the pull?** It does now, as set out
-  under the rules. A shop that insists on draft would count such a wall as held.
-- **Should he be told when his saved progress can't be read?** Now he's just back at the first part.
-
 ## Using it
 
 - **Mark** a face by tapping near it, or Tab to the part and use the arrows and Space. A straightedge
@@ -53,10 +40,21 @@ The brief doesn't settle these.
 4. Every outline is closed and never crosses itself.
 5. A feature that's missed comes back turned, then shrunk, then tucked away.
 6. The halves slide apart along the pull, and catch where the part is trapped.
-
-The brief doesn't say what happens to a wall that's exactly parallel to the pull. Here, steel may
-slide along a wall or brush past a corner, so such a wall is trapped only if the steel beside it
-runs into the part both ways. Draft, shrinkage and flexing play no part.
+7. A missed feature never moves on by an answer that marks two or more free faces, anywhere on the
+   part. One is forgiven, though it costs the star. With more, a feature that would have moved on is
+   held: it keeps its twist and its place in the queue, and counts as met but not as missed. Its row
+   in the verdict says why.
+8. A feature becomes due exactly when you leave one of its trapped faces unmarked, or it catches in
+   the first direction that you offer. Each one that catches counts once as met and once as missed,
+   and comes back as after a miss in marking. A trapped face that's put down to no feature brings
+   nothing back, and a direction that works never counts against you. Every direction that catches
+   has its features listed in the verdict, though only the first is recorded.
+9. Steel slides along a wall that's exactly parallel to the pull, and may brush past a corner. So
+   such a wall is trapped only if the steel beside it runs into the part both ways. Draft, shrinkage
+   and flexing play no part.
+10. If saved progress is damaged or breaks its bounds, the first part comes with a notice that you're
+    starting afresh. It blocks nothing, and goes once new progress is saved. It never shows on a first
+    visit, after "Start over", or for damaged marks alone. Nothing is repaired.
 
 ## What's proved
 
