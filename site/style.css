@@ -82,6 +82,7 @@ h1 { margin: 0; font-size: 1.2rem; letter-spacing: -0.01em; white-space: nowrap 
 .outcomes span { color: var(--found); white-space: nowrap }
 .outcomes .missed span { color: #ff8593 }
 .outcomes p { padding: 0.15rem 0 0 2.3rem; font-size: 0.85rem; color: var(--muted-foreground) }
+.outcomes .held { color: var(--false-alarm) }
 
 .swing { display: grid; grid-template-columns: auto 1fr auto; align-items: center; gap: 0.5rem }
 .swing label { grid-area: 1 / 1 / 2 / 3 }

@@ -109,8 +109,8 @@ pub action open_mold() {
   if @has_verdict { return }
   graded = if @puzzle.task == :mark { grade(@puzzle, @surfaces, @marks) } else { none }
   match graded {
-    some(marked) => record(marked.is_perfect(), marked.outcomes)
-    none => record(works(@puzzle, @swing), [])
+    some(marked) => record(marked.is_perfect(), marked.outcomes, marked.count(:false_alarm))
+    none => record(works(@puzzle, @swing), [], free_marks: 0)
   }
 
   @current = none
@@ -137,9 +137,9 @@ pub action show_answer() {
 
 // Only the first answer to a part counts. If this finds a save that the tab hadn't heard of, the
 // next part is dealt at once, which stops `open_mold`.
-fn record(is_right: Bool, outcomes: [Outcome]) {
+fn record(is_right: Bool, outcomes: [Outcome], free_marks: Size) {
   (seed, next_seed) = (@dealt.seed, new_seed())
-  @saved.change(it => if it.seed == seed { it.record(is_right, outcomes, next_seed) })
+  @saved.change(it => if it.seed == seed { it.record(is_right, outcomes, free_marks, next_seed) })
 }
 
 pub fn choose_level(level: Level) {

@@ -96,3 +96,16 @@ pub fn mark_every_trap(tab: BrowserTab) {
     if holds_steel(corners, face, 0.47, angle) { tab.press_in(css("#face-{index}"), "space") }
   }
 }
+
+// The name of each kind that's listed as coming back, and then the twist that's due.
+pub fn coming_back(tab: BrowserTab) -> List<Text> {
+  tab.texts(css(`.coming-back strong, .coming-back [aria-current="step"]`))
+}
+
+// Each row has a kind's name, how often it was met and missed, and how it returns.
+pub fn logbook_rows(tab: BrowserTab) -> List<Text> {
+  tab.click("Logbook")
+  rows = tab.texts(css(".logbook tbody tr"))
+  tab.click("Close")
+  rows
+}

@@ -4,6 +4,9 @@ import ./features { Kind }
 import ./puzzle { Heading, Puzzle, Twist }
 import ./survey { Surface, survey }
 
+// A slip of the thumb costs the star, but doesn't stop a feature from moving on.
+pub const forgiven_free_marks = 1
+
 pub type Verdict = found | missed | false_alarm | clear
 
 pub table verdict_on(is_trapped: Bool, is_marked: Bool) -> Verdict {
@@ -29,6 +32,13 @@ pub data Report { verdicts: List<Verdict>, outcomes: List<Outcome> }
 pub fn Report.count(self, verdict: Verdict) -> Size { @verdicts.count(it => it == verdict) }
 
 pub fn Report.is_perfect(self) -> Bool { @verdicts.all(it => it is :found | :clear) }
+
+// Whether this feature came back, and would have moved on but for the free faces that he marked.
+pub fn Report.is_held(self, outcome: Outcome) -> Bool {
+  @count(:false_alarm) > forgiven_free_marks
+    and outcome.twist is not none
+    and not @outcomes.any(it => it.kind == outcome.kind and it.missed > 0)
+}
 
 pub fn grade(puzzle: Puzzle, surfaces: [Surface], marks: Set<Size>) -> Report {
   claim result.is_perfect()

@@ -26,3 +26,14 @@ test "an outcome has the way that its feature faces on the screen, and its own t
   expect report.outcomes.map(it => (it.kind, it.heading, it.twist))
     == [(:groove, 30, none), (:hook, 300, some(:shrunk))]
 }
+
+test "a feature isn't said to be held if it's missed, or another of its kind is" {
+  back = Outcome { feature: 0, kind: :hook, heading: 0, twist: :shrunk, trapped: 3, missed: 0 }
+  other = Outcome { ..back, feature: 1, twist: none, missed: 1 }
+  verdicts: List<Verdict> = [:false_alarm, :false_alarm]
+  expect Report { verdicts, outcomes: [back, Outcome { ..other, kind: :rib }] }.is_held(back)
+  expect not Report { verdicts, outcomes: [back, other] }.is_held(back)
+
+  missed = Outcome { ..back, missed: 1 }
+  expect not Report { verdicts, outcomes: [missed] }.is_held(missed)
+}

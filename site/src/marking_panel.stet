@@ -40,7 +40,11 @@ pub view MarkingResult(report: Report) {
   <ul class="outcomes">
     for outcome in report.outcomes key outcome.feature {
       first_miss = report.outcomes.first_where(it => it.kind == outcome.kind and it.missed > 0)
-      <OutcomeRow outcome={outcome} has_lesson={first_miss == outcome}/>
+      <OutcomeRow
+        outcome={outcome}
+        has_lesson={first_miss == outcome}
+        is_held={report.is_held(outcome)}
+      />
     }
   </ul>
 }
@@ -56,7 +60,7 @@ fn headline(report: Report) -> Text {
   }
 }
 
-view OutcomeRow(outcome: Outcome, has_lesson: Bool) {
+view OutcomeRow(outcome: Outcome, has_lesson: Bool, is_held: Bool) {
   <li class.missed={outcome.missed > 0}>
     <div>
       <strong>
@@ -68,5 +72,8 @@ view OutcomeRow(outcome: Outcome, has_lesson: Bool) {
       <span>"{outcome.trapped - outcome.missed} of {outcome.trapped} found"</span>
     </div>
     if has_lesson { <p>{lesson(outcome.kind)}</p> }
+    if is_held {
+      <p class="held">"It will come back again, because free faces were marked."</p>
+    }
   </li>
 }

@@ -1,8 +1,9 @@
 import json
-import test_tabs { css, open_tab }
+import test_tabs { BrowserTab, css, open_tab }
 import ./faces { leaves_mold }
 import ./helpers {
-  dealt, faces_with, groove_traps, hook_traps, is_at, open_mold, open_with, tap_first_part,
+  coming_back, dealt, faces_with, groove_traps, hook_traps, is_at, logbook_rows, open_mold,
+  open_with, tap_first_part,
 }
 
 with test_tabs
@@ -57,4 +58,60 @@ test "when a part has no trap, marking nothing is right, and both halves glide a
   open_mold(tab)
   expect tab.texts(css(".panel h2")) == ["Right: it leaves the mold"]
   expect tab.count(css(".half")) == 2 and tab.count(css(".caught")) == 0
+}
+
+// This deals a part with 26 faces. A turned hook, a lip and a groove each trap three of them.
+const hook_is_due = """
+  \{"seed":1,"level":"straight","answered":1,
+  "standings":[\{"kind":"hook","met":1,"missed":1,"due":"turned","since":1,"heading":0}]}
+  """
+const hook_faces: List<Int> = [4, 5, 6]
+const lip_faces: List<Int> = [12, 13, 14]
+const groove_faces: List<Int> = [22, 23, 24]
+
+const held_hook =
+  "Snap hook, turned 3 of 3 found It will come back again, because free faces were marked."
+
+fn answer(tab: BrowserTab, faces: [Int]) {
+  for face in faces { tab.press_in(css("#face-{face}"), "space") }
+  open_mold(tab)
+}
+
+fn every_face(tab: BrowserTab) -> List<Int> { List.filled_by(tab.count(css(".face")), i => i) }
+
+test "marking every face, on three parts running, doesn't move a missed hook on" {
+  set_time_limit(120s)
+  tab = open_with(hook_is_due)
+  answer(tab, every_face(tab))
+  expect tab.texts(css(".panel h2")) == ["You marked 17 free faces"]
+  expect tab.texts(css(".outcomes li")) == [held_hook, "Groove 3 of 3 found", "Lip 3 of 3 found"]
+  expect coming_back(tab) == ["Snap hook", "turned"]
+  expect logbook_rows(tab) == ["Snap hook 2 1 turned", "Groove 1 0 no", "Lip 1 0 no"]
+  for _ in 0..2 {
+    tab.click("Next part")
+    answer(tab, every_face(tab))
+    expect coming_back(tab) == ["Snap hook", "turned"]
+  }
+}
+
+test "one free face costs the star, but the hook moves on" {
+  tab = open_with(hook_is_due)
+  answer(tab, hook_faces + lip_faces + groove_faces + [0])
+  expect tab.count(css(".earned, .outcomes p")) == 0
+  expect coming_back(tab) == ["Snap hook", "shrunk"]
+}
+
+test "two free faces hold the hook, and make nothing else due" {
+  tab = open_with(hook_is_due)
+  answer(tab, hook_faces + lip_faces + groove_faces + [0, 18])
+  expect tab.count(css(".earned")) == 0 and tab.texts(css(".outcomes li"))[0] == held_hook
+  expect coming_back(tab) == ["Snap hook", "turned"]
+}
+
+test "a hook that's held stays ahead of a groove that's missed on the same part" {
+  tab = open_with(hook_is_due)
+  answer(tab, hook_faces + lip_faces + [0, 18])
+  expect tab.texts(css(".outcomes li"))[0] == held_hook
+  expect coming_back(tab) == ["Snap hook", "turned", "Groove", "turned"]
+  expect logbook_rows(tab) == ["Snap hook 2 1 turned", "Groove 1 1 turned", "Lip 1 0 no"]
 }

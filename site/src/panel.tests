@@ -1,6 +1,8 @@
 import random
 import test_tabs { BrowserTab, css, open_blank_tab, open_tab, wait }
-import ./helpers { drawn_angle, groove_traps, mark_every_trap, open_mold, polygon, tap_first_part }
+import ./helpers {
+  coming_back, drawn_angle, groove_traps, mark_every_trap, open_mold, polygon, tap_first_part,
+}
 
 with test_tabs
 
@@ -8,10 +10,6 @@ fn answer_rightly(tab: BrowserTab) {
   mark_every_trap(tab)
   open_mold(tab)
   expect tab.texts(css(".tally .missed, .tally .false_alarm")) == ["0 missed", "0 marked but free"]
-}
-
-fn coming_back(tab: BrowserTab) -> List<Text> {
-  tab.texts(css(`.coming-back strong, .coming-back [aria-current="step"]`))
 }
 
 test "a missed hook comes back turned, shrunk and tucked away, and then leaves the list" {

@@ -88,7 +88,13 @@ pub fn Progress.next_puzzle(self) -> Puzzle {
   grown else first_puzzle()
 }
 
-pub fn Progress.record(edit self, is_right: Bool, outcomes: [Outcome], next_seed: Int) {
+pub fn Progress.record(
+  edit self,
+  is_right: Bool,
+  outcomes: [Outcome],
+  free_marks: Size,
+  next_seed: Int,
+) {
   claim never panics
 
   // Whatever he missed on this part is due to come back.
@@ -98,7 +104,7 @@ pub fn Progress.record(edit self, is_right: Bool, outcomes: [Outcome], next_seed
 
   // Every kind moves just as `Standing.after` says, so the claims there hold of what's saved.
   claim every kind: Kind {
-    @standing(kind) == (old @standing(kind)).after(outcomes, @answered)
+    @standing(kind) == (old @standing(kind)).after(outcomes, free_marks, @answered)
   }
 
   // Only the last level asks for a direction, and never twice running while anything is due.
@@ -129,7 +135,7 @@ pub fn Progress.record(edit self, is_right: Bool, outcomes: [Outcome], next_seed
   }
 
   round = counted_on(@answered)
-  standings = Kind.all.map(kind => @standing(kind).after(outcomes, round))
+  standings = Kind.all.map(kind => @standing(kind).after(outcomes, free_marks, round))
   @has_just_aimed = @next_task() == :aim
   (@answered, @seed, @standings) = (round, some(next_seed), standings)
   @streak = if is_right { counted_on(@streak) } else { 0 }

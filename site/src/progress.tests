@@ -6,27 +6,27 @@ fn miss(kind: Kind) -> Outcome {
 
 test "three right answers move him up, and a wrong one only ends his streak" {
   var progress = Progress {}
-  for is_right in [true, true, false] { progress.record(is_right, [], 1) }
+  for is_right in [true, true, false] { progress.record(is_right, [], free_marks: 0, next_seed: 1) }
   expect progress.level == :straight and progress.stars_at(:straight) == 2
 
-  progress.record(true, [], 1)
+  progress.record(true, [], free_marks: 0, next_seed: 1)
   expect progress.level == :hidden and progress.stars_at(:hidden) == 0
   expect (progress.answered, progress.right, progress.streak, progress.best_streak) == (4, 3, 1, 2)
 }
 
 test "he can stay at a level that he has passed" {
   var progress = Progress {}
-  for _ in 0..3 { progress.record(true, [], 1) }
+  for _ in 0..3 { progress.record(true, [], free_marks: 0, next_seed: 1) }
   progress.choose_level(:straight, 2)
-  progress.record(true, [], 3)
+  progress.record(true, [], free_marks: 0, next_seed: 3)
   expect progress.level == :straight and progress.stars_at(:straight) == 3
 }
 
 test "the feature that has waited longest comes back first" {
   var progress = Progress {}
-  progress.record(false, [miss(:stud), miss(:hook)], 1)
-  progress.record(false, [miss(:rib)], 2)
-  progress.record(false, [miss(:hook)], 3)
+  progress.record(false, [miss(:stud), miss(:hook)], free_marks: 0, next_seed: 1)
+  progress.record(false, [miss(:rib)], free_marks: 0, next_seed: 2)
+  progress.record(false, [miss(:hook)], free_marks: 0, next_seed: 3)
   expect progress.due().map(it => it.kind) == [:stud, :rib, :hook]
 
   puzzle = progress.next_puzzle()
@@ -40,7 +40,7 @@ test "progress that's saved and read back gives the same part" (
   kind: Kind,
 ) {
   var progress = Progress { level }
-  progress.record(true, [miss(kind)], seed)
+  progress.record(true, [miss(kind)], free_marks: 0, next_seed: seed)
   expect json.decode<Progress>(json.encode(progress)).next_puzzle() == progress.next_puzzle()
 }
 
@@ -48,7 +48,7 @@ test "the last level asks for directions, and takes turns with marking while som
   var progress = Progress { level: :master, seed: 1 }, tasks = List<Task>()
   for outcomes in [List<Outcome>(), [], [miss(:hook)], [], [], []] {
     tasks.push(progress.next_puzzle().task)
-    progress.record(false, outcomes, tasks.size)
+    progress.record(false, outcomes, free_marks: 0, next_seed: tasks.size)
   }
 
   expect tasks == [:aim, :aim, :aim, :mark, :aim, :mark]
@@ -56,8 +56,8 @@ test "the last level asks for directions, and takes turns with marking while som
 
 test "changing level keeps his record, and the features that are due" (level: Level) {
   var progress = Progress {}
-  progress.record(true, [], 1)
-  progress.record(false, [miss(:stud), miss(:hook)], 2)
+  progress.record(true, [], free_marks: 0, next_seed: 1)
+  progress.record(false, [miss(:stud), miss(:hook)], free_marks: 0, next_seed: 2)
   expected = Progress { ..copy progress, level, seed: 3 }
   progress.choose_level(level, 3)
   expect progress == expected and progress.due().map(it => it.kind) == [:hook, :stud]
@@ -65,7 +65,7 @@ test "changing level keeps his record, and the features that are due" (level: Le
 
 test "three stars at the last level leave him there" {
   var progress = Progress { level: :master }
-  for _ in 0..4 { progress.record(true, [], 1) }
+  for _ in 0..4 { progress.record(true, [], free_marks: 0, next_seed: 1) }
   expect progress.level == :master and progress.stars_at(:master) == 3
 }
 

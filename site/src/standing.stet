@@ -3,7 +3,7 @@
 import json { Json }
 import ./counts { counted_on }
 import ./features { Kind }
-import ./marking { Outcome }
+import ./marking { Outcome, forgiven_free_marks }
 import ./puzzle { Heading, Twist }
 
 // `met` counts the times that it was a trap. `due` is how it has to come back, if it does. It's
@@ -19,10 +19,12 @@ pub data Standing {
 
 pub Standing is Json
 
-pub fn Standing.after(self, outcomes: [Outcome], round: Int) -> Standing {
+// `free_marks` is how many free faces he marked, on the whole part.
+pub fn Standing.after(self, outcomes: [Outcome], free_marks: Size, round: Int) -> Standing {
   spec was_missed = any it in outcomes { it.kind == @kind and it.missed > 0 }
   spec was_found_tucked = any it in outcomes { it.kind == @kind and it.twist == Twist.tucked }
   spec has_passed = not was_missed
+    and free_marks <= 1
     and @due is not none
     and any it in outcomes { it.kind == @kind and it.twist == @due }
   claim result.kind == @kind
@@ -36,7 +38,8 @@ pub fn Standing.after(self, outcomes: [Outcome], round: Int) -> Standing {
   // He's only let off once he has found it in its last disguise.
   claim if @due is not none and result.due is none { @due == Twist.tucked and was_found_tucked }
 
-  // Finding it with the twist that was due moves it on by one twist, and nothing else moves it.
+  // Finding it with the twist that was due, and marking at most one free face, moves it on by one
+  // twist. Nothing else moves it.
   claim if has_passed {
     (@due, result.due) is (some(:turned), some(:shrunk))
       | (some(:shrunk), some(:tucked))
@@ -66,7 +69,9 @@ pub fn Standing.after(self, outcomes: [Outcome], round: Int) -> Standing {
 
   if own.first_where(it => it.missed > 0) is some(miss) {
     (next.due, next.since, next.heading) = (some(@due else :turned), round, miss.heading)
-  } else if @due is some(twist) and own.any(it => it.twist == twist) {
+  } else if free_marks <= forgiven_free_marks
+      and @due is some(twist)
+      and own.any(it => it.twist == twist) {
     (next.due, next.since) = (twist_after(twist), round)
   }
 
