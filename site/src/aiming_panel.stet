@@ -1,6 +1,8 @@
 // The panel for a round in which he aims the mold.
 import ./aiming { Swing }
 import ./drill
+import ./marking { caught_at }
+import ./thumbnail { Thumbnail }
 
 pub view AimingPrompt() {
   <div id="brief" class="brief">
@@ -53,6 +55,19 @@ pub view AimingResult() {
       </p>
     }
   </div>
+  <WhatCaught/>
+}
+
+view WhatCaught() {
+  live caught = caught_at(drill.puzzle, drill.swing)
+
+  if @caught.is_empty() { return }
+  <h3>"What caught"</h3>
+  <ul class="outcomes">
+    for outcome in @caught key outcome.feature {
+      <li><strong><Thumbnail kind={outcome.kind}/>{outcome.kind.title}</strong></li>
+    }
+  </ul>
 }
 
 fn in_words(swing: Swing) -> Text {

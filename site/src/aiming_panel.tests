@@ -1,6 +1,8 @@
 import json
 import test_tabs { BrowserTab, css, open_tab, wait }
-import ./helpers { dealt, drawn_angle, drawn_line, open_mold, open_with, polygon }
+import ./helpers {
+  coming_back, dealt, drawn_angle, drawn_line, logbook_rows, open_mold, open_with, polygon,
+}
 import ./model { frees_part, holds_steel }
 import ./vector { Vector }
 
@@ -21,6 +23,14 @@ fn start() -> (BrowserTab, List<Int>) {
 fn offer(tab: BrowserTab, swing: Int) {
   tab.type("Opening direction", "{swing}")
   open_mold(tab)
+}
+
+// After a wrong direction there's a part to mark, which this gets wrong, so that it earns no star.
+fn go_to_next_aim(tab: BrowserTab) {
+  tab.click("Next part")
+  expect tab.is_visible("Tap every trapped face")
+  open_mold(tab)
+  tab.click("Next part")
 }
 
 test "a round starts by showing where the given direction catches, which can't be offered" {
@@ -96,8 +106,8 @@ test "a near miss catches, and a second try is accepted but earns no star" {
   expect tab.is_focused("Opening direction")
   offer(tab, answers[1])
   expect tab.texts(css(".panel h2")) == ["It leaves the mold"] and tab.count(css(".earned")) == 0
-  tab.click("Next part")
-  expect tab.is_visible("Part 2") and tab.is_visible("upright")
+  go_to_next_aim(tab)
+  expect tab.is_visible("Part 3") and tab.is_visible("upright")
 }
 
 test "he can be shown an answer, which earns no star" {
@@ -108,8 +118,8 @@ test "he can be shown an answer, which earns no star" {
   expect tab.texts(css(".panel h2")) == ["This way, it leaves the mold"]
   expect answers.any(swing => F64(swing) == drawn_angle(tab)) and tab.count(css(".earned")) == 0
 
-  // The next part is his own work again.
-  tab.click("Next part")
+  // The next direction is his own work again.
+  go_to_next_aim(tab)
   offer(tab, answers_on(tab)[1])
   expect tab.texts(css(".panel h2")) == ["It leaves the mold"] and tab.count(css(".earned")) == 1
 }
@@ -148,4 +158,80 @@ test "a touch that's interrupted leaves the dial where it was, and the next one 
   tab.finger_down(css("#stage"), 200.0, -200.0)
   tab.finger_up()
   expect drawn_angle(tab) == 45.0
+}
+
+// This deals a part with two sets of barbs, a leaning fin, a notch and a rib. It leaves the mold
+// from 30° right to 39° right.
+const part_to_aim = `{"seed":1,"level":"master"}`
+
+fn listed(tab: BrowserTab) -> List<Text> { tab.texts(css(".outcomes strong")) }
+
+test "what catches in his first direction comes back, and what catches later is only listed" {
+  tab = open_with(part_to_aim)
+  due: List<Text> = ["Rib", "turned", "Leaning fin", "turned"]
+  rows: List<Text> = ["Rib 1 1 turned", "Leaning fin 1 1 turned"]
+  offer(tab, 43)
+  expect listed(tab) == ["Leaning fin", "Rib"] and tab.count(css(".outcomes .thumbnail")) == 2
+  expect coming_back(tab) == due and logbook_rows(tab) == rows
+
+  saved = tab.stored(:local, "progress")
+  tab.click("Try again")
+  expect listed(tab).is_empty()
+  offer(tab, 29)
+  expect listed(tab) == ["Barbs", "Barbs"]
+  expect coming_back(tab) == due and logbook_rows(tab) == rows
+
+  tab.click("Show me")
+  wait(2s)
+  expect listed(tab).is_empty() and tab.stored(:local, "progress") == saved
+  tab.click("Next part")
+  expect tab.is_visible("Tap every trapped face")
+  open_mold(tab)
+  expect listed(tab).has("Rib, turned")
+}
+
+test "two sets of barbs that catch count twice, and a reload can't take that back" {
+  tab = open_with(part_to_aim)
+  offer(tab, 29)
+  tab.reload()
+  expect logbook_rows(tab) == ["Barbs 2 2 turned"] and coming_back(tab) == ["Barbs", "turned"]
+  expect tab.is_visible("Tap every trapped face")
+  open_mold(tab)
+  expect listed(tab).has("Barbs, turned")
+}
+
+test "a direction that works changes no feature's record" {
+  tab = open_with(part_to_aim)
+  offer(tab, 39)
+  expect tab.count(css(".earned")) == 1 and listed(tab).is_empty()
+  expect coming_back(tab).is_empty() and logbook_rows(tab).is_empty()
+  tab.click("Next part")
+  expect tab.is_visible("Find a better direction")
+}
+
+test "a fin that catches keeps the twist that was due" {
+  tab = open_with("""
+    \{"seed":1,"level":"master","answered":1,
+    "standings":[\{"kind":"fin","met":2,"missed":1,"due":"shrunk","since":1,"heading":0}]}
+    """)
+  offer(tab, 40)
+  expect listed(tab) == ["Leaning fin"] and coming_back(tab) == ["Leaning fin", "shrunk"]
+  expect logbook_rows(tab) == ["Leaning fin 3 2 shrunk"]
+}
+
+test "a fin that catches goes to the back of the queue" {
+  tab = open_with("""
+    \{"seed":1,"level":"master","answered":2,"standings":[
+    \{"kind":"fin","due":"shrunk","since":1},\{"kind":"stud","due":"turned","since":2}]}
+    """)
+  expect coming_back(tab) == ["Leaning fin", "shrunk", "Stud", "turned"]
+  offer(tab, 40)
+  expect coming_back(tab) == ["Stud", "turned", "Leaning fin", "shrunk"]
+}
+
+test "a direction in which only the body catches is wrong, but brings nothing back" {
+  tab = open_with(`{"seed":35,"level":"master"}`)
+  offer(tab, -44)
+  expect tab.texts(css(".panel h2, .panel h3")) == ["It still catches"]
+  expect tab.count(css(".earned")) == 0 and logbook_rows(tab).is_empty()
 }

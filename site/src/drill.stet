@@ -4,7 +4,7 @@ import ./aiming { Swing, workable_swings, works }
 import ./draft { Draft }
 import ./frame { Frame }
 import ./levels { Level }
-import ./marking { Outcome, Report, grade }
+import ./marking { Outcome, Report, caught_at, grade }
 import ./progress { Progress }
 import ./pull { Pull }
 import ./survey { survey }
@@ -110,7 +110,7 @@ pub action open_mold() {
   graded = if @puzzle.task == :mark { grade(@puzzle, @surfaces, @marks) } else { none }
   match graded {
     some(marked) => record(marked.is_perfect(), marked.outcomes, marked.count(:false_alarm))
-    none => record(works(@puzzle, @swing), [], free_marks: 0)
+    none => record(works(@puzzle, @swing), caught_at(@puzzle, @swing), free_marks: 0)
   }
 
   @current = none

@@ -1,6 +1,8 @@
 // Marks the apprentice's answer.
+import ./aiming { Swing }
 import ./fairness { blames_every_trap }
 import ./features { Kind }
+import ./pull { Pull }
 import ./puzzle { Heading, Puzzle, Twist }
 import ./survey { Surface, survey }
 
@@ -82,6 +84,12 @@ pub proof fn no_miss_is_lost(puzzle: Puzzle, surfaces: [Surface], marks: Set<Siz
   claim any it in grade(puzzle, surfaces, marks).outcomes {
     it.missed > 0 and it.feature == surfaces[i].blame and it.describes(puzzle)
   }
+}
+
+// The features that catch in the direction that he chose. Each is a trap that he missed, just as if
+// he had left its faces unmarked.
+pub fn caught_at(puzzle: Puzzle, swing: Swing) -> List<Outcome> {
+  grade(puzzle, survey(puzzle.part, Pull.at(puzzle.tilt + swing)), Set<Size>()).outcomes
 }
 
 // The outcome has its own feature's kind and heading, and a twist only if that feature came back.
