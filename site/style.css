@@ -99,7 +99,7 @@ h1 { margin: 0; font-size: 1.2rem; letter-spacing: -0.01em; white-space: nowrap 
 
 .panel .eyebrow { display: flex; justify-content: space-between; margin-bottom: -0.6rem }
 .streak { color: var(--plastic) }
-.promotion { padding: 0.6rem 0.8rem; border-radius: var(--radius); background: #f2a93b24; color: #ffd695 }
+.promotion, .afresh { padding: 0.6rem 0.8rem; border-radius: var(--radius); background: #f2a93b24; color: #ffd695 }
 
 .coming-back li { display: flex; align-items: center; gap: 0.3rem; padding-top: 0.45rem }
 .coming-back strong { flex: 1; font-weight: 500 }

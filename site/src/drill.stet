@@ -27,6 +27,13 @@ pub var dealt = @saved.value
 // His progress as it's shown. An answer is saved as soon as it's given, but shows with its verdict.
 pub var progress = @saved.value
 
+var has_started_over = false
+
+// He's at the first part because what's saved can't be read. A tab that was open before the damage
+// still has his progress, and goes on with it.
+pub live has_lost_progress =
+  @saved.is_unreadable and @saved.value.seed is none and not @has_started_over
+
 var has_verdict = false
 
 // The mold is only opening while that action runs, so stopping it can't leave the mold half open.
@@ -150,9 +157,18 @@ pub fn choose_level(level: Level) {
 }
 
 pub fn start_over() {
+  @has_started_over = true
   @saved.set(Progress())
+  if @saved.is_unreadable { set_unread_text_aside() }
   @saved_draft.set(Draft {})
   deal()
+}
+
+// The slot does this whenever it saves. But fresh progress already stands in for text that it can't
+// read, so starting over gives it nothing to save.
+fn set_unread_text_aside() {
+  text = Storage.get(:local, "progress") else return
+  if Storage.set(:local, "progress.unread", text) { _ = Storage.set(:local, "progress", none) }
 }
 
 pub fn deal() {

@@ -1,11 +1,14 @@
 // What the page does with the progress that it finds in the browser.
 import json
 import random
-import test_tabs { BrowserTab, css, open_tab, wait }
+import test_tabs { BrowserTab, css, open_tab, role, wait }
 import ./grafting { pick }
-import ./helpers { dealt, mark_every_trap, open_mold, open_with }
+import ./helpers { dealt, hook_is_due, mark_every_trap, open_mold, open_with }
 
 with test_tabs
+
+const notice = "Your saved progress couldn't be read, so you're starting afresh."
+const cut_short = `{"seed":1,"answered":`
 
 test "progress from before the counts had bounds is still read" {
   tab = open_with("""
@@ -39,11 +42,89 @@ test "progress that can't be true is set aside, and he starts afresh" {
     `{"answered":4,"standings":[{"kind":"hook","met":1},{"kind":"hook","met":2}]}`,
   ] {
     tab = open_with(saved, browser: saved)
-    expect tab.is_visible("Part 1")
+    expect tab.is_visible("Part 1") and tab.is_visible(notice)
     open_mold(tab)
     tab.reload()
     expect tab.is_visible("Part 2") and tab.stored(:local, "progress.unread") == saved
     tab.close()
+  }
+}
+
+test "he's told that his progress couldn't be read, until he has answered" {
+  for saved in [cut_short, `{"seed":1,"answered":2,"right":5}`, "", "null", "[]"] {
+    tab = open_with(saved, browser: "with {saved}")
+    expect tab.is_visible("Part 1") and tab.texts(role(:alert)).has(notice)
+    tab.press_in(css("#face-4"), "space")
+    tab.reload()
+    expect tab.is_visible("Part 1") and tab.is_visible(notice)
+    expect tab.stored(:local, "progress") == saved
+
+    open_mold(tab)
+    expect not tab.is_visible(notice)
+    tab.click("Next part")
+    expect tab.is_visible("Part 2") and not tab.is_visible(notice)
+    tab.reload()
+    expect tab.is_visible("Part 2") and not tab.is_visible(notice)
+    expect tab.stored(:local, "progress.unread") == saved
+    tab.close()
+  }
+}
+
+test "there's no notice on a first visit, or for damaged marks alone" {
+  tab = open_tab("/")
+  expect tab.is_visible("Part 1") and not tab.is_visible(notice)
+  tab.store(:local, "progress", hook_is_due)
+  tab.store(:local, "draft", `{"marks":`)
+  tab.reload()
+  expect tab.is_visible("Part 2") and not tab.is_visible(notice)
+}
+
+test "starting over takes the notice away in every tab, and sets the old text aside" {
+  (first, second) = (open_with(cut_short), open_tab("/"))
+  expect first.is_visible(notice) and second.is_visible(notice)
+  for label in ["Logbook", "Start over", "Forget it all"] { first.click(label) }
+  expect not first.is_visible(notice) and not second.is_visible(notice)
+  first.reload()
+  expect not first.is_visible(notice) and first.stored(:local, "progress.unread") == cut_short
+}
+
+test "the notice doesn't follow him to another level or a new start, even if nothing can be saved" {
+  tab = open_with(cut_short)
+  tab.set_storage_full(each(false, true))
+  if each(false, true) {
+    tab.click("Hidden traps, 0 of 3 stars")
+  } else {
+    for label in ["Logbook", "Start over", "Forget it all"] { tab.click(label) }
+  }
+
+  expect not tab.is_visible(notice)
+}
+
+test "a tab that still has his progress doesn't say that it's lost, until a reload loses it" {
+  tab = open_with(hook_is_due)
+  tab.store(:local, "progress", cut_short)
+  expect tab.is_visible("Part 2") and not tab.is_visible(notice)
+  tab.reload()
+  expect tab.is_visible("Part 1") and tab.is_visible(notice)
+}
+
+test "starting over leaves no notice, even if the tab slept through the damage" {
+  tab = if each(false, true) { open_with(hook_is_due) } else { open_tab("/") }
+  tab.store(:local, "progress", cut_short, is_heard: false)
+  for label in ["Logbook", "Start over", "Forget it all"] { tab.click(label) }
+  tab.reload()
+  expect not tab.is_visible(notice) and tab.stored(:local, "progress.unread") == cut_short
+}
+
+test "on a phone, the notice is seen without scrolling, and covers nothing" {
+  tab = open_with(cut_short)
+  for (width, height) in [(320, 568), (360, 640), (740, 360)] {
+    tab.resize(width, height)
+    (box, panel) = (tab.bounding_box(css(".afresh")), tab.bounding_box(css(".panel")))
+    footer = tab.bounding_box(css(".panel footer"))
+    expect panel.x <= box.x and box.x + box.width <= F64(width)
+    expect panel.y <= box.y and box.y + box.height <= footer.y
+    expect footer.y + footer.height <= F64(height)
   }
 }
 

@@ -12,6 +12,12 @@ pub fn dealt(level: Level, seed: Int) -> Progress {
   progress
 }
 
+// This deals a part with 26 faces. A turned hook, a lip and a groove each trap three of them.
+pub const hook_is_due = """
+  \{"seed":1,"level":"straight","answered":1,
+  "standings":[\{"kind":"hook","met":1,"missed":1,"due":"turned","since":1,"heading":0}]}
+  """
+
 // Opens the page on some saved progress. Tabs share their storage unless their browsers differ.
 pub fn open_with(saved: Str, browser: Str = "tab") -> BrowserTab {
   tab = open_blank_tab(browser: browser)

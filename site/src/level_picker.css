@@ -25,3 +25,5 @@ button[aria-pressed="true"] { background: #1b2d40; color: var(--foreground) }
 @media (max-width: 52rem), (max-height: 30rem) {
   button { flex-direction: column; gap: 0; padding: 0.2rem 0.35rem; font-size: 0.75rem }
 }
+
+@media (max-width: 22rem) { button { white-space: normal } }

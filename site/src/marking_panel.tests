@@ -2,7 +2,7 @@ import json
 import test_tabs { BrowserTab, css, open_tab }
 import ./faces { leaves_mold }
 import ./helpers {
-  coming_back, dealt, faces_with, groove_traps, hook_traps, is_at, logbook_rows, open_mold,
+  coming_back, dealt, faces_with, groove_traps, hook_is_due, hook_traps, is_at, logbook_rows, open_mold,
   open_with, tap_first_part,
 }
 
@@ -60,11 +60,7 @@ test "when a part has no trap, marking nothing is right, and both halves glide a
   expect tab.count(css(".half")) == 2 and tab.count(css(".caught")) == 0
 }
 
-// This deals a part with 26 faces. A turned hook, a lip and a groove each trap three of them.
-const hook_is_due = """
-  \{"seed":1,"level":"straight","answered":1,
-  "standings":[\{"kind":"hook","met":1,"missed":1,"due":"turned","since":1,"heading":0}]}
-  """
+// The trapped faces of the part that `hook_is_due` deals.
 const hook_faces: List<Int> = [4, 5, 6]
 const lip_faces: List<Int> = [12, 13, 14]
 const groove_faces: List<Int> = [22, 23, 24]
