@@ -79,6 +79,10 @@ pub fn faces_of(outline: Outline, pull: Pull) -> List<Face> {
   claim every face in result { face.is_true_to(outline, pull) }
   claim every index in 0..outline.edges.size { covers(result, outline, pull, index) }
   claim every face in result { face.lies_on(outline, pull) }
+  claim every face in result {
+    if face.is_trapped() { has_trap(outline, pull, face.edge) }
+  }
+
   claim do_not_overlap(result)
   claim is_split_sparingly(result)
 

@@ -1,5 +1,5 @@
 // Marks the apprentice's answer.
-import ./aiming { Swing }
+import ./aiming { Swing, works }
 import ./fairness { blames_every_trap }
 import ./features { Kind }
 import ./pull { Pull }
@@ -72,6 +72,20 @@ pub fn grade(puzzle: Puzzle, surfaces: [Surface], marks: Set<Size>) -> Report {
   }
 
   claim every it in result.outcomes { it.describes(puzzle) }
+  claim every it in result.outcomes {
+    any surface in surfaces { surface.blame == it.feature }
+  }
+
+  // A feature is only called found if he marked all of its trapped faces.
+  claim every it in result.outcomes {
+    it.missed > 0 or every i, surface in surfaces {
+      if surface.is_trapped() and surface.blame == it.feature { marks.has(i) }
+    }
+  }
+
+  // This is the count that can hold a feature back.
+  claim result.count(:false_alarm)
+    == range_list(0, surfaces.size).count(i => marks.has(i) and not surfaces[i].face.is_trapped())
 
   verdicts = List.filled_by(surfaces.size, i => verdict_on(surfaces[i].is_trapped(), marks.has(i)))
   Report { outcomes: outcomes_of(puzzle, surfaces, verdicts), verdicts }
@@ -89,6 +103,20 @@ pub proof fn no_miss_is_lost(puzzle: Puzzle, surfaces: [Surface], marks: Set<Siz
 // The features that catch in the direction that he chose. Each is a trap that he missed, just as if
 // he had left its faces unmarked.
 pub fn caught_at(puzzle: Puzzle, swing: Swing) -> List<Outcome> {
+  spec surfaces = survey(puzzle.part, Pull.at(puzzle.tilt + swing))
+
+  // Each feature that a trapped face is put down to is listed once, as a miss, and no other is.
+  claim every index in 0..puzzle.part.features.size {
+    (any it in result { it.feature == index })
+      == any surface in surfaces { surface.is_trapped() and surface.blame == index }
+  }
+
+  claim every i in 1..result.size { result[i - 1].feature < result[i].feature }
+  claim every it in result { it.missed > 0 and it.describes(puzzle) }
+
+  // A direction that works never counts against him.
+  claim if works(puzzle, swing) { result.is_empty() }
+
   grade(puzzle, survey(puzzle.part, Pull.at(puzzle.tilt + swing)), Set<Size>()).outcomes
 }
 

@@ -2,8 +2,8 @@ import json
 import test_tabs { BrowserTab, css, open_tab }
 import ./faces { leaves_mold }
 import ./helpers {
-  coming_back, dealt, faces_with, groove_traps, hook_is_due, hook_traps, is_at, logbook_rows, open_mold,
-  open_with, tap_first_part,
+  coming_back, dealt, faces_with, groove_traps, hook_is_due, hook_traps, is_at, logbook_rows,
+  open_mold, open_with, tap_first_part,
 }
 
 with test_tabs

@@ -9,7 +9,9 @@ pub view Panel() {
   // The key starts the panel afresh for each question and each verdict, scrolled to its top.
   <aside class="panel" key={(drill.dealt.seed else 0, drill.phase == :opened)}>
     if drill.has_lost_progress {
-      <p class="afresh" role="alert">"Your saved progress couldn't be read, so you're starting afresh."</p>
+      <p class="afresh" role="alert">
+        "Your saved progress couldn't be read, so you're starting afresh."
+      </p>
     }
     <p class="eyebrow">
       <span>"Part {drill.dealt.answered + 1}"</span>

@@ -1,10 +1,11 @@
 // How the apprentice stands with one kind of feature. One that he misses comes back turned, then
 // shrunk, then tucked away, and he has to find it each time to move it on.
 import json { Json }
-import ./counts { counted_on }
+import ./counts { counted_on, largest_count }
 import ./features { Kind }
-import ./marking { Outcome, forgiven_free_marks }
-import ./puzzle { Heading, Twist }
+import ./marking { Outcome, Report, forgiven_free_marks, grade }
+import ./puzzle { Heading, Puzzle, Twist }
+import ./survey { Surface }
 
 // `met` counts the times that it was a trap. `due` is how it has to come back, if it does. It's
 // been waiting since round `since`, and it faced `heading` when it was last missed.
@@ -60,6 +61,11 @@ pub fn Standing.after(self, outcomes: [Outcome], free_marks: Size, round: Int) -
     result.heading == @heading
   }
 
+  // Each feature of its kind counts once as met, held or not, and once as missed only if it was.
+  claim result.met == min(@met + outcomes.count(it => it.kind == @kind), largest_count)
+  claim result.missed
+    == min(@missed + outcomes.count(it => it.kind == @kind and it.missed > 0), largest_count)
+
   own = outcomes.filter(it => it.kind == @kind)
   var next = Standing {
     ..self,
@@ -76,6 +82,41 @@ pub fn Standing.after(self, outcomes: [Outcome], free_marks: Size, round: Int) -
   }
 
   next
+}
+
+// He can't clear a feature without looking: whatever else he marks, two free faces keep it due.
+pub proof fn guessing_clears_nothing(
+  standing: Standing,
+  puzzle: Puzzle,
+  surfaces: [Surface],
+  marks: Set<Size>,
+  round: Int,
+  i: Size,
+  j: Size,
+) {
+  require standing.due is not none and i < j < surfaces.size
+  require marks.has(i) and not surfaces[i].face.is_trapped()
+  require marks.has(j) and not surfaces[j].face.is_trapped()
+
+  spec report = grade(puzzle, surfaces, marks)
+  claim standing.after(report.outcomes, report.count(:false_alarm), round).due == standing.due
+}
+
+// The verdict calls a feature held exactly when it's only the free marks that keep it from moving
+// on.
+pub proof fn verdict_tells_what_is_held(
+  standing: Standing,
+  report: Report,
+  back: Outcome,
+  round: Int,
+) {
+  require report.outcomes.has(back) and back.kind == standing.kind
+  require back.twist is not none and back.twist == standing.due
+
+  spec stays =
+    standing.after(report.outcomes, report.count(:false_alarm), round).due == standing.due
+  spec would_have_moved = standing.after(report.outcomes, 0, round).due != standing.due
+  claim report.is_held(back) == (stays and would_have_moved)
 }
 
 table twist_after(twist: Twist) -> Twist? {
