@@ -1,3 +1,5 @@
+import ./aiming { Swing }
+import ./marking { caught_at }
 import ./puzzle { Twist }
 
 fn miss(kind: Kind) -> Outcome {
@@ -78,4 +80,20 @@ test "each seed deals a new shape, with no kind on it more than twice" {
   }
 
   expect shapes.size == 60
+}
+
+test "after any direction, the next part has a kind that caught, turned from the way it faced" (
+  seed: u32,
+  swing: Swing,
+) {
+  var progress = Progress { seed: Int(seed), level: :master }
+  caught = caught_at(progress.next_puzzle(), swing)
+  progress.record(false, caught, free_marks: 0, next_seed: Int(seed) + 1)
+  next = progress.next_puzzle()
+  expect next.returns.is_empty() == caught.is_empty() and (next.task == :aim) == caught.is_empty()
+  for back in next.returns {
+    kind = next.part.features[back.feature].kind
+    miss = caught.first_where(it => it.kind == kind) else panic("that kind didn't catch")
+    expect 60 <= (next.heading_of(back.feature) - miss.heading).floor_mod(360) <= 300
+  }
 }
