@@ -21,16 +21,18 @@ Chromium.
   why it's trapped or free.
 - **A feature that you miss comes back** in new parts: turned, then shrunk, then tucked under a lip.
   You have to find it each time to move it on. Up to two come back on one part, and the one that has
-  waited longest goes first. Marking a free face spoils the answer, but brings nothing back.
+  waited longest goes first. Marking a free face spoils the answer, but brings nothing back. Marking
+  two keeps a feature from moving on.
 - **Three right answers** move you up a level, and you can choose any level at any time.
 - **The last level asks for a better direction.** Drag an arrow, or use the slider, in whole degrees.
-  You can try again, but only your first answer counts. While any feature is due to come back, these
-  rounds take turns with marking.
+  You can try again, but only your first answer counts, and the features that catch in it come back.
+  While any feature is due to come back, these rounds take turns with marking.
 - Your progress is kept in the browser, and the logbook can erase it. A reload keeps the part, with
   your marks or your direction, and every tab shows the same ones. Choosing another level deals a new
   part.
-- If what's saved is damaged, or breaks the bounds on its counts, you start afresh. The next save
-  sets its text aside under the key "progress.unread". Counts stop at a billion.
+- If what's saved is damaged, or breaks the bounds on its counts, you're told, and start afresh. The
+  next save, or "Start over", sets its text aside under the key "progress.unread". A tab that was open
+  before the damage still has your progress, so it goes on with no notice. Counts stop at a billion.
 
 ## The rules
 
@@ -78,15 +80,23 @@ page that calls them and shows their answers.
 - **Rule 5,** a link at a time:
   - A part that's grown for marking has passed every check of fairness, so each of its trapped faces
     is put down to one of its features. A feature's own faces are put down to it.
-  - A trapped face that's left unmarked counts as a miss of that feature, and nothing else does.
+  - A trapped face that's left unmarked counts as a miss of that feature, and in marking nothing else
+    does.
   - Recording a miss makes its kind due, and no other kind becomes due. Only an answer changes what's
     due, so choosing a level doesn't. Starting over replaces the whole record.
-  - A kind moves on by one twist at a time, exactly when it's found with the twist that's due and
-    isn't missed on the same part. It's let off only after it's found tucked away.
+  - A kind moves on by one twist at a time, exactly when it's found with the twist that's due, isn't
+    missed on the same part, and at most one free face is marked. It's let off only after it's found
+    tucked away.
   - Each part that's grown for marking brings back the kind that has waited longest, as a trap. Going
     by the part's list of its features, it's turned by 60° or more, small, or tucked, whichever is
     due. That's checked on each part as it's grown. While anything is due, an answer about a
     direction is always followed by a part to mark.
+- **Rule 7.** An answer that marks two free faces leaves each kind that's due with the twist that it
+  had. Unless it's missed, it keeps its place in the queue, and counts as met but not as missed. A
+  feature that came back with the twist that's due is called held exactly when it's only the free
+  marks that keep it from moving on.
+- **Rule 8.** The misses in a direction are just the features that a trapped face is put down to, once
+  each, and they're recorded as under rule 5. A direction that works has none.
 - An answer is perfect exactly when the marked faces are the trapped ones. A right one earns a star
   at its own level, up to three, and only the third moves you up.
 - Every part that's grown for the first level has a trap, which is checked as it's grown.
@@ -104,8 +114,12 @@ page that calls them and shows their answers.
   [motion.py](test/motion.py) follows them all the way, on the first part.
 - Turning degrees into a pull, which is exact at multiples of 45° and otherwise within 0.01°. Every
   whole degree is tried.
-- That the rule treats steel as described above where its path only touches a corner or runs along a
-  wall. Grown parts are also compared with two separate models, in [model.tests](site/src/model.tests).
+- **Rule 9:** that steel is treated as described above where its path only touches a corner or runs
+  along a wall. Grown parts are also compared with two separate models, in
+  [model.tests](site/src/model.tests).
+- **Rule 10.** The tests find the notice as an alert, and measure it on a phone's screen. It hasn't
+  been tried with a real screen reader.
+- That only your first direction on a part is recorded.
 - That a good outline is accepted, and that running clockwise puts the plastic to the right of every
   edge. All outlines of five corners on a grid of 3 by 3 are tried for that.
 - That a trapped face of the body is put down to the nearest feature that shades it.
