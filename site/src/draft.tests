@@ -19,15 +19,28 @@ test "two tabs on one part share their marks, so neither wipes out the other's" 
 }
 
 test "a second try in one tab leaves the next part's draft alone" {
-  first = open_with(json.encode(dealt(:master, 1)))
+  // Only the body catches in this direction, so the next part asks for a direction too.
+  first = open_with(json.encode(dealt(:master, 35)))
   second = open_tab("/")
-  first.type("Opening direction", "1")
+  first.type("Opening direction", "-44")
   open_mold(first)
   first.click("Try again")
   second.type("Opening direction", "30")
   first.click("Turn 1° right")
   second.reload()
-  expect (drawn_angle(first), drawn_angle(second)) == (2.0, 30.0)
+  expect (drawn_angle(first), drawn_angle(second)) == (-43.0, 30.0)
+}
+
+test "a second try in one tab leaves the next part's marks alone" {
+  first = open_with(json.encode(dealt(:master, 1)))
+  second = open_tab("/")
+  first.type("Opening direction", "1")
+  open_mold(first)
+  first.click("Try again")
+  second.press_in(css("#face-0"), "space")
+  first.click("Turn 1° right")
+  second.reload()
+  expect drawn_angle(first) == 2.0 and second.is_visible("1 face marked")
 }
 
 test "starting over forgets the marks that he once made on the first part" {
