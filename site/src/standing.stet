@@ -100,6 +100,10 @@ pub proof fn guessing_clears_nothing(
 
   spec report = grade(puzzle, surfaces, marks)
   claim standing.after(report.outcomes, report.count(:false_alarm), round).due == standing.due
+
+  prove report.verdicts[i] == :false_alarm and report.verdicts[j] == :false_alarm
+  prove report.verdicts[..j].count(it => it == :false_alarm) >= 1
+  prove report.count(:false_alarm) >= 2
 }
 
 // The verdict calls a feature held exactly when it's only the free marks that keep it from moving
