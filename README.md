@@ -24,12 +24,17 @@ Chromium.
   waited longest goes first. Marking a free face spoils the answer, but brings nothing back. Marking
   two keeps a feature from moving on.
 - **Three right answers** move you up a level, and you can choose any level at any time.
-- **The last level asks for a better direction.** Drag an arrow, or use the slider, in whole degrees.
+- **The fourth level asks for a better direction.** Drag an arrow, or use the slider, in whole degrees.
   You can try again, but only your first answer counts, and the features that catch in it come back.
   While any feature is due to come back, these rounds take turns with marking.
+- **The fifth, "Side actions", asks for slides.** Give each lettered undercut a slide to the left or
+  the right, or say that no slide can free it. A slide starts level, even if you've only changed its
+  side, and tilts up or down in whole degrees, as far as 45°. After a wrong answer you can try again,
+  or be shown a right one, which keeps the choices that you had right. The slides that work are only
+  given once the answer is right or shown.
 - Your progress is kept in the browser, and the logbook can erase it. A reload keeps the part, with
-  your marks or your direction, and every tab shows the same ones. Choosing another level deals a new
-  part.
+  your marks, your direction or your slides, and every tab shows the same ones. Choosing another level
+  deals a new part.
 - If what's saved is damaged, or breaks the bounds on its counts, you're told, and start afresh. The
   next save, or "Start over", sets its text aside under the key "progress.unread". A tab that was open
   before the damage still has your progress, so it goes on with no notice. Counts stop at a billion.
@@ -46,17 +51,37 @@ Chromium.
    part. One is forgiven, though it costs the star. With more, a feature that would have moved on is
    held: it keeps its twist and its place in the queue, and counts as met but not as missed. Its row
    in the verdict says why.
-8. A feature becomes due exactly when you leave one of its trapped faces unmarked, or it catches in
-   the first direction that you offer. Each one that catches counts once as met and once as missed,
-   and comes back as after a miss in marking. A trapped face that's put down to no feature brings
-   nothing back, and a direction that works never counts against you. Every direction that catches
-   has its features listed in the verdict, though only the first is recorded.
+8. A feature becomes due exactly when you leave one of its trapped faces unmarked, it catches in the
+   first direction that you offer, or rule 13 says so. Each one that catches counts once as met and
+   once as missed, and comes back as after a miss in marking. A trapped face that's put down to no
+   feature brings nothing back, and a direction that works never counts against you. Every direction
+   that catches has its features listed in the verdict, though only the first is recorded.
 9. Steel slides along a wall that's exactly parallel to the pull, and may brush past a corner. So
    such a wall is trapped only if the steel beside it runs into the part both ways. Draft, shrinkage
    and flexing play no part.
 10. If saved progress is damaged or breaks its bounds, the first part comes with a notice that you're
     starting afresh. It blocks nothing, and goes once new progress is saved. It never shows on a first
     visit, after "Start over", or for damaged marks alone. Nothing is repaired.
+11. An undercut is a whole run of trapped faces that meet end to end. Every trapped face is in exactly
+    one undercut, and no free face is in any.
+12. A slide is accepted exactly when it frees the whole undercut, and "No slide" exactly when none of
+    the 182 does. A slide goes one way, in a straight line, right out of the mold. It frees its
+    undercut when the part blocks none of the steel beside those faces, however far off the obstacle
+    is, and it may run along a wall or brush a corner, as in rule 9. **Each slide is judged alone,
+    against the part.** So two slides whose paths cross are both accepted, though no real mold could
+    have them both.
+13. Only your first answer about slides is recorded. Each feature that a face of a wrongly answered
+    undercut is put down to counts once as met and once as missed, and comes back as after a wrong
+    direction. A right choice changes no feature's record, so a feature whose undercuts you answer
+    rightly never counts against you. While anything is due, an answer about slides or a direction is
+    followed by a part to mark, even if you move from one of those levels to the other.
+14. A part for slides opens straight up and down, has two to four undercuts, and is as easy to read as
+    one to mark. If any slide frees an undercut, one at a multiple of 15° does, and none is denied a
+    slide only by a clash too small to see. Over many parts, at least a fifth of the undercuts have no
+    slide, a fifth take a level one, and a tenth need a tilt. Until you've answered one of these
+    rounds, its part is the drill's very first.
+15. The slides move first. A good one withdraws, and a bad one catches on what's in its way. Then the
+    halves part, and catch only at the undercuts that weren't freed.
 
 ## What's proved
 
