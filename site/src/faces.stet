@@ -18,7 +18,7 @@ spec fn Face.reaches(self, pull: Pull, spot: Spot) -> Bool {
   @low * spot.weight() <= across(pull, spot) <= @high * spot.weight()
 }
 
-spec fn Face.surrounds(self, pull: Pull, spot: Spot) -> Bool {
+pub spec fn Face.surrounds(self, pull: Pull, spot: Spot) -> Bool {
   @low == @high or @low * spot.weight() < across(pull, spot) < @high * spot.weight()
 }
 

@@ -71,3 +71,17 @@ pub fn frees_part(corners: [Vector], degrees: F64) -> Bool {
 
   turns == 2
 }
+
+// Whether a slide that goes this many degrees from upright takes away all the steel beside some
+// faces. It tries a speck near each end of a face, and at points between.
+pub fn slides_out(corners: [Vector], faces: [Line], degrees: Int) -> Bool {
+  stroke = Vector.heading(degrees) * 1000.0
+  for face in faces {
+    for fraction in [0.0001, 0.11, 0.23, 0.37, 0.49, 0.61, 0.73, 0.87, 0.9999] {
+      speck = face.at(fraction) + face.outward() * 0.000001
+      if cuts_outline(corners, Line { from: speck, to: speck + stroke }) { return false }
+    }
+  }
+
+  true
+}
