@@ -85,3 +85,19 @@ pub fn slides_out(corners: [Vector], faces: [Line], degrees: Int) -> Bool {
 
   true
 }
+
+// How wide a band of that steel the part stops, measured across the slide's path.
+pub fn stopped_width(corners: [Vector], faces: [Line], degrees: Int) -> F64 {
+  toward = Vector.heading(degrees)
+  var width = 0.0
+  for face in faces {
+    for n in 0..40 {
+      speck = face.at((F64(n) + 0.47) / 40.0) + face.outward() * 0.000001
+      if cuts_outline(corners, Line { from: speck, to: speck + toward * 1000.0 }) {
+        width += toward.cross(face.span()).abs() / 40.0
+      }
+    }
+  }
+
+  width
+}

@@ -26,6 +26,7 @@ pub view Panel() {
         <MarkingPrompt/>
       }
       :aim => if drill.phase == :opened { <AimingResult/> } else { <AimingPrompt/> }
+      :slide => {}
     }
     if drill.progress.level != drill.dealt.level {
       <p class="promotion">

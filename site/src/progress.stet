@@ -8,6 +8,7 @@ import ./grower { brings_back, grow_for_marking, is_fit_to_mark }
 import ./levels { Level }
 import ./marking { Outcome }
 import ./puzzle { Puzzle, Task, first_puzzle }
+import ./slide_grower { asks_for_slides, grow_for_slides }
 import ./standing { Standing }
 
 // Each part that he gets right earns a star at its level, and this many move him up.
@@ -70,6 +71,7 @@ pub fn Progress.next_puzzle(self) -> Puzzle {
   claim identical(result, first_puzzle()) or match @next_task() {
     :mark => is_fit_to_mark(result) and brings_back(result, @due())
     :aim => asks_for_better(result) and has_one_spread(result)
+    :slide => asks_for_slides(result)
   }
 
   // Nothing else is a reason to deal the first part again.
@@ -83,6 +85,7 @@ pub fn Progress.next_puzzle(self) -> Puzzle {
   grown = match @next_task() {
     :mark => grow_for_marking(@level, @due(), edit rng)
     :aim => grow_for_aiming(edit rng)
+    :slide => grow_for_slides(edit rng)
   }
 
   grown else first_puzzle()

@@ -8,8 +8,8 @@ import ./pull { Pull }
 // Degrees clockwise from straight up on the screen.
 pub type Heading = Int where 0 <= it < 360
 
-// He either marks the faces that are trapped, or aims the mold so that none is.
-pub type Task = mark | aim
+// He marks the faces that are trapped, aims the mold so that none is, or frees them with slides.
+pub type Task = mark | aim | slide
 
 // How a feature that was missed comes back.
 pub table Twist | title: Str {

@@ -1,0 +1,82 @@
+import ./frame { Frame }
+import ./geometry { points }
+import ./model { slides_out, stopped_width }
+import ./outline { Outline }
+import ./parts { Part }
+import ./slides { working_slides }
+import ./vector { Vector }
+
+fn dealt(seed: Int) -> Puzzle {
+  var rng = random.new(seed)
+  grow_for_slides(edit rng) else panic("no part was grown")
+}
+
+// The slides that work, for each undercut.
+fn answers(puzzle: Puzzle) -> List<List<Slide>> {
+  surfaces = survey(puzzle.part, puzzle.pull())
+  undercuts_of(surfaces).map(it => working_slides(puzzle, surfaces, it))
+}
+
+test "a part has two to four undercuts, and any that a slide frees takes a multiple of 15°" (
+  seed: u32,
+) {
+  puzzle = dealt(seed)
+  expect puzzle.task == :slide and puzzle.tilt + puzzle.turn == 0
+  expect 2 <= answers(puzzle).size <= 4
+  expect answers(puzzle).all(slides => slides.is_empty() or slides.any(it => it.rise % 15 == 0))
+
+  frame = Frame.around(puzzle)
+  expect survey(puzzle.part, puzzle.pull()).all(it => frame.place_line(it.line).length() >= 10.0)
+}
+
+test "over many parts, there's every kind of feature, and no habit passes" {
+  set_time_limit(120s)
+  puzzles = List.filled_by(200, dealt)
+  expect Set.of(puzzles.flat_map(it => it.part.features.map(feature => feature.kind))).size == 10
+
+  parts = puzzles.map(answers)
+  undercuts = parts.flat_map(it => it)
+  shut = undercuts.count(slides => slides.is_empty())
+  level = undercuts.count(slides => slides.any(it => it.rise == 0))
+  expect shut * 5 >= undercuts.size and level * 5 >= undercuts.size
+  expect (undercuts.size - shut - level) * 10 >= undercuts.size
+
+  // No one answer is right all over a part, except by rare luck.
+  expect not parts.any(part => part.all(slides => slides.is_empty()))
+  for slide in all_slides() {
+    expect parts.count(part => part.all(slides => slides.has(slide))) <= 6
+  }
+}
+
+test "the model agrees on every slide, and finds a plain clash wherever no slide works" {
+  set_time_limit(120s)
+  for seed in 0..16 {
+    puzzle = dealt(seed)
+    corners = puzzle.part.outline.corners().map(Vector.of)
+    surfaces = survey(puzzle.part, puzzle.pull())
+    for undercut in undercuts_of(surfaces) {
+      faces = undercut.among(surfaces).map(it => it.line)
+      working = working_slides(puzzle, surfaces, undercut)
+      for slide in all_slides() {
+        degrees = puzzle.tilt + slide.heading()
+        expect working.has(slide) == slides_out(corners, faces, degrees)
+        expect not working.is_empty() or stopped_width(corners, faces, degrees) >= 6.0
+      }
+    }
+  }
+}
+
+// What a groove in the right side of a slab needs, if it leans by this much for each step.
+fn need_of_groove(lean: Int) -> Need? {
+  slab = Outline.through(points([(0, 0), (320, 0), (320, 300), (0, 300)])) else panic("it's a slab")
+  part = Part.bare(slab).grafted(Graft { kind: :groove, edge: 1, offset: 14, lean })
+  puzzle = Puzzle { part: part else panic("the groove fits") }
+  surfaces = survey(puzzle.part, puzzle.pull())
+  need_of(puzzle, surfaces, undercuts_of(surfaces)[0])
+}
+
+test "a groove that only just refuses a slide isn't asked about" {
+  // These lean by 0°, 27°, 45°, 48° and 63°.
+  expect [0, 5, 10, 11, 20].map(need_of_groove)
+    == [some(:level_slide), none, some(:tilted_slide), none, some(:lifter)]
+}
