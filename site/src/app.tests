@@ -79,6 +79,18 @@ test "on a phone, the drawing, the main button and the logbook all fit the scree
   }
 }
 
+test "all five levels can be reached, from a narrow phone to a wide screen" {
+  tab = open_tab("/")
+  for (width, height) in [
+    (320, 568), (390, 800), (490, 800), (568, 320), (740, 360), (840, 700), (940, 700), (1260, 700),
+  ] {
+    tab.resize(width, height)
+    boxes = tab.bounding_boxes(css(".levels button"))
+    expect boxes.size == 5 and not tab.overflows_horizontally(css("html, .app > header"))
+    expect boxes.all(it => it.x >= 0.0 and it.x + it.width <= F64(width) and it.width >= 44.0)
+  }
+}
+
 test "random use never breaks the page" {
   set_time_limit(120s)
   open_tab("/").run_random_steps(60)

@@ -7,7 +7,10 @@ import ./levels { Level }
 import ./marking { Outcome, Report, caught_at, grade }
 import ./progress { Progress }
 import ./pull { Pull }
+import ./slide_marking { Choices, SlideReport, grade_slides }
+import ./slides { Choice }
 import ./survey { survey }
+import ./undercuts { undercuts_of }
 
 // How long the halves take to catch. The verdict waits for that.
 const time_to_catch = 1.2s
@@ -58,6 +61,9 @@ pub var report: Report? = none
 pub var swing: Swing = 0
 pub var was_shown = false
 
+// What he has chosen for each undercut.
+pub var choices: Choices = Map()
+
 pub live puzzle = @dealt.next_puzzle()
 pub live frame = Frame.around(@puzzle)
 pub live tilt = @puzzle.tilt + @swing
@@ -74,6 +80,29 @@ pub live angle = @tilt + @puzzle.turn
 pub live is_aiming = @puzzle.task == :aim and @phase == :asking
 pub live is_solved = @puzzle.task == :aim and @phase == :opened and works(@puzzle, @swing)
 pub live workable = if @puzzle.task == :aim { workable_swings(@puzzle) } else { [] }
+
+pub live is_choosing = @puzzle.task == :slide and @phase == :asking
+pub live undercuts = if @puzzle.task == :slide { undercuts_of(@surfaces) } else { [] }
+
+// It's there once the mold starts to open on his choices.
+pub live slide_report: SlideReport? = if @puzzle.task == :slide and @phase != :asking {
+  grade_slides(@puzzle, @surfaces, @choices)
+} else {
+  none
+}
+
+pub live can_open = @phase == :asking and match @puzzle.task {
+  :mark => true
+  :aim => @swing != 0
+  :slide => @choices.size == @undercuts.size
+}
+
+// The verdict is in, and there's nothing to try again.
+pub live is_done = @phase == :opened and match @puzzle.task {
+  :mark => true
+  :aim => @is_solved
+  :slide => @slide_report?.is_perfect() == true
+}
 
 task resume_after_reload { resume_draft() }
 
@@ -98,6 +127,11 @@ pub fn aim(chosen: Swing) {
   save_draft()
 }
 
+pub fn choose_for(undercut: Size, choice: Choice) {
+  if not @is_choosing { return }
+  @choices[undercut] = choice
+}
+
 // A part that has been answered is never dealt again, so a second try at it isn't saved.
 fn save_draft() {
   if @dealt.seed != @saved.value.seed { return }
@@ -117,6 +151,10 @@ pub action open_mold() {
   graded = if @puzzle.task == :mark { grade(@puzzle, @surfaces, @marks) } else { none }
   match graded {
     some(marked) => record(marked.is_perfect(), marked.outcomes, marked.count(:false_alarm))
+    none if @puzzle.task == :slide => {
+      judged = grade_slides(@puzzle, @surfaces, @choices)
+      record(judged.is_perfect(), judged.outcomes, free_marks: 0)
+    }
     none => record(works(@puzzle, @swing), caught_at(@puzzle, @swing), free_marks: 0)
   }
 
@@ -126,7 +164,7 @@ pub action open_mold() {
 }
 
 pub fn try_again() {
-  if @puzzle.task == :aim { @has_verdict = false }
+  if @puzzle.task != :mark { @has_verdict = false }
 }
 
 // Opens the mold in the middle of the directions that work.
@@ -175,7 +213,7 @@ pub fn deal() {
   open_mold.stop()
   show_answer.stop()
   (@dealt, @progress) = (@saved.value, @saved.value)
-  (@swing, @was_shown) = (0, false)
+  (@swing, @choices, @was_shown) = (0, Map(), false)
   (@has_verdict, @marks, @current, @report) = (false, Set<Size>(), none, none)
   resume_draft()
 }

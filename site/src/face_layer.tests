@@ -2,7 +2,7 @@ import json
 import random
 import test_tabs { BrowserTab, css, open_tab }
 import ./frame { Frame }
-import ./helpers { dealt, number, open_mold, open_with }
+import ./helpers { choose, dealt, number, open_mold, open_with }
 import ./levels { Level }
 import ./pull { Pull }
 import ./puzzle { Puzzle }
@@ -71,6 +71,8 @@ test "whatever a mouse can find out about a face, the keyboard can, at every lev
     swing = if puzzle.task == :aim { 10 } else { 0 }
     if puzzle.task == :aim {
       tab.type("Opening direction", "{swing}")
+    } else if puzzle.task == :slide {
+      choose(tab, [:no_slide, :no_slide])
     } else {
       expect_keys_match_mouse(tab, puzzle, swing)
     }

@@ -1,8 +1,10 @@
 // Reads the drawing back from the page.
-import test_tabs { BrowserTab, css, open_blank_tab, wait }
+import test_tabs { BrowserTab, css, open_blank_tab, open_tab, wait }
 import ./levels { Level }
 import ./model { holds_steel }
 import ./progress { Progress }
+import ./slides { Choice, Slide }
+import ./undercuts { letter }
 import ./vector { Line, Vector }
 
 // The progress of a beginner who has just been dealt a part at this level.
@@ -114,4 +116,27 @@ pub fn logbook_rows(tab: BrowserTab) -> List<Text> {
   rows = tab.texts(css(".logbook tbody tr"))
   tab.click("Close")
   rows
+}
+
+// With nothing saved, this deals the first part. Its hook is undercut A, and its groove is B.
+pub fn open_side_actions(browser: Str = "tab") -> BrowserTab {
+  tab = open_tab("/", browser: browser)
+  tab.click("Side actions, 0 of 3 stars")
+  tab
+}
+
+pub fn to_right(rise: Int) -> Choice { :slide(Slide { side: :right, rise }) }
+pub fn to_left(rise: Int) -> Choice { :slide(Slide { side: :left, rise }) }
+
+// Makes a choice for each undercut, from A on.
+pub fn choose(tab: BrowserTab, choices: [Choice]) {
+  for i, choice in choices {
+    match choice {
+      :no_slide => tab.click("{letter(i)}: No slide can free it")
+      :slide(slide) => {
+        tab.click("{letter(i)}: Slide to the {slide.side.name}")
+        tab.type("Tilt of slide {letter(i)}", "{slide.rise}")
+      }
+    }
+  }
 }

@@ -17,13 +17,18 @@ button[aria-pressed="true"] { background: #1b2d40; color: var(--foreground) }
 .stars { color: #44566a; font-size: 0.8rem; letter-spacing: 1px }
 .earned { color: var(--plastic) }
 
-@media (max-width: 66rem) and (min-height: 30rem) {
+@media (max-width: 78rem) and (min-height: 30rem) {
   .levels { order: 1; width: 100%; gap: 0 }
   button { flex: 1; justify-content: center }
 }
 
-@media (max-width: 52rem), (max-height: 30rem) {
+@media (max-width: 58rem), (max-height: 30rem) {
   button { flex-direction: column; gap: 0; padding: 0.2rem 0.35rem; font-size: 0.75rem }
 }
 
-@media (max-width: 22rem) { button { white-space: normal } }
+/* Five names only fit on a phone if they wrap, whichever way up it's held. */
+@media (max-width: 30rem), (max-width: 52rem) and (max-height: 30rem) {
+  .levels { gap: 0 }
+  button { width: min-content; padding-inline: 0.25rem; line-height: 1.15; white-space: normal; text-align: center }
+  .stars { margin-top: auto }
+}

@@ -8,6 +8,7 @@ pub table Level | title: Str         | feature_count: Int | turn_step: Int {
   hidden        | "Hidden traps"     | 4                  | 90
   slanted       | "On the slant"     | 5                  | 15
   master        | "Better direction" | 5                  | 15
+  side          | "Side actions"     | 5                  | 15
 }
 
 pub Level is Json
@@ -21,6 +22,6 @@ pub fn Level.tilts(self) -> List<Int> {
   match self {
     :straight => [0]
     :hidden => [0, 0, 90]
-    :slanted | :master => [0, 90, 45, 135, 30, 150]
+    :slanted | :master | :side => [0, 90, 45, 135, 30, 150]
   }
 }

@@ -3,6 +3,7 @@ import ./aiming_panel { AimingPrompt, AimingResult }
 import ./drill
 import ./marking_panel { MarkingPrompt, MarkingResult }
 import ./puzzle { Twist }
+import ./slide_panel { SlidePrompt, SlideResult }
 import ./thumbnail { Thumbnail }
 
 pub view Panel() {
@@ -26,7 +27,11 @@ pub view Panel() {
         <MarkingPrompt/>
       }
       :aim => if drill.phase == :opened { <AimingResult/> } else { <AimingPrompt/> }
-      :slide => {}
+      :slide => if drill.phase == :opened and drill.slide_report is some(report) {
+        <SlideResult report={report}/>
+      } else {
+        <SlidePrompt/>
+      }
     }
     if drill.progress.level != drill.dealt.level {
       <p class="promotion">
@@ -39,21 +44,19 @@ pub view Panel() {
 }
 
 view Buttons() {
-  is_marking = drill.puzzle.task == :mark
-
   if drill.phase != :opened {
-    is_ready = drill.phase == :asking and (is_marking or drill.swing != 0)
+    is_ready = drill.can_open
     <MainButton disabled={not is_ready} on.click={drill.open_mold()}>"Open the mold"</MainButton>
-    if is_marking {
+    if drill.puzzle.task == :mark {
       <button disabled={drill.marks.is_empty() or not is_ready} on.click={drill.clear_marks()}>
         "Clear"
       </button>
     }
-  } else if is_marking or drill.is_solved {
+  } else if drill.is_done {
     <MainButton autofocus on.click={go_to_next_part()}>"Next part"</MainButton>
   } else {
     <MainButton autofocus on.click={try_again()}>"Try again"</MainButton>
-    <button on.click={drill.show_answer()}>"Show me"</button>
+    if drill.puzzle.task == :aim { <button on.click={drill.show_answer()}>"Show me"</button> }
   }
 }
 
@@ -65,7 +68,7 @@ view MainButton(children: view(), ...button) {
 
 fn try_again() {
   drill.try_again()
-  Window.focus("swing")
+  Window.focus(if drill.puzzle.task == :aim { "swing" } else { "choices" })
 }
 
 fn go_to_next_part() {

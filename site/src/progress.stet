@@ -15,6 +15,7 @@ import ./standing { Standing }
 pub const stars_to_pass = 3
 
 // `seed` decides the next part, so a reload shows the same one. It's none until he has begun.
+// `has_just_aimed` says that his last answer aimed the mold or its slides, and wasn't marks.
 pub type Progress {
   pub readonly seed: Int? = none,
   pub readonly level: Level = :straight,
@@ -25,6 +26,7 @@ pub type Progress {
   pub readonly best_streak: Int = 0,
   pub readonly standings: List<Standing> = [],
   pub readonly has_just_aimed: Bool = false,
+  pub readonly has_answered_slides: Bool = false,
 }
   // What's saved can be damaged or edited. These are tested as it's read, and if one fails, he
   // starts afresh.
@@ -61,34 +63,54 @@ pub fn Progress.due(self) -> List<Standing> {
   Kind.all.map(kind => @standing(kind)).filter(it => it.due is not none).sorted_by(it => it.since)
 }
 
-// The last level is for aiming, but it takes turns with marking while anything has to come back.
+// The last two levels have their own tasks, which take turns with marking while anything has to
+// come back.
 fn Progress.next_task(self) -> Task {
-  if @level == :master and (not @has_just_aimed or @due().is_empty()) { :aim } else { :mark }
+  if @has_just_aimed and not @due().is_empty() { return :mark }
+  match @level {
+    :straight | :hidden | :slanted => :mark
+    :master => :aim
+    :side => :slide
+  }
 }
+
+// The drill's very first part, which can be asked about in two ways.
+fn Progress.first_part(self) -> Puzzle {
+  Puzzle { ..first_puzzle(), task: if @next_task() == :slide { :slide } else { :mark } }
+}
+
+// He meets slides on a part that he knows.
+fn Progress.is_new_to_slides(self) -> Bool { @next_task() == :slide and not @has_answered_slides }
 
 pub fn Progress.next_puzzle(self) -> Puzzle {
   // Unless he has yet to begin, or growing fails, the part has all that its grower claims.
-  claim identical(result, first_puzzle()) or match @next_task() {
+  claim identical(result, @first_part()) or match @next_task() {
     :mark => is_fit_to_mark(result) and brings_back(result, @due())
     :aim => asks_for_better(result) and has_one_spread(result)
     :slide => asks_for_slides(result)
   }
 
+  claim if @is_new_to_slides() { identical(result, Puzzle { ..first_puzzle(), task: :slide }) }
+
   // Nothing else is a reason to deal the first part again.
   claim @seed is none
+    or @is_new_to_slides()
     or grow_for_marking returned none
     or grow_for_aiming returned none
+    or grow_for_slides returned none
     or grow_for_marking returned some(result)
     or grow_for_aiming returned some(result)
+    or grow_for_slides returned some(result)
 
-  var rng = random.new(@seed else return first_puzzle())
+  if @is_new_to_slides() { return @first_part() }
+  var rng = random.new(@seed else return @first_part())
   grown = match @next_task() {
     :mark => grow_for_marking(@level, @due(), edit rng)
     :aim => grow_for_aiming(edit rng)
     :slide => grow_for_slides(edit rng)
   }
 
-  grown else first_puzzle()
+  grown else @first_part()
 }
 
 pub fn Progress.record(
@@ -110,10 +132,13 @@ pub fn Progress.record(
     @standing(kind) == (old @standing(kind)).after(outcomes, free_marks, @answered)
   }
 
-  // Only the last level asks for a direction, and never twice running while anything is due.
-  claim if @next_task() == :aim {
-    @level == :master and (old @next_task() == :mark or @due().is_empty())
-  }
+  // A direction and slides are each asked for at their own level only, and while anything is due,
+  // neither follows an answer about either.
+  claim if @next_task() == :aim { @level == :master }
+  claim if @next_task() == :slide { @level == :side }
+  claim if @next_task() != :mark { old @next_task() == :mark or @due().is_empty() }
+
+  claim @has_answered_slides == (old @has_answered_slides or old @next_task() == :slide)
 
   // The answer is counted once, and a wrong one ends his run without spoiling his best.
   claim if old @answered < largest_count {
@@ -131,7 +156,7 @@ pub fn Progress.record(
     @stars_at(each) == if earns and each == level { had + 1 } else { old @stars_at(each) }
   }
 
-  claim if earns and had + 1 == stars_to_pass and level != :master {
+  claim if earns and had + 1 == stars_to_pass and level != :side {
     Int(@level) == Int(level) + 1
   } else {
     @level == level
@@ -139,7 +164,9 @@ pub fn Progress.record(
 
   round = counted_on(@answered)
   standings = Kind.all.map(kind => @standing(kind).after(outcomes, free_marks, round))
-  @has_just_aimed = @next_task() == :aim
+  asked = @next_task()
+  @has_just_aimed = asked != :mark
+  if asked == :slide { @has_answered_slides = true }
   (@answered, @seed, @standings) = (round, some(next_seed), standings)
   @streak = if is_right { counted_on(@streak) } else { 0 }
   @best_streak = max(@best_streak, @streak)

@@ -46,7 +46,7 @@ test "progress that's saved and read back gives the same part" (
   expect json.decode<Progress>(json.encode(progress)).next_puzzle() == progress.next_puzzle()
 }
 
-test "the last level asks for directions, and takes turns with marking while something is due" {
+test "the fourth level asks for directions, and takes turns with marking while something is due" {
   var progress = Progress { level: :master, seed: 1 }, tasks = List<Task>()
   for outcomes in [List<Outcome>(), [], [miss(:hook)], [], [], []] {
     tasks.push(progress.next_puzzle().task)
@@ -66,9 +66,29 @@ test "changing level keeps his record, and the features that are due" (level: Le
 }
 
 test "three stars at the last level leave him there" {
-  var progress = Progress { level: :master }
+  var progress = Progress { level: :side }
   for _ in 0..4 { progress.record(true, [], free_marks: 0, next_seed: 1) }
-  expect progress.level == :master and progress.stars_at(:master) == 3
+  expect progress.level == :side and progress.stars_at(:side) == 3
+}
+
+test "the last level asks for slides, and takes turns with marking while something is due" {
+  var progress = Progress { level: :side, seed: 1 }, tasks = List<Task>()
+  for outcomes in [List<Outcome>(), [], [miss(:hook)], [], [], []] {
+    tasks.push(progress.next_puzzle().task)
+    progress.record(false, outcomes, free_marks: 0, next_seed: tasks.size)
+  }
+
+  expect tasks == [:slide, :slide, :slide, :mark, :slide, :mark]
+}
+
+test "marking at the last level doesn't use up the first part, which is kept for slides" {
+  var progress = Progress { level: :master, seed: 1 }
+  progress.record(false, [miss(:hook)], free_marks: 0, next_seed: 2)
+  progress.choose_level(:side, 3)
+  expect progress.next_puzzle().task == :mark
+
+  progress.record(false, [], free_marks: 0, next_seed: 4)
+  expect progress.next_puzzle() == Puzzle { ..first_puzzle(), task: :slide }
 }
 
 test "each seed deals a new shape, with no kind on it more than twice" {

@@ -15,6 +15,9 @@ pub fn Undercut.among(self, surfaces: [Surface]) -> List<Surface> {
   if @first <= @last { surfaces[@first..=@last] } else { surfaces[@first..] + surfaces[..=@last] }
 }
 
+// What the undercut at this position is called on the page.
+pub fn letter(position: Size) -> Text { "{Char(u8(65 + position))}" }
+
 // `surfaces` are in order round the outline, and so is the result.
 pub fn undercuts_of(surfaces: [Surface]) -> List<Undercut> {
   // Every trapped face is in an undercut, and no free face is in any.

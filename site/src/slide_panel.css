@@ -1,0 +1,39 @@
+.choices { display: grid; outline: none }
+
+.letter {
+  display: grid;
+  flex: none;
+  place-items: center;
+  width: 1.75rem;
+  height: 1.75rem;
+  border-radius: 50%;
+  background: var(--marked);
+  color: #0b131c;
+  font-weight: 700;
+}
+
+.chooser {
+  display: grid;
+  grid-template-columns: auto minmax(0, 1fr);
+  align-items: center;
+  gap: 0.4rem 0.5rem;
+  min-width: 0;
+  margin: 0;
+  padding: 0.5rem 0;
+  border: 0;
+  border-top: 1px solid var(--line);
+  border-radius: 0;
+}
+
+.options { display: flex; gap: 0.25rem }
+.options button { flex: none; min-height: 2.75rem; padding: 0 0.5rem; font-size: 0.85rem; line-height: 1.15 }
+.options button:last-child { flex: 1; min-width: 0; white-space: normal }
+.options button[aria-pressed="true"] { background: var(--marked); color: #0b131c }
+
+.tilter { grid-column: 1 / 3; display: flex; align-items: center; gap: 0.4rem }
+.tilter input { flex: 1; min-width: 0 }
+.tilter button { flex: none; width: 2.75rem; height: 2.75rem; font-size: 1.2rem }
+.tilter output { width: 4.4rem; text-align: end; font-weight: 600; white-space: nowrap }
+
+.outcomes li > div { align-items: center; gap: 0.55rem }
+.outcomes .features { flex: 1; flex-wrap: wrap; justify-content: start; gap: 0 0.75rem }

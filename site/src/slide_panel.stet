@@ -1,0 +1,126 @@
+// The panel for a round in which he frees undercuts with slides.
+import ./drill
+import ./slide_marking { SlideReport, features_of }
+import ./slides { Choice, Rise, Side, Slide }
+import ./thumbnail { Thumbnail }
+import ./undercuts { Undercut, letter }
+
+pub view SlidePrompt() {
+  <div id="brief" class="brief">
+    <h2>"Can a slide free it?"</h2>
+    <p>
+      "A slide pulls the steel out of an undercut in one straight line, before the halves part. "
+      "Choose for each letter."
+    </p>
+  </div>
+  <div id="choices" class="choices" tabindex="-1" role="group" aria-label="Your choices">
+    for position in 0..drill.undercuts.size { <Chooser position={position}/> }
+  </div>
+}
+
+view Chooser(position: Size) {
+  live name = letter(position)
+  live choice = drill.choices.get(position)
+  live slide: Slide? = if @choice is some(:slide(chosen)) { chosen } else { none }
+
+  // A new slide starts level, and pressing the side that it's already on leaves its tilt alone.
+  fn choose_side(side: Side) {
+    if @slide?.side != side { drill.choose_for(position, :slide(Slide { side })) }
+  }
+
+  <fieldset class="chooser" aria-label="Undercut {@name}" disabled={not drill.is_choosing}>
+    <span class="letter" aria-hidden="true">{@name}</span>
+    <div class="options">
+      for side in Side.all {
+        <button
+          aria-label="{@name}: Slide to the {side.name}"
+          aria-pressed={@slide?.side == side}
+          on.click={choose_side(side)}
+        >
+          if side == :left { "← Left" } else { "Right →" }
+        </button>
+      }
+      <button
+        aria-label="{@name}: No slide can free it"
+        aria-pressed={@choice == Choice.no_slide}
+        on.click={drill.choose_for(position, :no_slide)}
+      >
+        "No slide can free it"
+      </button>
+    </div>
+    if @slide is some(chosen) { <Tilter position={position} slide={chosen}/> }
+  </fieldset>
+}
+
+view Tilter(position: Size, slide: Slide) {
+  live name = letter(position)
+
+  fn tilt_to(degrees: Int) {
+    rise = Rise.of(degrees) else return
+    drill.choose_for(position, :slide(Slide { ..slide, rise }))
+  }
+
+  <div class="tilter">
+    <button aria-label="Tilt slide {@name} 1° down" on.click={tilt_to(slide.rise - 1)}>"−"</button>
+    <input
+      type="range"
+      min="-45"
+      max="45"
+      aria-label="Tilt of slide {@name}"
+      aria-valuetext={tilt_in_words(slide.rise)}
+      value={slide.rise}
+      on.input={tilt_to(value)}
+    />
+    <button aria-label="Tilt slide {@name} 1° up" on.click={tilt_to(slide.rise + 1)}>"+"</button>
+    <output>{tilt_in_words(slide.rise)}</output>
+  </div>
+}
+
+pub view SlideResult(report: SlideReport) {
+  <div id="brief" class="brief" class.right={report.is_perfect()}>
+    if report.is_perfect() {
+      <h2>"Every choice is right"</h2>
+    } else {
+      <h2>"{report.wrong.size.with_noun("choice is", "choices are")} wrong"</h2>
+    }
+  </div>
+  <ul class="outcomes">
+    for position, undercut in drill.undercuts key position {
+      <UndercutRow position={position} undercut={undercut} report={report}/>
+    }
+  </ul>
+}
+
+view UndercutRow(position: Size, undercut: Undercut, report: SlideReport) {
+  live is_wrong = report.wrong.has(undercut)
+  choice = drill.choices.get(position) else return
+
+  <li class.missed={@is_wrong}>
+    <div>
+      <b class="letter">{letter(position)}</b>
+      " "
+      <div class="features">
+        for outcome in features_of(drill.puzzle, drill.surfaces, [undercut]) key outcome.feature {
+          <strong><Thumbnail kind={outcome.kind}/>{outcome.kind.title}</strong>
+          " "
+        }
+      </div>
+      <span>
+        if @is_wrong { "Wrong" } else { "Correct" }
+      </span>
+    </div>
+    <p class="choice">{choice_in_words(choice)}</p>
+  </li>
+}
+
+fn choice_in_words(choice: Choice) -> Text {
+  match choice {
+    :slide(slide) => "Slide to the {slide.side.name}, {tilt_in_words(slide.rise)}."
+    :no_slide => "No slide."
+  }
+}
+
+fn tilt_in_words(rise: Rise) -> Text {
+  if rise == 0 { return "level" }
+  "{rise.abs()}° {if rise < 0 { "down" } else { "up" }}"
+}

@@ -1,0 +1,128 @@
+import test_tabs { BrowserTab, css }
+import ./helpers {
+  choose, coming_back, logbook_rows, open_mold, open_side_actions, open_with, polygon, to_left,
+  to_right,
+}
+
+with test_tabs
+
+const question = "Can a slide free it?"
+
+// Each row's letter, its features, and whether he was right.
+fn rows(tab: BrowserTab) -> List<Text> { tab.texts(css(".outcomes li > div")) }
+
+fn stars(tab: BrowserTab) -> Int { tab.count(css(".earned")) }
+
+fn is_first_part(tab: BrowserTab) -> Bool {
+  first = open_side_actions(browser: "a beginner's {Random.below(1_000_000)}")
+  is_same = polygon(tab, ".plastic") == polygon(first, ".plastic")
+  first.close()
+  is_same
+}
+
+test "a right answer earns a star, changes no feature's record, and leads to a new part" {
+  tab = open_side_actions()
+  tab.click("B: Slide to the right")
+  expect tab.texts(css(".tilter output")) == ["level"] and tab.is_disabled("Open the mold")
+  tab.click("A: No slide can free it")
+  open_mold(tab)
+  expect rows(tab) == ["A Snap hook Correct", "B Groove Correct"]
+  expect stars(tab) == 1 and tab.is_visible("Side actions, 1 of 3 stars")
+  expect coming_back(tab).is_empty() and logbook_rows(tab).is_empty()
+
+  tab.click("Next part")
+  expect tab.is_visible(question) and not is_first_part(tab)
+  expect tab.count(css(`.chooser [aria-pressed="true"]`)) == 0
+}
+
+test "a wrong slide brings its feature back, and a second try is accepted but isn't recorded" {
+  tab = open_side_actions()
+  choose(tab, [to_right(0), to_right(0)])
+  open_mold(tab)
+  expect rows(tab) == ["A Snap hook Wrong", "B Groove Correct"] and stars(tab) == 0
+  expect logbook_rows(tab) == ["Snap hook 1 1 turned"] and not tab.is_visible("Next part")
+
+  saved = tab.stored(:local, "progress")
+  tab.click("Try again")
+  expect tab.texts(css(`.chooser [aria-pressed="true"]`)) == ["Right →", "Right →"]
+  tab.click("A: No slide can free it")
+  open_mold(tab)
+  expect tab.is_visible("Every choice is right") and stars(tab) == 0
+  expect coming_back(tab) == ["Snap hook", "turned"] and tab.stored(:local, "progress") == saved
+
+  tab.click("Next part")
+  expect tab.is_visible("Tap every trapped face")
+  open_mold(tab)
+  expect tab.texts(css(".outcomes strong")).has("Snap hook, turned")
+  tab.click("Next part")
+  expect tab.is_visible(question) and not is_first_part(tab)
+}
+
+test "two wrong choices bring both features back, and a reload can't take that back" {
+  tab = open_side_actions()
+  choose(tab, [to_right(45), :no_slide])
+  open_mold(tab)
+  expect tab.is_visible("2 choices are wrong")
+  expect rows(tab) == ["A Snap hook Wrong", "B Groove Wrong"]
+  expect tab.texts(css(".choice")) == ["Slide to the right, 45° up.", "No slide."]
+  expect logbook_rows(tab) == ["Snap hook 1 1 turned", "Groove 1 1 turned"]
+  tab.reload()
+  expect tab.is_visible("Tap every trapped face")
+}
+
+test "the part is the very first until he has answered it, and again after starting over" {
+  tab = open_side_actions()
+  tab.click("A: No slide can free it")
+  for level in ["Straight pull", "Side actions"] { tab.click("{level}, 0 of 3 stars") }
+  expect is_first_part(tab) and tab.count(css(`.chooser [aria-pressed="true"]`)) == 0
+
+  choose(tab, [:no_slide, to_right(0)])
+  open_mold(tab)
+  for label in ["Straight pull, 0 of 3 stars", "Side actions, 1 of 3 stars"] { tab.click(label) }
+  expect tab.is_visible(question) and not is_first_part(tab)
+
+  for label in ["Logbook", "Start over", "Forget it all"] { tab.click(label) }
+  marked = polygon(tab, ".plastic")
+  tab.click("Side actions, 0 of 3 stars")
+  expect tab.is_visible(question) and polygon(tab, ".plastic") == marked
+}
+
+test "the third star for a direction moves him up, to slides on the first part" {
+  tab = open_with(`{"seed":1,"level":"master","answered":2,"right":2,"stars":[["master",2]]}`)
+  tab.type("Opening direction", "35")
+  open_mold(tab)
+  expect tab.has_text(css(".brief p"), "from 30° right to 39° right works")
+  expect tab.texts(css(".promotion")) == ["Three stars. You move up to Side actions."]
+  tab.click("Next part")
+  expect tab.is_visible(question) and is_first_part(tab)
+}
+
+test "someone who already had three stars for directions stays where he was" {
+  tab = open_with(`{"seed":1,"level":"master","answered":3,"right":3,"stars":[["master",3]]}`)
+  expect tab.count(css(".afresh")) == 0 and tab.is_visible("Side actions, 0 of 3 stars")
+  tab.type("Opening direction", "35")
+  open_mold(tab)
+  expect tab.has_text(css(".brief p"), "from 30° right to 39° right works")
+  tab.click("Next part")
+  expect tab.attribute("Better direction, 3 of 3 stars", "aria-pressed") == "true"
+}
+
+test "a slide tilts by whole degrees as far as 45°, and one to the other side starts level" {
+  tab = open_side_actions()
+  for (rise, further, shown) in [(-44, "down", "45° down"), (44, "up", "45° up")] {
+    choose(tab, [to_left(rise)])
+    for _ in 0..2 { tab.click("Tilt slide A 1° {further}") }
+    tab.click("A: Slide to the left")
+    expect tab.texts(css(".tilter output")) == [shown]
+  }
+
+  tab.click("A: Slide to the right")
+  expect tab.texts(css(".tilter output")) == ["level"]
+}
+
+test "his choices can't be changed while the mold opens" {
+  tab = open_side_actions()
+  choose(tab, [:no_slide, to_right(0)])
+  tab.click("Open the mold")
+  expect ["A: Slide to the left", "Tilt of slide B", "Open the mold"].all(it => tab.is_disabled(it))
+}
