@@ -1,21 +1,34 @@
 // An answer that he hasn't given yet, which is saved so that a reload doesn't lose it.
 import json { Json }
 import ./aiming { Swing }
-import ./faces { faces_of }
 import ./puzzle { Puzzle }
+import ./slide_marking { Choices }
+import ./survey { survey }
+import ./undercuts { undercuts_of }
 
 // `seed` is the one that dealt the part.
-pub data Draft { seed: Int? = none, marks: List<Size> = [], swing: Swing = 0 }
+pub data Draft {
+  seed: Int? = none,
+  marks: List<Size> = [],
+  swing: Swing = 0,
+  choices: Choices = Map(),
+}
 
 pub Draft is Json
 
 // Leaves out what this part can't have. A draft may have been edited, or saved by a version of the
 // page that grew another part from the same seed.
 pub fn Draft.fitted_to(self, puzzle: Puzzle) -> Draft {
-  // Nothing that's saved can change the pull on a part that he has to mark.
-  claim if puzzle.task == :mark { result.swing == 0 }
+  // Nothing that's saved can change the pull on a part that he has to mark, or to free with slides.
+  claim if puzzle.task != :aim { result.swing == 0 }
 
-  if puzzle.task == :aim { return Draft { ..self, marks: [] } }
-  count = faces_of(puzzle.part.outline, puzzle.pull()).size
-  Draft { ..self, marks: @marks.filter(face => face < count), swing: 0 }
+  surfaces = survey(puzzle.part, puzzle.pull())
+  match puzzle.task {
+    :mark => Draft { seed: @seed, marks: @marks.filter(face => face < surfaces.size) }
+    :aim => Draft { seed: @seed, swing: @swing }
+    :slide => {
+      count = undercuts_of(surfaces).size
+      Draft { seed: @seed, choices: @choices.filter((undercut, _) => undercut < count) }
+    }
+  }
 }

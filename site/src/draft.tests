@@ -1,6 +1,8 @@
 import json
 import test_tabs { css, open_tab }
-import ./helpers { dealt, drawn_angle, open_mold, open_with }
+import ./helpers {
+  choose, chosen, dealt, drawn_angle, open_mold, open_side_actions, open_with, to_left, to_right,
+}
 
 with test_tabs
 
@@ -71,4 +73,43 @@ test "he can go on marking when nothing can be saved" {
   tab.set_storage_full(true)
   for face in [4, 5] { tab.press_in(css("#face-{face}"), "space") }
   expect tab.is_visible("2 faces marked")
+}
+
+test "two tabs share their choices of slide, and a reload keeps them" {
+  (first, second) = (open_side_actions(), open_tab("/"))
+  choose(first, [to_left(-12)])
+  second.click("B: No slide can free it")
+  second.click("Tilt slide A 1° down")
+  expected: List<Text> = ["← Left", "13° down", "No slide can free it"]
+  expect chosen(first) == expected and chosen(second) == expected
+  first.reload()
+  expect chosen(first) == expected and first.is_enabled("Open the mold")
+}
+
+test "a second try at slides in one tab leaves the next part's marks alone" {
+  (first, second) = (open_side_actions(), open_tab("/"))
+  choose(first, [to_right(0), to_right(0)])
+  open_mold(first)
+  first.click("Try again")
+  second.press_in(css("#face-0"), "space")
+  first.click("A: No slide can free it")
+  second.reload()
+  expect chosen(first) == ["No slide can free it", "Right →", "level"]
+  expect second.is_visible("1 face marked")
+}
+
+test "a draft can't turn a part for slides, or choose for an undercut that it hasn't got" {
+  for (draft, expected) in [
+    (`{"seed":1,"swing":40,"choices":[[1,"no_slide"],[2,"no_slide"]]}`, 1),
+    (`{"seed":1,"choices":[[0,{"slide":{"side":"left","rise":45}}]]}`, 2),
+    (`{"seed":1,"choices":[[0,{"slide":{"side":"left","rise":46}}]]}`, 0),
+    (`{"seed":2,"choices":[[0,"no_slide"]]}`, 0),
+  ] {
+    tab = open_with(`{"seed":1,"level":"side"}`, browser: draft)
+    tab.store(:local, "draft", draft, is_heard: false)
+    tab.reload()
+    expect chosen(tab).size == expected and drawn_angle(tab) == 0.0
+    expect tab.is_disabled("Open the mold")
+    tab.close()
+  }
 }

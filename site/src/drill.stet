@@ -130,18 +130,19 @@ pub fn aim(chosen: Swing) {
 pub fn choose_for(undercut: Size, choice: Choice) {
   if not @is_choosing { return }
   @choices[undercut] = choice
+  save_draft()
 }
 
 // A part that has been answered is never dealt again, so a second try at it isn't saved.
 fn save_draft() {
   if @dealt.seed != @saved.value.seed { return }
-  @saved_draft.set(Draft { seed: @dealt.seed, marks: @marks.keys(), swing: @swing })
+  @saved_draft.set(Draft { seed: @dealt.seed, marks: @marks.keys(), swing: @swing, choices: @choices })
 }
 
 fn resume_draft() {
   if @phase != :asking or @saved_draft.value.seed != @dealt.seed { return }
   draft = @saved_draft.value.fitted_to(@puzzle)
-  (@marks, @swing) = (Set.of(draft.marks), draft.swing)
+  (@marks, @swing, @choices) = (Set.of(draft.marks), draft.swing, draft.choices)
 }
 
 pub action open_mold() {

@@ -140,3 +140,8 @@ pub fn choose(tab: BrowserTab, choices: [Choice]) {
     }
   }
 }
+
+// The buttons that are pressed, each followed by its slide's tilt if it has one.
+pub fn chosen(tab: BrowserTab) -> List<Text> {
+  tab.texts(css(`.chooser [aria-pressed="true"], .chooser output`))
+}

@@ -1,7 +1,7 @@
 import test_tabs { BrowserTab, css }
 import ./helpers {
-  choose, coming_back, logbook_rows, open_mold, open_side_actions, open_with, polygon, to_left,
-  to_right,
+  choose, chosen, coming_back, logbook_rows, open_mold, open_side_actions, open_with, polygon,
+  to_left, to_right,
 }
 
 with test_tabs
@@ -23,7 +23,9 @@ fn is_first_part(tab: BrowserTab) -> Bool {
 test "a right answer earns a star, changes no feature's record, and leads to a new part" {
   tab = open_side_actions()
   tab.click("B: Slide to the right")
-  expect tab.texts(css(".tilter output")) == ["level"] and tab.is_disabled("Open the mold")
+  expect tab.is_disabled("Open the mold")
+  tab.reload()
+  expect chosen(tab) == ["Right →", "level"] and tab.is_disabled("Open the mold")
   tab.click("A: No slide can free it")
   open_mold(tab)
   expect rows(tab) == ["A Snap hook Correct", "B Groove Correct"]
@@ -32,7 +34,7 @@ test "a right answer earns a star, changes no feature's record, and leads to a n
 
   tab.click("Next part")
   expect tab.is_visible(question) and not is_first_part(tab)
-  expect tab.count(css(`.chooser [aria-pressed="true"]`)) == 0
+  expect chosen(tab).is_empty()
 }
 
 test "a wrong slide brings its feature back, and a second try is accepted but isn't recorded" {
@@ -44,7 +46,7 @@ test "a wrong slide brings its feature back, and a second try is accepted but is
 
   saved = tab.stored(:local, "progress")
   tab.click("Try again")
-  expect tab.texts(css(`.chooser [aria-pressed="true"]`)) == ["Right →", "Right →"]
+  expect chosen(tab) == ["Right →", "level", "Right →", "level"]
   tab.click("A: No slide can free it")
   open_mold(tab)
   expect tab.is_visible("Every choice is right") and stars(tab) == 0
@@ -74,7 +76,7 @@ test "the part is the very first until he has answered it, and again after start
   tab = open_side_actions()
   tab.click("A: No slide can free it")
   for level in ["Straight pull", "Side actions"] { tab.click("{level}, 0 of 3 stars") }
-  expect is_first_part(tab) and tab.count(css(`.chooser [aria-pressed="true"]`)) == 0
+  expect is_first_part(tab) and chosen(tab).is_empty()
 
   choose(tab, [:no_slide, to_right(0)])
   open_mold(tab)
