@@ -9,8 +9,9 @@ import ./progress { Progress }
 import ./pull { Pull }
 import ./slide_marking { Choices, SlideReport, grade_slides }
 import ./slides { Choice }
+import ./solutions { right_choice }
 import ./survey { survey }
-import ./undercuts { undercuts_of }
+import ./undercuts { Undercut, undercuts_of }
 
 // How long the halves take to catch. The verdict waits for that.
 const time_to_catch = 1.2s
@@ -61,8 +62,9 @@ pub var report: Report? = none
 pub var swing: Swing = 0
 pub var was_shown = false
 
-// What he has chosen for each undercut.
+// What he has chosen for each undercut, and those for which he had to be shown.
 pub var choices: Choices = Map()
+pub var corrected = List<Undercut>()
 
 pub live puzzle = @dealt.next_puzzle()
 pub live frame = Frame.around(@puzzle)
@@ -168,12 +170,17 @@ pub fn try_again() {
   if @puzzle.task != :mark { @has_verdict = false }
 }
 
-// Opens the mold in the middle of the directions that work.
+// Opens the mold in the middle of the directions that work, or with his wrong choices put right.
 pub action show_answer() {
   skip if running
 
+  if @slide_report is some(judged) { @corrected = judged.wrong }
   try_again()
-  aim(@workable[@workable.size / 2])
+  if @puzzle.task == :aim { aim(@workable[@workable.size / 2]) }
+  for position, undercut in @undercuts {
+    if @corrected.has(undercut) { choose_for(position, right_choice(@puzzle, @surfaces, undercut)) }
+  }
+
   @was_shown = true
 
   // The halves have to be taken off the stage, or their motion wouldn't start again.
@@ -214,7 +221,7 @@ pub fn deal() {
   open_mold.stop()
   show_answer.stop()
   (@dealt, @progress) = (@saved.value, @saved.value)
-  (@swing, @choices, @was_shown) = (0, Map(), false)
+  (@swing, @choices, @corrected, @was_shown) = (0, Map(), [], false)
   (@has_verdict, @marks, @current, @report) = (false, Set<Size>(), none, none)
   resume_draft()
 }

@@ -56,7 +56,7 @@ view Buttons() {
     <MainButton autofocus on.click={go_to_next_part()}>"Next part"</MainButton>
   } else {
     <MainButton autofocus on.click={try_again()}>"Try again"</MainButton>
-    if drill.puzzle.task == :aim { <button on.click={drill.show_answer()}>"Show me"</button> }
+    <button on.click={drill.show_answer()}>"Show me"</button>
   }
 }
 

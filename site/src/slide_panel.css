@@ -36,4 +36,5 @@
 .tilter output { width: 4.4rem; text-align: end; font-weight: 600; white-space: nowrap }
 
 .outcomes li > div { align-items: center; gap: 0.55rem }
+.outcomes .solution { color: var(--foreground) }
 .outcomes .features { flex: 1; flex-wrap: wrap; justify-content: start; gap: 0 0.75rem }

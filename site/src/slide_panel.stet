@@ -2,6 +2,7 @@
 import ./drill
 import ./slide_marking { SlideReport, features_of }
 import ./slides { Choice, Rise, Side, Slide }
+import ./solutions { Spread, spreads_of }
 import ./thumbnail { Thumbnail }
 import ./undercuts { Undercut, letter }
 
@@ -79,7 +80,9 @@ view Tilter(position: Size, slide: Slide) {
 pub view SlideResult(report: SlideReport) {
   <div id="brief" class="brief" class.right={report.is_perfect()}>
     if report.is_perfect() {
-      <h2>"Every choice is right"</h2>
+      <h2>
+        if drill.was_shown { "This is a right answer" } else { "Every choice is right" }
+      </h2>
     } else {
       <h2>"{report.wrong.size.with_noun("choice is", "choices are")} wrong"</h2>
     }
@@ -93,9 +96,10 @@ pub view SlideResult(report: SlideReport) {
 
 view UndercutRow(position: Size, undercut: Undercut, report: SlideReport) {
   live is_wrong = report.wrong.has(undercut)
+  live was_shown = drill.corrected.has(undercut)
   choice = drill.choices.get(position) else return
 
-  <li class.missed={@is_wrong}>
+  <li class.missed={@is_wrong or @was_shown}>
     <div>
       <b class="letter">{letter(position)}</b>
       " "
@@ -106,11 +110,30 @@ view UndercutRow(position: Size, undercut: Undercut, report: SlideReport) {
         }
       </div>
       <span>
-        if @is_wrong { "Wrong" } else { "Correct" }
+        if @is_wrong { "Wrong" } else if @was_shown { "Shown" } else { "Correct" }
       </span>
     </div>
     <p class="choice">{choice_in_words(choice)}</p>
+    if report.is_perfect() {
+      <p class="solution">{solution(spreads_of(drill.puzzle, drill.surfaces, undercut))}</p>
+    }
   </li>
+}
+
+fn solution(spreads: [Spread]) -> Text {
+  if spreads.is_empty() { return "It needs a lifter, or a change to the part." }
+  "Only {spreads.map(spread_in_words).join(", or ")} works."
+}
+
+fn spread_in_words(spread: Spread) -> Text {
+  (side, lowest) = (spread.side.name, tilt_in_words(spread.lowest))
+  if spread.lowest < spread.highest {
+    "a slide to the {side} from {lowest} to {tilt_in_words(spread.highest)}"
+  } else if spread.lowest == 0 {
+    "a level slide to the {side}"
+  } else {
+    "a slide to the {side} at {lowest}"
+  }
 }
 
 fn choice_in_words(choice: Choice) -> Text {

@@ -1,8 +1,15 @@
-import test_tabs { BrowserTab, css }
+import json
+import test_tabs { BrowserTab, css, wait }
 import ./helpers {
   choose, chosen, coming_back, logbook_rows, open_mold, open_side_actions, open_with, polygon,
   to_left, to_right,
 }
+import ./model { slides_out }
+import ./progress { Progress }
+import ./slides { all_slides }
+import ./survey { survey }
+import ./undercuts { undercuts_of }
+import ./vector { Vector }
 
 with test_tabs
 
@@ -10,6 +17,13 @@ const question = "Can a slide free it?"
 
 // Each row's letter, its features, and whether he was right.
 fn rows(tab: BrowserTab) -> List<Text> { tab.texts(css(".outcomes li > div")) }
+
+fn solutions(tab: BrowserTab) -> List<Text> { tab.texts(css(".solution")) }
+
+const first_solutions: List<Text> = [
+  "It needs a lifter, or a change to the part.",
+  "Only a level slide to the right works.",
+]
 
 fn stars(tab: BrowserTab) -> Int { tab.count(css(".earned")) }
 
@@ -29,6 +43,7 @@ test "a right answer earns a star, changes no feature's record, and leads to a n
   tab.click("A: No slide can free it")
   open_mold(tab)
   expect rows(tab) == ["A Snap hook Correct", "B Groove Correct"]
+  expect solutions(tab) == first_solutions
   expect stars(tab) == 1 and tab.is_visible("Side actions, 1 of 3 stars")
   expect coming_back(tab).is_empty() and logbook_rows(tab).is_empty()
 
@@ -50,6 +65,7 @@ test "a wrong slide brings its feature back, and a second try is accepted but is
   tab.click("A: No slide can free it")
   open_mold(tab)
   expect tab.is_visible("Every choice is right") and stars(tab) == 0
+  expect solutions(tab) == first_solutions
   expect coming_back(tab) == ["Snap hook", "turned"] and tab.stored(:local, "progress") == saved
 
   tab.click("Next part")
@@ -58,6 +74,24 @@ test "a wrong slide brings its feature back, and a second try is accepted but is
   expect tab.texts(css(".outcomes strong")).has("Snap hook, turned")
   tab.click("Next part")
   expect tab.is_visible(question) and not is_first_part(tab)
+}
+
+test "the slides that work are kept from him until he asks, and only his first answer counts" {
+  tab = open_side_actions()
+  for i, choice in [to_right(1), to_right(-1), to_left(0), :no_slide] {
+    if i > 0 { tab.click("Try again") }
+    choose(tab, [:no_slide, choice])
+    open_mold(tab)
+    expect rows(tab) == ["A Snap hook Correct", "B Groove Wrong"] and solutions(tab).is_empty()
+  }
+
+  tab.click("Show me")
+  expect chosen(tab) == ["No slide can free it", "Right →", "level"]
+  wait(2s)
+  expect tab.is_visible("This is a right answer") and stars(tab) == 0
+  expect rows(tab) == ["A Snap hook Correct", "B Groove Shown"]
+    and solutions(tab) == first_solutions
+  expect logbook_rows(tab) == ["Groove 1 1 turned"] and coming_back(tab) == ["Groove", "turned"]
 }
 
 test "two wrong choices bring both features back, and a reload can't take that back" {
@@ -127,4 +161,41 @@ test "his choices can't be changed while the mold opens" {
   choose(tab, [:no_slide, to_right(0)])
   tab.click("Open the mold")
   expect ["A: Slide to the left", "Tilt of slide B", "Open the mold"].all(it => tab.is_disabled(it))
+}
+
+test "a row names each spread of slides by its ends" {
+  (right, left) = (Side.right, Side.left)
+  expect solution([Spread { side: right, lowest: -36, highest: 36 }])
+    == "Only a slide to the right from 36° down to 36° up works."
+  expect solution([
+    Spread { side: left, lowest: -5, highest: 0 },
+    Spread { side: left, lowest: 45, highest: 45 },
+  ]) == "Only a slide to the left from 5° down to level, or a slide to the left at 45° up works."
+}
+
+test "on grown parts, the model's answer earns a star, and each row gives the model's slides" {
+  set_time_limit(120s)
+  for seed in 0..8 {
+    saved = "\{\"seed\":{seed},\"level\":\"side\",\"has_answered_slides\":true}"
+    (tab, puzzle) = (open_with(saved, browser: saved), json.decode<Progress>(saved).next_puzzle())
+    (corners, surfaces) =
+      (puzzle.part.outline.corners().map(Vector.of), survey(puzzle.part, puzzle.pull()))
+    answers = undercuts_of(surfaces).map(undercut => {
+      faces = undercut.among(surfaces).map(it => it.line)
+      all_slides().filter(it => slides_out(corners, faces, it.heading() - puzzle.turn))
+    })
+
+    choose(tab, answers.map(slides => slides.last().map(it => Choice.slide(it)) else :no_slide))
+    open_mold(tab)
+    expect stars(tab) == 1 and solutions(tab).size == answers.size
+    for i, slides in answers {
+      said = solutions(tab)[i]
+      expect said.contains("lifter") == slides.is_empty()
+      for end in [slides.first(), slides.last()].filter_map(it => it) {
+        expect said.contains(end.side.name) and said.contains(" {tilt_in_words(end.rise)}")
+      }
+    }
+
+    tab.close()
+  }
 }
