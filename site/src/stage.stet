@@ -7,6 +7,7 @@ import ./explanation { Caption, Paths }
 import ./face_layer { Faces }
 import ./frame { nearest, stage_point, svg_points }
 import ./mold { Mold }
+import ./slide_layer { Undercuts }
 import ./vector { Vector }
 
 // How near to a face the pointer has to be, in the stage's units.
@@ -59,7 +60,7 @@ pub view Stage() {
       id="stage"
       viewBox="-320 -320 640 640"
       role="presentation"
-      class.on-face={drill.current is not none}
+      class.on-face={drill.current is not none and not drill.is_choosing}
       class.aiming={drill.is_aiming}
       on.pointerdown={grab(event)}
       on.pointerup={let_go(event)}
@@ -77,6 +78,7 @@ pub view Stage() {
         <Straightedge through={pointer} angle={drill.angle}/>
       }
       if drill.puzzle.task == :aim and (drill.phase == :opened or drill.swing == 0) { <Catches/> }
+      if drill.puzzle.task == :slide { <Undercuts/> }
 
       // While he aims, the places where edges are split would tell him whether it still catches.
       if drill.puzzle.task == :mark or drill.phase == :opened {

@@ -1,0 +1,45 @@
+// What's drawn on the stage in a round where he frees undercuts with slides.
+import ./callouts { Callout, callouts, letter_radius }
+import ./drill
+import ./frame { svg_points }
+import ./slides { Slide }
+import ./undercuts { letter }
+
+live placed = callouts(drill.undercuts, drill.surfaces, drill.frame)
+
+// Each undercut is highlighted and lettered, and has an arrow if he has given it a slide.
+pub view Undercuts() {
+  <g class="undercuts">
+    for position, callout in @placed key position {
+      is_wrong =
+        drill.phase == :opened and drill.slide_report?.wrong.has(drill.undercuts[position]) == true
+      <g id="undercut-{position}" class="undercut" class.wrong={is_wrong}>
+        if drill.is_choosing { <polygon points={svg_points(callout.corners)}/> }
+        <polyline points={svg_points(callout.corners)}/>
+        <Letter name={letter(position)} callout={callout}/>
+        if drill.choices.get(position) is some(:slide(slide)) {
+          <SlideArrow slide={slide} callout={callout}/>
+        }
+      </g>
+    }
+  </g>
+}
+
+view Letter(name: Str, callout: Callout) {
+  (from, at) = (callout.middle, callout.letter)
+
+  <line class="leader" x1={from.x} y1={from.y} x2={at.x} y2={at.y}/>
+  <circle cx={at.x} cy={at.y} r={letter_radius}/>
+  <text x={at.x} y={at.y}>{name}</text>
+}
+
+// While he chooses, a line goes on from the arrow, for sighting what's in its way.
+view SlideArrow(slide: Slide, callout: Callout) {
+  <g
+    class="slide-arrow"
+    transform="translate({callout.middle.x} {callout.middle.y}) rotate({slide.heading()})"
+  >
+    if drill.is_choosing { <line y1="-60" y2="-1200"/> }
+    <path d="M0 -62 L12 -42 H3.5 V0 H-3.5 V-42 H-12 Z"/>
+  </g>
+}
