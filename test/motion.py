@@ -3,6 +3,7 @@
 
 A page test skips to the end of every CSS animation. This pauses them instead, and measures the
 steel every 20 ms. The first part's top half is locked in two places, and its bottom half is free.
+It's opened once as it is, and once with a level slide to the right in each place.
 """
 import http.server
 import json
@@ -15,7 +16,7 @@ import tempfile
 import threading
 
 PROBE = b"""<!doctype html>
-<iframe src="/" width="1200" height="760"></iframe>
+<iframe width="1200" height="760"></iframe>
 <script type="module">
 const report = value => fetch("/report", { method: "POST", body: JSON.stringify(value) })
 const page = () => document.querySelector("iframe").contentDocument
@@ -25,19 +26,27 @@ async function find(selector) {
 }
 
 try {
-  const button = await find(".panel .primary")
+  const hasSlides = location.search == "?slides"
+  if (hasSlides) localStorage.setItem("progress", '{"seed":1,"level":"side"}')
+  document.querySelector("iframe").src = "/"
+  for (const letter of hasSlides ? "AB" : "") {
+    (await find(`[aria-label="${letter}: Slide to the right"]`)).click()
+  }
+
+  const button = await find(".panel .primary:enabled")
 
   // An animation that had finished would be out of reach, so on a slow machine too they must wait.
   const hold = new button.ownerDocument.defaultView.CSSStyleSheet()
-  hold.replaceSync(".mold, .mold * { animation-play-state: paused !important }")
+  hold.replaceSync(".mold, .mold *, .slide { animation-play-state: paused !important }")
   page().adoptedStyleSheets.push(hold)
   button.click()
 
-  const animations = (await find(".mold")).getAnimations({ subtree: true })
+  const animations = (await find(".mold")).parentNode.getAnimations({ subtree: true })
   const scale = 640 / page().querySelector("#stage").getBoundingClientRect().width
   const pieces = { top: ".forward .block", bottom: ".backward .block", pocket: ".pocket" }
-  const tracks = { top: [], bottom: [], pocket: [] }
-  for (let time = 0; time <= 3000; time += 20) {
+  if (hasSlides) Object.assign(pieces, { good: ".withdrawn", bad: ".stuck" })
+  const tracks = Object.fromEntries(Object.keys(pieces).map(name => [name, []]))
+  for (let time = 0; time <= 4000; time += 20) {
     for (const animation of animations) animation.currentTime = time
     for (const [name, selector] of Object.entries(pieces)) {
       const box = page().querySelector(selector).getBoundingClientRect()
@@ -58,7 +67,7 @@ class Handler(http.server.SimpleHTTPRequestHandler):
         super().__init__(*arguments, directory=os.environ["SITE"])
 
     def do_GET(self):
-        if self.path != "/probe":
+        if not self.path.startswith("/probe"):
             return super().do_GET()
         self.send_response(200)
         self.send_header("Content-Type", "text/html")
@@ -74,7 +83,7 @@ class Handler(http.server.SimpleHTTPRequestHandler):
         pass
 
 
-def measure():
+def measure(query=""):
     """Gives each piece's track, as (milliseconds, distance to the right, distance up)."""
     server = http.server.ThreadingHTTPServer(("127.0.0.1", 0), Handler)
     threading.Thread(target=server.serve_forever, daemon=True).start()
@@ -85,7 +94,7 @@ def measure():
         # Chromium's own sandbox can't start under root.
         flags = ["--no-sandbox"] if os.geteuid() == 0 else []
         flags += ["--headless", "--disable-background-networking", "--remote-debugging-port=0"]
-        address = f"http://127.0.0.1:{server.server_port}/probe"
+        address = f"http://127.0.0.1:{server.server_port}/probe{query}"
         browser = subprocess.Popen(
             [chromium, *flags, f"--user-data-dir={profile}", address],
             stderr=subprocess.DEVNULL,
@@ -104,7 +113,7 @@ def measure():
     }
 
 
-def expect(track, rule, holds, start=0, end=3000):
+def expect(track, rule, holds, start=0, end=4000):
     for time, right, up in track:
         if start <= time <= end:
             assert holds(right, up), f"{rule}, but at {time} ms it's {right:.1f} right, {up:.1f} up"
@@ -122,3 +131,19 @@ expect(top, "the top half is caught as the verdict is shown", lambda _, up: 3 < 
 expect(bottom, "the bottom half is well away by then", lambda _, up: up < -20, 1200)
 expect(top, "the top half tears free in the end", lambda _, up: up > 60, 2300)
 expect(pocket, "locked steel stays behind", lambda right, up: abs(right) + abs(up) < 0.1, 2300)
+
+tracks = measure("?slides")
+top, bottom, good, bad = tracks["top"], tracks["bottom"], tracks["good"], tracks["bad"]
+
+for slide in good, bad:
+    expect(slide, "a level slide only goes right", lambda right, up: right > -0.1 and abs(up) < 0.1)
+for half in top, bottom:
+    expect(half, "the halves wait for the slides", lambda right, up: abs(up) < 0.1, end=1300)
+
+expect(good, "the groove's slide is out of the mold by then", lambda right, _: right > 85, 1300)
+expect(bad, "the hook's slide only gives a little", lambda right, _: right < 10)
+expect(bad, "the hook's slide strains against the part", lambda right, _: right > 2, 560, 1040)
+
+# With slides, the verdict is shown at 1950 ms.
+expect(top, "the top half is caught as the verdict is shown", lambda _, up: 3 < up < 13, 1650, 2350)
+expect(bottom, "the bottom half is well away by then", lambda _, up: up < -20, 1950)

@@ -12,8 +12,7 @@ pub data Callout { corners: List<Vector>, middle: Vector, letter: Vector }
 pub fn callouts(undercuts: [Undercut], surfaces: [Surface], frame: Frame) -> List<Callout> {
   outline = surfaces.map(it => frame.place_line(it.line))
   var placed = undercuts.map(undercut => {
-    lines = undercut.among(surfaces).map(it => frame.place_line(it.line))
-    corners = [lines[0].from] + lines.map(line => line.to)
+    corners = undercut.corners(surfaces).map(it => frame.place(it))
     var total = Vector {}
     for corner in corners { total += corner }
     middle = total / F64(corners.size)

@@ -16,6 +16,9 @@ import ./undercuts { Undercut, undercuts_of }
 // How long the halves take to catch. The verdict waits for that.
 const time_to_catch = 1.2s
 
+// How much later they start if slides have to move first.
+const time_for_slides = 750ms
+
 pub type Phase = asking | opening | opened
 
 // If he goes on in another tab, this one follows, so that no part is counted twice.
@@ -93,6 +96,9 @@ pub live slide_report: SlideReport? = if @puzzle.task == :slide and @phase != :a
   none
 }
 
+pub live has_slides = @choices.any((_, choice) => choice is :slide(_))
+pub live freed = if @slide_report is some(judged) { judged.freed } else { [] }
+
 pub live can_open = @phase == :asking and match @puzzle.task {
   :mark => true
   :aim => @swing != 0
@@ -162,7 +168,7 @@ pub action open_mold() {
   }
 
   @current = none
-  await sleep(time_to_catch)
+  await sleep(if @has_slides { time_for_slides + time_to_catch } else { time_to_catch })
   (@has_verdict, @report, @progress) = (true, graded, @saved.value)
 }
 

@@ -5,13 +5,15 @@ import ./frame { svg_points }
 import ./steel { Half, halves }
 
 pub view Mold() {
-  live both = halves(drill.puzzle.part.outline, drill.tilt, drill.surfaces, drill.frame)
+  live freed = drill.freed.flat_map(it => it.among(drill.surfaces)).map(it => it.face)
+  live both =
+    halves(drill.puzzle.part.outline, drill.tilt, drill.surfaces, drill.frame, freed: @freed)
 
   <defs>
     <Hatching id="steel-forward" angle={-45}/>
     <Hatching id="steel-backward" angle={45}/>
   </defs>
-  <g class="mold" transform="rotate({drill.angle})">
+  <g class="mold" class.after-slides={drill.has_slides} transform="rotate({drill.angle})">
     for half in @both { <MoldHalf half={half}/> }
   </g>
 }

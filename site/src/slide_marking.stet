@@ -9,7 +9,8 @@ import ./undercuts { Undercut, undercuts_of }
 pub type Choices = Map<Size, Choice>
 
 // `wrong` has the undercuts that he answered wrongly, and `outcomes` the features that they cost.
-pub data SlideReport { wrong: List<Undercut>, outcomes: List<Outcome> }
+// `freed` has those whose slides withdraw.
+pub data SlideReport { wrong: List<Undercut>, freed: List<Undercut>, outcomes: List<Outcome> }
 
 pub fn SlideReport.is_perfect(self) -> Bool { @wrong.is_empty() }
 
@@ -45,12 +46,16 @@ pub fn grade_slides(puzzle: Puzzle, surfaces: [Surface], choices: Choices) -> Sl
     }
   }
 
-  var wrong = List<Undercut>()
+  var wrong = List<Undercut>(), freed = List<Undercut>()
   for i, undercut in undercuts_of(surfaces) {
-    if not is_answered(puzzle, surfaces, undercut, choices.get(i)) { wrong.push(undercut) }
+    if not is_answered(puzzle, surfaces, undercut, choices.get(i)) {
+      wrong.push(undercut)
+    } else if choices.get(i) is some(:slide(_)) {
+      freed.push(undercut)
+    }
   }
 
-  SlideReport { outcomes: features_of(puzzle, surfaces, wrong), wrong }
+  SlideReport { outcomes: features_of(puzzle, surfaces, wrong), wrong, freed }
 }
 
 // He has made a choice for the undercut, and it's right.

@@ -41,7 +41,8 @@ test "an undercut with no choice isn't answered rightly" {
 test "a dovetail is met once and missed once, whether one of its undercuts is wrong or both are" {
   puzzle = slab_with([Graft { kind: :dovetail, offset: 10 }])
   expect puzzle.part.outline.corners()[1..5] == points([(120, 0), (100, 40), (170, 40), (150, 0)])
-  expect report_on(puzzle, [:no_slide, :no_slide]) == SlideReport { wrong: [], outcomes: [] }
+  expect report_on(puzzle, [:no_slide, :no_slide])
+    == SlideReport { wrong: [], freed: [], outcomes: [] }
 
   for given in [[level_right, level_right], [level_right, :no_slide], [:no_slide, level_right]] {
     var progress = Progress()

@@ -8,6 +8,7 @@ import ./face_layer { Faces }
 import ./frame { nearest, stage_point, svg_points }
 import ./mold { Mold }
 import ./slide_layer { Undercuts }
+import ./slide_steel { Slides }
 import ./vector { Vector }
 
 // How near to a face the pointer has to be, in the stage's units.
@@ -72,7 +73,7 @@ pub view Stage() {
       <Lanes angle={drill.angle}/>
       if drill.is_solved { <Spread/> }
       <Plastic/>
-      if drill.phase != :asking { <Mold/> }
+      if drill.phase != :asking { <Mold/><Slides/> }
       <Dial angle={drill.angle} can_turn={drill.is_aiming}/>
       if drill.phase == :asking and @pointer is some(pointer) {
         <Straightedge through={pointer} angle={drill.angle}/>

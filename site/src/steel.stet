@@ -1,4 +1,5 @@
 // The shapes of the two halves of the mold, in a drawing that's turned so that the pull is upright.
+import ./faces { Face }
 import ./frame { Frame, extent }
 import ./outline { Outline }
 import ./pull { Pull, Way }
@@ -6,16 +7,25 @@ import ./survey { Surface }
 import ./vector { Vector }
 
 // The least steel that there is round the part.
-const wall = 34.0
+pub const wall = 34.0
 
 // `block` is the steel that can leave. Each pocket is steel that the part has locked in.
 pub data Half { key way: Way, block: List<Vector>, pockets: List<List<Vector>> }
 
-// The mold opens `tilt` degrees from the upright of the part's grid.
-pub fn halves(outline: Outline, tilt: Int, surfaces: [Surface], frame: Frame) -> List<Half> {
+// The mold opens `tilt` degrees from the upright of the part's grid. Slides have already taken away
+// the steel beside the `freed` faces.
+pub fn halves(
+  outline: Outline,
+  tilt: Int,
+  surfaces: [Surface],
+  frame: Frame,
+  freed: [Face] = [],
+) -> List<Half> {
   upright = Frame { ..frame, turn: -tilt }
   corners = outline.corners().map(corner => upright.place(Vector.of(corner)))
-  placed = surfaces.map(surface => Surface { ..surface, line: upright.place_line(surface.line) })
+  placed = surfaces
+    .filter(surface => not freed.has(surface.face))
+    .map(surface => Surface { ..surface, line: upright.place_line(surface.line) })
   (left, right) = parting_corners(outline, Pull.at(tilt))
 
   // The outline runs clockwise, so the forward half has the edges from the left round to the right.

@@ -1,6 +1,7 @@
 // Gathers a part's trapped faces into undercuts.
 import ./outline { follows }
 import ./survey { Surface }
+import ./vector { Vector }
 
 // A run of a part's surfaces, from position `first` to position `last`. If it passes the corner
 // where the outline begins, `last` is the smaller.
@@ -13,6 +14,11 @@ pub fn Undercut.has(self, face: Size) -> Bool {
 // Its own surfaces, in order from one end of it to the other.
 pub fn Undercut.among(self, surfaces: [Surface]) -> List<Surface> {
   if @first <= @last { surfaces[@first..=@last] } else { surfaces[@first..] + surfaces[..=@last] }
+}
+
+// The ends of its faces, in the same order.
+pub fn Undercut.corners(self, surfaces: [Surface]) -> List<Vector> {
+  [surfaces[@first].line.from] + @among(surfaces).map(it => it.line.to)
 }
 
 // What the undercut at this position is called on the page.

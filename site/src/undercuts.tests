@@ -13,8 +13,7 @@ fn upright(corners: [(Int, Int)]) -> List<Surface> {
 // The corners of each undercut, from one end to the other.
 fn runs(surfaces: [Surface]) -> List<List<(Int, Int)>> {
   undercuts_of(surfaces).map(undercut => {
-    own = undercut.among(surfaces)
-    corners = [own[0].line.from] + own.map(it => it.line.to)
+    corners = undercut.corners(surfaces)
     corners.map(it => (it.x.round().to_int_clamped(), it.y.round().to_int_clamped()))
   })
 }
