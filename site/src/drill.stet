@@ -5,12 +5,13 @@ import ./draft { Draft }
 import ./frame { Frame }
 import ./levels { Level }
 import ./marking { Outcome, Report, caught_at, grade }
+import ./obstacles { Obstacle, obstacles }
 import ./progress { Progress }
 import ./pull { Pull }
 import ./slide_marking { Choices, SlideReport, grade_slides }
 import ./slides { Choice }
 import ./solutions { right_choice }
-import ./survey { survey }
+import ./survey { heading, survey }
 import ./undercuts { Undercut, undercuts_of }
 
 // How long the halves take to catch. The verdict waits for that.
@@ -111,6 +112,15 @@ pub live is_done = @phase == :opened and match @puzzle.task {
   :aim => @is_solved
   :slide => @slide_report?.is_perfect() == true
 }
+
+// For each undercut, what's in the way of a slide that didn't withdraw.
+pub live in_the_way: List<List<Obstacle>> = List.filled_by(@undercuts.size, position => {
+  undercut = @undercuts[position]
+  if @slide_report?.wrong.has(undercut) != true { return [] }
+  some(:slide(slide)) = @choices.get(position) else return []
+  faces = undercut.among(@surfaces).map(it => it.line)
+  obstacles(@puzzle.part.outline, faces, heading(slide.pull(@puzzle), :forward))
+})
 
 task resume_after_reload { resume_draft() }
 

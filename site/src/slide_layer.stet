@@ -25,6 +25,17 @@ pub view Undercuts() {
   </g>
 }
 
+// A band from each slide that catches to what's in its way, which is picked out.
+pub view Obstacles() {
+  <g class="obstacles">
+    for index, obstacle in drill.in_the_way.flat_map(it => it) key index {
+      (start, end) = (drill.frame.place_line(obstacle.start), drill.frame.place_line(obstacle.end))
+      <polygon points={svg_points([start.from, start.to, end.to, end.from])}/>
+      <line x1={end.from.x} y1={end.from.y} x2={end.to.x} y2={end.to.y}/>
+    }
+  </g>
+}
+
 view Letter(name: Str, callout: Callout) {
   (from, at) = (callout.middle, callout.letter)
 

@@ -1,5 +1,8 @@
 import test_tabs { css, open_tab, wait }
-import ./helpers { choose, on_first_part, open_side_actions, polygon, rotation, to_left, to_right }
+import ./helpers {
+  choose, drawn_line, open_mold, on_first_part, open_side_actions, polygon, rotation, to_left,
+  to_right,
+}
 import ./vector { Vector }
 
 with test_tabs
@@ -39,4 +42,26 @@ test "a wrong undercut is only told apart with the verdict" {
   expect tab.count(css(".wrong")) == 0
   wait(2s)
   expect tab.texts(css(".undercut.wrong text")) == ["B"]
+}
+
+test "the drawing shows the rib in the way of the hook's slide, but only once the mold is opened" {
+  tab = open_side_actions()
+  choose(tab, [to_right(0), to_right(0)])
+  expect tab.count(css(".obstacles line")) == 0
+  open_mold(tab)
+  flank = drawn_line(tab, ".obstacles line:nth-of-type(2)")
+  expect is_drawn_through([flank.from, flank.to], [(216.667, -40.0), (210.0, 0.0)])
+  expect tab.texts(css(".blockers")) == ["In its way: Rib."]
+
+  tab.click("Try again")
+  expect tab.count(css(".obstacles line")) == 0
+}
+
+test "a slide that's tilted into the groove's roof has that roof in its way" {
+  tab = open_side_actions()
+  choose(tab, [:no_slide, to_right(1)])
+  open_mold(tab)
+  roof = drawn_line(tab, ".obstacles line:nth-of-type(1)")
+  expect is_drawn_through([roof.from, roof.to], [(320.0, 50.0), (280.0, 50.0)])
+  expect tab.texts(css(".blockers")) == ["In its way: Groove."]
 }

@@ -36,5 +36,7 @@
 .tilter output { width: 4.4rem; text-align: end; font-weight: 600; white-space: nowrap }
 
 .outcomes li > div { align-items: center; gap: 0.55rem }
+.missed .letter { background: #ff8593 }
+.outcomes .shown span { color: var(--muted-foreground) }
 .outcomes .solution { color: var(--foreground) }
 .outcomes .features { flex: 1; flex-wrap: wrap; justify-content: start; gap: 0 0.75rem }

@@ -1,5 +1,7 @@
 // The panel for a round in which he frees undercuts with slides.
 import ./drill
+import ./obstacles { Obstacle }
+import ./parts { Part }
 import ./slide_marking { SlideReport, features_of }
 import ./slides { Choice, Rise, Side, Slide }
 import ./solutions { Spread, spreads_of }
@@ -97,9 +99,10 @@ pub view SlideResult(report: SlideReport) {
 view UndercutRow(position: Size, undercut: Undercut, report: SlideReport) {
   live is_wrong = report.wrong.has(undercut)
   live was_shown = drill.corrected.has(undercut)
+  live blockers = names_of(drill.in_the_way.get(position) else [], drill.puzzle.part)
   choice = drill.choices.get(position) else return
 
-  <li class.missed={@is_wrong or @was_shown}>
+  <li class.missed={@is_wrong} class.shown={@was_shown}>
     <div>
       <b class="letter">{letter(position)}</b>
       " "
@@ -114,10 +117,17 @@ view UndercutRow(position: Size, undercut: Undercut, report: SlideReport) {
       </span>
     </div>
     <p class="choice">{choice_in_words(choice)}</p>
+    if not @blockers.is_empty() { <p class="blockers">"In its way: {@blockers.join(", ")}."</p> }
     if report.is_perfect() {
       <p class="solution">{solution(spreads_of(drill.puzzle, drill.surfaces, undercut))}</p>
     }
   </li>
+}
+
+fn names_of(found: [Obstacle], part: Part) -> List<Text> {
+  Set.of(found.map(it => part.owners[it.edge])).keys().map(owner => {
+    if owner is some(feature) { part.features[feature].kind.title } else { "the body" }
+  })
 }
 
 fn solution(spreads: [Spread]) -> Text {

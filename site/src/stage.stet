@@ -7,7 +7,7 @@ import ./explanation { Caption, Paths }
 import ./face_layer { Faces }
 import ./frame { nearest, stage_point, svg_points }
 import ./mold { Mold }
-import ./slide_layer { Undercuts }
+import ./slide_layer { Obstacles, Undercuts }
 import ./slide_steel { Slides }
 import ./vector { Vector }
 
@@ -80,6 +80,7 @@ pub view Stage() {
       }
       if drill.puzzle.task == :aim and (drill.phase == :opened or drill.swing == 0) { <Catches/> }
       if drill.puzzle.task == :slide { <Undercuts/> }
+      if drill.slide_report is not none { <Obstacles/> }
 
       // While he aims, the places where edges are split would tell him whether it still catches.
       if drill.puzzle.task == :mark or drill.phase == :opened {
