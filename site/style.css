@@ -121,7 +121,8 @@ h1 { margin: 0; font-size: 1.2rem; letter-spacing: -0.01em; white-space: nowrap 
 
 /* On a phone, the drawing and the main button stay in view, and the words between them scroll. */
 @media (max-width: 52rem) {
-  .app > header { padding: 0.25rem 0.5rem }
+  .app > header { column-gap: 0; padding: 0.25rem 0.5rem }
+  .app > header > button { padding-inline: 0.5rem }
   h1 { padding-inline-start: 0.5rem; font-size: 1.05rem }
   .app > main { grid-template-columns: minmax(0, 1fr) 17rem }
   .panel { gap: 0.75rem; padding: 0.75rem 1rem 0 }
@@ -131,5 +132,6 @@ h1 { margin: 0; font-size: 1.2rem; letter-spacing: -0.01em; white-space: nowrap 
 
 @media (max-width: 52rem) and (orientation: portrait) {
   .app > main { grid-template: min(100vw, 54dvh) minmax(0, 1fr) / minmax(0, 1fr) }
+  .app > main:has(.undercut) { grid-template-rows: min(100vw, 48dvh) minmax(0, 1fr) }
   .panel { border: 0 }
 }

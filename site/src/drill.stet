@@ -154,7 +154,12 @@ pub fn choose_for(undercut: Size, choice: Choice) {
 // A part that has been answered is never dealt again, so a second try at it isn't saved.
 fn save_draft() {
   if @dealt.seed != @saved.value.seed { return }
-  @saved_draft.set(Draft { seed: @dealt.seed, marks: @marks.keys(), swing: @swing, choices: @choices })
+  @saved_draft.set(Draft {
+    seed: @dealt.seed,
+    marks: @marks.keys(),
+    swing: @swing,
+    choices: @choices,
+  })
 }
 
 fn resume_draft() {
@@ -194,7 +199,9 @@ pub action show_answer() {
   try_again()
   if @puzzle.task == :aim { aim(@workable[@workable.size / 2]) }
   for position, undercut in @undercuts {
-    if @corrected.has(undercut) { choose_for(position, right_choice(@puzzle, @surfaces, undercut)) }
+    if @corrected.has(undercut) {
+      choose_for(position, right_choice(@puzzle, @surfaces, undercut))
+    }
   }
 
   @was_shown = true

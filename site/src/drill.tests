@@ -4,6 +4,7 @@ import random
 import test_tabs { BrowserTab, css, open_tab, role, wait }
 import ./grafting { pick }
 import ./helpers { dealt, hook_is_due, mark_every_trap, open_mold, open_with }
+import ./undercuts { letter }
 
 with test_tabs
 
@@ -166,7 +167,7 @@ type Event = go_on | ask_to_be_shown | wait_for_verdict | saved_elsewhere | eras
 // The mold is shut for a question and open for a verdict, and either way he can go on.
 fn expect_at_rest(tab: BrowserTab) {
   expect tab.count(css(".half")) == if tab.is_visible("Open the mold") { 0 } else { 2 }
-  expect tab.count(css(".panel .primary:enabled, #swing:enabled")) > 0
+  expect tab.count(css(".panel .primary:enabled, #swing:enabled, .chooser:enabled")) > 0
 }
 
 test "whatever happens to his progress, the page comes to rest on a question or on a verdict" {
@@ -178,6 +179,10 @@ test "whatever happens to his progress, the page comes to rest on a question or 
     match pick(Event.all[..] + [:go_on, :go_on, :wait_for_verdict], edit rng) {
       :go_on => {
         if tab.count(css("#swing:enabled")) == 1 { tab.type("Opening direction", "2") }
+        for n in 0..tab.count(css(".chooser:enabled")) {
+          tab.press_in("{letter(n)}: Slide to the right", "enter")
+        }
+
         if tab.is_enabled(css(".panel .primary")) { tab.press_in(css(".panel .primary"), "enter") }
       }
       :ask_to_be_shown => if tab.is_visible("Show me") { tab.press_in("Show me", "enter") }
@@ -186,7 +191,7 @@ test "whatever happens to his progress, the page comes to rest on a question or 
         expect_at_rest(tab)
       }
       :saved_elsewhere => {
-        newer = dealt(pick([Level.hidden, Level.master], edit rng), seed)
+        newer = dealt(pick([Level.hidden, Level.master, Level.side], edit rng), seed)
         tab.store(:local, "progress", json.encode(newer), is_heard: is_heard)
       }
       :erased => tab.store(:local, "progress", none, is_heard: is_heard)

@@ -1,5 +1,7 @@
 .choices { display: grid; outline: none }
 
+.how { color: var(--muted-foreground) }
+
 .letter {
   display: grid;
   flex: none;
@@ -26,7 +28,7 @@
 }
 
 .options { display: flex; gap: 0.25rem }
-.options button { flex: none; min-height: 2.75rem; padding: 0 0.5rem; font-size: 0.85rem; line-height: 1.15 }
+.options button { flex: none; min-height: 2.75rem; padding: 0 0.4rem; font-size: 0.8rem; line-height: 1.15 }
 .options button:last-child { flex: 1; min-width: 0; white-space: normal }
 .options button[aria-pressed="true"] { background: var(--marked); color: #0b131c }
 
@@ -34,6 +36,9 @@
 .tilter input { flex: 1; min-width: 0 }
 .tilter button { flex: none; width: 2.75rem; height: 2.75rem; font-size: 1.2rem }
 .tilter output { width: 4.4rem; text-align: end; font-weight: 600; white-space: nowrap }
+
+/* Whatever is scrolled into view stops clear of the main button. */
+.chooser, .chooser :is(button, input) { scroll-margin-bottom: 5rem }
 
 .outcomes li > div { align-items: center; gap: 0.55rem }
 .missed .letter { background: #ff8593 }

@@ -9,16 +9,16 @@ import ./thumbnail { Thumbnail }
 import ./undercuts { Undercut, letter }
 
 pub view SlidePrompt() {
-  <div id="brief" class="brief">
-    <h2>"Can a slide free it?"</h2>
-    <p>
-      "A slide pulls the steel out of an undercut in one straight line, before the halves part. "
-      "Choose for each letter."
-    </p>
-  </div>
+  <div id="brief" class="brief"><h2>"Can a slide free it?"</h2></div>
   <div id="choices" class="choices" tabindex="-1" role="group" aria-label="Your choices">
     for position in 0..drill.undercuts.size { <Chooser position={position}/> }
   </div>
+
+  // This comes after the choices, so that on a phone the first of them is in sight.
+  <p class="how">
+    "Choose for each letter. Before the halves part, a slide pulls the steel out of its undercut, "
+    "in one straight line that leads right out of the mold."
+  </p>
 }
 
 view Chooser(position: Size) {
@@ -29,9 +29,15 @@ view Chooser(position: Size) {
   // A new slide starts level, and pressing the side that it's already on leaves its tilt alone.
   fn choose_side(side: Side) {
     if @slide?.side != side { drill.choose_for(position, :slide(Slide { side })) }
+    Window.scroll_into_view("chooser-{position}")
   }
 
-  <fieldset class="chooser" aria-label="Undercut {@name}" disabled={not drill.is_choosing}>
+  <fieldset
+    id="chooser-{position}"
+    class="chooser"
+    aria-label="Undercut {@name}"
+    disabled={not drill.is_choosing}
+  >
     <span class="letter" aria-hidden="true">{@name}</span>
     <div class="options">
       for side in Side.all {
@@ -117,7 +123,9 @@ view UndercutRow(position: Size, undercut: Undercut, report: SlideReport) {
       </span>
     </div>
     <p class="choice">{choice_in_words(choice)}</p>
-    if not @blockers.is_empty() { <p class="blockers">"In its way: {@blockers.join(", ")}."</p> }
+    if not @blockers.is_empty() {
+      <p class="blockers">"In its way: {@blockers.join(", ")}."</p>
+    }
     if report.is_perfect() {
       <p class="solution">{solution(spreads_of(drill.puzzle, drill.surfaces, undercut))}</p>
     }

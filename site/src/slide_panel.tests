@@ -1,5 +1,5 @@
 import json
-import test_tabs { BrowserTab, css, wait }
+import test_tabs { BrowserTab, css, open_blank_tab, wait }
 import ./helpers {
   choose, chosen, coming_back, logbook_rows, open_mold, open_side_actions, open_with, polygon,
   to_left, to_right,
@@ -198,4 +198,65 @@ test "on grown parts, the model's answer earns a star, and each row gives the mo
 
     tab.close()
   }
+}
+
+test "a whole round can be answered with the keys" {
+  tab = open_side_actions()
+  tab.press_in("Logbook", "tab")
+  expect tab.is_focused("A: Slide to the left")
+  for key in ["tab", "tab", "space", "tab", "tab", "enter", "tab", "tab", "tab", "right"] {
+    tab.press(key)
+  }
+
+  expect chosen(tab) == ["No slide can free it", "Right →", "1° up"]
+  for key in ["tab", "tab", "enter"] { tab.press(key) }
+  wait(2s)
+  expect tab.is_focused("Try again")
+  for key in ["enter", "tab"] { tab.press(key) }
+  expect tab.is_focused("A: Slide to the left")
+
+  tab.press_in("Tilt of slide B", "left")
+  tab.press_in("Open the mold", "enter")
+  wait(2s)
+  expect tab.is_visible("Every choice is right") and tab.is_focused("Next part")
+}
+
+// It's all in the panel, and not under the main button.
+fn is_in_sight(tab: BrowserTab, target: Str) -> Bool {
+  (box, panel) = (tab.bounding_box(target), tab.bounding_box(css(".panel")))
+  panel.y <= box.y and box.y + box.height <= tab.bounding_box(css(".panel footer")).y + 1.0
+}
+
+test "on a narrow phone, a finger makes four choices while the drawing stays in sight" {
+  tab = open_blank_tab()
+  tab.add_touch_screen()
+  tab.resize(320, 568)
+  tab.store(:local, "progress", `{"seed":6,"level":"side","has_answered_slides":true}`)
+  tab.visit("/")
+  stage = tab.bounding_box(css("#stage"))
+  expect stage.width >= 270.0 and is_in_sight(tab, "A: No slide can free it")
+
+  for name in ["A", "B", "C", "D"] {
+    for control in ["{name}: Slide to the left", "Tilt slide {name} 1° up"] {
+      // It's measured first, since the look shrinks a button that has just been pressed.
+      box = tab.bounding_box(control)
+      expect min(box.width, box.height) >= 44.0
+      tab.tap(control)
+      expect is_in_sight(tab, "Tilt of slide {name}") and tab.bounding_box(css("#stage")) == stage
+    }
+  }
+
+  expect chosen(tab).count(it => it == "1° up") == 4
+  expect not tab.overflows_horizontally(css("html, .panel"))
+
+  // With keys, each control comes into sight as it's reached.
+  tab.focus("A: Slide to the left")
+  for _ in 0..23 {
+    tab.press("tab")
+    expect is_in_sight(tab, css(".chooser :focus"))
+  }
+
+  tab.tap("Open the mold")
+  wait(2s)
+  expect tab.count(css(".outcomes li")) == 4 and not tab.overflows_horizontally(css("html, .panel"))
 }
