@@ -71,6 +71,10 @@ pub fn grade(puzzle: Puzzle, surfaces: [Surface], marks: Set<Size>) -> Report {
     }
   }
 
+  claim every j in 0..result.outcomes.size {
+    every i in 0..j { result.outcomes[i].feature < result.outcomes[j].feature }
+  }
+
   claim every it in result.outcomes { it.describes(puzzle) }
   claim every it in result.outcomes {
     any surface in surfaces { surface.blame == it.feature }

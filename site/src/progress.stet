@@ -66,6 +66,9 @@ pub fn Progress.due(self) -> List<Standing> {
 // The last two levels have their own tasks, which take turns with marking while anything has to
 // come back.
 fn Progress.next_task(self) -> Task {
+  claim if result == :aim { @level == :master }
+  claim if result == :slide { @level == :side }
+
   if @has_just_aimed and not @due().is_empty() { return :mark }
   match @level {
     :straight | :hidden | :slanted => :mark
@@ -132,10 +135,7 @@ pub fn Progress.record(
     @standing(kind) == (old @standing(kind)).after(outcomes, free_marks, @answered)
   }
 
-  // A direction and slides are each asked for at their own level only, and while anything is due,
-  // neither follows an answer about either.
-  claim if @next_task() == :aim { @level == :master }
-  claim if @next_task() == :slide { @level == :side }
+  // While anything is due, an answer about a direction or slides is followed by a part to mark.
   claim if @next_task() != :mark { old @next_task() == :mark or @due().is_empty() }
 
   claim @has_answered_slides == (old @has_answered_slides or old @next_task() == :slide)

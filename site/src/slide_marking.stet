@@ -48,6 +48,16 @@ pub fn grade_slides(puzzle: Puzzle, surfaces: [Surface], choices: Choices) -> Sl
 
   var wrong = List<Undercut>(), freed = List<Undercut>()
   for i, undercut in undercuts_of(surfaces) {
+    invariant every it in wrong {
+      any k in 0..i {
+        all[k] == it and not is_answered(puzzle, surfaces, it, choices.get(k))
+      }
+    }
+
+    invariant every k in 0..i {
+      is_answered(puzzle, surfaces, all[k], choices.get(k)) or wrong.has(all[k])
+    }
+
     if not is_answered(puzzle, surfaces, undercut, choices.get(i)) {
       wrong.push(undercut)
     } else if choices.get(i) is some(:slide(_)) {
@@ -75,12 +85,19 @@ pub fn features_of(puzzle: Puzzle, surfaces: [Surface], undercuts: [Undercut]) -
       == any undercut in undercuts { is_put_down_to(index, undercut, surfaces) }
   }
 
-  claim every i in 1..result.size { result[i - 1].feature < result[i].feature }
+  claim every j in 0..result.size {
+    every i in 0..j { result[i].feature < result[j].feature }
+  }
+
   claim every it in result { it.missed > 0 and it.describes(puzzle) }
 
   var others = Set<Size>()
   for face in 0..surfaces.size {
     if not undercuts.any(it => it.has(face)) { others.add(face) }
+  }
+
+  prove every face in 0..surfaces.size {
+    others.has(face) != any it in undercuts { it.has(face) }
   }
 
   grade(puzzle, surfaces, others).outcomes.filter(it => it.missed > 0)

@@ -70,7 +70,20 @@ pub fn frees(puzzle: Puzzle, surfaces: [Surface], undercut: Undercut, slide: Sli
 pub fn all_slides() -> List<Slide> {
   claim every slide: Slide { result.has(slide) }
 
-  List.filled_by(182, n => Slide { side: if n < 91 { :left } else { :right }, rise: n % 91 - 45 })
+  var slides = List<Slide>()
+  for done, side in Side.all {
+    invariant every it: Slide { Int(it.side) >= done or slides.has(it) }
+
+    for rise in -45..=45 {
+      invariant every it: Slide {
+        if Int(it.side) < done or (it.side == side and it.rise < rise) { slides.has(it) }
+      }
+
+      slides.push(Slide { side, rise })
+    }
+  }
+
+  slides
 }
 
 pub fn working_slides(puzzle: Puzzle, surfaces: [Surface], undercut: Undercut) -> List<Slide> {

@@ -49,10 +49,24 @@ pub fn undercuts_of(surfaces: [Surface]) -> List<Undercut> {
     }
   }
 
+  claim every j in 0..result.size {
+    every i in 0..j { result[i] != result[j] }
+  }
+
   claim every it in result { it.first < surfaces.size and it.last < surfaces.size }
 
   var runs = List<Undercut>()
   for face, surface in surfaces {
+    invariant every it in runs {
+      it.first <= it.last < face
+        and (it.first == 0 or not surfaces[it.first - 1].is_trapped())
+        and (it.last + 1 == face or not surfaces[it.last + 1].is_trapped())
+    }
+
+    invariant every j in 0..runs.size {
+      every i in 0..j { runs[i].last < runs[j].first }
+    }
+
     if not surface.is_trapped() { continue }
     if runs.last() is some(run) and run.last + 1 == face {
       runs[runs.size - 1].last = face
