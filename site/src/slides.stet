@@ -2,9 +2,11 @@
 // stored: whatever he chooses is judged on the part itself.
 import json { Json }
 import ./clashes { clash, is_obstructed }
+import ./outline { Spot }
 import ./pull { Pull }
 import ./puzzle { Puzzle }
-import ./survey { Surface }
+import ./survey { Surface, survey }
+import ./trap_rule { is_inside, never_lets_steel_through, slides_to }
 import ./undercuts { Undercut }
 
 pub type Side = left | right
@@ -106,5 +108,39 @@ pub fn is_right(puzzle: Puzzle, surfaces: [Surface], undercut: Undercut, choice:
   match choice {
     :slide(slide) => frees(puzzle, surfaces, undercut, slide)
     :no_slide => working_slides(puzzle, surfaces, undercut).is_empty()
+  }
+}
+
+// So the claims above hold of the surfaces that the page judges by.
+pub proof fn surveyed_faces_lie_on(puzzle: Puzzle) {
+  claim lie_on(survey(puzzle.part, puzzle.pull()), puzzle)
+}
+
+// He's never taught a slide that would tear the part: no path from the undercut cuts across an
+// edge.
+pub proof fn right_slide_tears_nothing(
+  puzzle: Puzzle,
+  surfaces: [Surface],
+  undercut: Undercut,
+  slide: Slide,
+  face: Size,
+  spot: Spot,
+  hit: Spot,
+) {
+  require lie_on(surfaces, puzzle) and is_right(puzzle, surfaces, undercut, :slide(slide))
+  require face < surfaces.size and undercut.has(face)
+  require is_inside(spot, puzzle.part.outline.edges[surfaces[face].face.edge])
+  require surfaces[face].face.surrounds(puzzle.pull(), spot)
+  require puzzle.part.outline.edges.has(hit.edge) and is_inside(hit, hit.edge)
+
+  spec toward = slide.pull(puzzle)
+
+  require (hit.edge.to.x - hit.edge.from.x) * toward.y
+    != (hit.edge.to.y - hit.edge.from.y) * toward.x
+
+  claim not slides_to(spot, toward, :forward, hit)
+
+  if slides_to(spot, toward, :forward, hit) {
+    never_lets_steel_through(puzzle.part.outline, toward, spot, :forward, hit)
   }
 }
