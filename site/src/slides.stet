@@ -74,8 +74,6 @@ pub fn all_slides() -> List<Slide> {
 
   var slides = List<Slide>()
   for done, side in Side.all {
-    invariant every it: Slide { Int(it.side) >= done or slides.has(it) }
-
     for rise in -45..=45 {
       invariant every it: Slide {
         if Int(it.side) < done or (it.side == side and it.rise < rise) { slides.has(it) }

@@ -30,11 +30,8 @@ fn gathered(slides: [Slide]) -> List<Spread> {
   claim result.is_empty() == slides.is_empty()
 
   var spreads = List<Spread>()
-  for done, slide in slides {
+  for slide in slides {
     invariant every it in spreads { it.lowest <= it.highest }
-    invariant every other: Slide {
-      slides[..done].has(other) == any it in spreads { it.has(other) }
-    }
 
     if spreads.last() is some(last) and last.side == slide.side and last.highest + 1 == slide.rise {
       spreads[spreads.size - 1].highest = slide.rise

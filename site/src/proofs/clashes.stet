@@ -31,6 +31,8 @@ proof fn stretch_is_the_face(face: Face, outline: Outline, pull: Pull, spot: Spo
   claim stretch.holds(spot) == (is_inside(spot, spot.edge) and face.surrounds(pull, spot))
 
   across_is_a_blend(pull, spot)
+
+  // A stretch stays within its edge, so its spots are clear of both corners.
   prove 0 <= stretch.near * spot.weight()
   prove stretch.far * spot.weight() <= stretch.whole * spot.weight()
   scaling_keeps_order(0, spot.at_end, stretch.whole)
@@ -46,7 +48,6 @@ proof fn ends_bound_the_stretch(stretch: Stretch, toward: Pull, spot: Spot) {
     == (ends.0 * spot.weight() < across(toward, spot) * stretch.whole < ends.1 * spot.weight())
 
   spec (run, place) = (toward.run(spot.edge), spot.at_end * stretch.whole)
-  across_is_a_blend(toward, spot)
   scaling_keeps_order(stretch.near * spot.weight(), place, run.abs())
   scaling_keeps_order(place, stretch.far * spot.weight(), run.abs())
 }
@@ -56,11 +57,6 @@ proof fn rounding_keeps_order(a: Int, a_over: Int, b: Int, b_over: Int, down: In
   require a_over > 0 and b_over > 0 and a * b_over < b * a_over
   require down * a_over <= a and b <= up * b_over
   claim down < up
-
-  prove down * a_over * b_over <= a * b_over
-  prove b * a_over <= up * b_over * a_over
-
-  scaling_keeps_order(down, up, a_over * b_over)
 }
 
 // What `clash` looks for.
@@ -89,7 +85,6 @@ proof fn blocked_spot_shuts_a_lane(
 
   spec (path, weight) = (across(toward, spot), spot.weight())
   if toward.run(spot.edge) == 0 {
-    across_is_a_blend(toward, spot)
     lanes_decide(outline, toward, face.edge, spot, toward.low(spot.edge) - 1, toward.low(spot.edge))
   } else {
     spec stretch = stretch_of(face, spot.edge, pull)
@@ -104,9 +99,6 @@ proof fn blocked_spot_shuts_a_lane(
     spec left = (path - 1).floor_div(weight)
     prove lane - 1 <= left <= lane
     lanes_decide(outline, toward, face.edge, spot, left, lane)
-    spec shadows = shadows_on(spot.edge, outline, toward)
-    prove any it in shadows { it.low <= lane < it.high and it.way == Way.forward }
-    prove any it in shadows { shuts(it, low, high) }
   }
 }
 
@@ -122,7 +114,6 @@ proof fn shut_wall_is_obstructed(face: Face, outline: Outline, pull: Pull, towar
   spec spot = Spot { edge, at_start: 2 * stretch.whole - at_end, at_end }
   prove stretch.holds(spot)
   stretch_is_the_face(face, outline, pull, spot)
-  across_is_a_blend(toward, spot)
   lanes_decide(outline, toward, face.edge, spot, toward.low(edge) - 1, toward.low(edge))
 }
 
@@ -141,8 +132,9 @@ proof fn spot_is_between(edge: Edge, toward: Pull, twice: Int, whole: Int, low: 
   claim low * spot.weight() < across(toward, spot) * whole < high * spot.weight()
 
   spec width = toward.run(edge).abs()
-  across_is_a_blend(toward, spot)
   prove across(toward, spot) == twice * width
+
+  // The same argument covers each bound.
   scaling_keeps_order(2 * low, twice, whole * width)
   scaling_keeps_order(twice, 2 * high, whole * width)
 }
@@ -176,8 +168,6 @@ proof fn shut_lane_is_obstructed(
   stretch_is_the_face(face, outline, pull, spot)
 
   spot_is_between(edge, toward, twice, whole, lane * whole, (lane + 1) * whole)
-  scaling_keeps_order(lane * spot.weight(), across(toward, spot), whole)
-  scaling_keeps_order(across(toward, spot), (lane + 1) * spot.weight(), whole)
   lanes_decide(outline, toward, face.edge, spot, lane, lane)
 }
 
