@@ -6,7 +6,7 @@ apart, and catches wherever it's locked in.
 
     stet run --watch    # serves it at http://127.0.0.1:8080
     stet test           # runs the tests, some of them in Chromium
-    stet test --scripts # also watches the halves move, which needs Python
+    stet test --scripts # also watches the steel move, which needs Python
     stet prove          # proves the claims
     stet release        # writes the site to site/dist
 
@@ -122,15 +122,33 @@ page that calls them and shows their answers.
   marks that keep it from moving on.
 - **Rule 8.** The misses in a direction are just the features that a trapped face is put down to, once
   each, and they're recorded as under rule 5. A direction that works has none.
+- **Rule 11.** Every trapped face is in exactly one undercut, and no free face is in any. Trapped
+  faces that are next to each other in the list of faces are in the same one, including the last and
+  the first.
+- **Rule 12.** A slide is accepted exactly when no point between the ends of its undercut's faces is
+  blocked that way, by the same test of a point as in rule 1. "No slide" is accepted exactly when that
+  holds of none of the 182. No path of an accepted slide cuts across an edge. An answer is right
+  exactly when every undercut has a choice and each is accepted. The spreads that are worked out for
+  a row hold just the slides that work, and the choice that you're shown is a right one.
+- **Rule 13.** The misses in an answer are just the features that a face of a wrong undercut is put
+  down to, once each, and they're recorded as under rule 5. So a feature whose undercuts are all
+  answered rightly isn't among them. While anything is due, an answer about slides is followed by a
+  part to mark.
+- **Rule 14,** but for the shares. A part that's grown for slides opens upright, has passed the same
+  checks of fairness as one to mark, and has two to four undercuts. Each is freed at a multiple of
+  15°, or else every slide has a clash that measures at least 8 steps of the grid. That's checked on
+  each part as it's grown. Until an answer about slides is recorded, that round gets the first part.
 - An answer is perfect exactly when the marked faces are the trapped ones. A right one earns a star
   at its own level, up to three, and only the third moves you up.
 - Every part that's grown for the first level has a trap, which is checked as it's grown.
-- Once you've begun, the first part is only dealt in place of a new one if growing that gives up.
+- Once you've begun, the first part is only dealt again for your first slides, or if growing a new
+  one gives up.
 - Saved counts stay within their bounds: none is negative, no more parts are right than were
   answered, no run is longer than the count of right ones, and no kind is missed more often than it
   was met. That's checked whenever progress is read, but stars aren't compared with answers.
   Recording an answer never panics.
-- What's restored after a reload never changes the pull on a part that you have to mark.
+- What's restored after a reload never changes the pull on a part that you have to mark, or to free
+  with slides.
 
 ## What's only tested
 
@@ -144,7 +162,14 @@ page that calls them and shows their answers.
   [model.tests](site/src/model.tests).
 - **Rule 10.** The tests find the notice as an alert, and measure it on a phone's screen. It hasn't
   been tried with a real screen reader.
-- That only your first direction on a part is recorded.
+- **Rule 15,** and what's drawn or named as being in a slide's way. motion.py follows a good slide and
+  a bad one on the first part.
+- That the list of faces runs round the outline, so that an undercut's faces meet end to end.
+- Turning a slide's side and tilt into degrees, and that a clash is as wide as it's measured to be.
+  Every slide on some grown parts is compared with a separate model.
+- The shares in rule 14, and that all ten kinds of feature are used, on 200 parts. No part's undercuts
+  all need the same thing, so always saying "No slide", or always giving a level one, earns no star.
+- That only your first direction, or your first slides, on a part are recorded.
 - That a good outline is accepted, and that running clockwise puts the plastic to the right of every
   edge. All outlines of five corners on a grid of 3 by 3 are tried for that.
 - That a trapped face of the body is put down to the nearest feature that shades it.
@@ -155,9 +180,9 @@ page that calls them and shows their answers.
   no tips that are just in line with a wall. That the first part passes them is only tested too.
 - That growing a part succeeds. It works by trial, and if every attempt failed you'd be given the
   first part again, which brings nothing back.
-- That the page never jams, whatever other tabs save, that a reload keeps your marks, and that the
+- That the page never jams, whatever other tabs save, that a reload keeps your answer, and that the
   keyboard finds out all that a mouse does about a face.
-- All that's drawn, said and saved, and that the page hands your marks and your direction to the
+- All that's drawn, said and saved, and that the page hands your marks, direction and slides to the
   rules. Page tests read the drawing back and answer it from the models.
 
 ## The code
@@ -167,14 +192,15 @@ It's all in site/src, with its tests, apart from the one script in test/.
 | Files | What they do |
 |-|-|
 | geometry, outline, pull, trap_rule, shadows, faces | The first four rules, in exact arithmetic |
-| features, bodies, parts, grafting, fairness, grower, aiming | Growing parts |
-| puzzle, survey, marking, standing, levels, progress, counts | Judging answers, and choosing what's next |
+| undercuts, clashes, slides, solutions | Rules 11 and 12, in the same arithmetic |
+| features, bodies, parts, grafting, fairness, grower, aiming, slide_grower | Growing parts |
+| puzzle, survey, marking, slide_marking, standing, levels, progress, counts | Judging answers, and choosing what's next |
 | drill, draft | The page's state, and the answer that's being made |
-| vector, frame, steel, compass | Geometry for the drawing |
+| vector, frame, steel, compass, callouts, obstacles | Geometry for the drawing |
 | proofs/ | The steps of the longer proofs |
 | app, and the rest | Views |
 
 The page uses Stet's look, icons, dialog, list keys and data table. It leaves out extra/zoomable,
 whose double click and drag would fight with marking a face and turning the dial. The browser's own
 pinch zoom is left on while you mark. It leaves out widgets/shortcuts too, since its only keys belong
-to the control that has the focus.
+to the control that has the focus, and widgets/range_slider, since a tilt needs only one thumb.
