@@ -68,8 +68,8 @@ Chromium.
     the 182 does. A slide goes one way, in a straight line, right out of the mold. It frees its
     undercut when the part blocks none of the steel beside those faces, however far off the obstacle
     is, and it may run along a wall or brush a corner, as in rule 9. **Each slide is judged alone,
-    against the part.** So two slides whose paths cross are both accepted, though no real mold could
-    have them both.
+    against the part.** So two slides are both accepted even if, in a real mold, they would run into
+    each other.
 13. Only your first answer about slides is recorded. Each feature that a face of a wrongly answered
     undercut is put down to counts once as met and once as missed, and comes back as after a wrong
     direction. A right choice changes no feature's record, so a feature whose undercuts you answer
