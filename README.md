@@ -24,14 +24,17 @@ Chromium.
   waited longest goes first. Marking a free face spoils the answer, but brings nothing back. Marking
   two keeps a feature from moving on.
 - **Three right answers** move you up a level, and you can choose any level at any time.
+- **To practice one feature,** choose it in the logbook. Every part then has it as a trap, until you
+  press "Stop".
 - **The fourth level asks for a better direction.** Drag an arrow, or use the slider, in whole degrees.
   You can try again, but only your first answer counts, and the features that catch in it come back.
   While any feature is due to come back, these rounds take turns with marking.
 - **The fifth, "Side actions", asks for slides.** Give each lettered undercut a slide to the left or
   the right, or say that no slide can free it. A slide starts level, even if you've only changed its
-  side, and tilts up or down in whole degrees, as far as 45°. After a wrong answer you can try again,
-  or be shown a right one, which keeps the choices that you had right. The slides that work are only
-  given once the answer is right or shown.
+  side, and tilts up or down in whole degrees, as far as 45°. The slider has a mark every 15°, and
+  if any slide works, one on a mark does. After a wrong answer you can try again, or be shown a right
+  one, which keeps the choices that you had right. The slides that work are only given once the answer
+  is right or shown.
 - Your progress is kept in the browser, and the logbook can erase it. A reload keeps the part, with
   your marks, your direction or your slides, and every tab shows the same ones. Choosing another level
   deals a new part.
@@ -82,6 +85,17 @@ Chromium.
     rounds, its part is the drill's very first.
 15. The slides move first. A good one withdraws, and a bad one catches on what's in its way. Then the
     halves part, and catch only at the undercuts that weren't freed.
+16. While you practice a feature, every part that you're dealt is one to mark, and has it as a trap,
+    even at a level that doesn't usually have it. So you aren't told that a part may have no trap. The
+    parts are as varied and as easy to read as ever, and your answers count as usual. Missed features
+    still come back, beside the one that you practice. If that's one of them, it may be on the part
+    only in its disguise.
+17. Choosing any of the ten features deals a new part at your level, or at "On the slant" if you were
+    past it. Another replaces it, and the same one only closes the logbook. "Stop" ends practice and
+    deals a new part. Practice goes with you among the first three levels, and ends when you reach
+    either of the last two, or start over. Starting or stopping it changes no count and no star. A
+    reload keeps it, and every tab shows the same.
+18. When you aren't practicing, saved progress deals the part that it did before there was practice.
 
 ## What's proved
 
