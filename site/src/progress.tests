@@ -117,3 +117,39 @@ test "after any direction, the next part has a kind that caught, turned from the
     expect 60 <= (next.heading_of(back.feature) - miss.heading).floor_mod(360) <= 300
   }
 }
+
+// A number that changes if anything about one of these parts does.
+fn fingerprint(puzzles: [Puzzle]) -> Int {
+  var numbers = List<Int>()
+  for puzzle in puzzles {
+    numbers.extend([Int(puzzle.task), puzzle.tilt, puzzle.turn])
+    for corner in puzzle.part.outline.corners() { numbers.extend([Int(corner.x), Int(corner.y)]) }
+    for back in puzzle.returns { numbers.extend([Int(back.feature), Int(back.twist)]) }
+  }
+
+  var sum = 0
+  for number in numbers { sum = (sum * 31 + number).floor_mod(1_000_000_007) }
+  sum
+}
+
+// The numbers come from the version of the page that had no practice.
+test "progress that was saved before there was practice deals the same parts" {
+  set_time_limit(120s)
+  var found = List<Int>()
+  for level in Level.all {
+    found.push(fingerprint(List.filled_by(24, seed => {
+      due = List.filled_by(seed % 4, i => {
+        (kind, twist) = (Kind.all[(seed + 3 * i) % 10], Twist.all[(seed + i) % 3])
+        "\{\"kind\":\"{kind.name}\",\"due\":\"{twist.name}\",\"heading\":{45 * i}}"
+      })
+
+      saved = """
+        \{"seed":{seed},"level":"{level.name}","standings":[{due.join(",")}],
+        "has_just_aimed":{seed % 3 == 0},"has_answered_slides":true}
+        """
+      json.decode<Progress>(saved).next_puzzle()
+    })))
+  }
+
+  expect found == [282735028, 764533240, 105889044, 927678078, 69384216]
+}
