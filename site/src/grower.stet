@@ -1,9 +1,10 @@
-// Grows parts to be marked, around the features that he has missed. It works by trial: a graft that
-// spoils the part is thrown away.
+// Grows parts to be marked, around the features that he has missed and any that he's practicing. It
+// works by trial: a graft that spoils the part is thrown away.
 import random { Rng }
 import ./bodies { Body }
 import ./faces { leaves_mold }
 import ./fairness { blames_every_trap, has_close_call, is_readable, is_roomy }
+import ./features { Kind }
 import ./grafting { grown_somewhere, pick }
 import ./levels { Level }
 import ./parts { Graft }
@@ -66,23 +67,43 @@ pub spec fn brings_back(puzzle: Puzzle, due: [Standing]) -> Bool {
     }
 }
 
+// A face is trapped, and is put down to a feature of this kind.
+pub spec fn has_as_trap(puzzle: Puzzle, kind: Kind) -> Bool {
+  opaque
+
+  any surface in survey(puzzle.part, puzzle.pull()) {
+    any i, feature in puzzle.part.features {
+      surface.is_trapped() and surface.blame == i and feature.kind == kind
+    }
+  }
+}
+
 // `due` has the features that have to come back, the most urgent first. Returns none if every
 // attempt fails, which the tests have never seen.
-pub fn grow_for_marking(level: Level, due: [Standing], edit rng: Rng) -> Puzzle? {
+pub fn grow_for_marking(
+  level: Level,
+  due: [Standing],
+  edit rng: Rng,
+  practice: Kind? = none,
+) -> Puzzle? {
   claim if result is some(puzzle) { is_fit_to_mark(puzzle) }
   claim if result is some(puzzle) { brings_back(puzzle, due) }
+  claim if result is some(puzzle) and practice is some(kind) { has_as_trap(puzzle, kind) }
 
   // At the first level he isn't warned that a part may have no trap, so each has one.
   claim if result is some(puzzle) and level == :straight {
     not leaves_mold(puzzle.part.outline, puzzle.pull())
   }
 
-  is_free = due.is_empty() and level != :straight and rng.chance(chance_of_no_trap)
+  may_be_free = due.is_empty() and practice is none and level != :straight
+  is_free = may_be_free and rng.chance(chance_of_no_trap)
   for attempt in 0..attempts {
     wanted = due[..min(due.size, if attempt < attempts_at_a_pair { 2 } else { 1 })]
-    seeded = grown_around(wanted, level, edit rng) else continue
+    var seeded = grown_around(wanted, level, edit rng) else continue
     spec unfilled = seeded
+    if practice is some(kind) { seeded = with_feature(seeded, kind, edit rng) else continue }
     puzzle = filled(seeded, level, is_free, edit rng)
+    if practice is some(kind) and not is_trapped_by(puzzle, kind) { continue }
     is_full = puzzle.part.features.size >= level.feature_count
     if is_full and leaves_mold(puzzle.part.outline, puzzle.pull()) == is_free {
       proof returns_are_kept(puzzle, unfilled, due, wanted.size)
@@ -148,6 +169,25 @@ fn brought_back(take puzzle: Puzzle, standing: Standing, edit rng: Rng) -> Puzzl
 }
 
 fn angle_between(a: Heading, b: Heading) -> Int { min((a - b).abs(), 360 - (a - b).abs()) }
+
+// The feature needn't be a trap yet. A rib is only one where something is in line with it, so to
+// ask for that now would rule out many bodies.
+fn with_feature(take puzzle: Puzzle, kind: Kind, edit rng: Rng) -> Puzzle? {
+  proved require is_sound(puzzle)
+  claim if result is some(grown) {
+    is_sound(grown) and builds_on(grown, old puzzle) and grown.returns == old puzzle.returns
+  }
+
+  if puzzle.part.features.any(feature => feature.kind == kind) { return puzzle }
+  grown_somewhere(puzzle, Graft { kind }, edit rng, is_fair)
+}
+
+fn is_trapped_by(puzzle: Puzzle, kind: Kind) -> Bool {
+  claim result == has_as_trap(puzzle, kind)
+
+  survey(puzzle.part, puzzle.pull())
+    .any(surface => surface.blame is some(feature) and puzzle.part.features[feature].kind == kind)
+}
 
 fn filled(take start: Puzzle, level: Level, is_free: Bool, edit rng: Rng) -> Puzzle {
   proved require is_sound(start)

@@ -8,9 +8,9 @@ import ./puzzle { first_puzzle }
 import ./survey { first_hit }
 import ./vector { Line, Vector }
 
-fn grown(level: Level, seed: Int, due: List<Standing> = []) -> Puzzle {
+fn grown(level: Level, seed: Int, due: List<Standing> = [], practice: Kind? = none) -> Puzzle {
   var rng = random.new(seed)
-  grow_for_marking(level, due, edit rng) else panic("no part was grown")
+  grow_for_marking(level, due, edit rng, practice: practice) else panic("no part was grown")
 }
 
 test "each level's parts have its number and kinds of features" (level: Level, seed: u32) {
@@ -196,5 +196,96 @@ test "the first two levels pull along the body, or square to it, and are drawn t
     puzzles = List.filled_by(30, seed => grown(level, seed))
     expect Set.of(puzzles.map(it => it.tilt)) == tilts
     expect Set.of(puzzles.map(it => (it.tilt + it.turn) % 180)) == tilts
+  }
+}
+
+const marking_levels: List<Level> = [:straight, :hidden, :slanted]
+
+// A feature of this kind is to blame for a face that the model finds trapped.
+fn expect_trap(puzzle: Puzzle, kind: Kind) {
+  corners = puzzle.part.outline.corners().map(Vector.of)
+  expect survey(puzzle.part, puzzle.pull()).any(it => {
+    it.blame.map(feature => puzzle.part.features[feature].kind) == kind
+      and holds_steel(corners, it.line, 0.47, F64(puzzle.tilt))
+  })
+}
+
+test "a part for practice has that kind as a trap, and is otherwise one of its level's" (
+  level: Level,
+  seed: u32,
+  kind: Kind,
+) {
+  puzzle = grown(level, seed, practice: kind)
+  expect_trap(puzzle, kind)
+
+  features = puzzle.part.features
+  expect features.size == level.feature_count and puzzle.returns.is_empty()
+  expect features.all(it => it.kind == kind or level.kinds().has(it.kind))
+  expect Kind.all.all(each => features.count(it => it.kind == each) <= 2)
+}
+
+test "whatever he practices, every kind still comes back, with every twist" {
+  set_time_limit(120s)
+  var seed = 0
+  for kind in Kind.all {
+    for due in Kind.all {
+      for twist in Twist.all {
+        seed += 1
+        missed = Standing { kind: due, due: twist, heading: seed % 8 * 45 }
+        level = marking_levels[(Int(kind) + Int(due) + Int(twist)) % 3]
+        puzzle = grown(level, seed, due: [missed], practice: kind)
+        expect_trap(puzzle, kind)
+        expect_twist(puzzle, puzzle.returns[0], missed)
+      }
+    }
+  }
+}
+
+test "two kinds usually come back beside the one that he practices, and it can all be read" {
+  set_time_limit(120s)
+  var together = 0
+  for seed in 0..90 {
+    kind = Kind.all[seed % 10]
+    due: List<Standing> = [
+      Standing { kind: Kind.all[seed / 9], due: :tucked },
+      Standing { kind: Kind.all[(seed / 9 + 1 + seed % 9) % 10], due: Twist.all[seed / 3 % 3] },
+    ]
+    puzzle = grown(marking_levels[seed % 3], seed, due: due, practice: kind)
+    expect_trap(puzzle, kind)
+    for i, back in puzzle.returns { expect_twist(puzzle, back, due[i]) }
+    if puzzle.returns.size == 2 { together += 1 }
+
+    frame = Frame.around(puzzle)
+    expect survey(puzzle.part, puzzle.pull()).all(it => frame.place_line(it.line).length() >= 10.0)
+  }
+
+  expect together >= 80
+}
+
+// Bodies can be told apart by the ways that their edges face, in order.
+fn body_of(puzzle: Puzzle) -> Text {
+  var ways = List<Int>()
+  for i, edge in puzzle.part.outline.edges {
+    way = Line.of(edge).outward().degrees().round().to_int_clamped()
+    if puzzle.part.owners[i] is none and ways.last() != way { ways.push(way) }
+  }
+
+  ways.map(way => "{way}").join(" ")
+}
+
+test "parts for practice vary in their bodies, their pulls and the way that the feature faces" {
+  set_time_limit(120s)
+  for level in marking_levels {
+    for kind in Kind.all {
+      puzzles = List.filled_by(40, seed => grown(level, seed, practice: kind))
+      headings = puzzles.filter_map(puzzle => {
+        puzzle.part.features.find_where(it => it.kind == kind).map(it => puzzle.heading_of(it))
+      })
+
+      expect Set.of(puzzles.map(it => it.part.outline.corners())).size == 40
+      expect Set.of(puzzles.map(body_of)).size >= 6
+      expect Set.of(puzzles.map(it => it.tilt)).size >= min(Set.of(level.tilts()).size, 4)
+      expect Set.of(headings).size >= if level == :slanted { 12 } else { 2 }
+    }
   }
 }
