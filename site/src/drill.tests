@@ -41,6 +41,8 @@ test "progress that can't be true is set aside, and he starts afresh" {
     `{"answered":4,"standings":[{"kind":"hook","missed":-1}]}`,
     `{"answered":4,"standings":[{"kind":"hook","due":"turned","since":5}]}`,
     `{"answered":4,"standings":[{"kind":"hook","met":1},{"kind":"hook","met":2}]}`,
+    `{"answered":4,"level":"master","practice":"stud"}`,
+    `{"answered":4,"practice":"boss"}`,
   ] {
     tab = open_with(saved, browser: saved)
     expect tab.is_visible("Part 1") and tab.is_visible(notice)

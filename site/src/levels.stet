@@ -13,6 +13,9 @@ pub table Level | title: Str         | feature_count: Int | turn_step: Int {
 
 pub Level is Json
 
+// Only these levels ask for nothing but marks.
+pub fn Level.allows_practice(self) -> Bool { self is :straight | :hidden | :slanted }
+
 pub fn Level.kinds(self) -> List<Kind> {
   if self == :straight { [:hook, :rib, :groove, :lip, :notch] } else { Kind.all }
 }

@@ -4,7 +4,7 @@ import random
 import ./aiming { asks_for_better, grow_for_aiming, has_one_spread }
 import ./counts { counted_on, largest_count }
 import ./features { Kind }
-import ./grower { brings_back, grow_for_marking, is_fit_to_mark }
+import ./grower { brings_back, grow_for_marking, has_as_trap, is_fit_to_mark }
 import ./levels { Level }
 import ./marking { Outcome }
 import ./puzzle { Puzzle, Task, first_puzzle }
@@ -16,6 +16,7 @@ pub const stars_to_pass = 3
 
 // `seed` decides the next part, so a reload shows the same one. It's none until he has begun.
 // `has_just_aimed` says that his last answer aimed the mold or its slides, and wasn't marks.
+// `practice` is the feature that he has asked to have on every part.
 pub type Progress {
   pub readonly seed: Int? = none,
   pub readonly level: Level = :straight,
@@ -27,6 +28,7 @@ pub type Progress {
   pub readonly standings: List<Standing> = [],
   pub readonly has_just_aimed: Bool = false,
   pub readonly has_answered_slides: Bool = false,
+  pub readonly practice: Kind? = none,
 }
   // What's saved can be damaged or edited. These are tested as it's read, and if one fails, he
   // starts afresh.
@@ -35,6 +37,8 @@ pub type Progress {
   claim every it in @standings {
     0 <= it.missed <= it.met <= largest_count and 0 <= it.since <= @answered
   }
+
+  claim @practice is none or @level is :straight | :hidden | :slanted
 
   // allow(slow-guard): there are only ten kinds, so a long list fails at its eleventh item.
   claim every later in 0..@standings.size {
@@ -82,16 +86,29 @@ fn Progress.first_part(self) -> Puzzle {
   Puzzle { ..first_puzzle(), task: if @next_task() == :slide { :slide } else { :mark } }
 }
 
+// What he's dealt if no part is grown from his seed. The first part won't do for practice, which
+// has a stock part for each kind. Those never vary, and a test grows all ten.
+fn Progress.stand_in(self) -> Puzzle {
+  claim if @practice is none { identical(result, @first_part()) }
+
+  kind = @practice else return @first_part()
+  var rng = random.new(0)
+  grow_for_marking(:straight, [], edit rng, practice: kind) else panic("each kind has a stock part")
+}
+
 // He meets slides on a part that he knows.
 fn Progress.is_new_to_slides(self) -> Bool { @next_task() == :slide and not @has_answered_slides }
 
 pub fn Progress.next_puzzle(self) -> Puzzle {
   // Unless he has yet to begin, or growing fails, the part has all that its grower claims.
-  claim identical(result, @first_part()) or match @next_task() {
+  claim identical(result, @stand_in()) or match @next_task() {
     :mark => is_fit_to_mark(result) and brings_back(result, @due())
     :aim => asks_for_better(result) and has_one_spread(result)
     :slide => asks_for_slides(result)
   }
+
+  // Whatever is due, and even if growing fails, he gets the feature that he's practicing.
+  claim if @practice is some(kind) { is_fit_to_mark(result) and has_as_trap(result, kind) }
 
   claim if @is_new_to_slides() { identical(result, Puzzle { ..first_puzzle(), task: :slide }) }
 
@@ -106,14 +123,14 @@ pub fn Progress.next_puzzle(self) -> Puzzle {
     or grow_for_slides returned some(result)
 
   if @is_new_to_slides() { return @first_part() }
-  var rng = random.new(@seed else return @first_part())
+  var rng = random.new(@seed else return @stand_in())
   grown = match @next_task() {
-    :mark => grow_for_marking(@level, @due(), edit rng)
+    :mark => grow_for_marking(@level, @due(), edit rng, practice: @practice)
     :aim => grow_for_aiming(edit rng)
     :slide => grow_for_slides(edit rng)
   }
 
-  grown else @first_part()
+  grown else @stand_in()
 }
 
 pub fn Progress.record(
@@ -162,6 +179,9 @@ pub fn Progress.record(
     @level == level
   }
 
+  // Practice only ends if he moves up to one of the last two levels.
+  claim @practice == if @level is :master | :side { none } else { old @practice }
+
   round = counted_on(@answered)
   standings = Kind.all.map(kind => @standing(kind).after(outcomes, free_marks, round))
   asked = @next_task()
@@ -181,11 +201,38 @@ fn Progress.earn_star(edit self) {
   earned = @stars_at(@level) + 1
   if earned > stars_to_pass { return }
   @stars[@level] = earned
-  if earned == stars_to_pass { @level = Level.all.get(Int(@level) + 1) else @level }
+  if earned == stars_to_pass { @move_to(Level.all.get(Int(@level) + 1) else @level) }
+}
+
+fn Progress.move_to(edit self, level: Level) {
+  if not level.allows_practice() { @practice = none }
+  @level = level
 }
 
 pub fn Progress.choose_level(edit self, level: Level, next_seed: Int) {
-  claim identical(self, Progress { ..old self, level, seed: next_seed })
+  spec practice = if level is :master | :side { none } else { old @practice }
+  claim identical(self, Progress { ..old self, level, practice, seed: next_seed })
 
-  (@level, @seed) = (level, some(next_seed))
+  @move_to(level)
+  @seed = next_seed
+}
+
+// No count and no star changes. If he's already practicing this kind, he keeps his part too.
+pub fn Progress.start_practice(edit self, kind: Kind, next_seed: Int) {
+  spec level = if old @level is :master | :side { Level.slanted } else { old @level }
+  claim if old @practice == kind {
+    identical(self, old self)
+  } else {
+    identical(self, Progress { ..old self, level, practice: kind, seed: next_seed })
+  }
+
+  if @practice == kind { return }
+  if not @level.allows_practice() { @level = :slanted }
+  (@practice, @seed) = (some(kind), some(next_seed))
+}
+
+pub fn Progress.stop_practice(edit self, next_seed: Int) {
+  claim identical(self, Progress { ..old self, practice: none, seed: next_seed })
+
+  (@practice, @seed) = (none, some(next_seed))
 }

@@ -1,6 +1,7 @@
 import ./aiming { Swing }
-import ./marking { caught_at }
+import ./marking { caught_at, grade }
 import ./puzzle { Twist }
+import ./survey { survey }
 
 fn miss(kind: Kind) -> Outcome {
   Outcome { feature: 0, kind, heading: 0, twist: none, trapped: 2, missed: 1 }
@@ -152,4 +153,78 @@ test "progress that was saved before there was practice deals the same parts" {
   }
 
   expect found == [282735028, 764533240, 105889044, 927678078, 69384216]
+}
+
+// The rows of the verdict on a part, if he marks nothing.
+fn traps_of(puzzle: Puzzle) -> List<Outcome> {
+  grade(puzzle, survey(puzzle.part, puzzle.pull()), Set<Size>()).outcomes
+}
+
+test "each feature can be practiced at each of the first three levels, for five parts in a row" {
+  set_time_limit(120s)
+  var seed = 0
+  for kind in Kind.all {
+    for level in [Level.straight, :hidden, :slanted] {
+      var progress = Progress { level, stars: Map.of(Level.all, it => (it, 3)) }
+      progress.start_practice(kind, seed)
+      for _ in 0..5 {
+        puzzle = progress.next_puzzle()
+        expect puzzle.task == :mark and puzzle.part != first_puzzle().part
+        expect traps_of(puzzle).any(it => it.kind == kind) and progress.level == level
+
+        seed += 1
+        found = traps_of(puzzle).map(it => Outcome { ..it, missed: 0 })
+        progress.record(true, found, free_marks: 0, next_seed: seed)
+      }
+    }
+  }
+}
+
+test "the stock part for each kind has it as a trap" {
+  for kind in Kind.all {
+    expect traps_of(Progress { practice: kind }.next_puzzle()).any(it => it.kind == kind)
+  }
+}
+
+test "missed features come back while he practices, even the one that he's practicing" (
+  seed: u32,
+  kind: Kind,
+  missed: Kind,
+) {
+  var progress = Progress {}
+  progress.start_practice(kind, 0)
+  progress.record(false, [miss(missed)], free_marks: 0, next_seed: seed)
+  for twist in Twist.all {
+    found = traps_of(progress.next_puzzle()).map(it => Outcome { ..it, missed: 0 })
+    expect found.any(it => it.kind == kind)
+    expect found.any(it => it.kind == missed and it.twist == twist)
+    progress.record(true, found, free_marks: 0, next_seed: Int(seed) + progress.answered)
+  }
+
+  expect progress.due().is_empty()
+}
+
+test "starting and stopping practice keep his record, and take him back from the last two levels" {
+  for level, expected in Map.of(Level.all, it => (it, Level.all[min(Int(it), 2)])) {
+    var progress = Progress { level }
+    progress.record(true, [miss(:hook)], free_marks: 0, next_seed: 1)
+    before = copy progress
+    for (kind, seed) in [(Kind.rib, 2), (Kind.stud, 3), (Kind.stud, 4)] {
+      progress.start_practice(kind, seed)
+    }
+
+    expect progress == Progress { ..before, level: expected, practice: :stud, seed: 3 }
+    progress.stop_practice(5)
+    expect progress == Progress { ..before, level: expected, seed: 5 }
+  }
+}
+
+test "practice goes with him to any of the first three levels, and ends at the others" {
+  kept = Level.all.map(level => {
+    var progress = Progress { level: :hidden, practice: :fin }
+    progress.choose_level(level, 1)
+    progress.practice == Kind.fin
+  })
+
+  expect kept == [true, true, true, false, false]
 }
