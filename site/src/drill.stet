@@ -2,6 +2,7 @@
 import storage
 import ./aiming { Swing, workable_swings, works }
 import ./draft { Draft }
+import ./features { Kind }
 import ./frame { Frame }
 import ./levels { Level }
 import ./marking { Outcome, Report, caught_at, grade }
@@ -222,6 +223,20 @@ pub fn choose_level(level: Level) {
   if level == @progress.level { return }
   seed = new_seed()
   @saved.change(it => it.choose_level(level, seed))
+  deal()
+}
+
+pub fn start_practice(kind: Kind) {
+  seed = new_seed()
+  @saved.change(it => it.start_practice(kind, seed))
+
+  // If he was already practicing it, the part stays, with his marks or its verdict.
+  if @saved.value.seed == seed { deal() }
+}
+
+pub fn stop_practice() {
+  seed = new_seed()
+  @saved.change(it => it.stop_practice(seed))
   deal()
 }
 

@@ -1,9 +1,11 @@
-// His record so far, with a row for each kind of feature that he has met as a trap.
+// His record so far, with a row for each kind of feature that he has met as a trap, and the
+// choice of one to practice.
 import fields
 import extra/data_table
 import widgets/dialog
 import ./drill
 import ./features { Kind }
+import ./practice { PracticePicker }
 import ./thumbnail { Thumbnail }
 
 data Entry { kind: Kind, feature: Text, met: Int, missed: Int, returns: Text }
@@ -59,6 +61,7 @@ pub view Logbook(on.close) {
         }
       </data_table.Table>
     }
+    <PracticePicker on.choose={on.close()}/>
     <footer>
       <button class="ghost" on.click={await start_over()}>"Start over"</button>
       <button class="primary" on.click={on.close()}>"Close"</button>

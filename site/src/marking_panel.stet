@@ -11,7 +11,9 @@ pub view MarkingPrompt() {
     <p>
       "Two steel halves pull away along the arrows. A face is trapped when the part blocks it "
       "in both directions. Dots show where one face ends and the next begins."
-      if drill.dealt.level != :straight { " Some parts have no trap at all." }
+      if drill.dealt.level != :straight and drill.dealt.practice is none {
+        " Some parts have no trap at all."
+      }
     </p>
   </div>
   <Primer/>

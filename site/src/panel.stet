@@ -2,6 +2,7 @@
 import ./aiming_panel { AimingPrompt, AimingResult }
 import ./drill
 import ./marking_panel { MarkingPrompt, MarkingResult }
+import ./practice { Practicing }
 import ./puzzle { Twist }
 import ./slide_panel { SlidePrompt, SlideResult }
 import ./thumbnail { Thumbnail }
@@ -14,6 +15,7 @@ pub view Panel() {
         "Your saved progress couldn't be read, so you're starting afresh."
       </p>
     }
+    <Practicing/>
     <p class="eyebrow">
       <span>"Part {drill.dealt.answered + 1}"</span>
       if drill.progress.streak >= 2 {
