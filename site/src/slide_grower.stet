@@ -6,7 +6,7 @@ import ./features { Kind }
 import ./grafting { grown_somewhere, pick }
 import ./parts { Graft }
 import ./puzzle { Puzzle }
-import ./slides { Slide, all_slides, frees, worst_clash }
+import ./slides { Slide, all_slides, degrees_per_mark, frees, worst_clash }
 import ./survey { Surface, survey }
 import ./undercuts { Undercut, undercuts_of }
 
@@ -97,7 +97,7 @@ fn need_of(puzzle: Puzzle, surfaces: [Surface], undercut: Undercut) -> Need? {
 
   var working = List<Slide>()
   for slide in all_slides() {
-    if slide.rise % 15 != 0 { continue }
+    if slide.rise % degrees_per_mark != 0 { continue }
     width = worst_clash(puzzle, surfaces, undercut, slide)
     if 0 < width < least_clash { return none }
     if width == 0 { working.push(slide) }

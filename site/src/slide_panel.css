@@ -33,9 +33,23 @@
 .options button[aria-pressed="true"] { background: var(--marked); color: #0b131c }
 
 .tilter { grid-column: 1 / 3; display: flex; align-items: center; gap: 0.4rem }
-.tilter input { flex: 1; min-width: 0 }
 .tilter button { flex: none; width: 2.75rem; height: 2.75rem; font-size: 1.2rem }
 .tilter output { width: 4.4rem; text-align: end; font-weight: 600; white-space: nowrap }
+
+.slider { position: relative; display: grid; flex: 1; min-width: 0 }
+.slider input { width: 100%; min-width: 0; margin: 0 }
+
+/* The marks hang below the thumb, whose middle stops half its width short of each end. */
+.ticks {
+  position: absolute;
+  inset: calc(50% + 0.6rem) calc(0.5rem - 1px) auto;
+  display: flex;
+  justify-content: space-between;
+  pointer-events: none;
+}
+
+.ticks span { width: 2px; height: 0.4rem; background: var(--pull) }
+.ticks .level { height: 0.65rem }
 
 /* Whatever is scrolled into view stops clear of the main button. */
 .chooser, .chooser :is(button, input) { scroll-margin-bottom: 5rem }

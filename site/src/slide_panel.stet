@@ -3,7 +3,7 @@ import ./drill
 import ./obstacles { Obstacle }
 import ./parts { Part }
 import ./slide_marking { SlideReport, features_of }
-import ./slides { Choice, Rise, Side, Slide }
+import ./slides { Choice, Rise, Side, Slide, degrees_per_mark }
 import ./solutions { Spread, spreads_of }
 import ./thumbnail { Thumbnail }
 import ./undercuts { Undercut, letter }
@@ -14,7 +14,10 @@ pub view SlidePrompt() {
     for position in 0..drill.undercuts.size { <Chooser position={position}/> }
   </div>
 
-  // This comes after the choices, so that on a phone the first of them is in sight.
+  // These come after the choices, so that on a phone the first of them is in sight.
+  <p id="about-marks">
+    "The tilt sliders have a mark every {degrees_per_mark}°. If any slide works, one on a mark does."
+  </p>
   <p class="how">
     "Choose for each letter. Before the halves part, a slide pulls the steel out of its undercut, "
     "in one straight line that leads right out of the mold."
@@ -71,15 +74,23 @@ view Tilter(position: Size, slide: Slide) {
 
   <div class="tilter">
     <button aria-label="Tilt slide {@name} 1° down" on.click={tilt_to(slide.rise - 1)}>"−"</button>
-    <input
-      type="range"
-      min="-45"
-      max="45"
-      aria-label="Tilt of slide {@name}"
-      aria-valuetext={tilt_in_words(slide.rise)}
-      value={slide.rise}
-      on.input={tilt_to(value)}
-    />
+    <div class="slider">
+      <input
+        type="range"
+        min="-45"
+        max="45"
+        aria-label="Tilt of slide {@name}"
+        aria-valuetext={tilt_in_words(slide.rise)}
+        aria-describedby="about-marks"
+        value={slide.rise}
+        on.input={tilt_to(value)}
+      />
+
+      // A datalist would draw these, but the thumb would snap to them, past the degrees nearby.
+      <div class="ticks" aria-hidden="true">
+        for rise in -45..=45 by degrees_per_mark { <span class.level={rise == 0}></span> }
+      </div>
+    </div>
     <button aria-label="Tilt slide {@name} 1° up" on.click={tilt_to(slide.rise + 1)}>"+"</button>
     <output>{tilt_in_words(slide.rise)}</output>
   </div>

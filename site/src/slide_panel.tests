@@ -260,3 +260,37 @@ test "on a narrow phone, a finger makes four choices while the drawing stays in 
   wait(2s)
   expect tab.count(css(".outcomes li")) == 4 and not tab.overflows_horizontally(css("html, .panel"))
 }
+
+test "he's told that a slide on a mark will do, and can still choose a degree between them" {
+  tab = open_side_actions()
+  expect tab.has_text(css(".panel"), "If any slide works, one on a mark does.")
+  choose(tab, [:no_slide, to_right(0)])
+  expect tab.count(css("#chooser-1 .ticks span")) == 7
+
+  tab.press_in("Tilt of slide B", "right")
+  expect chosen(tab) == ["No slide can free it", "Right →", "1° up"]
+  open_mold(tab)
+  expect rows(tab) == ["A Snap hook Correct", "B Groove Wrong"]
+}
+
+test "a slider's seven marks can be seen, and each is where the thumb gives its angle" {
+  tab = open_blank_tab()
+  if each(false, true) { tab.add_touch_screen() }
+  tab.resize(each(320, 1280), 568)
+  tab.visit("/")
+  for label in ["Side actions, 0 of 3 stars", "B: Slide to the right"] { tab.click(label) }
+  slider = tab.bounding_box("Tilt of slide B")
+  marks = tab.bounding_boxes(css(".ticks span"))
+  expect marks.size == 7 and is_in_sight(tab, css(".ticks"))
+  expect marks.all(it => it.width >= 2.0 and it.height >= 6.0)
+
+  var tilts = List<Text>()
+  for mark in marks {
+    tab.point_at("Tilt of slide B", mark.x + mark.width / 2.0 - slider.x, slider.height / 2.0)
+    tab.pointer_down()
+    tab.pointer_up()
+    tilts.extend(tab.texts(css(".tilter output")))
+  }
+
+  expect tilts == ["45° down", "30° down", "15° down", "level", "15° up", "30° up", "45° up"]
+}

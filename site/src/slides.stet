@@ -14,6 +14,9 @@ pub type Side = left | right
 // Degrees up from level.
 pub type Rise = Int where -45 <= it <= 45
 
+// The sliders have a mark at each multiple of this, and parts are grown so that the marks will do.
+pub const degrees_per_mark = 15
+
 pub data Slide { side: Side, rise: Rise = 0 }
 
 // What he says about one undercut.
