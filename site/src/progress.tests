@@ -162,15 +162,17 @@ fn traps_of(puzzle: Puzzle) -> List<Outcome> {
 
 test "each feature can be practiced at each of the first three levels, for five parts in a row" {
   set_time_limit(120s)
-  var seed = 0
+  var seed = 0, shapes = Set<Int>()
   for kind in Kind.all {
     for level in [Level.straight, :hidden, :slanted] {
       var progress = Progress { level, stars: Map.of(Level.all, it => (it, 3)) }
+      seed += 1
       progress.start_practice(kind, seed)
       for _ in 0..5 {
         puzzle = progress.next_puzzle()
         expect puzzle.task == :mark and puzzle.part != first_puzzle().part
         expect traps_of(puzzle).any(it => it.kind == kind) and progress.level == level
+        shapes.add(fingerprint([puzzle]))
 
         seed += 1
         found = traps_of(puzzle).map(it => Outcome { ..it, missed: 0 })
@@ -178,6 +180,8 @@ test "each feature can be practiced at each of the first three levels, for five 
       }
     }
   }
+
+  expect shapes.size == 150
 }
 
 test "the stock part for each kind has it as a trap" {
