@@ -152,6 +152,14 @@ page that calls them and shows their answers.
   checks of fairness as one to mark, and has two to four undercuts. Each is freed at a multiple of
   15°, or else every slide has a clash that measures at least 8 steps of the grid. That's checked on
   each part as it's grown. Until an answer about slides is recorded, that round gets the first part.
+- **Rule 16.** While you practice a feature, every part that you're dealt is one to mark, has passed
+  the checks of fairness, and has a trapped face that's put down to a feature of that kind. That's
+  checked on each part as it's grown, including the stock part that stands in if growing gives up.
+  What's said under rule 5 holds of parts for practice too, apart from that one.
+- **Rule 17.** Starting practice changes only the feature and the seed of the next part, and moves you
+  to "On the slant" from either of the last two levels. Choosing the same feature changes nothing, and
+  stopping changes only the feature and the seed. An answer or a choice of level ends practice exactly
+  when it leaves you at one of the last two. Saved progress that has practice there counts as damaged.
 - An answer is perfect exactly when the marked faces are the trapped ones. A right one earns a star
   at its own level, up to three, and only the third moves you up.
 - Every part that's grown for the first level has a trap, which is checked as it's grown.
@@ -193,11 +201,16 @@ page that calls them and shows their answers.
 - What the checks of fairness measure: no slivers, no walls that are nearly parallel to the pull, and
   no tips that are just in line with a wall. That the first part passes them is only tested too.
 - That growing a part succeeds. It works by trial, and if every attempt failed you'd be given the
-  first part again, which brings nothing back.
+  first part again, or in practice a stock part that has your feature. Neither brings anything back.
+  All ten stock parts are grown in a test.
+- That parts for practice are varied, in their bodies, their pulls and the way that the feature faces.
+- **Rule 18.** 120 parts, from all five levels, are compared with those that the page dealt before.
+- That the marks on a tilt slider are where its thumb gives those angles, and that on the first part,
+  too, a slide on a mark works if any does.
 - That the page never jams, whatever other tabs save, that a reload keeps your answer, and that the
   keyboard finds out all that a mouse does about a face.
-- All that's drawn, said and saved, and that the page hands your marks, direction and slides to the
-  rules. Page tests read the drawing back and answer it from the models.
+- All that's drawn, said and saved, and that the page hands your marks, direction, slides and choice
+  of practice to the rules. Page tests read the drawing back and answer it from the models.
 
 ## The code
 
@@ -217,4 +230,6 @@ It's all in site/src, with its tests, apart from the one script in test/.
 The page uses Stet's look, icons, dialog, list keys and data table. It leaves out extra/zoomable,
 whose double click and drag would fight with marking a face and turning the dial. The browser's own
 pinch zoom is left on while you mark. It leaves out widgets/shortcuts too, since its only keys belong
-to the control that has the focus, and widgets/range_slider, since a tilt needs only one thumb.
+to the control that has the focus, and widgets/range_slider, since a tilt needs only one thumb. The
+ten features to practice are plain buttons, since they're too few to need widgets/menus or a
+combobox, which would hide their pictures.
