@@ -99,78 +99,76 @@ Chromium.
 
 ## What's proved
 
-Parts lie on a grid of whole numbers, so nothing in a verdict is rounded. The first rule is written
-out a point at a time in [trap_rule.stet](site/src/trap_rule.stet). These hold for every outline and
-every pull, whenever the code returns. They're about the functions that decide. No proof covers the
-page that calls them and shows their answers.
+The proofs are about the functions that decide, and hold for every outline and every pull, whenever
+the code returns. No proof covers the page that calls them and shows their answers. Parts lie on a
+grid of whole numbers, so nothing in a verdict is rounded.
 
-- **Rule 1.** A face that's called trapped is blocked both ways at every point between its ends, and
-  one that's called free is at none. Steel whose path cuts across an edge is always blocked, and
-  steel whose path never meets the outline never is.
+Each trapped face is *put down to* a feature: the one that it belongs to, or else the nearest that
+shades it. A feature is *due* while it has to come back, and its *twist* is how it will: turned,
+shrunk or tucked. The checks of *fairness* turn away parts that are hard to read.
+
+Parts are grown by trial, and each is checked as it's grown. So what's said here of a grown part
+holds because one that fails is thrown away. That growing finds a part at all is only tested.
+
+- **Rule 1.** A face that's called trapped is blocked both ways at every point between its ends. One
+  that's called free has no such point. Steel whose path cuts across an edge is always blocked, and
+  steel whose path never meets the outline never is. [trap_rule.stet](site/src/trap_rule.stet) spells
+  out what "blocked" means.
 - **Rule 2.** Every point between an edge's corners is on a face. No face reaches past its edge or
   overlaps another, and an edge is only split where the way that it's blocked changes. The line that's
   worked out for a face has the face's own ends, to a millionth of a grid step.
-- **Rule 3.** A direction is accepted exactly when no such point is trapped. A part that's grown to
-  ask for a better direction is trapped as given, and the directions that free it are one unbroken
-  spread on the dial. That's checked on each part as it's grown.
+- **Rule 3.** A direction is accepted exactly when it leaves no point of any edge trapped, corners
+  aside. A part that's grown to ask for a better direction is trapped as given, and the whole degrees
+  that free it are one unbroken spread on the dial.
 - **Rule 4.** Each edge ends where the next begins, two edges share no point but the corner between
-  neighbors, and the outline runs clockwise, going by the sign of its area. That's checked on every
-  outline as it's made, and it's proved that the check is enough and that nothing gets round it.
-- **Rule 5,** a link at a time:
-  - A part that's grown for marking has passed every check of fairness, so each of its trapped faces
-    is put down to one of its features. A feature's own faces are put down to it.
-  - A trapped face that's left unmarked counts as a miss of that feature, and in marking nothing else
-    does.
-  - Recording a miss makes its kind due, and no other kind becomes due. Only an answer changes what's
-    due, so choosing a level doesn't. Starting over replaces the whole record.
-  - A kind moves on by one twist at a time, exactly when it's found with the twist that's due, isn't
-    missed on the same part, and at most one free face is marked. It's let off only after it's found
+  neighbors, and the outline runs clockwise. That's checked on every outline as it's made, and it's
+  proved that the check is enough and that nothing gets round it.
+- **Rule 5,** a step at a time:
+  - A part that's grown for marking has passed the checks of fairness, and each of its trapped faces
+    is put down to one of its features.
+  - Leaving a trapped face unmarked is a miss of that feature, and in marking nothing else is.
+  - Recording a miss makes that feature due, and no other. Only an answer, or starting over, changes
+    what's due.
+  - A feature moves on by one twist exactly when you find it with the twist that's due, don't miss it
+    on the same part, and mark at most one free face. It only stops being due once you've found it
     tucked away.
-  - Each part that's grown for marking brings back the kind that has waited longest, as a trap. Going
-    by the part's list of its features, it's turned by 60° or more, small, or tucked, whichever is
-    due. That's checked on each part as it's grown. While anything is due, an answer about a
-    direction is always followed by a part to mark.
-- **Rule 7.** An answer that marks two free faces leaves each kind that's due with the twist that it
-  had. Unless it's missed, it keeps its place in the queue, and counts as met but not as missed. A
-  feature that came back with the twist that's due is called held exactly when it's only the free
-  marks that keep it from moving on.
-- **Rule 8.** The misses in a direction are just the features that a trapped face is put down to, once
-  each, and they're recorded as under rule 5. A direction that works has none.
+  - A part that's grown for marking brings back the feature that has waited longest, as a trap. It's
+    listed as turned by 60° or more, shrunk or tucked, whichever is due. That its shape matches is only
+    tested.
+  - While anything is due, an answer about a direction or slides is followed by a part to mark.
+- **Rule 7.** An answer that marks two free faces moves no feature on. Unless you miss it, a feature
+  that came back keeps its place in the queue, and counts as met but not as missed. It's called held
+  exactly when it's only the free marks that keep it from moving on.
+- **Rule 8.** A direction counts as one miss of each feature that a trapped face is put down to, and
+  of no other. A direction that works has no misses.
 - **Rule 11.** Every trapped face is in exactly one undercut, and no free face is in any. Trapped
   faces that are next to each other in the list of faces are in the same one, including the last and
   the first.
 - **Rule 12.** A slide is accepted exactly when no point between the ends of its undercut's faces is
-  blocked that way, by the same test of a point as in rule 1. "No slide" is accepted exactly when that
-  holds of none of the 182. No path of an accepted slide cuts across an edge. An answer is right
-  exactly when every undercut has a choice and each is accepted. The spreads that are worked out for
-  a row hold just the slides that work, and the choice that you're shown is a right one.
-- **Rule 13.** The misses in an answer are just the features that a face of a wrong undercut is put
-  down to, once each, and they're recorded as under rule 5. So a feature whose undercuts are all
-  answered rightly isn't among them. While anything is due, an answer about slides is followed by a
-  part to mark.
-- **Rule 14,** but for the shares. A part that's grown for slides opens upright, has passed the same
-  checks of fairness as one to mark, and has two to four undercuts. Each is freed at a multiple of
-  15°, or else every slide has a clash that measures at least 8 steps of the grid. That's checked on
-  each part as it's grown. Until an answer about slides is recorded, that round gets the first part.
+  blocked that way, as in rule 1. So no path of an accepted slide cuts across an edge. "No slide" is
+  accepted exactly when none of the 182 slides would be. An answer is right exactly when every undercut
+  has a choice and each is accepted. The ranges of tilt that are worked out for you hold just the
+  slides that work, and the choice that you're shown is a right one.
+- **Rule 13.** An answer about slides counts as one miss of each feature that a face of a wrongly
+  answered undercut is put down to, and of no other.
+- **Part of rule 14.** A part that's grown for slides opens upright, has passed the checks of fairness,
+  and has two to four undercuts. Each is freed at a multiple of 15°, or else every slide has a clash
+  that measures at least 8 steps of the grid.
 - **Rule 16.** While you practice a feature, every part that you're dealt is one to mark, has passed
-  the checks of fairness, and has a trapped face that's put down to a feature of that kind. That's
-  checked on each part as it's grown, including the stock part that stands in if growing gives up.
-  What's said under rule 5 holds of parts for practice too, apart from that one.
-- **Rule 17.** Starting practice changes only the feature and the seed of the next part, and moves you
-  to "On the slant" from either of the last two levels. Choosing the same feature changes nothing, and
-  stopping changes only the feature and the seed. An answer or a choice of level ends practice exactly
-  when it leaves you at one of the last two. Saved progress that has practice there counts as damaged.
-- An answer is perfect exactly when the marked faces are the trapped ones. A right one earns a star
-  at its own level, up to three, and only the third moves you up.
-- Every part that's grown for the first level has a trap, which is checked as it's grown.
-- Once you've begun, the first part is only dealt again for your first slides, or if growing a new
-  one gives up.
-- Saved counts stay within their bounds: none is negative, no more parts are right than were
-  answered, no run is longer than the count of right ones, and no kind is missed more often than it
+  the checks of fairness, and has a trapped face that's put down to that feature. Missed features come
+  back as under rule 5, except on the stock part that you'd get if growing gave up.
+- **Rule 17.** Starting or stopping practice changes no count and no star. Starting it moves you to
+  "On the slant" from either of the last two levels, and choosing the same feature changes nothing. An
+  answer or a choice of level ends practice exactly when it leaves you at one of the last two. Saved
+  progress that has practice there counts as damaged.
+- **Stars.** Marks are right exactly when the marked faces are the trapped ones. A right answer earns
+  a star at the level that you're on, until you have them all, and only the last star moves you up. So
+  a part to mark earns a star at the last two levels too.
+- **Saved counts** stay within their bounds: none is negative, no more parts are right than were
+  answered, no run is longer than the count of right ones, and no feature is missed more often than it
   was met. That's checked whenever progress is read, but stars aren't compared with answers.
   Recording an answer never panics.
-- What's restored after a reload never changes the pull on a part that you have to mark, or to free
-  with slides.
+- **A reload** never changes the pull on a part that you have to mark, or to free with slides.
 
 ## What's only tested
 
@@ -191,6 +189,9 @@ page that calls them and shows their answers.
   Every slide on some grown parts is compared with a separate model.
 - The shares in rule 14, and that all ten kinds of feature are used, on 200 parts. No part's undercuts
   all need the same thing, so always saying "No slide", or always giving a level one, earns no star.
+- That each level deals its own kind of round and of part, and takes three stars to pass. It's proved
+  that a part grown for the first level has a trap, but not that the first level asks for such a part.
+- That your first round of slides is on the first part, and that later ones aren't.
 - That only your first direction, or your first slides, on a part are recorded.
 - That a good outline is accepted, and that running clockwise puts the plastic to the right of every
   edge. All outlines of five corners on a grid of 3 by 3 are tried for that.
