@@ -44,3 +44,55 @@ I saw each of these, and each may be intended. To repeat one, save its JSON unde
    102,047 wrong directions.
 6. **One bad field costs all his progress** (rule 10), as with `{"seed":1,"practice":"x"}`. He's told,
    and the text is set aside, but the page has no way to bring it back.
+
+## 2027-01-09, second review, at 5d7c1ac
+
+**One small bug, in how the page looks in high contrast.** I found no wrong verdict and no lost data.
+
+### The bug
+
+**In high contrast, stars that he hasn't earned look earned, and the tilt sliders have no marks.** I saw
+it in Chromium with `forced-colors: active` emulated, which is what Windows' contrast themes turn on,
+in both light and dark.
+
+- **Input.** Save `{"seed":1,"level":"side","stars":[["straight",3],["side",1]]}` under the key
+  "progress", open the page, and give B a slide to the right.
+- **The right answer.** "Straight pull" shows three stars and the next three levels show none, since
+  he has earned none there. B's slider has seven marks, as README.md and the ticket's case 7 say.
+- **What it did.** All four of those levels show the same three solid stars, as they do on a first
+  visit. Only the level that he's on shows its true count. The slider has no marks at all, just above
+  the words "The tilt sliders have a mark every 15°".
+
+### What I tried
+
+I looked where the first review didn't, on the built page in Chromium, with models written for this one.
+
+- **What's drawn and said after a verdict,** on 600 parts of each kind of round, with about 2,900
+  directions offered, many of them a degree short of working. Each face's caption and traced paths
+  were right, the steel filled the mold and could leave, and no good slide passed through plastic.
+  Every letter was on the stage, and every wrong slide had something named in its way.
+- **One sitting of 1,500 rounds,** with mistakes, second tries, practice and changes of level. After
+  each, the stars, the logbook and "Coming back" matched the model's. Memory leveled off.
+- **Rounding of the pull.** At no whole degree does it change which way an edge faces, for any slope
+  that a part for a direction can have. So it never refuses a direction that works.
+- **Upgrading.** 150 saves, made by playing three earlier builds, kept their count of parts, their
+  stars and what's due. `stet release` passes.
+- **Screens and hands.** Short and sideways phones, pinch zoom, a light theme, sorting a full logbook,
+  quick presses of "+", and a double tap on a dialog as it closes.
+
+### For the owner to decide
+
+The first review's six points are still open. I saw these too.
+
+1. **A direction can be wrong by a clash that nobody could see.** With `{"seed":2079,"level":"master"}`,
+   33° left works. At 32° left, the barbs catch by about a hundredth of a pixel, so he loses the star
+   and they come back. That follows rule 1, but the other rounds turn away parts that hang on a hair.
+2. **On a phone held sideways, the caption hides traps that he missed.** With
+   `{"seed":10,"level":"slanted"}` at 844 by 340, open the mold and point at a face. The caption covered
+   a whole trapped face on 23 of 200 parts, and on 46 at 568 by 270. Held upright, it never did.
+3. **On a phone, the logbook opens past its title and his totals,** once he has met six features (at 390
+   by 664). With all ten, practice and "Close" are more than a screen further down.
+4. **The slider for a direction can have the focus while it's hidden** behind "Open the mold", after
+   "Next part" at 390 by 664 or 844 by 340. He has to scroll to see the angle.
+5. **Zooming the browser far in shrinks the part.** At 320 by 256, which is 400% of 1280 by 1024, the
+   drawing is 48 pixels wide, and the caption then covers it.
