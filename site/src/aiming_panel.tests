@@ -1,28 +1,17 @@
 import json
 import test_tabs { BrowserTab, css, open_tab, wait }
 import ./helpers {
-  coming_back, dealt, drawn_angle, drawn_line, logbook_rows, open_mold, open_with, polygon,
+  coming_back, dealt, drawn_angle, drawn_line, logbook_rows, offer, open_mold, open_with, polygon, working_directions,
 }
 import ./model { frees_part, holds_steel }
 import ./vector { Vector }
 
 with test_tabs
 
-// Finds the directions that work from the drawing, with the model.
-fn answers_on(tab: BrowserTab) -> List<Int> {
-  corners = polygon(tab, ".plastic")
-  List.filled_by(181, n => n - 90).filter(swing => frees_part(corners, F64(swing)))
-}
-
 fn start() -> (BrowserTab, List<Int>) {
   tab = open_tab("/")
   tab.click("Better direction, 0 of 3 stars")
-  (tab, answers_on(tab))
-}
-
-fn offer(tab: BrowserTab, swing: Int) {
-  tab.type("Opening direction", "{swing}")
-  open_mold(tab)
+  (tab, working_directions(tab))
 }
 
 // After a wrong direction there's a part to mark, which this gets wrong, so that it earns no star.
@@ -120,7 +109,7 @@ test "he can be shown an answer, which earns no star" {
 
   // The next direction is his own work again.
   go_to_next_aim(tab)
-  offer(tab, answers_on(tab)[1])
+  offer(tab, working_directions(tab)[1])
   expect tab.texts(css(".panel h2")) == ["It leaves the mold"] and tab.count(css(".earned")) == 1
 }
 

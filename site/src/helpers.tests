@@ -1,10 +1,13 @@
 // Reads the drawing back from the page.
+import json
 import test_tabs { BrowserTab, css, open_blank_tab, open_tab, wait }
 import ./levels { Level }
-import ./model { holds_steel }
+import ./model { frees_part, holds_steel }
 import ./progress { Progress }
 import ./slides { Choice, Slide }
-import ./undercuts { letter }
+import ./solutions { right_choice }
+import ./survey { survey }
+import ./undercuts { letter, undercuts_of }
 import ./vector { Line, Vector }
 
 // The progress of a beginner who has just been dealt a part at this level.
@@ -118,6 +121,30 @@ pub fn logbook_rows(tab: BrowserTab) -> List<Text> {
   rows
 }
 
+// The logbook's count of parts, of right ones, and his best run.
+pub fn counts(tab: BrowserTab) -> List<Text> {
+  tab.click("Logbook")
+  found = tab.texts(css(".stats dd"))
+  tab.click("Close")
+  found
+}
+
+// The level that he's on, with its stars.
+pub fn level(tab: BrowserTab) -> Text? {
+  tab.attribute(css(`.levels [aria-pressed="true"]`), "aria-label")
+}
+
+// Finds the directions that work from the drawing, with the model.
+pub fn working_directions(tab: BrowserTab) -> List<Int> {
+  corners = polygon(tab, ".plastic")
+  List.filled_by(181, n => n - 90).filter(swing => frees_part(corners, F64(swing)))
+}
+
+pub fn offer(tab: BrowserTab, swing: Int) {
+  tab.type("Opening direction", "{swing}")
+  open_mold(tab)
+}
+
 // With nothing saved, this deals the first part. Its hook is undercut A, and its groove is B.
 pub fn open_side_actions(browser: Str = "tab") -> BrowserTab {
   tab = open_tab("/", browser: browser)
@@ -139,6 +166,14 @@ pub fn choose(tab: BrowserTab, choices: [Choice]) {
       }
     }
   }
+}
+
+// A right answer about the slides of the part that his saved progress deals.
+pub fn right_choices(tab: BrowserTab) -> List<Choice> {
+  saved = tab.stored(:local, "progress") else panic("no progress is saved")
+  puzzle = json.decode<Progress>(saved).next_puzzle()
+  surfaces = survey(puzzle.part, puzzle.pull())
+  undercuts_of(surfaces).map(it => right_choice(puzzle, surfaces, it))
 }
 
 // The buttons that are pressed, each followed by its slide's tilt if it has one.

@@ -1,6 +1,6 @@
 import test_tabs { BrowserTab, css, open_blank_tab, open_tab, wait }
 import ./helpers {
-  coming_back, hook_is_due, logbook_rows, mark_every_trap, open_mold, open_with, polygon,
+  coming_back, counts, hook_is_due, level, logbook_rows, mark_every_trap, open_mold, open_with, polygon,
 }
 import ./vector { Vector }
 
@@ -15,17 +15,6 @@ fn practice(tab: BrowserTab, feature: Str) {
 fn practicing(tab: BrowserTab) -> List<Text> { tab.texts(css(".practicing p")) }
 
 fn part(tab: BrowserTab) -> List<Vector> { polygon(tab, ".plastic") }
-
-fn level(tab: BrowserTab) -> Text? {
-  tab.attribute(css(`.levels [aria-pressed="true"]`), "aria-label")
-}
-
-fn counts(tab: BrowserTab) -> List<Text> {
-  tab.click("Logbook")
-  found = tab.texts(css(".stats dd"))
-  tab.click("Close")
-  found
-}
 
 // Returns the features that the verdict has a row for.
 fn answer_rightly(tab: BrowserTab) -> List<Text> {
