@@ -1,7 +1,8 @@
 import json
 import test_tabs { BrowserTab, css, open_tab, wait }
 import ./helpers {
-  coming_back, dealt, drawn_angle, drawn_line, logbook_rows, offer, open_mold, open_with, polygon, working_directions,
+  coming_back, dealt, drawn_angle, drawn_line, logbook_rows, offer, open_mold, open_with, polygon,
+  working_directions,
 }
 import ./model { frees_part, holds_steel }
 import ./vector { Vector }

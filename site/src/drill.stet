@@ -215,8 +215,10 @@ pub action show_answer() {
 // Only the first answer to a part counts. If this finds a save that the tab hadn't heard of, the
 // next part is dealt at once, which stops `open_mold`.
 fn record(is_right: Bool, outcomes: [Outcome], free_marks: Size) {
-  (seed, next_seed) = (@dealt.seed, new_seed())
-  @saved.change(it => if it.seed == seed { it.record(is_right, outcomes, free_marks, next_seed) })
+  (seed, task, next_seed) = (@dealt.seed, @puzzle.task, new_seed())
+  @saved.change(it => if it.seed == seed {
+    it.record(task, is_right, outcomes, free_marks, next_seed)
+  })
 }
 
 pub fn choose_level(level: Level) {

@@ -1,6 +1,7 @@
 import test_tabs { BrowserTab, css, open_blank_tab, open_tab, wait }
 import ./helpers {
-  coming_back, counts, hook_is_due, level, logbook_rows, mark_every_trap, open_mold, open_with, polygon,
+  coming_back, counts, hook_is_due, level, logbook_rows, mark_every_trap, open_mold, open_with,
+  polygon,
 }
 import ./vector { Vector }
 

@@ -45,8 +45,9 @@ pub type Progress {
     every earlier in 0..later { @standings[earlier].kind != @standings[later].kind }
   }
 
-  // Only an answer changes what's due, whatever methods are added later.
+  // Only an answer changes what's due, or his stars, whatever methods are added later.
   claim every method except [record] { @standings == old @standings }
+  claim every method except [record, earn_star] { @stars == old @stars }
 
 pub Progress is Json
 
@@ -133,8 +134,10 @@ pub fn Progress.next_puzzle(self) -> Puzzle {
   grown else @stand_in()
 }
 
+// `task` is what the part asked of him. A stand-in is one to mark, whatever `next_task` says.
 pub fn Progress.record(
   edit self,
+  task: Task,
   is_right: Bool,
   outcomes: [Outcome],
   free_marks: Size,
@@ -164,6 +167,10 @@ pub fn Progress.record(
       and @streak == (if is_right { old @streak + 1 } else { 0 })
       and @best_streak == max(old @best_streak, @streak)
   }
+
+  // He never passes one of the last two levels without showing what it teaches.
+  claim @stars_at(:master) == old @stars_at(:master) or (task == :aim and is_right)
+  claim @stars_at(:side) == old @stars_at(:side) or (task == :slide and is_right)
 
   // A right answer earns a star at its own level, and only the last star there moves him up.
   spec level = old @level

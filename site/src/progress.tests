@@ -9,27 +9,33 @@ fn miss(kind: Kind) -> Outcome {
 
 test "three right answers move him up, and a wrong one only ends his streak" {
   var progress = Progress {}
-  for is_right in [true, true, false] { progress.record(is_right, [], free_marks: 0, next_seed: 1) }
+  for is_right in [true, true, false] {
+    progress.record(:mark, is_right, [], free_marks: 0, next_seed: 1)
+  }
+
   expect progress.level == :straight and progress.stars_at(:straight) == 2
 
-  progress.record(true, [], free_marks: 0, next_seed: 1)
+  progress.record(:mark, true, [], free_marks: 0, next_seed: 1)
   expect progress.level == :hidden and progress.stars_at(:hidden) == 0
   expect (progress.answered, progress.right, progress.streak, progress.best_streak) == (4, 3, 1, 2)
 }
 
 test "he can stay at a level that he has passed" {
   var progress = Progress {}
-  for _ in 0..3 { progress.record(true, [], free_marks: 0, next_seed: 1) }
+  for _ in 0..3 {
+    progress.record(:mark, true, [], free_marks: 0, next_seed: 1)
+  }
+
   progress.choose_level(:straight, 2)
-  progress.record(true, [], free_marks: 0, next_seed: 3)
+  progress.record(:mark, true, [], free_marks: 0, next_seed: 3)
   expect progress.level == :straight and progress.stars_at(:straight) == 3
 }
 
 test "the feature that has waited longest comes back first" {
   var progress = Progress {}
-  progress.record(false, [miss(:stud), miss(:hook)], free_marks: 0, next_seed: 1)
-  progress.record(false, [miss(:rib)], free_marks: 0, next_seed: 2)
-  progress.record(false, [miss(:hook)], free_marks: 0, next_seed: 3)
+  progress.record(:mark, false, [miss(:stud), miss(:hook)], free_marks: 0, next_seed: 1)
+  progress.record(:mark, false, [miss(:rib)], free_marks: 0, next_seed: 2)
+  progress.record(:mark, false, [miss(:hook)], free_marks: 0, next_seed: 3)
   expect progress.due().map(it => it.kind) == [:stud, :rib, :hook]
 
   puzzle = progress.next_puzzle()
@@ -43,7 +49,7 @@ test "progress that's saved and read back gives the same part" (
   kind: Kind,
 ) {
   var progress = Progress { level }
-  progress.record(true, [miss(kind)], free_marks: 0, next_seed: seed)
+  progress.record(:mark, true, [miss(kind)], free_marks: 0, next_seed: seed)
   expect json.decode<Progress>(json.encode(progress)).next_puzzle() == progress.next_puzzle()
 }
 
@@ -51,7 +57,7 @@ test "the fourth level asks for directions, and takes turns with marking while s
   var progress = Progress { level: :master, seed: 1 }, tasks = List<Task>()
   for outcomes in [List<Outcome>(), [], [miss(:hook)], [], [], []] {
     tasks.push(progress.next_puzzle().task)
-    progress.record(false, outcomes, free_marks: 0, next_seed: tasks.size)
+    progress.record(tasks[tasks.size - 1], false, outcomes, free_marks: 0, next_seed: tasks.size)
   }
 
   expect tasks == [:aim, :aim, :aim, :mark, :aim, :mark]
@@ -59,8 +65,8 @@ test "the fourth level asks for directions, and takes turns with marking while s
 
 test "changing level keeps his record, and the features that are due" (level: Level) {
   var progress = Progress {}
-  progress.record(true, [], free_marks: 0, next_seed: 1)
-  progress.record(false, [miss(:stud), miss(:hook)], free_marks: 0, next_seed: 2)
+  progress.record(:mark, true, [], free_marks: 0, next_seed: 1)
+  progress.record(:mark, false, [miss(:stud), miss(:hook)], free_marks: 0, next_seed: 2)
   expected = Progress { ..copy progress, level, seed: 3 }
   progress.choose_level(level, 3)
   expect progress == expected and progress.due().map(it => it.kind) == [:hook, :stud]
@@ -68,7 +74,10 @@ test "changing level keeps his record, and the features that are due" (level: Le
 
 test "three stars at the last level leave him there" {
   var progress = Progress { level: :side }
-  for _ in 0..4 { progress.record(true, [], free_marks: 0, next_seed: 1) }
+  for _ in 0..4 {
+    progress.record(:slide, true, [], free_marks: 0, next_seed: 1)
+  }
+
   expect progress.level == :side and progress.stars_at(:side) == 3
 }
 
@@ -76,7 +85,7 @@ test "the last level asks for slides, and takes turns with marking while somethi
   var progress = Progress { level: :side, seed: 1 }, tasks = List<Task>()
   for outcomes in [List<Outcome>(), [], [miss(:hook)], [], [], []] {
     tasks.push(progress.next_puzzle().task)
-    progress.record(false, outcomes, free_marks: 0, next_seed: tasks.size)
+    progress.record(tasks[tasks.size - 1], false, outcomes, free_marks: 0, next_seed: tasks.size)
   }
 
   expect tasks == [:slide, :slide, :slide, :mark, :slide, :mark]
@@ -84,11 +93,11 @@ test "the last level asks for slides, and takes turns with marking while somethi
 
 test "marking at the last level doesn't use up the first part, which is kept for slides" {
   var progress = Progress { level: :master, seed: 1 }
-  progress.record(false, [miss(:hook)], free_marks: 0, next_seed: 2)
+  progress.record(:aim, false, [miss(:hook)], free_marks: 0, next_seed: 2)
   progress.choose_level(:side, 3)
   expect progress.next_puzzle().task == :mark
 
-  progress.record(false, [], free_marks: 0, next_seed: 4)
+  progress.record(:mark, false, [], free_marks: 0, next_seed: 4)
   expect progress.next_puzzle() == Puzzle { ..first_puzzle(), task: :slide }
 }
 
@@ -109,7 +118,7 @@ test "after any direction, the next part has a kind that caught, turned from the
 ) {
   var progress = Progress { seed: Int(seed), level: :master }
   caught = caught_at(progress.next_puzzle(), swing)
-  progress.record(false, caught, free_marks: 0, next_seed: Int(seed) + 1)
+  progress.record(:aim, false, caught, free_marks: 0, next_seed: Int(seed) + 1)
   next = progress.next_puzzle()
   expect next.returns.is_empty() == caught.is_empty() and (next.task == :aim) == caught.is_empty()
   for back in next.returns {
@@ -176,7 +185,7 @@ test "each feature can be practiced at each of the first three levels, for five 
 
         seed += 1
         found = traps_of(puzzle).map(it => Outcome { ..it, missed: 0 })
-        progress.record(true, found, free_marks: 0, next_seed: seed)
+        progress.record(:mark, true, found, free_marks: 0, next_seed: seed)
       }
     }
   }
@@ -197,12 +206,12 @@ test "missed features come back while he practices, even the one that he's pract
 ) {
   var progress = Progress {}
   progress.start_practice(kind, 0)
-  progress.record(false, [miss(missed)], free_marks: 0, next_seed: seed)
+  progress.record(:mark, false, [miss(missed)], free_marks: 0, next_seed: seed)
   for twist in Twist.all {
     found = traps_of(progress.next_puzzle()).map(it => Outcome { ..it, missed: 0 })
     expect found.any(it => it.kind == kind)
     expect found.any(it => it.kind == missed and it.twist == twist)
-    progress.record(true, found, free_marks: 0, next_seed: Int(seed) + progress.answered)
+    progress.record(:mark, true, found, free_marks: 0, next_seed: Int(seed) + progress.answered)
   }
 
   expect progress.due().is_empty()
@@ -211,7 +220,7 @@ test "missed features come back while he practices, even the one that he's pract
 test "starting and stopping practice keep his record, and take him back from the last two levels" {
   for level, expected in Map.of(Level.all, it => (it, Level.all[min(Int(it), 2)])) {
     var progress = Progress { level }
-    progress.record(true, [miss(:hook)], free_marks: 0, next_seed: 1)
+    progress.record(:mark, true, [miss(:hook)], free_marks: 0, next_seed: 1)
     before = copy progress
     for (kind, seed) in [(Kind.rib, 2), (Kind.stud, 3), (Kind.stud, 4)] {
       progress.start_practice(kind, seed)

@@ -46,7 +46,7 @@ test "a dovetail is met once and missed once, whether one of its undercuts is wr
 
   for given in [[level_right, level_right], [level_right, :no_slide], [:no_slide, level_right]] {
     var progress = Progress()
-    progress.record(false, report_on(puzzle, given).outcomes, free_marks: 0, next_seed: 1)
+    progress.record(:slide, false, report_on(puzzle, given).outcomes, free_marks: 0, next_seed: 1)
     standing = progress.standing(:dovetail)
     expect (standing.met, standing.missed, standing.due) == (1, 1, some(Twist.turned))
   }
