@@ -23,7 +23,8 @@ Chromium.
   You have to find it each time to move it on. Up to two come back on one part, and the one that has
   waited longest goes first. Marking a free face spoils the answer, but brings nothing back. Marking
   two keeps a feature from moving on.
-- **Three right answers** move you up a level, and you can choose any level at any time.
+- **Three stars** move you up a level, and you can choose any level at any time. Right marks earn them
+  at the first three levels, a right first direction at the fourth, and right first slides at the fifth.
 - **To practice one feature,** choose it in the logbook. Every part then has it as a trap, until you
   press "Stop".
 - **The fourth level asks for a better direction.** Drag an arrow, or use the slider, in whole degrees.
@@ -96,6 +97,10 @@ Chromium.
     either of the last two, or start over. Starting or stopping it changes no count and no star. A
     reload keeps it, and every tab shows the same.
 18. When you aren't practicing, saved progress deals the part that it did before there was practice.
+19. A star at "Better direction" is only ever earned by a right first direction, and one at "Side
+    actions" by right first slides. A part to mark there still counts in the logbook and in your run,
+    and moves features on. While the level has stars left to earn, the verdict on right marks says how
+    they're earned. Stars that are already saved stay.
 
 ## What's proved
 
@@ -161,9 +166,10 @@ holds because one that fails is thrown away. That growing finds a part at all is
   "On the slant" from either of the last two levels, and choosing the same feature changes nothing. An
   answer or a choice of level ends practice exactly when it leaves you at one of the last two. Saved
   progress that has practice there counts as damaged.
-- **Stars.** Marks are right exactly when the marked faces are the trapped ones. A right answer earns
-  a star at the level that you're on, until you have them all, and only the last star moves you up. So
-  a part to mark earns a star at the last two levels too.
+- **Stars, and rule 19.** Marks are right exactly when the marked faces are the trapped ones. A right
+  answer of the level's own kind earns a star there, until you have them all, and only the last star
+  moves you up. At "Better direction" that's only a direction, and at "Side actions" only slides. No
+  other answer changes a star, and nor does a choice of level or of practice.
 - **Saved counts** stay within their bounds: none is negative, no more parts are right than were
   answered, no run is longer than the count of right ones, and no feature is missed more often than it
   was met. That's checked whenever progress is read, but stars aren't compared with answers.
@@ -192,7 +198,8 @@ holds because one that fails is thrown away. That growing finds a part at all is
 - That each level deals its own kind of round and of part, and takes three stars to pass. It's proved
   that a part grown for the first level has a trap, but not that the first level asks for such a part.
 - That your first round of slides is on the first part, and that later ones aren't.
-- That only your first direction, or your first slides, on a part are recorded.
+- That only your first direction, or your first slides, on a part are recorded, and each as the kind
+  of answer that it is.
 - That a good outline is accepted, and that running clockwise puts the plastic to the right of every
   edge. All outlines of five corners on a grid of 3 by 3 are tried for that.
 - That a trapped face of the body is put down to the nearest feature that shades it.

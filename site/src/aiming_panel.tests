@@ -15,7 +15,7 @@ fn start() -> (BrowserTab, List<Int>) {
   (tab, working_directions(tab))
 }
 
-// After a wrong direction there's a part to mark, which this gets wrong, so that it earns no star.
+// After a wrong direction there's a part to mark, which this leaves unmarked.
 fn go_to_next_aim(tab: BrowserTab) {
   tab.click("Next part")
   expect tab.is_visible("Tap every trapped face")

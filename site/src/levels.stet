@@ -1,14 +1,16 @@
 // What's asked at each level of the drill.
 import json { Json }
 import ./features { Kind }
+import ./puzzle { Task }
 
-// A drawing is turned by some multiple of `turn_step` degrees.
-pub table Level | title: Str         | feature_count: Int | turn_step: Int {
-  straight      | "Straight pull"    | 3                  | 180
-  hidden        | "Hidden traps"     | 4                  | 90
-  slanted       | "On the slant"     | 5                  | 15
-  master        | "Better direction" | 5                  | 15
-  side          | "Side actions"     | 5                  | 15
+// `task` is what earns the level's stars. A drawing is turned by some multiple of `turn_step`
+// degrees.
+pub table Level | title: Str         | task: Task | feature_count: Int | turn_step: Int {
+  straight      | "Straight pull"    | :mark      | 3                  | 180
+  hidden        | "Hidden traps"     | :mark      | 4                  | 90
+  slanted       | "On the slant"     | :mark      | 5                  | 15
+  master        | "Better direction" | :aim       | 5                  | 15
+  side          | "Side actions"     | :slide     | 5                  | 15
 }
 
 pub Level is Json

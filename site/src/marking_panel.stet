@@ -3,6 +3,7 @@ import ./drill
 import ./features { lesson }
 import ./marking { Outcome, Report }
 import ./primer { Primer }
+import ./progress { stars_to_pass }
 import ./thumbnail { Thumbnail }
 
 pub view MarkingPrompt() {
@@ -33,6 +34,7 @@ pub view MarkingResult(report: Report) {
         "The halves caught on {report.outcomes.size.with_noun("feature", "features")}."
       }
     </p>
+    if report.is_perfect() { <HowStarsAreEarned/> }
   </div>
   <ul class="tally">
     <li class="found"><strong>"{report.count(:found)}"</strong>" found"</li>
@@ -49,6 +51,16 @@ pub view MarkingResult(report: Report) {
       />
     }
   </ul>
+}
+
+// Right marks earn no star at the last two levels, so he's told what does.
+view HowStarsAreEarned() {
+  if drill.dealt.stars_at(drill.dealt.level) == stars_to_pass { return }
+  match drill.dealt.level.task {
+    :mark => {}
+    :aim => <p>"Stars here are earned by a direction that's right the first time."</p>
+    :slide => <p>"Stars here are earned by slides that are right the first time."</p>
+  }
 }
 
 fn headline(report: Report) -> Text {

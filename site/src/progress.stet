@@ -11,7 +11,7 @@ import ./puzzle { Puzzle, Task, first_puzzle }
 import ./slide_grower { asks_for_slides, grow_for_slides }
 import ./standing { Standing }
 
-// Each part that he gets right earns a star at its level, and this many move him up.
+// Each right answer to a level's own task earns a star there, and this many move him up.
 pub const stars_to_pass = 3
 
 // `seed` decides the next part, so a reload shows the same one. It's none until he has begun.
@@ -74,12 +74,7 @@ fn Progress.next_task(self) -> Task {
   claim if result == :aim { @level == :master }
   claim if result == :slide { @level == :side }
 
-  if @has_just_aimed and not @due().is_empty() { return :mark }
-  match @level {
-    :straight | :hidden | :slanted => :mark
-    :master => :aim
-    :side => :slide
-  }
+  if @has_just_aimed and not @due().is_empty() { :mark } else { @level.task }
 }
 
 // The drill's very first part, which can be asked about in two ways.
@@ -172,10 +167,10 @@ pub fn Progress.record(
   claim @stars_at(:master) == old @stars_at(:master) or (task == :aim and is_right)
   claim @stars_at(:side) == old @stars_at(:side) or (task == :slide and is_right)
 
-  // A right answer earns a star at its own level, and only the last star there moves him up.
+  // A right answer to the level's own task earns a star there, and only the last moves him up.
   spec level = old @level
   spec had = old @stars_at(@level)
-  spec earns = is_right and had < stars_to_pass
+  spec earns = is_right and task == level.task and had < stars_to_pass
   claim every each: Level {
     @stars_at(each) == if earns and each == level { had + 1 } else { old @stars_at(each) }
   }
@@ -199,7 +194,7 @@ pub fn Progress.record(
   @best_streak = max(@best_streak, @streak)
   if is_right {
     @right = counted_on(@right)
-    @earn_star()
+    if task == @level.task { @earn_star() }
   }
 }
 

@@ -65,3 +65,25 @@ test "right marks at \"Side actions\" count and move a feature on, but only slid
   open_mold(tab)
   expect level(tab) == "Side actions, 1 of 3 stars" and tab.is_visible("2 right in a row")
 }
+
+test "the part that stands in for a direction is one to mark, and earns no star" {
+  tab = open_with(`{"level":"master"}`)
+  mark_rightly(tab)
+  expect level(tab) == "Better direction, 0 of 3 stars" and tab.is_visible(earned_by_direction)
+}
+
+test "he's only told how stars are earned when right marks earn none, and some are left" {
+  for (name, stars, is_right, is_told) in [
+    ("master", 2, true, true), ("master", 3, true, false), ("master", 2, false, false),
+    ("side", 2, true, true), ("side", 3, true, false), ("slanted", 2, true, false),
+  ] {
+    saved = """
+      \{"seed":1,"level":"{name}","stars":[["{name}",{stars}]],"has_just_aimed":true,
+      "standings":[\{"kind":"hook","due":"turned"}]}
+      """
+    tab = open_with(saved, browser: "{name} {stars} {is_right}")
+    if is_right { mark_rightly(tab) } else { open_mold(tab) }
+    expect tab.has_text(css("#brief"), "Stars here are earned") == is_told
+    tab.close()
+  }
+}
