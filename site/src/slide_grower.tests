@@ -3,7 +3,8 @@ import ./geometry { points }
 import ./model { slides_out, stopped_width }
 import ./outline { Outline }
 import ./parts { Part }
-import ./slides { working_slides }
+import ./slides { Side, working_slides }
+import ./solutions { spreads_of }
 import ./vector { Vector }
 
 fn dealt(seed: Int) -> Puzzle {
@@ -80,3 +81,24 @@ test "a groove that only just refuses a slide isn't asked about" {
   expect [0, 5, 10, 11, 20].map(need_of_groove)
     == [some(:level_slide), none, some(:tilted_slide), none, some(:lifter)]
 }
+
+// Each side that an undercut has slides to, with their lowest and their highest tilt.
+fn spreads_for(seed: Int) -> List<List<(Side, Int, Int)>> {
+  puzzle = dealt(seed)
+  surfaces = survey(puzzle.part, puzzle.pull())
+  undercuts_of(surfaces).map(undercut => {
+    spreads_of(puzzle, surfaces, undercut).map(it => (it.side, Int(it.lowest), Int(it.highest)))
+  })
+}
+
+test "a part is passed over if the only slides for B and C would cross" {
+  found = spreads_for(103)
+  expect found.get(1) != [(:left, 45, 45)] or found.get(2) != [(:left, -45, -45)]
+}
+
+test "a part is passed over if just some of the slides for B and C would cross" {
+  found = spreads_for(64)
+  expect found.get(1) != [(:right, -45, 18)] or found.get(2) != [(:right, -18, 45)]
+}
+
+test "a part whose slides don't cross is kept" { expect spreads_for(1) == [[], [(:left, 38, 45)]] }
