@@ -101,3 +101,17 @@ pub fn stopped_width(corners: [Vector], faces: [Line], degrees: Int) -> F64 {
 
   width
 }
+
+// The strokes of the specks at each end of some faces, as a slide takes them away.
+pub fn strokes_from(faces: [Line], degrees: Int) -> List<Line> {
+  specks = faces.flat_map(face => [face.at(0.00001), face.at(0.99999)])
+  specks.map(speck => Line { from: speck, to: speck + Vector.heading(degrees) * 1000.0 })
+}
+
+// Whether two strokes cross within the box that has these corners at its top left and bottom right.
+// Paths start apart, so they can only come to overlap where their edges cross.
+pub fn cross_within(a: Line, b: Line, low: Vector, high: Vector) -> Bool {
+  if not splits(a, b.from, b.to) or not splits(b, a.from, a.to) { return false }
+  point = a.at((b.from - a.from).cross(b.span()) / a.span().cross(b.span()))
+  low.x < point.x < high.x and low.y < point.y < high.y
+}

@@ -164,6 +164,20 @@ test "progress that was saved before there was practice deals the same parts" {
   expect found == [282735028, 764533240, 105889044, 927678078, 69384216]
 }
 
+// The number comes from the version of the page that let slides cross, as they did with these
+// seeds.
+test "progress that dealt a part whose slides don't cross still deals it" {
+  set_time_limit(240s)
+  crossed = [
+    9, 33, 34, 64, 72, 95, 103, 110, 120, 147, 153, 164, 176, 185, 202, 206, 209, 223, 239, 247,
+    251, 262, 265, 268, 312, 317, 322, 331, 357, 365, 371, 376, 383, 384, 386, 396,
+  ]
+
+  seeds = List.filled_by(400, seed => seed).filter(seed => not crossed.has(seed))
+  saves = seeds.map(seed => Progress { seed, level: :side, has_answered_slides: true })
+  expect fingerprint(saves.map(it => it.next_puzzle())) == 595720489
+}
+
 // The rows of the verdict on a part, if he marks nothing.
 fn traps_of(puzzle: Puzzle) -> List<Outcome> {
   grade(puzzle, survey(puzzle.part, puzzle.pull()), Set<Size>()).outcomes

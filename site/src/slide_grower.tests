@@ -1,15 +1,21 @@
-import ./frame { Frame }
+import json
+import ./frame { Frame, extent }
 import ./geometry { points }
-import ./model { slides_out, stopped_width }
+import ./model { cross_within, slides_out, stopped_width, strokes_from }
 import ./outline { Outline }
 import ./parts { Part }
+import ./progress { Progress }
+import ./puzzle { first_puzzle }
 import ./slides { Side, working_slides }
 import ./solutions { spreads_of }
-import ./vector { Vector }
+import ./steel { halves }
+import ./vector { Line, Vector }
 
 fn dealt(seed: Int) -> Puzzle {
-  var rng = random.new(seed)
-  grow_for_slides(edit rng) else panic("no part was grown")
+  saved = "\{\"seed\":{seed},\"level\":\"side\",\"has_answered_slides\":true}"
+  puzzle = json.decode<Progress>(saved).next_puzzle()
+  if puzzle.part == first_puzzle().part { panic("no part was grown") }
+  puzzle
 }
 
 // The slides that work, for each undercut.
@@ -31,8 +37,8 @@ test "a part has two to four undercuts, and any that a slide frees takes a multi
 }
 
 test "over many parts, there's every kind of feature, and no habit passes" {
-  set_time_limit(120s)
-  puzzles = List.filled_by(200, dealt)
+  set_time_limit(240s)
+  puzzles = List.filled_by(400, dealt)
   expect Set.of(puzzles.flat_map(it => it.part.features.map(feature => feature.kind))).size == 10
 
   parts = puzzles.map(answers)
@@ -102,3 +108,32 @@ test "a part is passed over if just some of the slides for B and C would cross" 
 }
 
 test "a part whose slides don't cross is kept" { expect spreads_for(1) == [[], [(:left, 38, 45)]] }
+
+// Whether the model finds two slides that work, for different undercuts, and cross within the steel
+// that's drawn.
+fn can_collide(puzzle: Puzzle) -> Bool {
+  (surfaces, frame) = (survey(puzzle.part, puzzle.pull()), Frame.around(puzzle))
+  steel = halves(puzzle.part.outline, puzzle.tilt, surfaces, frame).flat_map(it => it.block)
+  ((left, right), (top, bottom)) = (extent(steel.map(it => it.x)), extent(steel.map(it => it.y)))
+  (low, high) = (Vector { x: left, y: top }, Vector { x: right, y: bottom })
+
+  var earlier = List<Line>()
+  for undercut in undercuts_of(surfaces) {
+    faces = undercut.among(surfaces).map(it => frame.place_line(it.line))
+    strokes =
+      working_slides(puzzle, surfaces, undercut).flat_map(it => strokes_from(faces, it.heading()))
+    if strokes.any(a => earlier.any(b => cross_within(a, b, low, high))) { return true }
+    earlier.extend(strokes)
+  }
+
+  false
+}
+
+test "on 400 parts in a row, no two slides that work cross inside the mold" {
+  set_time_limit(240s)
+  expect List.filled_by(400, seed => seed).filter(seed => can_collide(dealt(seed))) == []
+}
+
+test "whatever the seed, no two slides that work cross inside the mold" (seed: Int) {
+  expect not can_collide(dealt(seed))
+}
