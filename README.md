@@ -71,9 +71,8 @@ Chromium.
 12. A slide is accepted exactly when it frees the whole undercut, and "No slide" exactly when none of
     the 182 does. A slide goes one way, in a straight line, right out of the mold. It frees its
     undercut when the part blocks none of the steel beside those faces, however far off the obstacle
-    is, and it may run along a wall or brush a corner, as in rule 9. **Each slide is judged alone,
-    against the part.** So two slides are both accepted even if, in a real mold, they would run into
-    each other.
+    is, and it may run along a wall or brush a corner, as in rule 9. Each slide is judged alone,
+    against the part, and rule 20 keeps those that work out of each other's way.
 13. Only your first answer about slides is recorded. Each feature that a face of a wrongly answered
     undercut is put down to counts once as met and once as missed, and comes back as after a wrong
     direction. A right choice changes no feature's record, so a feature whose undercuts you answer
@@ -96,11 +95,16 @@ Chromium.
     deals a new part. Practice goes with you among the first three levels, and ends when you reach
     either of the last two, or start over. Starting or stopping it changes no count and no star. A
     reload keeps it, and every tab shows the same.
-18. When you aren't practicing, saved progress deals the part that it did before there was practice.
+18. When you aren't practicing, saved progress deals the part that it did before there was practice,
+    unless that part breaks rule 20.
 19. A star at "Better direction" is only ever earned by a right first direction, and one at "Side
     actions" by right first slides. A part to mark there still counts in the logbook and in your run,
     and moves features on. While the level has stars left to earn, the verdict on right marks says how
     they're earned. Stars that are already saved stay.
+20. On a part for slides, no two slides that work, for different undercuts, have paths that overlap
+    inside the mold as it's drawn. A path is all that the undercut's faces sweep on the way out, and
+    timing plays no part. **Paths may touch, or cross beyond the mold.** The mold is the rectangle of
+    steel round the part before it opens, so in one with thicker walls they could still meet.
 
 ## What's proved
 
@@ -166,6 +170,9 @@ holds because one that fails is thrown away. That growing finds a part at all is
   "On the slant" from either of the last two levels, and choosing the same feature changes nothing. An
   answer or a choice of level ends practice exactly when it leaves you at one of the last two. Saved
   progress that has practice there counts as damaged.
+- **Part of rule 20.** On a part that's grown for slides, every pair of slides that work, for different
+  undercuts, has passed the check for overlap. That the check measures their paths and the mold
+  rightly is only tested.
 - **Stars, and rule 19.** Marks are right exactly when the marked faces are the trapped ones. A right
   answer of the level's own kind earns a star there, until you have them all, and only the last star
   moves you up. At "Better direction" that's only a direction, and at "Side actions" only slides. No
@@ -193,8 +200,11 @@ holds because one that fails is thrown away. That growing finds a part at all is
 - That the list of faces runs round the outline, so that an undercut's faces meet end to end.
 - Turning a slide's side and tilt into degrees, and that a clash is as wide as it's measured to be.
   Every slide on some grown parts is compared with a separate model.
-- The shares in rule 14, and that all ten kinds of feature are used, on 200 parts. No part's undercuts
+- The shares in rule 14, and that all ten kinds of feature are used, on 400 parts. No part's undercuts
   all need the same thing, so always saying "No slide", or always giving a level one, earns no star.
+- The check for overlap in rule 20, which is in floating point, and takes less than a millionth of a
+  pixel for a touch. A separate model finds no crossing on those 400 parts, or on others at random. The
+  first part has only one slide that works.
 - That each level deals its own kind of round and of part, and takes three stars to pass. It's proved
   that a part grown for the first level has a trap, but not that the first level asks for such a part.
 - That your first round of slides is on the first part, and that later ones aren't.
@@ -212,7 +222,8 @@ holds because one that fails is thrown away. That growing finds a part at all is
   first part again, or in practice a stock part that has your feature. Neither brings anything back.
   All ten stock parts are grown in a test.
 - That parts for practice are varied, in their bodies, their pulls and the way that the feature faces.
-- **Rule 18.** 120 parts, from all five levels, are compared with those that the page dealt before.
+- **Rule 18.** 120 parts, from all five levels, are compared with those that the page dealt before,
+  and so are the 364 of those 400 parts for slides that already kept rule 20.
 - That the marks on a tilt slider are where its thumb gives those angles, and that on the first part,
   too, a slide on a mark works if any does.
 - That the page never jams, whatever other tabs save, that a reload keeps your answer, and that the
@@ -228,7 +239,7 @@ It's all in site/src, with its tests, apart from the one script in test/.
 |-|-|
 | geometry, outline, pull, trap_rule, shadows, faces | The first four rules, in exact arithmetic |
 | undercuts, clashes, slides, solutions | Rules 11 and 12, in the same arithmetic |
-| features, bodies, parts, grafting, fairness, grower, aiming, slide_grower | Growing parts |
+| features, bodies, parts, grafting, fairness, grower, aiming, slide_grower, slide_paths | Growing parts |
 | puzzle, survey, marking, slide_marking, standing, levels, progress, counts | Judging answers, and choosing what's next |
 | drill, draft | The page's state, and the answer that's being made |
 | vector, frame, steel, compass, callouts, obstacles | Geometry for the drawing |

@@ -6,6 +6,7 @@ import ./features { Kind }
 import ./grafting { grown_somewhere, pick }
 import ./parts { Graft }
 import ./puzzle { Puzzle }
+import ./slide_paths { has_no_crossing, slides_can_cross }
 import ./slides { Slide, all_slides, degrees_per_mark, frees, worst_clash }
 import ./survey { Surface, survey }
 import ./undercuts { Undercut, undercuts_of }
@@ -24,7 +25,7 @@ const least_clash = 80_000
 type Need = level_slide | tilted_slide | lifter
 
 // The part opens straight up and down, passed every check of fairness that one to mark does, and
-// has from two to four undercuts, none of which hangs on a hair.
+// has from two to four undercuts, none of which hangs on a hair, and whose slides can't cross.
 pub spec fn asks_for_slides(puzzle: Puzzle) -> Bool {
   opaque
 
@@ -35,7 +36,8 @@ pub spec fn asks_for_slides(puzzle: Puzzle) -> Bool {
     and not has_close_call(puzzle.part.outline, puzzle.pull())
     and is_readable(surfaces, puzzle.pull())
     and 2 <= undercuts_of(surfaces).size <= 4
-    and every it in undercuts_of(surfaces) { is_clear_cut(puzzle, surfaces, it) }
+    and (every it in undercuts_of(surfaces) { is_clear_cut(puzzle, surfaces, it) })
+    and has_no_crossing(puzzle, surfaces)
 }
 
 // Either a slide at a multiple of 15° frees the undercut, or every slide has a clash that's at
@@ -83,12 +85,15 @@ fn is_easy_to_read(puzzle: Puzzle) -> Bool {
 }
 
 // Its undercuts don't all need the same thing, so he can't earn a star by always saying "No slide",
-// or by always giving a level one.
+// or by always giving a level one. Each slide is judged alone, so any that work have to go
+// together.
 fn is_worth_asking(puzzle: Puzzle) -> Bool {
   if not is_roomy(puzzle.part.outline) or not is_easy_to_read(puzzle) { return false }
   surfaces = survey(puzzle.part, puzzle.pull())
   needs = undercuts_of(surfaces).map(it => need_of(puzzle, surfaces, it))
-  needs.all(it => it is not none) and needs.any(it => it != needs[0])
+  needs.all(it => it is not none)
+    and needs.any(it => it != needs[0])
+    and not slides_can_cross(puzzle, surfaces)
 }
 
 // Returns none if the undercut can't be judged by eye.

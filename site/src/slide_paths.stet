@@ -1,0 +1,125 @@
+// The room that slides take up on their way out of the mold. It's measured on the stage, since the
+// mold is only as large as it's drawn.
+import ./frame { Frame, extent }
+import ./puzzle { Puzzle }
+import ./slides { Slide, frees, working_slides }
+import ./steel { wall }
+import ./survey { Surface }
+import ./undercuts { Undercut, undercuts_of }
+import ./vector { Line, Vector }
+
+// Paths that only touch can seem to overlap by less than this, through rounding.
+const hair = 1e-6
+
+// All that one face sweeps inside the mold. It's convex, and lies within its corners. Its bounds
+// are the face and the way that each end of it goes.
+data Sweep { corners: List<Vector>, bounds: List<Bound> }
+
+// A line through a point, and a step of 1 from it into the sweep.
+data Bound { through: Vector, inward: Vector }
+
+// The top left and the bottom right of the mold while it's shut.
+data Mold { low: Vector, high: Vector }
+
+// No two slides that work, for different undercuts, have paths that overlap inside the mold.
+pub spec fn has_no_crossing(puzzle: Puzzle, surfaces: [Surface]) -> Bool {
+  all = undercuts_of(surfaces)
+  every j in 0..all.size {
+    every i in 0..j { keep_apart(puzzle, surfaces, all[i], all[j]) }
+  }
+}
+
+spec fn keep_apart(puzzle: Puzzle, surfaces: [Surface], one: Undercut, other: Undercut) -> Bool {
+  every a: Slide {
+    every b: Slide {
+      if frees(puzzle, surfaces, one, a) and frees(puzzle, surfaces, other, b) {
+        not overlap(path_of(puzzle, surfaces, one, a), path_of(puzzle, surfaces, other, b))
+      }
+    }
+  }
+}
+
+pub fn slides_can_cross(puzzle: Puzzle, surfaces: [Surface]) -> Bool {
+  claim result != has_no_crossing(puzzle, surfaces)
+
+  undercuts = undercuts_of(surfaces)
+  for j in 0..undercuts.size {
+    invariant every b in 0..j {
+      every a in 0..b { keep_apart(puzzle, surfaces, undercuts[a], undercuts[b]) }
+    }
+
+    for i in 0..j {
+      invariant every a in 0..i { keep_apart(puzzle, surfaces, undercuts[a], undercuts[j]) }
+
+      if can_meet(puzzle, surfaces, undercuts[i], undercuts[j]) { return true }
+    }
+  }
+
+  false
+}
+
+fn can_meet(puzzle: Puzzle, surfaces: [Surface], one: Undercut, other: Undercut) -> Bool {
+  claim result != keep_apart(puzzle, surfaces, one, other)
+
+  paths = working_slides(puzzle, surfaces, one).map(it => path_of(puzzle, surfaces, one, it))
+  if paths.is_empty() { return false }
+  for slide in working_slides(puzzle, surfaces, other) {
+    path = path_of(puzzle, surfaces, other, slide)
+    if paths.any(it => overlap(it, path)) { return true }
+  }
+
+  false
+}
+
+// A wall that the slide runs along sweeps nothing.
+fn path_of(puzzle: Puzzle, surfaces: [Surface], undercut: Undercut, slide: Slide) -> List<Sweep> {
+  (frame, toward) = (Frame.around(puzzle), Vector.heading(slide.heading()))
+  mold = Mold.around(surfaces.map(it => frame.place(it.line.from)))
+  faces = undercut.among(surfaces).map(it => frame.place_line(it.line))
+  faces.filter(face => face.outward().dot(toward) > hair).map(face => sweep(face, toward, mold))
+}
+
+fn Mold.around(part: [Vector]) -> Mold {
+  ((left, right), (top, bottom)) = (extent(part.map(it => it.x)), extent(part.map(it => it.y)))
+  Mold {
+    low: Vector { x: left - wall, y: top - wall },
+    high: Vector { x: right + wall, y: bottom + wall },
+  }
+}
+
+fn Mold.corners(self) -> List<Vector> {
+  [@low, Vector { x: @high.x, y: @low.y }, @high, Vector { x: @low.x, y: @high.y }]
+}
+
+// Where steel leaves the mold, by its side, its top or its bottom.
+fn Mold.exit(self, start: Vector, toward: Vector) -> Vector {
+  sideways = if toward.x > 0.0 { @high.x - start.x } else { start.x - @low.x }
+  upright = if toward.y > 0.0 { @high.y - start.y } else { start.y - @low.y }
+  start + toward * min(sideways / toward.x.abs(), upright / toward.y.abs())
+}
+
+fn sweep(face: Line, toward: Vector, mold: Mold) -> Sweep {
+  bounds: List<Bound> = [
+    Bound { through: face.from, inward: toward.turned(90) },
+    Bound { through: face.to, inward: toward.turned(-90) },
+    Bound { through: face.from, inward: face.outward() },
+  ]
+
+  ends = [face.from, face.to].flat_map(end => [end, mold.exit(end, toward)])
+  Sweep {
+    corners: ends + mold.corners().filter(it => bounds.all(bound => bound.admits(it))),
+    bounds,
+  }
+}
+
+fn Bound.admits(self, point: Vector) -> Bool { (point - @through).dot(@inward) > hair }
+
+// Convex shapes overlap unless an edge of one has all of the other outside it. That can't be an
+// edge of the mold, since both are inside.
+fn overlap(path: [Sweep], other: [Sweep]) -> Bool {
+  path.any(a => other.any(b => a.reaches_into(b) and b.reaches_into(a)))
+}
+
+fn Sweep.reaches_into(self, other: Sweep) -> Bool {
+  other.bounds.all(bound => @corners.any(it => bound.admits(it)))
+}
