@@ -1,5 +1,6 @@
-import test_tabs { css, open_tab }
-import ./helpers { groove_traps, mark_every_trap, open_mold, polygon, tap_first_part }
+import test_tabs { BrowserTab, css, open_tab }
+import ./features { Kind }
+import ./helpers { groove_traps, mark_every_trap, open_mold, open_with, polygon, tap_first_part }
 
 with test_tabs
 
@@ -47,4 +48,33 @@ test "starting over asks first, and then goes back to the first part" {
   expect tab.count(css(".logbook, .coming-back")) == 0
   tab.reload()
   expect tab.is_visible("Part 1") and polygon(tab, ".plastic") == first
+}
+
+test "a second Enter, or a second Space, on \"Logbook\" keeps the part and his marks" {
+  tab = open_tab("/")
+  first = polygon(tab, ".plastic")
+  for face in [4, 5, 6] { tab.press_in(css("#face-{face}"), "space") }
+  key = each("enter", "space")
+  tab.press_in("Logbook", key)
+  tab.press(key)
+  expect tab.count(css(".practicing")) == 0 and polygon(tab, ".plastic") == first
+  expect tab.count(css(".face.marked")) == 3
+}
+
+// The progress of someone who has met this many of the features.
+fn having_met(count: Size) -> Text {
+  standings = Kind.all[..count].map(kind => "\{\"kind\":\"{kind.name}\",\"met\":1}")
+  "\{\"seed\":1,\"answered\":{count},\"standings\":[{standings.join(",")}]}"
+}
+
+fn shows_top_of_logbook(tab: BrowserTab) -> Bool {
+  (title, logbook) = (tab.bounding_box(css(".logbook h2")), tab.bounding_box(css(".logbook")))
+  0.0 <= logbook.y <= title.y and title.y + title.height <= logbook.y + logbook.height
+}
+
+test "on a phone, a logbook that lists all ten features opens with its title in view" {
+  tab = open_with(having_met(10))
+  tab.resize(390, 664)
+  tab.press_in("Logbook", "enter")
+  expect tab.count(css(".logbook tbody tr")) == 10 and shows_top_of_logbook(tab)
 }
