@@ -78,3 +78,39 @@ test "on a phone, a logbook that lists all ten features opens with its title in 
   tab.press_in("Logbook", "enter")
   expect tab.count(css(".logbook tbody tr")) == 10 and shows_top_of_logbook(tab)
 }
+
+// All that he could lose: his part, his marks and his progress.
+fn his_work(tab: BrowserTab) -> (Text?, Int, Text?) {
+  part = tab.attribute(css(".plastic"), "points")
+  (part, tab.count(css(".face.marked")), tab.stored(:local, "progress"))
+}
+
+test "whatever it lists, the logbook opens at its top, and keys that follow change nothing" {
+  set_time_limit(240s)
+  tab = open_with(having_met(each(0..=10)))
+  tab.press_in(css("#face-0"), "space")
+  before = his_work(tab)
+  for (width, height) in [(1280, 800), (390, 664), (320, 568), (568, 270)] {
+    tab.resize(width, height)
+    for key in ["enter", "space"] {
+      tab.press_in("Logbook", key)
+      expect shows_top_of_logbook(tab) and tab.count(css(".logbook :focus")) == 1
+      for _ in 0..2 {
+        tab.press(key)
+        expect his_work(tab) == before
+      }
+
+      tab.press("escape")
+    }
+  }
+}
+
+test "a second Enter, or a second Space, on \"Start over\" forgets nothing" {
+  tab = open_with(having_met(3))
+  (before, key) = (his_work(tab), each("enter", "space"))
+  tab.click("Logbook")
+  tab.press_in("Start over", key)
+  expect tab.is_visible("Start over?")
+  tab.press(key)
+  expect his_work(tab) == before
+}
