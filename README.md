@@ -26,7 +26,8 @@ Chromium.
 - **Three stars** move you up a level, and you can choose any level at any time. Right marks earn them
   at the first three levels, a right first direction at the fourth, and right first slides at the fifth.
 - **To practice one feature,** choose it in the logbook. Every part then has it as a trap, until you
-  press "Stop".
+  press "Stop". The logbook opens at its top, with the focus on its title, where Enter and Space change
+  nothing.
 - **The fourth level asks for a better direction.** Drag an arrow, or use the slider, in whole degrees.
   You can try again, but only your first answer counts, and the features that catch in it come back.
   While any feature is due to come back, these rounds take turns with marking.

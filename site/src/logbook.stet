@@ -43,7 +43,9 @@ pub view Logbook(on.close) {
   }
 
   <dialog.Dialog class="logbook" aria-label="Logbook" on.close={on.close()}>
-    <h2>"Logbook"</h2>
+    // Otherwise the first control gets the focus, and it may start practice or be far down.
+    // A second Space would scroll the title away.
+    <h2 tabindex="-1" autofocus on.keydown.space.prevent={}>"Logbook"</h2>
     <dl class="stats">
       <div><dt>"Parts"</dt><dd>"{drill.progress.answered}"</dd></div>
       <div><dt>"Right"</dt><dd>"{drill.progress.right}"</dd></div>

@@ -1,4 +1,4 @@
-import test_tabs { BrowserTab, css, open_tab }
+import test_tabs { BrowserTab, css, open_tab, wait }
 import ./features { Kind }
 import ./helpers { groove_traps, mark_every_trap, open_mold, open_with, polygon, tap_first_part }
 
@@ -75,8 +75,12 @@ fn shows_top_of_logbook(tab: BrowserTab) -> Bool {
 test "on a phone, a logbook that lists all ten features opens with its title in view" {
   tab = open_with(having_met(10))
   tab.resize(390, 664)
-  tab.press_in("Logbook", "enter")
+  key = each("enter", "space")
+  tab.press_in("Logbook", key)
   expect tab.count(css(".logbook tbody tr")) == 10 and shows_top_of_logbook(tab)
+  tab.press(key)
+  wait(1s)
+  expect shows_top_of_logbook(tab)
 }
 
 // All that he could lose: his part, his marks and his progress.
@@ -113,4 +117,16 @@ test "a second Enter, or a second Space, on \"Start over\" forgets nothing" {
   expect tab.is_visible("Start over?")
   tab.press(key)
   expect his_work(tab) == before
+}
+
+test "the keys still reach \"Snap hook\" past a full table, and practice it" {
+  tab = open_with(having_met(10))
+  tab.press_in("Logbook", "enter")
+  hook = css(".practice-picker button", text: "Snap hook")
+  for _ in 0..10 {
+    if not tab.is_focused(hook) { tab.press("tab") }
+  }
+
+  tab.press("enter")
+  expect tab.texts(css(".practicing p")) == ["Practicing: Snap hook"]
 }

@@ -181,6 +181,7 @@ test "he can practice when nothing can be saved" {
 test "practice can be started and stopped with the keys" {
   tab = open_tab("/")
   tab.press_in("Logbook", "enter")
+  tab.press("tab")
   expect tab.is_focused("Snap hook")
   for key in ["tab", "tab", "enter"] { tab.press(key) }
   expect practicing(tab) == ["Practicing: Groove"] and tab.is_focused("Logbook")
