@@ -1,6 +1,7 @@
-import test_tabs { css, open_tab }
+import test_tabs { BoundingBox, css, open_tab }
 import ./helpers {
-  drawn_angle, drawn_line, number, on_first_part, open_mold, polygon, tap_first_part,
+  drawn_angle, drawn_line, faces_with, number, on_first_part, open_mold, open_with, polygon,
+  tap_first_part,
 }
 import ./model { holds_steel }
 
@@ -54,5 +55,44 @@ test "on a slanted part, a free face's steel leaves with the half that the face 
       } else {
         ["Free: its steel leaves with the half that goes {direction_name(pull * facing)}."]
       }
+  }
+}
+
+// How far the caption is from a point of the stage, in the stage's units.
+fn gap(caption: BoundingBox, stage: BoundingBox, point: Vector) -> F64 {
+  zoom = stage.width / 640.0
+  (x, y) = (stage.x + (point.x + 320.0) * zoom, stage.y + (point.y + 320.0) * zoom)
+  across = x - x.clamp(caption.x, caption.x + caption.width)
+  across.hypot(y - y.clamp(caption.y, caption.y + caption.height)) / zoom
+}
+
+fn is_on_screen(box: BoundingBox, width: Int, height: Int) -> Bool {
+  (0.0 <= box.x and box.x + box.width <= F64(width))
+    and (0.0 <= box.y and box.y + box.height <= F64(height))
+}
+
+// A face is drawn up to this far to each side of its line.
+const half_stroke = 6.0
+
+test "on a phone, the caption is whole and covers none of the part, whichever face he taps" {
+  set_time_limit(120s)
+  (width, height) = each((844, 340), (568, 270), (390, 664), (320, 568))
+  tab = open_with(`{"seed":10,"level":"slanted"}`)
+  tab.resize(width, height)
+  (stage, part) = (tab.bounding_box(css("#stage")), tab.bounding_box(css(".plastic")))
+  faces = faces_with(tab, "face")
+  outline = faces.flat_map(face => List.filled_by(50, n => face.at(F64(n) / 50.0)))
+  open_mold(tab)
+  for taps in 0..=faces.size {
+    if taps > 0 {
+      at = faces[taps - 1].at(0.5)
+      tab.finger_down(css("#stage"), at.x, at.y)
+      tab.finger_up()
+    }
+
+    caption = tab.bounding_box(css(".caption"))
+    expect tab.has_text(css(".caption"), "Point at any face") == (taps == 0)
+    expect is_on_screen(caption, width, height) and tab.bounding_box(css(".plastic")) == part
+    expect not outline.any(point => gap(caption, stage, point) < half_stroke)
   }
 }
