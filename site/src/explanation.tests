@@ -1,8 +1,11 @@
+import json
 import test_tabs { BoundingBox, css, open_tab }
+import ./frame { Frame }
 import ./helpers {
-  drawn_angle, drawn_line, faces_with, number, on_first_part, open_mold, open_with, polygon,
-  tap_first_part,
+  choose, dealt, drawn_angle, drawn_line, faces_with, number, on_first_part, open_mold, open_with,
+  polygon, tap_first_part,
 }
+import ./levels { Level }
 import ./model { holds_steel }
 
 with test_tabs
@@ -95,4 +98,55 @@ test "on a phone, the caption is whole and covers none of the part, whichever fa
     expect is_on_screen(caption, width, height) and tab.bounding_box(css(".plastic")) == part
     expect not outline.any(point => gap(caption, stage, point) < half_stroke)
   }
+}
+
+// No part reaches further than this from the middle of the stage.
+const reach = 246.0
+
+test "every part lies within the same circle" (seed: Int, level: Level) {
+  puzzle = dealt(level, seed).next_puzzle()
+  corners = puzzle.part.outline.corners().map(it => Frame.around(puzzle).place(Vector.of(it)))
+  expect corners.all(it => it.length() < reach + 0.001)
+}
+
+// Phones held both ways, tablets and windows, with some on each side of a change of layout.
+const screens: List<(Int, Int)> = [
+  (568, 270), (568, 320), (667, 331), (832, 400), (844, 340), (932, 430), (320, 568), (360, 560),
+  (390, 664), (600, 601), (832, 1100), (834, 1100), (850, 560), (1024, 700), (1199, 600),
+  (1200, 340), (1200, 600), (1200, 800), (1920, 1080),
+]
+
+test "on any screen, the caption is whole and clear of that circle, and the drawing keeps still" {
+  set_time_limit(240s)
+  level = each(Level.slanted, Level.master, Level.side)
+
+  tab = open_with(json.encode(dealt(level, 1)))
+  if level == :master { tab.type("Opening direction", "-45") }
+  if level == :side { choose(tab, [:no_slide, :no_slide]) }
+  stages = screens.map(((width, height)) => {
+    tab.resize(width, height)
+    tab.bounding_box(css("#stage"))
+  })
+
+  open_mold(tab)
+  var said = Set<Text>()
+  for face in 0..=tab.count(css(".face")) {
+    if face > 0 { tab.focus(css("#face-{face - 1}")) }
+    words = tab.texts(css(".caption"))[0]
+    if said.has(words) { continue }
+    said.add(words)
+    for i, (width, height) in screens {
+      tab.resize(width, height)
+      (caption, stage) = (tab.bounding_box(css(".caption")), tab.bounding_box(css("#stage")))
+      expect stage == stages[i] and gap(caption, stage, Vector {}) >= reach + half_stroke
+      expect is_on_screen(caption, width, height)
+        and not tab.overflows_horizontally(css(".caption"))
+      expect not caption.overlaps(tab.bounding_box(css(".panel")))
+      expect is_on_screen(tab.bounding_box(css(".panel .primary")), width, height)
+    }
+  }
+
+  expect said.size >= 4
+  expect level != :master
+    or said.has("Free: its steel leaves with the half that goes down and right.")
 }
