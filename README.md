@@ -18,7 +18,8 @@ Chromium.
 - **Mark** a face by tapping near it, or Tab to the part and use the arrows and Space. A straightedge
   for sighting along the pull follows the mouse or the keyboard.
 - **Open the mold** for the verdict, and then point at any face, or go to it with the keys, to see
-  why it's trapped or free.
+  why it's trapped or free. That caption covers none of the part, on phones as small as 568 by 270 and
+  320 by 568, and the drawing doesn't move as its words change.
 - **A feature that you miss comes back** in new parts: turned, then shrunk, then tucked under a lip.
   You have to find it each time to move it on. Up to two come back on one part, and the one that has
   waited longest goes first. Marking a free face spoils the answer, but brings nothing back. Marking

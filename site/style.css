@@ -35,10 +35,15 @@ dialog { --card: #132233; --background: #132233; --popover: #132233; background:
 
 h1 { margin: 0; font-size: 1.2rem; letter-spacing: -0.01em; white-space: nowrap }
 
-.app > main { display: grid; grid-template-columns: minmax(0, 1fr) 23rem; padding: 0 }
+.app > main {
+  display: grid;
+  grid-template: "stage caption" auto "stage panel" minmax(0, 1fr) / minmax(0, 1fr) 23rem;
+  padding: 0;
+}
 
 /* The panel beside the drawing. */
 .panel {
+  grid-area: panel;
   display: flex;
   flex-direction: column;
   gap: 1rem;
@@ -131,7 +136,11 @@ h1 { margin: 0; font-size: 1.2rem; letter-spacing: -0.01em; white-space: nowrap 
 }
 
 @media (max-width: 52rem) and (orientation: portrait) {
-  .app > main { grid-template: min(100vw, 54dvh) minmax(0, 1fr) / minmax(0, 1fr) }
-  .app > main:has(.undercut) { grid-template-rows: min(100vw, 48dvh) minmax(0, 1fr) }
+  .app > main {
+    --drawing: min(100vw, 54dvh);
+    grid-template: "stage" var(--drawing) "caption" auto "panel" minmax(0, 1fr) / minmax(0, 1fr);
+  }
+
+  .app > main:has(.undercut) { --drawing: min(100vw, 48dvh) }
   .panel { border: 0 }
 }

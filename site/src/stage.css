@@ -1,5 +1,5 @@
 .stage {
-  position: relative;
+  grid-area: stage;
   display: grid;
   place-items: center;
   container-type: size;

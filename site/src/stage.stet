@@ -90,8 +90,8 @@ pub view Stage() {
         <Paths surface={surface}/>
       }
     </svg>
-    if drill.phase == :opened { <Caption surface={drill.current_surface}/> }
   </div>
+  if drill.phase == :opened { <Caption surface={drill.current_surface}/> }
 }
 
 view Plastic() {
