@@ -1,0 +1,180 @@
+#!/usr/bin/env python3
+"""Looks at the built site's pixels in Chromium, with forced colors on, in a light and a dark theme.
+
+A page test can't turn forced colors on, so this talks to Chromium through its debugging pipe.
+"""
+import contextlib
+import functools
+import http.server
+import json
+import os
+import shutil
+import signal
+import subprocess
+import tempfile
+import threading
+import time
+
+# The least contrast at which a shape counts as seen, as in WCAG.
+SEEN = 3
+
+# This runs in the page. Once it has a picture of the window, it measures the boxes of elements.
+PROBE = """
+const all = selector => [...document.querySelectorAll(selector)]
+let picture
+
+async function develop(png) {
+  const image = await createImageBitmap(new Blob([Uint8Array.from(atob(png), c => c.charCodeAt(0))]))
+  picture = new OffscreenCanvas(image.width, image.height).getContext("2d")
+  picture.drawImage(image, 0, 0)
+}
+
+function pixels({ x, y, width, height }) {
+  return picture.getImageData(...[x, y, width, height].map(it => it * devicePixelRatio)).data
+}
+
+// The contrast between the lightest and the darkest pixel in some boxes.
+function contrast(...boxes) {
+  const linear = it => it <= 10 ? it / 3294.6 : ((it / 255 + 0.055) / 1.055) ** 2.4
+  let [low, high] = [1, 0]
+  for (const data of boxes.map(pixels)) {
+    for (let i = 0; i < data.length; i += 4) {
+      const light = 0.2126 * linear(data[i]) + 0.7152 * linear(data[i + 1]) + 0.0722 * linear(data[i + 2])
+      ;[low, high] = [Math.min(low, light), Math.max(high, light)]
+    }
+  }
+  return (high + 0.05) / (low + 0.05)
+}
+
+// The contrast between an element's middle and what's just to the left of it.
+function solidity(element) {
+  const { x, y, width, height } = element.getBoundingClientRect()
+  const dot = { width: 1, height: 1 }
+  return contrast({ ...dot, x: x + width / 2 - 0.5, y: y + height / 2 }, { ...dot, x: x - 1, y })
+}
+"""
+
+
+class Handler(http.server.SimpleHTTPRequestHandler):
+    def log_message(self, *_):
+        pass
+
+
+class Tab:
+    def __init__(self, browser, address):
+        self.browser, self.address = browser, address
+        self.session, self.sent, self.unread = {}, 0, b""
+        target = self.send("Target.createTarget", url="about:blank")
+        self.session = self.send("Target.attachToTarget", flatten=True, **target)
+        self.send("Page.enable")
+        self.send("Page.addScriptToEvaluateOnNewDocument", source=PROBE)
+        screen = {"width": 1280, "height": 900, "deviceScaleFactor": 2, "mobile": False}
+        self.send("Emulation.setDeviceMetricsOverride", **screen)
+        self.send("Page.navigate", url=address)
+        self.wait_for(".plastic")
+
+    def send(self, method, **params):
+        self.sent += 1
+        message = {"id": self.sent, "method": method, "params": params, **self.session}
+        self.browser.stdin.write(json.dumps(message).encode() + b"\0")
+        self.browser.stdin.flush()
+        while True:
+            while b"\0" not in self.unread:
+                more = self.browser.stdout.read1()
+                assert more, "Chromium has stopped"
+                self.unread += more
+            text, self.unread = self.unread.split(b"\0", 1)
+            reply = json.loads(text)
+            if reply.get("id") == self.sent:
+                assert "error" not in reply, reply
+                return reply["result"]
+
+    def run(self, code):
+        reply = self.send("Runtime.evaluate", expression=code, returnByValue=True, awaitPromise=True)
+        assert "exceptionDetails" not in reply, reply
+        return reply["result"].get("value")
+
+    def wait_for(self, selector):
+        for _ in range(3000):
+            # A page that's being replaced can't answer.
+            with contextlib.suppress(AssertionError):
+                if self.run(f"!window.isOld && all({selector!r}).length"):
+                    return
+            time.sleep(0.02)
+        raise TimeoutError(f"{selector} never appeared")
+
+    def open(self, progress):
+        saved = json.dumps(progress)
+        self.run(f"localStorage.clear(); localStorage.progress = {saved!r}; window.isOld = true")
+        self.send("Page.navigate", url=self.address)
+        self.wait_for(".plastic")
+
+    def click(self, selector):
+        self.run(f"all({selector!r})[0].click()")
+
+    def set_theme(self, theme, forced="active"):
+        media = {"forced-colors": forced, "prefers-color-scheme": theme}
+        features = [{"name": name, "value": value} for name, value in media.items()]
+        self.send("Emulation.setEmulatedMedia", features=features)
+
+    def look(self, question):
+        """Takes a picture once nothing is moving, and asks the probe about it."""
+        self.run("new Promise(requestAnimationFrame)")
+        self.run("document.getAnimations().forEach(it => it.finish())")
+        self.run(f"develop({self.send('Page.captureScreenshot')['data']!r})")
+        return self.run(question)
+
+
+@contextlib.contextmanager
+def open_tab():
+    handler = functools.partial(Handler, directory=os.environ["SITE"])
+    server = http.server.ThreadingHTTPServer(("127.0.0.1", 0), handler)
+    threading.Thread(target=server.serve_forever, daemon=True).start()
+    names = [os.environ.get("CHROME_PATH", "chromium"), "chromium-browser", "google-chrome"]
+    chromium = next(filter(shutil.which, names), None)
+    assert chromium, "Chromium isn't on the PATH"
+    with tempfile.TemporaryDirectory(ignore_cleanup_errors=True) as profile:
+        # Chromium's own sandbox can't start under root.
+        flags = ["--no-sandbox"] if os.geteuid() == 0 else []
+        flags += ["--headless", "--disable-background-networking", "--remote-debugging-pipe"]
+
+        # It reads from descriptor 3, and writes to 4.
+        piped = ["sh", "-c", 'exec "$@" 3<&0 4>&1 >/dev/null 2>&1', "sh"]
+        browser = subprocess.Popen(
+            [*piped, chromium, *flags, f"--user-data-dir={profile}"],
+            stdin=subprocess.PIPE,
+            stdout=subprocess.PIPE,
+            start_new_session=True,
+        )
+        try:
+            yield Tab(browser, f"http://127.0.0.1:{server.server_port}/")
+        finally:
+            os.killpg(browser.pid, signal.SIGKILL)
+            browser.wait()
+
+
+def solid_stars(tab):
+    levels = tab.look("all('.stars').map(level => [...level.children].map(solidity))")
+    return [sum(star >= SEEN for star in level) for level in levels]
+
+
+def stars_and_marks(tab):
+    tab.open({"seed": 1, "level": "side", "stars": [["straight", 3], ["side", 1]]})
+    yield "the stars that look earned", solid_stars(tab), [3, 0, 0, 0, 1]
+
+    tab.click('[aria-label="B: Slide to the right"]')
+    tab.wait_for(".ticks")
+    marks = tab.look("all('.ticks span').map(solidity)")
+    yield "the marks that show on a slider", sum(mark >= SEEN for mark in marks), 7
+
+
+failures = []
+with open_tab() as tab:
+    for theme in "light", "dark":
+        for check in [stars_and_marks]:
+            tab.set_theme(theme)
+            for subject, found, expected in check(tab):
+                if found != expected:
+                    failures.append(f"{theme}: {subject}: {found}, and not {expected}")
+
+assert not failures, "\n".join(["", *failures])
