@@ -52,6 +52,23 @@ function solidity(element) {
   const dot = { width: 1, height: 1 }
   return contrast({ ...dot, x: x + width / 2 - 0.5, y: y + height / 2 }, { ...dot, x: x - 1, y })
 }
+
+// Each piece of text that's meant to be read, and is too faint.
+function faintWords(selector, least) {
+  const texts = all(`:is(${selector}), :is(${selector}) *`)
+    .filter(it => !it.closest(":disabled, .sr-only"))
+    .flatMap(it => [...it.childNodes].filter(node => node.data?.trim() && node instanceof Text))
+  return texts.filter(text => {
+    const range = new Range()
+    range.selectNode(text)
+    const box = range.getBoundingClientRect()
+    return box.width > 0 && contrast(box) < least
+  }).map(text => text.data)
+}
+
+// A number that changes with the picture of a box.
+const fingerprint = box => pixels(box).reduce((sum, it) => (sum * 31 + it) % 1000000007, 0)
+const boxes = selector => all(selector).map(it => it.getBoundingClientRect())
 """
 
 
@@ -113,6 +130,7 @@ class Tab:
         self.run(f"all({selector!r})[0].click()")
 
     def set_theme(self, theme, forced="active"):
+        self.theme = theme
         media = {"forced-colors": forced, "prefers-color-scheme": theme}
         features = [{"name": name, "value": value} for name, value in media.items()]
         self.send("Emulation.setEmulatedMedia", features=features)
@@ -168,10 +186,69 @@ def stars_and_marks(tab):
     yield "the marks that show on a slider", sum(mark >= SEEN for mark in marks), 7
 
 
+def every_count_of_stars(tab):
+    """Each level has each count, both while he's on it and while he isn't."""
+    levels = ["straight", "hidden", "slanted", "master", "side"]
+    for level in levels:
+        for shift in range(4):
+            counts = [(i + shift) % 4 for i in range(5)]
+            tab.open({"seed": 1, "level": level, "stars": list(zip(levels, counts))})
+            yield f"the stars that look earned at {level}", solid_stars(tab), counts
+
+
+def screens(tab):
+    """Goes to each kind of screen, and gives its name and the part of the page that's in use."""
+    for level in "master", "side":
+        tab.open({"seed": 1, "level": level})
+        if level == "side":
+            tab.click('[aria-label="B: Slide to the right"]')
+        yield level, ".app"
+
+    due = {"kind": "hook", "met": 1, "missed": 1, "due": "shrunk"}
+    tab.open({"seed": 10, "practice": "stud", "standings": [due]})
+    yield "marking", ".app"
+    tab.click(".panel .primary")
+    tab.wait_for(".tally")
+    yield "verdict", ".app"
+    tab.click("header > button")
+    yield "logbook", ".logbook"
+
+
+def words_and_states(tab):
+    """All words can be read, and whatever is chosen or current looks other than it would if not."""
+    for name, area in screens(tab):
+        yield f"the faint words in {name}", tab.look(f"faintWords({area!r}, {SEEN})"), []
+        for state, value in ("aria-pressed", "true"), ("aria-current", "step"):
+            tab.run(f"window.chosen = all('{area} [{state}={value}]')")
+            pictures = "chosen.map(it => fingerprint(it.getBoundingClientRect()))"
+            before = tab.look(pictures)
+            tab.run(f"chosen.forEach(it => it.setAttribute({state!r}, 'false'))")
+            after = tab.look(pictures)
+            tab.run(f"chosen.forEach(it => it.setAttribute({state!r}, {value!r}))")
+            words = tab.run("chosen.map(it => it.textContent)")
+            unmarked = [word for word, a, b in zip(words, before, after) if a == b]
+            yield f"what doesn't look chosen in {name}", unmarked, []
+
+
+def drawing_and_key(tab):
+    """Color is what the drawing says things with, so it and its key look as they always do."""
+    # This is a patch of the drawing's background, which its pale lines are seen against.
+    drawing = "boxes('#stage').map(box => fingerprint(new DOMRect(box.x, box.y + 9, 60, 60)))"
+    key = "boxes('.tally li').map(box => fingerprint(new DOMRect(box.x + 1, box.y + 1, 2, 2)))"
+    for name, area in screens(tab):
+        if area == ".app":
+            forced = tab.look(f"[{drawing}, {key}]")
+            tab.set_theme(tab.theme, forced="none")
+            usual = tab.look(f"[{drawing}, {key}]")
+            tab.set_theme(tab.theme)
+            yield f"the drawing is kept in {name}", forced[0] == usual[0], True
+            yield f"the key is kept in {name}", forced[1] == usual[1], True
+
+
 failures = []
 with open_tab() as tab:
     for theme in "light", "dark":
-        for check in [stars_and_marks]:
+        for check in stars_and_marks, every_count_of_stars, words_and_states, drawing_and_key:
             tab.set_theme(theme)
             for subject, found, expected in check(tab):
                 if found != expected:
