@@ -6,7 +6,7 @@ apart, and catches wherever it's locked in.
 
     stet run --watch    # serves it at http://127.0.0.1:8080
     stet test           # runs the tests, some of them in Chromium
-    stet test --scripts # also watches the steel move, which needs Python
+    stet test --scripts # also watches the steel move and tries high contrast, which need Python
     stet prove          # proves the claims
     stet release        # writes the site to site/dist
 
@@ -38,6 +38,8 @@ Chromium.
   if any slide works, one on a mark does. After a wrong answer you can try again, or be shown a right
   one, which keeps the choices that you had right. The slides that work are only given once the answer
   is right or shown.
+- **In high contrast,** light or dark, earned stars are solid and the rest are hollow, as they always
+  are. The sliders keep their marks, and the drawing keeps its own colors.
 - Your progress is kept in the browser, and the logbook can erase it. A reload keeps the part, with
   your marks, your direction or your slides, and every tab shows the same ones. Choosing another level
   deals a new part.
@@ -228,6 +230,9 @@ holds because one that fails is thrown away. That growing finds a part at all is
   and so are the 364 of those 400 parts for slides that already kept rule 20.
 - That the marks on a tilt slider are where its thumb gives those angles, and that on the first part,
   too, a slide on a mark works if any does.
+- **High contrast.** [contrast.py](test/contrast.py) reads the page's pixels with forced colors emulated
+  in Chromium. It hasn't been tried in Windows itself.
+- That the caption keeps clear of the part, on 19 sizes of screen, and that the logbook opens at its top.
 - That the page never jams, whatever other tabs save, that a reload keeps your answer, and that the
   keyboard finds out all that a mouse does about a face.
 - All that's drawn, said and saved, and that the page hands your marks, direction, slides and choice
@@ -235,7 +240,7 @@ holds because one that fails is thrown away. That growing finds a part at all is
 
 ## The code
 
-It's all in site/src, with its tests, apart from the one script in test/.
+It's all in site/src, with its tests, apart from the two scripts in test/.
 
 | Files | What they do |
 |-|-|

@@ -124,6 +124,12 @@ h1 { margin: 0; font-size: 1.2rem; letter-spacing: -0.01em; white-space: nowrap 
 .logbook td { vertical-align: middle }
 .logbook .stats { display: grid; grid-template-columns: repeat(3, 1fr) }
 
+/* High contrast gives every border one color, but the tally's are the key to the drawing. */
+@media (forced-colors: active) {
+  .tally li { forced-color-adjust: none; color: CanvasText }
+  .coming-back [aria-current="step"] { outline: 2px solid }
+}
+
 /* On a phone, the drawing and the main button stay in view, and the words between them scroll. */
 @media (max-width: 52rem) {
   .app > header { column-gap: 0; padding: 0.25rem 0.5rem }

@@ -18,13 +18,18 @@ import time
 # The least contrast at which a shape counts as seen, as in WCAG.
 SEEN = 3
 
+# Each screen fits this window without scrolling.
+WIDTH, HEIGHT = 860, 900
+
 # This runs in the page. Once it has a picture of the window, it measures the boxes of elements.
 PROBE = """
 const all = selector => [...document.querySelectorAll(selector)]
 let picture
 
 async function develop(png) {
-  const image = await createImageBitmap(new Blob([Uint8Array.from(atob(png), c => c.charCodeAt(0))]))
+  const text = atob(png)
+  const bytes = new Uint8Array(text.length).map((_, i) => text.charCodeAt(i))
+  const image = await createImageBitmap(new Blob([bytes]))
   picture = new OffscreenCanvas(image.width, image.height).getContext("2d")
   picture.drawImage(image, 0, 0)
 }
@@ -39,8 +44,10 @@ function contrast(...boxes) {
   let [low, high] = [1, 0]
   for (const data of boxes.map(pixels)) {
     for (let i = 0; i < data.length; i += 4) {
-      const light = 0.2126 * linear(data[i]) + 0.7152 * linear(data[i + 1]) + 0.0722 * linear(data[i + 2])
-      ;[low, high] = [Math.min(low, light), Math.max(high, light)]
+      const [red, green, blue] = [0, 1, 2].map(channel => linear(data[i + channel]))
+      const light = 0.2126 * red + 0.7152 * green + 0.0722 * blue
+      low = Math.min(low, light)
+      high = Math.max(high, light)
     }
   }
   return (high + 0.05) / (low + 0.05)
@@ -67,7 +74,7 @@ function faintWords(selector, least) {
 }
 
 // A number that changes with the picture of a box.
-const fingerprint = box => pixels(box).reduce((sum, it) => (sum * 31 + it) % 1000000007, 0)
+const fingerprint = box => pixels(box).reduce((sum, it) => (sum * 31 + it) | 0, 0)
 const boxes = selector => all(selector).map(it => it.getBoundingClientRect())
 """
 
@@ -85,7 +92,7 @@ class Tab:
         self.session = self.send("Target.attachToTarget", flatten=True, **target)
         self.send("Page.enable")
         self.send("Page.addScriptToEvaluateOnNewDocument", source=PROBE)
-        screen = {"width": 1280, "height": 900, "deviceScaleFactor": 2, "mobile": False}
+        screen = {"width": WIDTH, "height": HEIGHT, "deviceScaleFactor": 2, "mobile": False}
         self.send("Emulation.setDeviceMetricsOverride", **screen)
         self.send("Page.navigate", url=address)
         self.wait_for(".plastic")
@@ -107,7 +114,8 @@ class Tab:
                 return reply["result"]
 
     def run(self, code):
-        reply = self.send("Runtime.evaluate", expression=code, returnByValue=True, awaitPromise=True)
+        options = {"returnByValue": True, "awaitPromise": True}
+        reply = self.send("Runtime.evaluate", expression=code, **options)
         assert "exceptionDetails" not in reply, reply
         return reply["result"].get("value")
 
@@ -135,11 +143,13 @@ class Tab:
         features = [{"name": name, "value": value} for name, value in media.items()]
         self.send("Emulation.setEmulatedMedia", features=features)
 
-    def look(self, question):
+    def look(self, question, height=HEIGHT):
         """Takes a picture once nothing is moving, and asks the probe about it."""
         self.run("new Promise(requestAnimationFrame)")
         self.run("document.getAnimations().forEach(it => it.finish())")
-        self.run(f"develop({self.send('Page.captureScreenshot')['data']!r})")
+        clip = {"x": 0, "y": 0, "width": WIDTH, "height": height, "scale": 1}
+        png = self.send("Page.captureScreenshot", clip=clip, optimizeForSpeed=True)["data"]
+        self.run(f"develop({png!r})")
         return self.run(question)
 
 
@@ -172,7 +182,7 @@ def open_tab():
 
 
 def solid_stars(tab):
-    levels = tab.look("all('.stars').map(level => [...level.children].map(solidity))")
+    levels = tab.look("all('.stars').map(level => [...level.children].map(solidity))", height=120)
     return [sum(star >= SEEN for star in level) for level in levels]
 
 
@@ -232,11 +242,13 @@ def words_and_states(tab):
 
 def drawing_and_key(tab):
     """Color is what the drawing says things with, so it and its key look as they always do."""
-    # This is a patch of the drawing's background, which its pale lines are seen against.
-    drawing = "boxes('#stage').map(box => fingerprint(new DOMRect(box.x, box.y + 9, 60, 60)))"
+    drawing = "boxes('#stage').map(fingerprint)"
     key = "boxes('.tally li').map(box => fingerprint(new DOMRect(box.x + 1, box.y + 1, 2, 2)))"
     for name, area in screens(tab):
         if area == ".app":
+            # The header grows with its buttons' borders, which would change the drawing's size.
+            tab.run("all('.app > header')[0].style.display = 'none'")
+            tab.run("all('.app')[0].style.gridTemplateRows = '100%'")
             forced = tab.look(f"[{drawing}, {key}]")
             tab.set_theme(tab.theme, forced="none")
             usual = tab.look(f"[{drawing}, {key}]")

@@ -14,7 +14,7 @@ button {
 button:hover { color: var(--foreground) }
 button[aria-pressed="true"] { background: #1b2d40; color: var(--foreground) }
 
-.stars { color: #44566a; font-size: 0.8rem; letter-spacing: 1px }
+.stars { color: #7a8da3; font-size: 0.8rem; letter-spacing: 1px }
 .earned { color: var(--plastic) }
 
 @media (max-width: 78rem) and (min-height: 30rem) {

@@ -14,7 +14,9 @@ pub view LevelPicker() {
       >
         <span>{level.title}</span>
         <span class="stars">
-          for star in 0..stars_to_pass { <span class.earned={star < stars}>"★"</span> }
+          for star in 0..stars_to_pass {
+            if star < stars { <span class="earned">"★"</span> } else { <span>"☆"</span> }
+          }
         </span>
       </button>
     }

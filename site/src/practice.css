@@ -13,7 +13,7 @@
 }
 
 .kinds button:hover { background: #27405a }
-.kinds button[aria-pressed="true"] { background: #f2a93b24; color: #ffd695; box-shadow: inset 0 0 0 1px var(--plastic) }
+.kinds button[aria-pressed="true"] { background: #323534; color: #ffd695; box-shadow: inset 0 0 0 1px var(--plastic) }
 
 /* It's tucked in close, so that on a phone the question or the verdict is still in sight below it. */
 .practicing { display: flex; align-items: center; justify-content: space-between; gap: 0.5rem; margin-block: -0.5rem -0.75rem }

@@ -48,7 +48,8 @@
   pointer-events: none;
 }
 
-.ticks span { width: 2px; height: 0.4rem; background: var(--pull) }
+/* They're borders, since high contrast takes backgrounds away. */
+.ticks span { height: 0.4rem; border-left: 2px solid var(--pull) }
 .ticks .level { height: 0.65rem }
 
 /* Whatever is scrolled into view stops clear of the main button. */

@@ -6,6 +6,9 @@
   overflow: hidden;
   outline: none;
   background: radial-gradient(circle at center, #17293b 0, #0e1925 70%);
+
+  /* High contrast would take this background away, and leave pale lines on white. */
+  forced-color-adjust: none;
 }
 
 /* The svg stays square so that the pointer maps onto it exactly, and the rest spills round it. */
