@@ -40,8 +40,9 @@ Chromium.
   is right or shown.
 - **In high contrast,** light or dark, earned stars are solid and the rest are hollow, as they always
   are. The sliders keep their marks, and the drawing keeps its own colors.
-- Your progress is kept in the browser, and the logbook can erase it. A reload keeps the part, with
-  your marks, your direction or your slides, and every tab shows the same ones. Choosing another level
+- Your progress is kept in the browser, and the logbook can erase it. Until you answer, a reload keeps
+  the part, with your marks, your direction or your slides, and every tab shows the same ones. After your
+  first answer, a reload goes on to the next part, even during a second try. Choosing another level
   deals a new part.
 - If what's saved is damaged, or breaks the bounds on its counts, you're told, and start afresh. The
   next save, or "Start over", sets its text aside under the key "progress.unread". A tab that was open

@@ -190,6 +190,16 @@ test "two sets of barbs that catch count twice, and a reload can't take that bac
   expect listed(tab).has("Barbs, turned")
 }
 
+test "a reload during a second try goes on to the next part" {
+  tab = open_with(part_to_aim)
+  offer(tab, -1)
+  tab.click("Try again")
+  tab.type("Opening direction", "35")
+  expect tab.is_visible("Part 1")
+  tab.reload()
+  expect tab.is_visible("Part 2") and tab.is_visible("Tap every trapped face")
+}
+
 test "a direction that works changes no feature's record" {
   tab = open_with(part_to_aim)
   offer(tab, 39)
