@@ -207,9 +207,9 @@ holds because one that fails is thrown away. That growing finds a part at all is
   Every slide on some grown parts is compared with a separate model.
 - The shares in rule 14, and that all ten kinds of feature are used, on 400 parts. No part's undercuts
   all need the same thing, so always saying "No slide", or always giving a level one, earns no star.
-- The check for overlap in rule 20, which is in floating point, and takes less than a millionth of a
-  pixel for a touch. A separate model finds no crossing on those 400 parts, or on others at random. The
-  first part has only one slide that works.
+- The check for overlap in rule 20, which is in floating point, and counts an overlap of under a
+  millionth of a pixel as a touch. A separate model finds no crossing on those 400 parts, or on
+  others at random. The first part has only one slide that works.
 - That each level deals its own kind of round and of part, and takes three stars to pass. It's proved
   that a part grown for the first level has a trap, but not that the first level asks for such a part.
 - That your first round of slides is on the first part, and that later ones aren't.

@@ -129,7 +129,8 @@ pub fn Progress.next_puzzle(self) -> Puzzle {
   grown else @stand_in()
 }
 
-// `task` is what the part asked of him. A stand-in is one to mark, whatever `next_task` says.
+// `task` is what the part asked of him. It isn't always `next_task`, since the part that stands in
+// for a direction is one to mark.
 pub fn Progress.record(
   edit self,
   task: Task,
