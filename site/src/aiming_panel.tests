@@ -2,7 +2,7 @@ import json
 import test_tabs { BrowserTab, css, open_tab, wait }
 import ./helpers {
   coming_back, dealt, drawn_angle, drawn_line, logbook_rows, offer, open_mold, open_with, polygon,
-  working_directions,
+  tap, working_directions,
 }
 import ./model { frees_part, holds_steel }
 import ./vector { Vector }
@@ -234,4 +234,28 @@ test "a direction in which only the body catches is wrong, but brings nothing ba
   offer(tab, -44)
   expect tab.texts(css(".panel h2, .panel h3")) == ["It still catches"]
   expect tab.count(css(".earned")) == 0 and logbook_rows(tab).is_empty()
+}
+
+test "he's shown the middle of the directions that work" {
+  tab = open_with(part_to_aim)
+  offer(tab, -1)
+  tab.click("Show me")
+  wait(2s)
+  expect drawn_angle(tab) == 35.0 and tab.count(css(".caught")) == 0
+  expect tab.has_text(css(".brief p"), "At 35° right, nothing holds the steel.")
+  expect tab.has_text(css(".brief p"), "Every direction from 30° right to 39° right works")
+}
+
+test "a press turns the dial, unless it's near the middle or with the right button" {
+  tab = open_with(part_to_aim)
+  tap(tab, Vector { x: 15.0, y: -15.0 })
+  expect drawn_angle(tab) == 0.0
+  for distance in [20.0, 200.0] {
+    tab.point_at(css("#stage"), distance, -distance)
+    tab.right_click(css("#stage"))
+    expect drawn_angle(tab) == 0.0
+  }
+
+  tap(tab, Vector { x: 20.0, y: -20.0 })
+  expect drawn_angle(tab) == 45.0
 }

@@ -1,5 +1,6 @@
 import test_tabs { css, open_tab }
 import ./helpers { drawn_angle, faces_with, is_at, on_first_part, open_mold, polygon, tap }
+import ./vector { Vector }
 
 with test_tabs
 
@@ -49,6 +50,22 @@ test "a finger marks a face on a phone's screen" {
   tab.finger_up()
   marked = faces_with(tab, "marked")
   expect marked.size == 1 and is_at(marked[0], 280.0, 65.0)
+}
+
+test "a mouse marks a face from 20 away but not 30, and a finger from 30 but not 45" {
+  (is_finger, distance, is_marked) =
+    each((false, 20.0, true), (false, 30.0, false), (true, 30.0, true), (true, 45.0, false))
+  tab = open_tab("/")
+  at = on_first_part(0.0, 65.0) - Vector { x: distance }
+  if is_finger {
+    tab.finger_down(css("#stage"), at.x, at.y)
+    tab.finger_up()
+  } else {
+    tap(tab, at)
+  }
+
+  marked = faces_with(tab, "marked")
+  expect marked.map(it => is_at(it, 0.0, 65.0)) == if is_marked { [true] } else { [] }
 }
 
 test "the arrows go round the outline, and Space marks a face" {

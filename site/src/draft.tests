@@ -113,3 +113,25 @@ test "a draft can't turn a part for slides, or choose for an undercut that it ha
     tab.close()
   }
 }
+
+test "a saved direction is taken up, and its star is saved under the names that saves have" {
+  tab = open_with(`{"seed":1,"level":"master"}`)
+  draft = `{"seed":1,"marks":[],"swing":35,"choices":[]}`
+  tab.store(:local, "draft", draft, is_heard: false)
+  tab.reload()
+  expect drawn_angle(tab) == 35.0 and tab.is_visible("35° right")
+  for label in ["Turn 1° left", "Turn 1° right"] { tab.click(label) }
+  expect tab.stored(:local, "draft") == draft
+
+  open_mold(tab)
+  expect tab.is_visible("Better direction, 1 of 3 stars")
+  saved = tab.stored(:local, "progress") else panic("no progress is saved")
+  for field in [
+    `"level":"master"`,
+    `"stars":[["master",1]]`,
+    `"has_just_aimed":true`,
+    `"has_answered_slides":false`,
+  ] {
+    expect saved.contains(field)
+  }
+}

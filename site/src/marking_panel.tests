@@ -111,3 +111,22 @@ test "a hook that's held stays ahead of a groove that's missed on the same part"
   expect coming_back(tab) == ["Snap hook", "turned", "Groove", "turned"]
   expect logbook_rows(tab) == ["Snap hook 2 1 turned", "Groove 1 1 turned", "Lip 1 0 no"]
 }
+
+// The lessons under each row of the verdict.
+fn lessons(tab: BrowserTab) -> List<List<Text>> {
+  rows = tab.count(css(".outcomes li"))
+  List.filled_by(rows, n => tab.texts(css(".outcomes li:nth-child({n + 1}) p")))
+}
+
+test "a kind's lesson is given once, under the first of its rows that has a miss" {
+  two_grooves = `{"seed":0,"level":"straight"}`
+  tab = open_with(two_grooves)
+  open_mold(tab)
+  expect tab.texts(css(".outcomes strong")) == ["Groove", "Snap hook", "Groove"]
+  expect lessons(tab) == [[lesson(:groove)], [lesson(:hook)], []]
+
+  other = open_with(two_grooves, browser: "other")
+  answer(other, [15, 16, 17])
+  expect other.texts(css(".outcomes div"))[0] == "Groove 3 of 3 found"
+  expect lessons(other) == [[], [lesson(:hook)], [lesson(:groove)]]
+}

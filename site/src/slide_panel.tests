@@ -2,7 +2,7 @@ import json
 import test_tabs { BrowserTab, css, open_blank_tab, wait }
 import ./helpers {
   choose, chosen, coming_back, logbook_rows, open_mold, open_side_actions, open_with, polygon,
-  to_left, to_right,
+  to_left, to_right, offer, tap_first_part, hook_traps, groove_traps,
 }
 import ./model { slides_out }
 import ./progress { Progress }
@@ -293,4 +293,61 @@ test "a slider's seven marks can be seen, and each is where the thumb gives its 
   }
 
   expect tilts == ["45° down", "30° down", "15° down", "level", "15° up", "30° up", "45° up"]
+}
+
+test "if every choice is wrong, he's shown the slide nearest to level for each" {
+  tab = open_with(`{"seed":18,"level":"side","has_answered_slides":true}`)
+  choose(tab, List.filled(4, :no_slide))
+  open_mold(tab)
+  expect tab.texts(css(".panel h2")) == ["4 choices are wrong"]
+  tab.click("Show me")
+  wait(2s)
+  expect tab.texts(css(".outcomes span")) == ["Shown", "Shown", "Shown", "Shown"]
+  expect tab.texts(css(".choice")) == [
+    "Slide to the left, level.",
+    "Slide to the right, 15° up.",
+    "Slide to the right, level.",
+    "Slide to the left, 15° down.",
+  ]
+}
+
+test "being shown an answer keeps a right slide, even one that's between the marks" {
+  tab = open_with(`{"seed":1,"level":"side","has_answered_slides":true}`)
+  choose(tab, [to_left(0), to_left(40)])
+  open_mold(tab)
+  expect tab.texts(css(".panel h2")) == ["1 choice is wrong"]
+  tab.click("Show me")
+  wait(2s)
+  expect tab.texts(css(".outcomes span")) == ["Shown", "Correct"]
+  expect tab.texts(css(".choice")) == ["No slide.", "Slide to the left, 40° up."]
+}
+
+test "a row names each thing that's in a slide's way once, and the body too" {
+  tab = open_with(`{"seed":1,"level":"side"}`)
+  choose(tab, [to_right(-20), to_right(0)])
+  open_mold(tab)
+  expect tab.texts(css("li:first-child .blockers")) == ["In its way: Rib, the body."]
+  tab.click("Try again")
+  choose(tab, [to_right(-45)])
+  open_mold(tab)
+  expect tab.texts(css("li:first-child .blockers")) == ["In its way: the body."]
+}
+
+test "after a wrong direction he marks a part, and then slides take no marks on the first one" {
+  tab = open_with(`{"seed":1,"level":"master"}`)
+  offer(tab, 43)
+  tab.click("Side actions, 0 of 3 stars")
+  expect tab.is_visible("Tap every trapped face")
+  open_mold(tab)
+  tab.click("Next part")
+  expect tab.is_visible(question) and is_first_part(tab)
+
+  draft = tab.stored(:local, "draft")
+  tap_first_part(tab, hook_traps + groove_traps + [(0.0, 65.0)])
+  expect chosen(tab).is_empty() and tab.stored(:local, "draft") == draft
+
+  // The faces are only drawn with the verdict.
+  choose(tab, [:no_slide, to_right(0)])
+  open_mold(tab)
+  expect tab.count(css(".face")) == 23 and tab.count(css(".face.marked")) == 0
 }
