@@ -1,19 +1,9 @@
 #!/usr/bin/env python3
 """Looks at the built site's pixels in Chromium, with forced colors on, in a light and a dark theme.
 
-A page test can't turn forced colors on, so this talks to Chromium through its debugging pipe.
+A page test can't turn forced colors on, so this drives Chromium itself.
 """
-import contextlib
-import functools
-import http.server
-import json
-import os
-import shutil
-import signal
-import subprocess
-import tempfile
-import threading
-import time
+from browser import open_tab
 
 # The least contrast at which a shape counts as seen, as in WCAG.
 SEEN = 3
@@ -23,7 +13,6 @@ WIDTH, HEIGHT = 860, 900
 
 # This runs in the page. Once it has a picture of the window, it measures the boxes of elements.
 PROBE = """
-const all = selector => [...document.querySelectorAll(selector)]
 let picture
 
 async function develop(png) {
@@ -79,110 +68,25 @@ const boxes = selector => all(selector).map(it => it.getBoundingClientRect())
 """
 
 
-class Handler(http.server.SimpleHTTPRequestHandler):
-    def log_message(self, *_):
-        pass
+def set_theme(tab, theme, forced="active"):
+    tab.theme = theme
+    media = {"forced-colors": forced, "prefers-color-scheme": theme}
+    features = [{"name": name, "value": value} for name, value in media.items()]
+    tab.send("Emulation.setEmulatedMedia", features=features)
 
 
-class Tab:
-    def __init__(self, browser, address):
-        self.browser, self.address = browser, address
-        self.session, self.sent, self.unread = {}, 0, b""
-        target = self.send("Target.createTarget", url="about:blank")
-        self.session = self.send("Target.attachToTarget", flatten=True, **target)
-        self.send("Page.enable")
-        self.send("Page.addScriptToEvaluateOnNewDocument", source=PROBE)
-        screen = {"width": WIDTH, "height": HEIGHT, "deviceScaleFactor": 2, "mobile": False}
-        self.send("Emulation.setDeviceMetricsOverride", **screen)
-        self.send("Page.navigate", url=address)
-        self.wait_for(".plastic")
-
-    def send(self, method, **params):
-        self.sent += 1
-        message = {"id": self.sent, "method": method, "params": params, **self.session}
-        self.browser.stdin.write(json.dumps(message).encode() + b"\0")
-        self.browser.stdin.flush()
-        while True:
-            while b"\0" not in self.unread:
-                more = self.browser.stdout.read1()
-                assert more, "Chromium has stopped"
-                self.unread += more
-            text, self.unread = self.unread.split(b"\0", 1)
-            reply = json.loads(text)
-            if reply.get("id") == self.sent:
-                assert "error" not in reply, reply
-                return reply["result"]
-
-    def run(self, code):
-        options = {"returnByValue": True, "awaitPromise": True}
-        reply = self.send("Runtime.evaluate", expression=code, **options)
-        assert "exceptionDetails" not in reply, reply
-        return reply["result"].get("value")
-
-    def wait_for(self, selector):
-        for _ in range(3000):
-            # A page that's being replaced can't answer.
-            with contextlib.suppress(AssertionError):
-                if self.run(f"!window.isOld && all({selector!r}).length"):
-                    return
-            time.sleep(0.02)
-        raise TimeoutError(f"{selector} never appeared")
-
-    def open(self, progress):
-        saved = json.dumps(progress)
-        self.run(f"localStorage.clear(); localStorage.progress = {saved!r}; window.isOld = true")
-        self.send("Page.navigate", url=self.address)
-        self.wait_for(".plastic")
-
-    def click(self, selector):
-        self.run(f"all({selector!r})[0].click()")
-
-    def set_theme(self, theme, forced="active"):
-        self.theme = theme
-        media = {"forced-colors": forced, "prefers-color-scheme": theme}
-        features = [{"name": name, "value": value} for name, value in media.items()]
-        self.send("Emulation.setEmulatedMedia", features=features)
-
-    def look(self, question, height=HEIGHT):
-        """Takes a picture once nothing is moving, and asks the probe about it."""
-        self.run("new Promise(requestAnimationFrame)")
-        self.run("document.getAnimations().forEach(it => it.finish())")
-        clip = {"x": 0, "y": 0, "width": WIDTH, "height": height, "scale": 1}
-        png = self.send("Page.captureScreenshot", clip=clip, optimizeForSpeed=True)["data"]
-        self.run(f"develop({png!r})")
-        return self.run(question)
-
-
-@contextlib.contextmanager
-def open_tab():
-    handler = functools.partial(Handler, directory=os.environ["SITE"])
-    server = http.server.ThreadingHTTPServer(("127.0.0.1", 0), handler)
-    threading.Thread(target=server.serve_forever, daemon=True).start()
-    names = [os.environ.get("CHROME_PATH", "chromium"), "chromium-browser", "google-chrome"]
-    chromium = next(filter(shutil.which, names), None)
-    assert chromium, "Chromium isn't on the PATH"
-    with tempfile.TemporaryDirectory(ignore_cleanup_errors=True) as profile:
-        # Chromium's own sandbox can't start under root.
-        flags = ["--no-sandbox"] if os.geteuid() == 0 else []
-        flags += ["--headless", "--disable-background-networking", "--remote-debugging-pipe"]
-
-        # It reads from descriptor 3, and writes to 4.
-        piped = ["sh", "-c", 'exec "$@" 3<&0 4>&1 >/dev/null 2>&1', "sh"]
-        browser = subprocess.Popen(
-            [*piped, chromium, *flags, f"--user-data-dir={profile}"],
-            stdin=subprocess.PIPE,
-            stdout=subprocess.PIPE,
-            start_new_session=True,
-        )
-        try:
-            yield Tab(browser, f"http://127.0.0.1:{server.server_port}/")
-        finally:
-            os.killpg(browser.pid, signal.SIGKILL)
-            browser.wait()
+def look(tab, question, height=HEIGHT):
+    """Takes a picture once nothing is moving, and asks the probe about it."""
+    tab.run("new Promise(requestAnimationFrame)")
+    tab.run("document.getAnimations().forEach(it => it.finish())")
+    clip = {"x": 0, "y": 0, "width": WIDTH, "height": height, "scale": 1}
+    png = tab.send("Page.captureScreenshot", clip=clip, optimizeForSpeed=True)["data"]
+    tab.run(f"develop({png!r})")
+    return tab.run(question)
 
 
 def solid_stars(tab):
-    levels = tab.look("all('.stars').map(level => [...level.children].map(solidity))", height=120)
+    levels = look(tab, "all('.stars').map(level => [...level.children].map(solidity))", height=120)
     return [sum(star >= SEEN for star in level) for level in levels]
 
 
@@ -192,7 +96,7 @@ def stars_and_marks(tab):
 
     tab.click('[aria-label="B: Slide to the right"]')
     tab.wait_for(".ticks")
-    marks = tab.look("all('.ticks span').map(solidity)")
+    marks = look(tab, "all('.ticks span').map(solidity)")
     yield "the marks that show on a slider", sum(mark >= SEEN for mark in marks), 7
 
 
@@ -227,13 +131,13 @@ def screens(tab):
 def words_and_states(tab):
     """All words can be read, and whatever is chosen or current looks other than it would if not."""
     for name, area in screens(tab):
-        yield f"the faint words in {name}", tab.look(f"faintWords({area!r}, {SEEN})"), []
+        yield f"the faint words in {name}", look(tab, f"faintWords({area!r}, {SEEN})"), []
         for state, value in ("aria-pressed", "true"), ("aria-current", "step"):
             tab.run(f"window.chosen = all('{area} [{state}={value}]')")
             pictures = "chosen.map(it => fingerprint(it.getBoundingClientRect()))"
-            before = tab.look(pictures)
+            before = look(tab, pictures)
             tab.run(f"chosen.forEach(it => it.setAttribute({state!r}, 'false'))")
-            after = tab.look(pictures)
+            after = look(tab, pictures)
             tab.run(f"chosen.forEach(it => it.setAttribute({state!r}, {value!r}))")
             words = tab.run("chosen.map(it => it.textContent)")
             unmarked = [word for word, a, b in zip(words, before, after) if a == b]
@@ -249,19 +153,19 @@ def drawing_and_key(tab):
             # The header grows with its buttons' borders, which would change the drawing's size.
             tab.run("all('.app > header')[0].style.display = 'none'")
             tab.run("all('.app')[0].style.gridTemplateRows = '100%'")
-            forced = tab.look(f"[{drawing}, {key}]")
-            tab.set_theme(tab.theme, forced="none")
-            usual = tab.look(f"[{drawing}, {key}]")
-            tab.set_theme(tab.theme)
+            forced = look(tab, f"[{drawing}, {key}]")
+            set_theme(tab, tab.theme, forced="none")
+            usual = look(tab, f"[{drawing}, {key}]")
+            set_theme(tab, tab.theme)
             yield f"the drawing is kept in {name}", forced[0] == usual[0], True
             yield f"the key is kept in {name}", forced[1] == usual[1], True
 
 
 failures = []
-with open_tab() as tab:
+with open_tab(PROBE, WIDTH, HEIGHT, pixel_ratio=2) as tab:
     for theme in "light", "dark":
         for check in stars_and_marks, every_count_of_stars, words_and_states, drawing_and_key:
-            tab.set_theme(theme)
+            set_theme(tab, theme)
             for subject, found, expected in check(tab):
                 if found != expected:
                     failures.append(f"{theme}: {subject}: {found}, and not {expected}")
