@@ -1,12 +1,11 @@
 import random
 import ./slide_grower { grow_for_slides }
-import ./survey { survey }
 import ./undercuts { undercuts_of }
 
 test "each letter is on the stage, and clear of the others and of every arrow's start" (seed: u32) {
   var rng = random.new(seed)
   puzzle = grow_for_slides(edit rng) else panic("no part was grown")
-  surfaces = survey(puzzle.part, puzzle.pull())
+  surfaces = puzzle.surfaces()
   placed = callouts(undercuts_of(surfaces), surfaces, Frame.around(puzzle))
   for i, callout in placed {
     expect max(callout.letter.x.abs(), callout.letter.y.abs()) + letter_radius < 320.0

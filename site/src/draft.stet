@@ -22,7 +22,7 @@ pub fn Draft.fitted_to(self, puzzle: Puzzle) -> Draft {
   // Nothing that's saved can change the pull on a part that he has to mark, or to free with slides.
   claim if puzzle.task != :aim { result.swing == 0 }
 
-  surfaces = survey(puzzle.part, puzzle.pull())
+  surfaces = puzzle.surfaces()
   match puzzle.task {
     :mark => Draft { seed: @seed, marks: @marks.filter(face => face < surfaces.size) }
     :aim => Draft { seed: @seed, swing: @swing }

@@ -185,7 +185,7 @@ fn with_feature(take puzzle: Puzzle, kind: Kind, edit rng: Rng) -> Puzzle? {
 fn is_trapped_by(puzzle: Puzzle, kind: Kind) -> Bool {
   claim result == has_as_trap(puzzle, kind)
 
-  survey(puzzle.part, puzzle.pull())
+  puzzle.surfaces()
     .any(surface => surface.blame is some(feature) and puzzle.part.features[feature].kind == kind)
 }
 
@@ -212,7 +212,7 @@ fn filled(take start: Puzzle, level: Level, is_free: Bool, edit rng: Rng) -> Puz
 // The part can be read, and each feature that has come back is a trap again.
 fn is_fair(puzzle: Puzzle) -> Bool {
   if has_close_call(puzzle.part.outline, puzzle.pull()) { return false }
-  surfaces = survey(puzzle.part, puzzle.pull())
+  surfaces = puzzle.surfaces()
   is_readable(surfaces, puzzle.pull())
     and puzzle.returns.all(it => surfaces.any(surface => surface.blame == it.feature))
 }

@@ -24,7 +24,7 @@ test "every face of a grown part agrees with the model, near its ends and in its
   for seed in 0..45 {
     puzzle = grown(Level.all[seed % Level.all.size], seed)
     corners = puzzle.part.outline.corners().map(Vector.of)
-    for surface in survey(puzzle.part, puzzle.pull()) {
+    for surface in puzzle.surfaces() {
       for fraction in [0.2, 0.5, 0.8] {
         expect holds_steel(corners, surface.line, fraction, F64(puzzle.tilt))
           == surface.is_trapped()
@@ -36,7 +36,7 @@ test "every face of a grown part agrees with the model, near its ends and in its
 test "no face is drawn too short to tap" (level: Level, seed: u32, kind: Kind, twist: Twist) {
   puzzle = grown(level, seed, due: [Standing { kind, due: twist }])
   frame = Frame.around(puzzle)
-  expect survey(puzzle.part, puzzle.pull()).all(it => frame.place_line(it.line).length() >= 10.0)
+  expect puzzle.surfaces().all(it => frame.place_line(it.line).length() >= 10.0)
 }
 
 test "a part isn't fair if a tip is nearly in line with a wall" {
@@ -79,7 +79,7 @@ fn lines_of(puzzle: Puzzle, feature: Size) -> List<Line> {
 // Measures a returned feature on the outline itself, from the gap that it makes in its surface.
 fn expect_twist(puzzle: Puzzle, back: Return, missed: Standing) {
   expect puzzle.part.features[back.feature].kind == missed.kind and back.twist == missed.due
-  expect survey(puzzle.part, puzzle.pull()).any(it => it.is_trapped() and it.blame == back.feature)
+  expect puzzle.surfaces().any(it => it.is_trapped() and it.blame == back.feature)
 
   (lines, corners) = (lines_of(puzzle, back.feature), profile(missed.kind))
   base = Line { from: lines[0].from, to: lines[lines.size - 1].to }
@@ -204,7 +204,7 @@ const marking_levels: List<Level> = [:straight, :hidden, :slanted]
 // A feature of this kind is to blame for a face that the model finds trapped.
 fn expect_trap(puzzle: Puzzle, kind: Kind) {
   corners = puzzle.part.outline.corners().map(Vector.of)
-  expect survey(puzzle.part, puzzle.pull()).any(it => {
+  expect puzzle.surfaces().any(it => {
     it.blame.map(feature => puzzle.part.features[feature].kind) == kind
       and holds_steel(corners, it.line, 0.47, F64(puzzle.tilt))
   })
@@ -256,7 +256,7 @@ test "two kinds usually come back beside the one that he practices, and it can a
     if puzzle.returns.size == 2 { together += 1 }
 
     frame = Frame.around(puzzle)
-    expect survey(puzzle.part, puzzle.pull()).all(it => frame.place_line(it.line).length() >= 10.0)
+    expect puzzle.surfaces().all(it => frame.place_line(it.line).length() >= 10.0)
   }
 
   expect together >= 80

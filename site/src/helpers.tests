@@ -6,7 +6,6 @@ import ./model { frees_part, holds_steel }
 import ./progress { Progress }
 import ./slides { Choice, Slide }
 import ./solutions { right_choice }
-import ./survey { survey }
 import ./undercuts { letter, undercuts_of }
 import ./vector { Line, Vector }
 
@@ -172,7 +171,7 @@ pub fn choose(tab: BrowserTab, choices: [Choice]) {
 pub fn right_choices(tab: BrowserTab) -> List<Choice> {
   saved = tab.stored(:local, "progress") else panic("no progress is saved")
   puzzle = json.decode<Progress>(saved).next_puzzle()
-  surfaces = survey(puzzle.part, puzzle.pull())
+  surfaces = puzzle.surfaces()
   undercuts_of(surfaces).map(it => right_choice(puzzle, surfaces, it))
 }
 

@@ -1,10 +1,9 @@
 import ./puzzle { Return, first_puzzle }
-import ./survey { survey }
 
 // The first part's hook traps faces 4 to 6, and its side groove faces 13 to 15.
 fn report_for(marks: [Size]) -> Report {
   puzzle = first_puzzle()
-  grade(puzzle, survey(puzzle.part, puzzle.pull()), Set.of(marks))
+  grade(puzzle, puzzle.surfaces(), Set.of(marks))
 }
 
 test "marking just the trapped faces is perfect, and one more or one fewer isn't" {
@@ -22,7 +21,7 @@ test "a miss counts against its feature, and features that trap nothing are left
 
 test "an outcome has the way that its feature faces on the screen, and its own twist" {
   puzzle = Puzzle { ..first_puzzle(), turn: 300, returns: [Return { feature: 3, twist: :shrunk }] }
-  report = grade(puzzle, survey(puzzle.part, puzzle.pull()), Set<Size>())
+  report = grade(puzzle, puzzle.surfaces(), Set<Size>())
   expect report.outcomes.map(it => (it.kind, it.heading, it.twist))
     == [(:groove, 30, none), (:hook, 300, some(:shrunk))]
 }

@@ -8,7 +8,7 @@ import ./undercuts { undercuts_of }
 
 test "a level slide from under the hook meets the rib's flank, as high as the hook's underside" {
   puzzle = first_puzzle()
-  surfaces = survey(puzzle.part, puzzle.pull())
+  surfaces = puzzle.surfaces()
   faces = undercuts_of(surfaces)[0].among(surfaces).map(it => it.line)
   found = obstacles(puzzle.part.outline, faces, Vector { x: 1.0 })
 
@@ -26,7 +26,7 @@ test "on grown parts, something is found in the way of just the slides that are 
   for seed in 0..30 {
     var rng = random.new(seed)
     puzzle = grow_for_slides(edit rng) else panic("no part was grown")
-    surfaces = survey(puzzle.part, puzzle.pull())
+    surfaces = puzzle.surfaces()
     for undercut in undercuts_of(surfaces) {
       faces = undercut.among(surfaces).map(it => it.line)
       for slide in all_slides() {

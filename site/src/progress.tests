@@ -1,7 +1,6 @@
 import ./aiming { Swing }
 import ./marking { caught_at, grade }
 import ./puzzle { Twist }
-import ./survey { survey }
 
 fn miss(kind: Kind) -> Outcome {
   Outcome { feature: 0, kind, heading: 0, twist: none, trapped: 2, missed: 1 }
@@ -180,7 +179,7 @@ test "progress that dealt a part whose slides don't cross still deals it" {
 
 // The rows of the verdict on a part, if he marks nothing.
 fn traps_of(puzzle: Puzzle) -> List<Outcome> {
-  grade(puzzle, survey(puzzle.part, puzzle.pull()), Set<Size>()).outcomes
+  grade(puzzle, puzzle.surfaces(), Set<Size>()).outcomes
 }
 
 test "each feature can be practiced at each of the first three levels, for five parts in a row" {

@@ -4,6 +4,7 @@ import ./geometry { points }
 import ./outline { Outline }
 import ./parts { Graft, Part }
 import ./pull { Pull }
+import ./survey { Surface, survey }
 
 // Degrees clockwise from straight up on the screen.
 pub type Heading = Int where 0 <= it < 360
@@ -34,6 +35,9 @@ pub data Puzzle {
 }
 
 pub fn Puzzle.pull(self) -> Pull { Pull.at(@tilt) }
+
+// Its faces, under the pull that it's dealt with.
+pub fn Puzzle.surfaces(self) -> List<Surface> { survey(@part, @pull()) }
 
 // The way that a feature faces on the screen.
 pub fn Puzzle.heading_of(self, feature: Size) -> Heading {

@@ -80,7 +80,7 @@ fn grown(edit rng: Rng) -> Puzzle? {
 
 fn is_easy_to_read(puzzle: Puzzle) -> Bool {
   if has_close_call(puzzle.part.outline, puzzle.pull()) { return false }
-  surfaces = survey(puzzle.part, puzzle.pull())
+  surfaces = puzzle.surfaces()
   is_readable(surfaces, puzzle.pull()) and undercuts_of(surfaces).size <= most_undercuts
 }
 
@@ -89,7 +89,7 @@ fn is_easy_to_read(puzzle: Puzzle) -> Bool {
 // together.
 fn is_worth_asking(puzzle: Puzzle) -> Bool {
   if not is_roomy(puzzle.part.outline) or not is_easy_to_read(puzzle) { return false }
-  surfaces = survey(puzzle.part, puzzle.pull())
+  surfaces = puzzle.surfaces()
   needs = undercuts_of(surfaces).map(it => need_of(puzzle, surfaces, it))
   needs.all(it => it is not none)
     and needs.any(it => it != needs[0])

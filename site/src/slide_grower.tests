@@ -20,7 +20,7 @@ fn dealt(seed: Int) -> Puzzle {
 
 // The slides that work, for each undercut.
 fn answers(puzzle: Puzzle) -> List<List<Slide>> {
-  surfaces = survey(puzzle.part, puzzle.pull())
+  surfaces = puzzle.surfaces()
   undercuts_of(surfaces).map(it => working_slides(puzzle, surfaces, it))
 }
 
@@ -33,7 +33,7 @@ test "a part has two to four undercuts, and any that a slide frees takes a multi
   expect answers(puzzle).all(slides => slides.is_empty() or slides.any(it => it.rise % 15 == 0))
 
   frame = Frame.around(puzzle)
-  expect survey(puzzle.part, puzzle.pull()).all(it => frame.place_line(it.line).length() >= 10.0)
+  expect puzzle.surfaces().all(it => frame.place_line(it.line).length() >= 10.0)
 }
 
 test "over many parts, there's every kind of feature, and no habit passes" {
@@ -60,7 +60,7 @@ test "the model agrees on every slide, and finds a plain clash wherever no slide
   for seed in 0..16 {
     puzzle = dealt(seed)
     corners = puzzle.part.outline.corners().map(Vector.of)
-    surfaces = survey(puzzle.part, puzzle.pull())
+    surfaces = puzzle.surfaces()
     for undercut in undercuts_of(surfaces) {
       faces = undercut.among(surfaces).map(it => it.line)
       working = working_slides(puzzle, surfaces, undercut)
@@ -78,7 +78,7 @@ fn need_of_groove(lean: Int) -> Need? {
   slab = Outline.through(points([(0, 0), (320, 0), (320, 300), (0, 300)])) else panic("it's a slab")
   part = Part.bare(slab).grafted(Graft { kind: :groove, edge: 1, offset: 14, lean })
   puzzle = Puzzle { part: part else panic("the groove fits") }
-  surfaces = survey(puzzle.part, puzzle.pull())
+  surfaces = puzzle.surfaces()
   need_of(puzzle, surfaces, undercuts_of(surfaces)[0])
 }
 
@@ -91,7 +91,7 @@ test "a groove that only just refuses a slide isn't asked about" {
 // Each side that an undercut has slides to, with their lowest and their highest tilt.
 fn spreads_for(seed: Int) -> List<List<(Side, Int, Int)>> {
   puzzle = dealt(seed)
-  surfaces = survey(puzzle.part, puzzle.pull())
+  surfaces = puzzle.surfaces()
   undercuts_of(surfaces).map(undercut => {
     spreads_of(puzzle, surfaces, undercut).map(it => (it.side, Int(it.lowest), Int(it.highest)))
   })
@@ -112,7 +112,7 @@ test "a part whose slides don't cross is kept" { expect spreads_for(1) == [[], [
 // Whether the model finds two slides that work, for different undercuts, and cross within the steel
 // that's drawn.
 fn can_collide(puzzle: Puzzle) -> Bool {
-  (surfaces, frame) = (survey(puzzle.part, puzzle.pull()), Frame.around(puzzle))
+  (surfaces, frame) = (puzzle.surfaces(), Frame.around(puzzle))
   steel = halves(puzzle.part.outline, puzzle.tilt, surfaces, frame).flat_map(it => it.block)
   ((left, right), (top, bottom)) = (extent(steel.map(it => it.x)), extent(steel.map(it => it.y)))
   (low, high) = (Vector { x: left, y: top }, Vector { x: right, y: bottom })

@@ -5,14 +5,13 @@ import ./parts { Graft, Part }
 import ./progress { Progress }
 import ./puzzle { Twist, first_puzzle }
 import ./slides { Slide }
-import ./survey { survey }
 
 const level_right = Choice.slide(Slide { side: :right })
 
 fn report_on(puzzle: Puzzle, given: [Choice]) -> SlideReport {
   var choices = Map<Size, Choice>()
   for i, choice in given { choices[i] = choice }
-  grade_slides(puzzle, survey(puzzle.part, puzzle.pull()), choices)
+  grade_slides(puzzle, puzzle.surfaces(), choices)
 }
 
 fn slab_with(grafts: [Graft]) -> Puzzle {

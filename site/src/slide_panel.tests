@@ -7,7 +7,6 @@ import ./helpers {
 import ./model { slides_out }
 import ./progress { Progress }
 import ./slides { all_slides }
-import ./survey { survey }
 import ./undercuts { undercuts_of }
 import ./vector { Vector }
 
@@ -178,8 +177,7 @@ test "on grown parts, the model's answer earns a star, and each row gives the mo
   for seed in 0..8 {
     saved = "\{\"seed\":{seed},\"level\":\"side\",\"has_answered_slides\":true}"
     (tab, puzzle) = (open_with(saved, browser: saved), json.decode<Progress>(saved).next_puzzle())
-    (corners, surfaces) =
-      (puzzle.part.outline.corners().map(Vector.of), survey(puzzle.part, puzzle.pull()))
+    (corners, surfaces) = (puzzle.part.outline.corners().map(Vector.of), puzzle.surfaces())
     answers = undercuts_of(surfaces).map(undercut => {
       faces = undercut.among(surfaces).map(it => it.line)
       all_slides().filter(it => slides_out(corners, faces, it.heading() - puzzle.turn))

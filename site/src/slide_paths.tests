@@ -2,7 +2,6 @@ import ./geometry { points }
 import ./outline { Outline }
 import ./parts { Part }
 import ./puzzle { first_puzzle }
-import ./survey { survey }
 
 const square = Mold { low: Vector {}, high: Vector { x: 100.0, y: 100.0 } }
 
@@ -39,7 +38,7 @@ test "a path that leaves by a corner of the mold takes that corner in" {
 fn can_cross(right: List<(Int, Int)>) -> Bool {
   corners = points([(0, 0), (320, 0)] + right + [(320, 300), (0, 300)])
   puzzle = Puzzle { part: Part.bare(Outline.through(corners) else panic("it's a slab")) }
-  slides_can_cross(puzzle, survey(puzzle.part, puzzle.pull()))
+  slides_can_cross(puzzle, puzzle.surfaces())
 }
 
 fn notch(top: Int) -> List<(Int, Int)> { [(320, top), (290, top + 30), (320, top + 60)] }
@@ -56,5 +55,5 @@ test "the slides of two notches cross unless they're far apart, and those of two
 
 test "one undercut's own slides may cross each other, and the first part's don't" {
   expect not can_cross(notch(20))
-  expect not slides_can_cross(first_puzzle(), survey(first_puzzle().part, first_puzzle().pull()))
+  expect not slides_can_cross(first_puzzle(), first_puzzle().surfaces())
 }

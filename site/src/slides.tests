@@ -3,7 +3,6 @@ import ./model { slides_out }
 import ./outline { Outline }
 import ./parts { Part }
 import ./puzzle { first_puzzle }
-import ./survey { survey }
 import ./undercuts { undercuts_of }
 import ./vector { Vector }
 
@@ -19,7 +18,7 @@ fn slab(top: List<(Int, Int)> = [], right: List<(Int, Int)> = []) -> Puzzle {
 
 // The slides that work, for each undercut.
 fn answers(puzzle: Puzzle) -> List<List<Slide>> {
-  surfaces = survey(puzzle.part, puzzle.pull())
+  surfaces = puzzle.surfaces()
   undercuts_of(surfaces).map(it => working_slides(puzzle, surfaces, it))
 }
 
@@ -74,7 +73,7 @@ test "left and right, and up and down, are as he sees them when the part is turn
 
 test "a slide is right where it works, and \"No slide\" where none does" {
   puzzle = first_puzzle()
-  surfaces = survey(puzzle.part, puzzle.pull())
+  surfaces = puzzle.surfaces()
   choices: List<Choice> = [:no_slide, :slide(Slide { side: :right }), :slide(Slide { side: :left })]
   expect undercuts_of(surfaces)
       .map(it => choices.map(choice => is_right(puzzle, surfaces, it, choice)))
@@ -86,7 +85,7 @@ test "under any pull, the slides that free the first part's undercuts are the mo
   for tilt in 0..360 by 25 {
     puzzle = Puzzle { ..first_puzzle(), tilt }
     corners = puzzle.part.outline.corners().map(Vector.of)
-    surfaces = survey(puzzle.part, puzzle.pull())
+    surfaces = puzzle.surfaces()
     for undercut in undercuts_of(surfaces) {
       faces = undercut.among(surfaces).map(it => it.line)
       expect working_slides(puzzle, surfaces, undercut)

@@ -47,7 +47,7 @@ test "on grown parts, the steel fills the mold, and each block can leave without
   set_time_limit(120s)
   for seed in 0..48 {
     puzzle = dealt(Level.all[seed % Level.all.size], seed).next_puzzle()
-    (outline, surfaces) = (puzzle.part.outline, survey(puzzle.part, puzzle.pull()))
+    (outline, surfaces) = (puzzle.part.outline, puzzle.surfaces())
     corners = outline.corners().map(it => Vector.of(it).turned(-puzzle.tilt))
     (left, right) = extent(corners.map(corner => corner.x))
     (top, bottom) = extent(corners.map(corner => corner.y))

@@ -10,7 +10,7 @@ fn ends(line: Line) -> (F64, F64, F64, F64) {
 
 test "the first part is trapped under its hook and in its side groove" {
   puzzle = first_puzzle()
-  trapped = survey(puzzle.part, puzzle.pull()).filter(surface => surface.is_trapped())
+  trapped = puzzle.surfaces().filter(surface => surface.is_trapped())
   expect trapped.map(surface => ends(surface.line)) == [
     (110.0, -40.0, 80.0, -40.0),
     (80.0, -40.0, 80.0, 0.0),
