@@ -1,10 +1,11 @@
 import json
 import test_tabs { BrowserTab, css, open_tab, wait }
 import ./helpers {
-  coming_back, dealt, drawn_angle, drawn_line, logbook_rows, offer, open_mold, open_with, polygon,
-  tap, working_directions,
+  coming_back, drawn_angle, drawn_line, logbook_rows, offer, open_mold, open_with, polygon, tap,
+  working_directions,
 }
 import ./model { frees_part, holds_steel }
+import ./shapes { beginner_at }
 import ./vector { Vector }
 
 with test_tabs
@@ -49,7 +50,7 @@ test "a direction that works is accepted, and the page names all that do" {
 test "the first and the last direction that work each earn a star, and a degree more doesn't" {
   set_time_limit(120s)
   for seed in 0..3 {
-    progress = dealt(:master, seed)
+    progress = beginner_at(:master, seed)
     puzzle = progress.next_puzzle()
 
     // The drawing is rounded, so the very ends are worked out from the part's own corners.

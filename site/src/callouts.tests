@@ -1,10 +1,8 @@
-import random
-import ./slide_grower { grow_for_slides }
+import ./shapes { part_for_slides }
 import ./undercuts { undercuts_of }
 
 test "each letter is on the stage, and clear of the others and of every arrow's start" (seed: u32) {
-  var rng = random.new(seed)
-  puzzle = grow_for_slides(edit rng) else panic("no part was grown")
+  puzzle = part_for_slides(seed)
   surfaces = puzzle.surfaces()
   placed = callouts(undercuts_of(surfaces), surfaces, Frame.around(puzzle))
   for i, callout in placed {

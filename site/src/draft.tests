@@ -1,8 +1,9 @@
 import json
 import test_tabs { css, open_tab }
 import ./helpers {
-  choose, chosen, dealt, drawn_angle, open_mold, open_side_actions, open_with, to_left, to_right,
+  choose, chosen, drawn_angle, open_mold, open_side_actions, open_with, to_left, to_right,
 }
+import ./shapes { beginner_at }
 
 with test_tabs
 
@@ -22,7 +23,7 @@ test "two tabs on one part share their marks, so neither wipes out the other's" 
 
 test "a second try in one tab leaves the next part's draft alone" {
   // Only the body catches in this direction, so the next part asks for a direction too.
-  first = open_with(json.encode(dealt(:master, 35)))
+  first = open_with(json.encode(beginner_at(:master, 35)))
   second = open_tab("/")
   first.type("Opening direction", "-44")
   open_mold(first)
@@ -34,7 +35,7 @@ test "a second try in one tab leaves the next part's draft alone" {
 }
 
 test "a second try in one tab leaves the next part's marks alone" {
-  first = open_with(json.encode(dealt(:master, 1)))
+  first = open_with(json.encode(beginner_at(:master, 1)))
   second = open_tab("/")
   first.type("Opening direction", "1")
   open_mold(first)

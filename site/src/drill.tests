@@ -3,7 +3,8 @@ import json
 import random
 import test_tabs { BrowserTab, css, open_tab, role, wait }
 import ./grafting { pick }
-import ./helpers { dealt, hook_is_due, mark_every_trap, open_mold, open_with }
+import ./helpers { hook_is_due, mark_every_trap, open_mold, open_with }
+import ./shapes { beginner_at }
 import ./undercuts { letter }
 
 with test_tabs
@@ -193,7 +194,7 @@ test "whatever happens to his progress, the page comes to rest on a question or 
         expect_at_rest(tab)
       }
       :saved_elsewhere => {
-        newer = dealt(pick([Level.hidden, Level.master, Level.side], edit rng), seed)
+        newer = beginner_at(pick([Level.hidden, Level.master, Level.side], edit rng), seed)
         tab.store(:local, "progress", json.encode(newer), is_heard: is_heard)
       }
       :erased => tab.store(:local, "progress", none, is_heard: is_heard)

@@ -2,11 +2,12 @@ import json
 import test_tabs { BoundingBox, css, open_tab }
 import ./frame { Frame }
 import ./helpers {
-  choose, dealt, drawn_angle, drawn_line, faces_with, number, on_first_part, open_mold, open_with,
-  polygon, tap_first_part,
+  choose, drawn_angle, drawn_line, faces_with, number, on_first_part, open_mold, open_with, polygon,
+  tap_first_part,
 }
 import ./levels { Level }
 import ./model { holds_steel }
+import ./shapes { beginner_at }
 
 with test_tabs
 
@@ -104,7 +105,7 @@ test "on a phone, the caption is whole and covers none of the part, whichever fa
 const reach = 246.0
 
 test "every part lies within the same circle" (seed: Int, level: Level) {
-  puzzle = dealt(level, seed).next_puzzle()
+  puzzle = beginner_at(level, seed).next_puzzle()
   corners = puzzle.part.outline.corners().map(it => Frame.around(puzzle).place(Vector.of(it)))
   expect corners.all(it => it.length() < reach + 0.001)
 }
@@ -120,7 +121,7 @@ test "on any screen, the caption is whole and clear of that circle, and the draw
   set_time_limit(240s)
   level = each(Level.slanted, Level.master, Level.side)
 
-  tab = open_with(json.encode(dealt(level, 1)))
+  tab = open_with(json.encode(beginner_at(level, 1)))
   if level == :master { tab.type("Opening direction", "-45") }
   if level == :side { choose(tab, [:no_slide, :no_slide]) }
   stages = screens.map(((width, height)) => {

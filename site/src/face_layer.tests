@@ -2,10 +2,11 @@ import json
 import random
 import test_tabs { BrowserTab, css, open_tab }
 import ./frame { Frame }
-import ./helpers { choose, dealt, number, open_mold, open_with }
+import ./helpers { choose, number, open_mold, open_with }
 import ./levels { Level }
 import ./pull { Pull }
 import ./puzzle { Puzzle }
+import ./shapes { beginner_at }
 import ./survey { survey }
 import ./vector { Vector }
 
@@ -64,7 +65,7 @@ fn expect_keys_match_mouse(tab: BrowserTab, puzzle: Puzzle, swing: Int) {
 test "whatever a mouse can find out about a face, the keyboard can, at every level" {
   set_time_limit(480s)
   for level in Level.all {
-    progress = dealt(level, 1)
+    progress = beginner_at(level, 1)
     (tab, puzzle) = (open_with(json.encode(progress), browser: level.name), progress.next_puzzle())
 
     // While he aims there are no faces yet, and the hatching gives everyone lines to sight along.

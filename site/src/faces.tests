@@ -1,8 +1,4 @@
-import ./geometry { points }
-
-fn outline_of(corners: [(Int, Int)]) -> Outline {
-  Outline.through(points(corners)) else panic("the test's outline crosses itself")
-}
+import ./shapes { outline_of }
 
 // Each trapped face under an upright pull, as its edge and the x of its two ends.
 fn traps(outline: Outline) -> List<(Int, Int, Int)> {

@@ -1,10 +1,6 @@
-import ./geometry { points }
 import ./parts { Graft, Part }
+import ./shapes { outline_of, part_of, rectangle }
 import ./survey { survey }
-
-fn outline_of(corners: [(Int, Int)]) -> Outline {
-  Outline.through(points(corners)) else panic("the test's outline crosses itself")
-}
 
 // A wall at x = 90, with a barb below it whose tip is at `tip`.
 fn wall_over_barb(tip: Int) -> Outline {
@@ -39,23 +35,21 @@ test "a tip is a close call on either side of a wall, and whichever way it point
 
 test "a groove that leaves a thin skin isn't roomy" {
   for (depth, expected) in [(50, false), (60, true)] {
-    slab = Part.bare(outline_of([(0, 0), (200, 0), (200, depth), (0, depth)]))
-    grooved = slab.grafted(Graft { kind: :groove, offset: 5 }) else panic("the groove fits")
+    grooved = part_of(rectangle(200, depth), grafts: [Graft { kind: :groove, offset: 5 }])
     expect is_roomy(grooved.outline) == expected
   }
 }
 
 test "a wall that's only nearly parallel to the pull isn't readable" {
-  slab = Part.bare(outline_of([(0, 0), (200, 0), (200, 100), (0, 100)]))
+  slab = part_of(rectangle(200, 100))
   readable =
     [0, 3, 7, 8, 10].map(degrees => is_readable(survey(slab, Pull.at(degrees)), Pull.at(degrees)))
   expect readable == [true, false, false, true, true]
 }
 
 test "a part isn't readable if its body traps it, with no feature to blame" {
-  channel = Part.bare(outline_of([
-    (0, 0), (160, 0), (160, 50), (100, 50), (100, 150), (160, 150), (160, 200), (0, 200),
-  ]))
+  channel =
+    part_of([(0, 0), (160, 0), (160, 50), (100, 50), (100, 150), (160, 150), (160, 200), (0, 200)])
   readable =
     [0, 90].map(degrees => is_readable(survey(channel, Pull.at(degrees)), Pull.at(degrees)))
   expect readable == [false, true]
@@ -63,7 +57,7 @@ test "a part isn't readable if its body traps it, with no feature to blame" {
 
 test "a face that's too short to tap isn't readable" {
   for (depth, expected) in [(12, false), (13, true)] {
-    strip = Part.bare(outline_of([(0, 0), (200, 0), (200, depth), (0, depth)]))
+    strip = part_of(rectangle(200, depth))
     expect is_readable(survey(strip, Pull.at(0)), Pull.at(0)) == expected
   }
 }

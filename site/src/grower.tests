@@ -1,10 +1,8 @@
 import ./features { Kind, profile }
 import ./frame { Frame, extent }
-import ./geometry { points }
 import ./model { holds_steel }
-import ./outline { Outline }
-import ./parts { Part }
 import ./puzzle { first_puzzle }
+import ./shapes { puzzle_of }
 import ./survey { first_hit }
 import ./vector { Line, Vector }
 
@@ -41,9 +39,7 @@ test "no face is drawn too short to tap" (level: Level, seed: u32, kind: Kind, t
 
 test "a part isn't fair if a tip is nearly in line with a wall" {
   for (wall, expected) in [(4, false), (6, true)] {
-    corners = points([(0, 100), (wall, 80), (wall, 0), (100, 0), (100, 200)])
-    part = Part.bare(Outline.through(corners) else panic("the test's outline crosses itself"))
-    expect is_fair(Puzzle { part }) == expected
+    expect is_fair(puzzle_of([(0, 100), (wall, 80), (wall, 0), (100, 0), (100, 200)])) == expected
   }
 }
 

@@ -1,20 +1,12 @@
 // Reads the drawing back from the page.
 import json
 import test_tabs { BrowserTab, css, open_blank_tab, open_tab, wait }
-import ./levels { Level }
 import ./model { frees_part, holds_steel }
 import ./progress { Progress }
 import ./slides { Choice, Slide }
 import ./solutions { right_choice }
 import ./undercuts { letter, undercuts_of }
 import ./vector { Line, Vector }
-
-// The progress of a beginner who has just been dealt a part at this level.
-pub fn dealt(level: Level, seed: Int) -> Progress {
-  var progress = Progress()
-  progress.choose_level(level, seed)
-  progress
-}
 
 // This deals a part with 26 faces. A turned hook, a lip and a groove each trap three of them.
 pub const hook_is_due = """

@@ -2,9 +2,10 @@ import json
 import test_tabs { BrowserTab, css, open_tab }
 import ./faces { leaves_mold }
 import ./helpers {
-  coming_back, dealt, faces_with, groove_traps, hook_is_due, hook_traps, is_at, logbook_rows,
-  open_mold, open_with, tap_first_part,
+  coming_back, faces_with, groove_traps, hook_is_due, hook_traps, is_at, logbook_rows, open_mold,
+  open_with, tap_first_part,
 }
+import ./shapes { beginner_at }
 
 with test_tabs
 
@@ -48,7 +49,7 @@ test "nothing gives the traps away before the mold opens, and marks can't be cha
 }
 
 test "when a part has no trap, marking nothing is right, and both halves glide away" {
-  free = List.filled_by(40, seed => dealt(:hidden, seed)).first_where(progress => {
+  free = List.filled_by(40, seed => beginner_at(:hidden, seed)).first_where(progress => {
     puzzle = progress.next_puzzle()
     leaves_mold(puzzle.part.outline, puzzle.pull())
   })

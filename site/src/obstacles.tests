@@ -1,7 +1,6 @@
-import random
 import ./pull { Way }
 import ./puzzle { first_puzzle }
-import ./slide_grower { grow_for_slides }
+import ./shapes { part_for_slides }
 import ./slides { all_slides, frees }
 import ./survey { heading, survey }
 import ./undercuts { undercuts_of }
@@ -24,8 +23,7 @@ test "a level slide from under the hook meets the rib's flank, as high as the ho
 test "on grown parts, something is found in the way of just the slides that are refused" {
   set_time_limit(120s)
   for seed in 0..30 {
-    var rng = random.new(seed)
-    puzzle = grow_for_slides(edit rng) else panic("no part was grown")
+    puzzle = part_for_slides(seed)
     surfaces = puzzle.surfaces()
     for undercut in undercuts_of(surfaces) {
       faces = undercut.among(surfaces).map(it => it.line)

@@ -1,36 +1,21 @@
-import json
 import ./frame { Frame, extent }
-import ./geometry { points }
 import ./model { cross_within, slides_out, stopped_width, strokes_from }
-import ./outline { Outline }
 import ./parts { Part }
-import ./progress { Progress }
 import ./puzzle { first_puzzle }
+import ./shapes { part_for_slides, puzzle_of, rectangle, slides_that_work }
 import ./slides { Side, working_slides }
 import ./solutions { spreads_of }
 import ./steel { halves }
 import ./vector { Line, Vector }
 
-fn dealt(seed: Int) -> Puzzle {
-  saved = "\{\"seed\":{seed},\"level\":\"side\",\"has_answered_slides\":true}"
-  puzzle = json.decode<Progress>(saved).next_puzzle()
-  if puzzle.part == first_puzzle().part { panic("no part was grown") }
-  puzzle
-}
-
-// The slides that work, for each undercut.
-fn answers(puzzle: Puzzle) -> List<List<Slide>> {
-  surfaces = puzzle.surfaces()
-  undercuts_of(surfaces).map(it => working_slides(puzzle, surfaces, it))
-}
-
 test "a part has two to four undercuts, and any that a slide frees takes a multiple of 15°" (
   seed: u32,
 ) {
-  puzzle = dealt(seed)
+  puzzle = part_for_slides(seed)
   expect puzzle.task == :slide and puzzle.tilt + puzzle.turn == 0
-  expect 2 <= answers(puzzle).size <= 4
-  expect answers(puzzle).all(slides => slides.is_empty() or slides.any(it => it.rise % 15 == 0))
+  expect 2 <= slides_that_work(puzzle).size <= 4
+  expect slides_that_work(puzzle)
+    .all(slides => slides.is_empty() or slides.any(it => it.rise % 15 == 0))
 
   frame = Frame.around(puzzle)
   expect puzzle.surfaces().all(it => frame.place_line(it.line).length() >= 10.0)
@@ -38,10 +23,10 @@ test "a part has two to four undercuts, and any that a slide frees takes a multi
 
 test "over many parts, there's every kind of feature, and no habit passes" {
   set_time_limit(240s)
-  puzzles = List.filled_by(400, dealt)
+  puzzles = List.filled_by(400, part_for_slides)
   expect Set.of(puzzles.flat_map(it => it.part.features.map(feature => feature.kind))).size == 10
 
-  parts = puzzles.map(answers)
+  parts = puzzles.map(slides_that_work)
   undercuts = parts.flat_map(it => it)
   shut = undercuts.count(slides => slides.is_empty())
   level = undercuts.count(slides => slides.any(it => it.rise == 0))
@@ -58,7 +43,7 @@ test "over many parts, there's every kind of feature, and no habit passes" {
 test "the model agrees on every slide, and finds a plain clash wherever no slide works" {
   set_time_limit(120s)
   for seed in 0..16 {
-    puzzle = dealt(seed)
+    puzzle = part_for_slides(seed)
     corners = puzzle.part.outline.corners().map(Vector.of)
     surfaces = puzzle.surfaces()
     for undercut in undercuts_of(surfaces) {
@@ -75,9 +60,8 @@ test "the model agrees on every slide, and finds a plain clash wherever no slide
 
 // What a groove in the right side of a slab needs, if it leans by this much for each step.
 fn need_of_groove(lean: Int) -> Need? {
-  slab = Outline.through(points([(0, 0), (320, 0), (320, 300), (0, 300)])) else panic("it's a slab")
-  part = Part.bare(slab).grafted(Graft { kind: :groove, edge: 1, offset: 14, lean })
-  puzzle = Puzzle { part: part else panic("the groove fits") }
+  groove = Graft { kind: :groove, edge: 1, offset: 14, lean }
+  puzzle = puzzle_of(rectangle(320, 300), grafts: [groove])
   surfaces = puzzle.surfaces()
   need_of(puzzle, surfaces, undercuts_of(surfaces)[0])
 }
@@ -90,7 +74,7 @@ test "a groove that only just refuses a slide isn't asked about" {
 
 // Each side that an undercut has slides to, with their lowest and their highest tilt.
 fn spreads_for(seed: Int) -> List<List<(Side, Int, Int)>> {
-  puzzle = dealt(seed)
+  puzzle = part_for_slides(seed)
   surfaces = puzzle.surfaces()
   undercuts_of(surfaces).map(undercut => {
     spreads_of(puzzle, surfaces, undercut).map(it => (it.side, Int(it.lowest), Int(it.highest)))
@@ -131,9 +115,9 @@ fn can_collide(puzzle: Puzzle) -> Bool {
 
 test "on 400 parts in a row, no two slides that work cross inside the mold" {
   set_time_limit(240s)
-  expect List.filled_by(400, seed => seed).filter(seed => can_collide(dealt(seed))) == []
+  expect List.filled_by(400, seed => seed).filter(seed => can_collide(part_for_slides(seed))) == []
 }
 
 test "whatever the seed, no two slides that work cross inside the mold" (seed: Int) {
-  expect not can_collide(dealt(seed))
+  expect not can_collide(part_for_slides(seed))
 }

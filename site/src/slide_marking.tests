@@ -1,9 +1,9 @@
 import ./features { Kind }
 import ./geometry { points }
-import ./outline { Outline }
 import ./parts { Graft, Part }
 import ./progress { Progress }
 import ./puzzle { Twist, first_puzzle }
+import ./shapes { puzzle_of, rectangle }
 import ./slides { Slide }
 
 const level_right = Choice.slide(Slide { side: :right })
@@ -12,13 +12,6 @@ fn report_on(puzzle: Puzzle, given: [Choice]) -> SlideReport {
   var choices = Map<Size, Choice>()
   for i, choice in given { choices[i] = choice }
   grade_slides(puzzle, puzzle.surfaces(), choices)
-}
-
-fn slab_with(grafts: [Graft]) -> Puzzle {
-  slab = Outline.through(points([(0, 0), (320, 0), (320, 130), (0, 130)]))
-  var part = Part.bare(slab else panic("a rectangle is an outline"))
-  for graft in grafts { part = part.grafted(graft) else panic("the graft fits") }
-  Puzzle { part }
 }
 
 fn missed(given: [Choice]) -> List<Kind> {
@@ -38,7 +31,7 @@ test "an undercut with no choice isn't answered rightly" {
 }
 
 test "a dovetail is met once and missed once, whether one of its undercuts is wrong or both are" {
-  puzzle = slab_with([Graft { kind: :dovetail, offset: 10 }])
+  puzzle = puzzle_of(rectangle(320, 130), grafts: [Graft { kind: :dovetail, offset: 10 }])
   expect puzzle.part.outline.corners()[1..5] == points([(120, 0), (100, 40), (170, 40), (150, 0)])
   expect report_on(puzzle, [:no_slide, :no_slide])
     == SlideReport { wrong: [], freed: [], outcomes: [] }
@@ -52,7 +45,7 @@ test "a dovetail is met once and missed once, whether one of its undercuts is wr
 }
 
 test "an undercut between two ribs costs both of them" {
-  puzzle = slab_with([
+  puzzle = puzzle_of(rectangle(320, 130), grafts: [
     Graft { kind: :rib, edge: 1, offset: 7 },
     Graft { kind: :rib, edge: 1, offset: 2, scale: :small },
   ])

@@ -1,11 +1,10 @@
-import json
 import test_tabs { BrowserTab, css, open_blank_tab, wait }
 import ./helpers {
   choose, chosen, coming_back, logbook_rows, open_mold, open_side_actions, open_with, polygon,
   to_left, to_right, offer, tap_first_part, hook_traps, groove_traps,
 }
 import ./model { slides_out }
-import ./progress { Progress }
+import ./shapes { part_for_slides, saved_for_slides }
 import ./slides { all_slides }
 import ./undercuts { undercuts_of }
 import ./vector { Vector }
@@ -175,8 +174,7 @@ test "a row names each spread of slides by its ends" {
 test "on grown parts, the model's answer earns a star, and each row gives the model's slides" {
   set_time_limit(120s)
   for seed in 0..8 {
-    saved = "\{\"seed\":{seed},\"level\":\"side\",\"has_answered_slides\":true}"
-    (tab, puzzle) = (open_with(saved, browser: saved), json.decode<Progress>(saved).next_puzzle())
+    (tab, puzzle) = (open_with(saved_for_slides(seed), browser: "{seed}"), part_for_slides(seed))
     (corners, surfaces) = (puzzle.part.outline.corners().map(Vector.of), puzzle.surfaces())
     answers = undercuts_of(surfaces).map(undercut => {
       faces = undercut.among(surfaces).map(it => it.line)
@@ -229,7 +227,7 @@ test "on a narrow phone, a finger makes four choices while the drawing stays in 
   tab = open_blank_tab()
   tab.add_touch_screen()
   tab.resize(320, 568)
-  tab.store(:local, "progress", `{"seed":6,"level":"side","has_answered_slides":true}`)
+  tab.store(:local, "progress", saved_for_slides(6))
   tab.visit("/")
   stage = tab.bounding_box(css("#stage"))
   expect stage.width >= 270.0 and is_in_sight(tab, "A: No slide can free it")
@@ -294,7 +292,7 @@ test "a slider's seven marks can be seen, and each is where the thumb gives its 
 }
 
 test "if every choice is wrong, he's shown the slide nearest to level for each" {
-  tab = open_with(`{"seed":18,"level":"side","has_answered_slides":true}`)
+  tab = open_with(saved_for_slides(18))
   choose(tab, List.filled(4, :no_slide))
   open_mold(tab)
   expect tab.texts(css(".panel h2")) == ["4 choices are wrong"]
@@ -310,7 +308,7 @@ test "if every choice is wrong, he's shown the slide nearest to level for each" 
 }
 
 test "being shown an answer keeps a right slide, even one that's between the marks" {
-  tab = open_with(`{"seed":1,"level":"side","has_answered_slides":true}`)
+  tab = open_with(saved_for_slides(1))
   choose(tab, [to_left(0), to_left(40)])
   open_mold(tab)
   expect tab.texts(css(".panel h2")) == ["1 choice is wrong"]

@@ -1,7 +1,5 @@
-import ./geometry { points }
-import ./outline { Outline }
-import ./parts { Part }
 import ./puzzle { first_puzzle }
+import ./shapes { puzzle_of }
 
 const square = Mold { low: Vector {}, high: Vector { x: 100.0, y: 100.0 } }
 
@@ -36,8 +34,7 @@ test "a path that leaves by a corner of the mold takes that corner in" {
 
 // Whether slides can cross on a slab that has these corners in its right side.
 fn can_cross(right: List<(Int, Int)>) -> Bool {
-  corners = points([(0, 0), (320, 0)] + right + [(320, 300), (0, 300)])
-  puzzle = Puzzle { part: Part.bare(Outline.through(corners) else panic("it's a slab")) }
+  puzzle = puzzle_of([(0, 0), (320, 0)] + right + [(320, 300), (0, 300)])
   slides_can_cross(puzzle, puzzle.surfaces())
 }
 

@@ -2,6 +2,7 @@ import test_tabs { BrowserTab, css, wait }
 import ./helpers {
   choose, on_first_part, open_mold, open_side_actions, open_with, polygon, to_left, to_right,
 }
+import ./shapes { saved_for_slides }
 
 with test_tabs
 
@@ -41,7 +42,7 @@ test "a bad slide stays in its undercut, and the halves catch there too" {
 }
 
 test "if slides free every undercut, neither half catches" {
-  tab = open_with(`{"seed":18,"level":"side","has_answered_slides":true}`)
+  tab = open_with(saved_for_slides(18))
   count = tab.count(css(".undercut"))
   choose(tab, List.filled(count, :no_slide))
   open_mold(tab)

@@ -1,9 +1,8 @@
-import ./geometry { points }
-import ./helpers { area, dealt }
+import ./helpers { area }
 import ./levels { Level }
 import ./model { is_deep_in_plastic }
-import ./parts { Part }
 import ./puzzle { first_puzzle }
+import ./shapes { beginner_at, part_of }
 import ./survey { survey }
 import ./vector { Line }
 
@@ -22,8 +21,7 @@ test "the top half is locked under the hook and in the side groove, and the bott
 
 test "a pocket that begins at the parting line leaves the block's wall whole" {
   // There's a notch in each side of a square, from its top corner to its bottom one.
-  corners = points([(0, 0), (100, 0), (80, 50), (100, 100), (0, 100), (20, 50)])
-  part = Part.bare(Outline.through(corners) else panic("the test's outline crosses itself"))
+  part = part_of([(0, 0), (100, 0), (80, 50), (100, 100), (0, 100), (20, 50)])
   [top, _] = halves(part.outline, 0, survey(part, Pull.at(0)), as_it_is) else panic("there are two")
   expect top.pockets.map(pocket => area(pocket).round()) == [1000.0, 1000.0]
   expect area(top.block).round() == 168.0 * 134.0 - 100.0 * 100.0
@@ -46,7 +44,7 @@ test "under any pull, the steel and the part fill the mold exactly" (degrees: u8
 test "on grown parts, the steel fills the mold, and each block can leave without touching the part" {
   set_time_limit(120s)
   for seed in 0..48 {
-    puzzle = dealt(Level.all[seed % Level.all.size], seed).next_puzzle()
+    puzzle = beginner_at(Level.all[seed % Level.all.size], seed).next_puzzle()
     (outline, surfaces) = (puzzle.part.outline, puzzle.surfaces())
     corners = outline.corners().map(it => Vector.of(it).turned(-puzzle.tilt))
     (left, right) = extent(corners.map(corner => corner.x))

@@ -1,8 +1,8 @@
 import ./features { Kind }
-import ./geometry { points }
 import ./model { first_edge_met }
 import ./parts { Graft }
 import ./puzzle { first_puzzle }
+import ./shapes { part_of, rectangle }
 
 fn ends(line: Line) -> (F64, F64, F64, F64) {
   (line.from.x.round(), line.from.y.round(), line.to.x.round(), line.to.y.round())
@@ -27,8 +27,7 @@ test "the first part is trapped under its hook and in its side groove" {
 
 // What's to blame, under an upright pull, for the body's trapped wall at x = 100 and this height.
 fn blame_on_wall(corners: [(Int, Int)], grafts: [Graft], y: F64) -> Size? {
-  var part = Part.bare(Outline.through(points(corners)) else panic("the body is an outline"))
-  for graft in grafts { part = part.grafted(graft) else panic("the graft fits") }
+  part = part_of(corners, grafts: grafts)
   wall = survey(part, Pull.at(0)).first_where(it => {
     it.line.from.x == 100.0 and it.line.to.x == 100.0 and it.line.from.y < y < it.line.to.y
   }) else panic("there's no wall there")
@@ -39,7 +38,7 @@ fn blame_on_wall(corners: [(Int, Int)], grafts: [Graft], y: F64) -> Size? {
 
 test "a wall between two ribs is put down to the nearer, whether that's above it or below" {
   // The groove parts the wall in two. Features are numbered in the order that they're grafted.
-  slab: List<(Int, Int)> = [(0, 0), (100, 0), (100, 400), (0, 400)]
+  slab = rectangle(100, 400)
   (lower, upper) =
     (Graft { kind: :rib, edge: 1, offset: 34 }, Graft { kind: :rib, edge: 1, offset: 2 })
   grafts = [lower, Graft { kind: :groove, edge: 1, offset: 18 }, upper]
@@ -81,15 +80,12 @@ fn expect_nearest_blame(part: Part, degrees: Int) -> Int {
 // Grown parts seldom have a wall between two features, so these have three in a row.
 test "a face of the body is put down to the nearest feature that the model runs into" {
   set_time_limit(120s)
-  slab = Outline.through(points([(0, 0), (100, 0), (100, 500), (0, 500)])) else panic("it's a slab")
   var contested = 0
   for upper in Kind.all {
     for lower in Kind.all {
-      var part = Part.bare(copy slab)
-      for (kind, offset) in [(lower, 36), (Kind.notch, 20), (upper, 2)] {
-        part = part.grafted(Graft { kind, edge: 1, offset }) else panic("the graft fits")
-      }
-
+      places = [(lower, 36), (Kind.notch, 20), (upper, 2)]
+      grafts = places.map(((kind, offset)) => Graft { kind, edge: 1, offset })
+      part = part_of(rectangle(100, 500), grafts: grafts)
       for degrees in [0, 10, 90, 150] { contested += expect_nearest_blame(part, degrees) }
     }
   }

@@ -1,17 +1,11 @@
-import ./geometry { points }
-import ./outline { Outline }
-import ./parts { Part }
 import ./pull { Pull }
-import ./puzzle { first_puzzle }
+import ./puzzle { Puzzle, first_puzzle }
+import ./shapes { puzzle_of }
 import ./survey { survey }
 
-fn upright(corners: [(Int, Int)]) -> List<Surface> {
-  outline = Outline.through(points(corners)) else panic("the test's outline crosses itself")
-  survey(Part.bare(outline), Pull.at(0))
-}
-
 // The corners of each undercut, from one end to the other.
-fn runs(surfaces: [Surface]) -> List<List<(Int, Int)>> {
+fn runs(puzzle: Puzzle) -> List<List<(Int, Int)>> {
+  surfaces = puzzle.surfaces()
   undercuts_of(surfaces).map(undercut => {
     corners = undercut.corners(surfaces)
     corners.map(it => (it.x.round().to_int_clamped(), it.y.round().to_int_clamped()))
@@ -19,12 +13,12 @@ fn runs(surfaces: [Surface]) -> List<List<(Int, Int)>> {
 }
 
 test "the first part has an undercut of three faces under its hook, and another in its groove" {
-  expect runs(survey(first_puzzle().part, Pull.at(0)))
+  expect runs(first_puzzle())
     == [[(110, -40), (80, -40), (80, 0), (110, 0)], [(320, 50), (280, 50), (280, 80), (320, 80)]]
 }
 
 test "a part that leaves the mold has no undercut" {
-  expect runs(upright([(0, 0), (320, 0), (320, 130), (0, 130)])).is_empty()
+  expect runs(puzzle_of([(0, 0), (320, 0), (320, 130), (0, 130)])).is_empty()
 }
 
 test "an undercut is whole wherever the outline begins" {
@@ -32,14 +26,15 @@ test "an undercut is whole wherever the outline begins" {
     (0, 0), (320, 0), (320, 30), (280, 60), (320, 90), (320, 130), (0, 130),
   ]
   for start in 0..corners.size {
-    expect runs(upright(corners[start..] + corners[..start])) == [[(320, 30), (280, 60), (320, 90)]]
+    expect runs(puzzle_of(corners[start..] + corners[..start]))
+      == [[(320, 30), (280, 60), (320, 90)]]
   }
 }
 
 test "two notches that meet at a tip are one undercut, and with a land between them they're two" {
-  expect runs(upright([(0, 0), (100, 0), (80, 20), (100, 40), (80, 60), (100, 80), (0, 80)])).size
+  expect runs(puzzle_of([(0, 0), (100, 0), (80, 20), (100, 40), (80, 60), (100, 80), (0, 80)])).size
     == 1
-  expect runs(upright([
+  expect runs(puzzle_of([
     (0, 0), (100, 0), (80, 20), (100, 35), (100, 45), (80, 60), (100, 80), (0, 80),
   ])).size == 2
 }
