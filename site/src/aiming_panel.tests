@@ -1,10 +1,10 @@
 import json
 import test_tabs { BrowserTab, css, open_tab, wait }
 import ./helpers {
-  coming_back, drawn_angle, drawn_line, logbook_rows, offer, open_mold, open_with, polygon, tap,
-  working_directions,
+  be_shown, coming_back, drawn_angle, drawn_line, logbook_rows, offer, open_mold, open_with,
+  polygon, tap, working_directions,
 }
-import ./model { frees_part, holds_steel }
+import ./model { holds_steel }
 import ./shapes { beginner_at }
 import ./vector { Vector }
 
@@ -50,15 +50,11 @@ test "a direction that works is accepted, and the page names all that do" {
 test "the first and the last direction that work each earn a star, and a degree more doesn't" {
   set_time_limit(120s)
   for seed in 0..3 {
-    progress = beginner_at(:master, seed)
-    puzzle = progress.next_puzzle()
-
-    // The drawing is rounded, so the very ends are worked out from the part's own corners.
-    corners = puzzle.part.outline.corners().map(it => Vector.of(it).turned(puzzle.turn))
-    answers = List.filled_by(181, n => n - 90).filter(swing => frees_part(corners, F64(swing)))
+    saved = json.encode(beginner_at(:master, seed))
+    answers = working_directions(open_with(saved, browser: "{seed}"))
     [first, .., last] = answers else panic("several directions work")
     for swing in [first - 1, first, last, last + 1] {
-      tab = open_with(json.encode(progress), browser: "{seed} {swing}")
+      tab = open_with(saved, browser: "{seed} {swing}")
       offer(tab, swing)
       expected = if answers.has(swing) {
         ("It leaves the mold", 1)
@@ -104,8 +100,7 @@ test "a near miss catches, and a second try is accepted but earns no star" {
 test "he can be shown an answer, which earns no star" {
   (tab, answers) = start()
   offer(tab, -answers[0])
-  tab.click("Show me")
-  wait(2s)
+  be_shown(tab)
   expect tab.texts(css(".panel h2")) == ["This way, it leaves the mold"]
   expect answers.any(swing => F64(swing) == drawn_angle(tab)) and tab.count(css(".earned")) == 0
 
@@ -172,8 +167,7 @@ test "what catches in his first direction comes back, and what catches later is 
   expect listed(tab) == ["Barbs", "Barbs"]
   expect coming_back(tab) == due and logbook_rows(tab) == rows
 
-  tab.click("Show me")
-  wait(2s)
+  be_shown(tab)
   expect listed(tab).is_empty() and tab.stored(:local, "progress") == saved
   tab.click("Next part")
   expect tab.is_visible("Tap every trapped face")
@@ -240,8 +234,7 @@ test "a direction in which only the body catches is wrong, but brings nothing ba
 test "he's shown the middle of the directions that work" {
   tab = open_with(part_to_aim)
   offer(tab, -1)
-  tab.click("Show me")
-  wait(2s)
+  be_shown(tab)
   expect drawn_angle(tab) == 35.0 and tab.count(css(".caught")) == 0
   expect tab.has_text(css(".brief p"), "At 35° right, nothing holds the steel.")
   expect tab.has_text(css(".brief p"), "Every direction from 30° right to 39° right works")

@@ -1,7 +1,8 @@
 import json
 import test_tabs { css, open_tab }
 import ./helpers {
-  choose, chosen, drawn_angle, open_mold, open_side_actions, open_with, to_left, to_right,
+  choose, chosen, click_start_over, drawn_angle, offer, open_mold, open_side_actions, open_with,
+  to_left, to_right,
 }
 import ./shapes { beginner_at }
 
@@ -25,8 +26,7 @@ test "a second try in one tab leaves the next part's draft alone" {
   // Only the body catches in this direction, so the next part asks for a direction too.
   first = open_with(json.encode(beginner_at(:master, 35)))
   second = open_tab("/")
-  first.type("Opening direction", "-44")
-  open_mold(first)
+  offer(first, -44)
   first.click("Try again")
   second.type("Opening direction", "30")
   first.click("Turn 1° right")
@@ -37,8 +37,7 @@ test "a second try in one tab leaves the next part's draft alone" {
 test "a second try in one tab leaves the next part's marks alone" {
   first = open_with(json.encode(beginner_at(:master, 1)))
   second = open_tab("/")
-  first.type("Opening direction", "1")
-  open_mold(first)
+  offer(first, 1)
   first.click("Try again")
   second.press_in(css("#face-0"), "space")
   first.click("Turn 1° right")
@@ -50,7 +49,7 @@ test "starting over forgets the marks that he once made on the first part" {
   tab = open_tab("/")
   tab.press_in(css("#face-4"), "space")
   open_mold(tab)
-  for label in ["Logbook", "Start over", "Forget it all"] { tab.click(label) }
+  click_start_over(tab)
   expect tab.is_visible("Part 1") and tab.is_visible("0 faces marked")
 }
 

@@ -3,7 +3,9 @@ import json
 import random
 import test_tabs { BrowserTab, css, open_tab, role, wait }
 import ./grafting { pick }
-import ./helpers { hook_is_due, mark_every_trap, open_mold, open_with }
+import ./helpers {
+  click_start_over, counts, hook_is_due, logbook_rows, mark_rightly, open_mold, open_with,
+}
 import ./shapes { beginner_at }
 import ./undercuts { letter }
 
@@ -21,9 +23,7 @@ test "progress from before the counts had bounds is still read" {
     """)
   expect tab.is_visible("Part 7")
   expect tab.attribute("Hidden traps, 1 of 3 stars", "aria-pressed") == "true"
-  tab.click("Logbook")
-  expect tab.texts(css(".stats dd")) == ["6", "4", "3"]
-  expect tab.texts(css(".logbook tbody tr")) == ["Snap hook 5 2 shrunk"]
+  expect counts(tab) == ["6", "4", "3"] and logbook_rows(tab) == ["Snap hook 5 2 shrunk"]
 }
 
 test "progress that can't be true is set aside, and he starts afresh" {
@@ -86,7 +86,7 @@ test "there's no notice on a first visit, or for damaged marks alone" {
 test "starting over takes the notice away in every tab, and sets the old text aside" {
   (first, second) = (open_with(cut_short), open_tab("/"))
   expect first.is_visible(notice) and second.is_visible(notice)
-  for label in ["Logbook", "Start over", "Forget it all"] { first.click(label) }
+  click_start_over(first)
   expect not first.is_visible(notice) and not second.is_visible(notice)
   first.reload()
   expect not first.is_visible(notice) and first.stored(:local, "progress.unread") == cut_short
@@ -95,11 +95,7 @@ test "starting over takes the notice away in every tab, and sets the old text as
 test "the notice doesn't follow him to another level or a new start, even if nothing can be saved" {
   tab = open_with(cut_short)
   tab.set_storage_full(each(false, true))
-  if each(false, true) {
-    tab.click("Hidden traps, 0 of 3 stars")
-  } else {
-    for label in ["Logbook", "Start over", "Forget it all"] { tab.click(label) }
-  }
+  if each(false, true) { tab.click("Hidden traps, 0 of 3 stars") } else { click_start_over(tab) }
 
   expect not tab.is_visible(notice)
 }
@@ -115,7 +111,7 @@ test "a tab that still has his progress doesn't say that it's lost, until a relo
 test "starting over leaves no notice, even if the tab slept through the damage" {
   tab = if each(false, true) { open_with(hook_is_due) } else { open_tab("/") }
   tab.store(:local, "progress", cut_short, is_heard: false)
-  for label in ["Logbook", "Start over", "Forget it all"] { tab.click(label) }
+  click_start_over(tab)
   tab.reload()
   expect not tab.is_visible(notice) and tab.stored(:local, "progress.unread") == cut_short
 }
@@ -137,19 +133,16 @@ test "counts that are at their limit stay there, and the drill goes on" {
     \{"answered":1000000000,"right":1000000000,"streak":1000000000,"best_streak":1000000000,
     "standings":[\{"kind":"hook","met":1000000000,"missed":1000000000}]}
     """)
-  mark_every_trap(tab)
-  open_mold(tab)
+  mark_rightly(tab)
   tab.reload()
-  tab.click("Logbook")
-  expect tab.texts(css(".stats dd")) == ["1000000000", "1000000000", "1000000000"]
+  expect counts(tab) == ["1000000000", "1000000000", "1000000000"]
   expect tab.is_visible("Straight pull, 1 of 3 stars")
 }
 
 test "any seed that's saved deals a part that can be answered" {
   for seed in [Int.min_value(), -1, 0, Int.max_value()] {
     tab = open_with("\{\"seed\":{seed},\"answered\":4}", browser: "{seed}")
-    mark_every_trap(tab)
-    open_mold(tab)
+    mark_rightly(tab)
     tab.reload()
     expect tab.is_visible("Part 6") and tab.is_visible("Straight pull, 1 of 3 stars")
     tab.close()

@@ -2,7 +2,7 @@ import json
 import random
 import test_tabs { BrowserTab, css, open_tab }
 import ./frame { Frame }
-import ./helpers { choose, number, open_mold, open_with }
+import ./helpers { choose, number, offer, open_mold, open_with }
 import ./levels { Level }
 import ./pull { Pull }
 import ./puzzle { Puzzle }
@@ -15,8 +15,7 @@ with test_tabs
 test "the keyboard can ask why a face catches in the direction that he offered" {
   tab = open_tab("/")
   tab.click("Better direction, 0 of 3 stars")
-  tab.type("Opening direction", "1")
-  open_mold(tab)
+  offer(tab, 1)
   expect tab.is_focused("Try again") and tab.is_visible("Point at any face to see why.")
   tab.press("shift+tab")
   expect tab.count(css(".path")) == 2

@@ -1,8 +1,9 @@
-// Reads the drawing back from the page.
-import json
+// Steps on the page, and ways to read it back, for all the page tests.
 import test_tabs { BrowserTab, css, open_blank_tab, open_tab, wait }
+import ./frame { Frame }
 import ./model { frees_part, holds_steel }
-import ./progress { Progress }
+import ./puzzle { Puzzle }
+import ./shapes { dealt_by }
 import ./slides { Choice, Slide }
 import ./solutions { right_choice }
 import ./undercuts { letter, undercuts_of }
@@ -92,11 +93,31 @@ pub fn area(corners: [Vector]) -> F64 {
 }
 
 // Answers whatever part is drawn, going only by the drawing and the model.
-pub fn mark_every_trap(tab: BrowserTab) {
+fn mark_every_trap(tab: BrowserTab) {
   (corners, angle) = (polygon(tab, ".plastic"), drawn_angle(tab))
   for index, face in faces_with(tab, "face") {
     if holds_steel(corners, face, 0.47, angle) { tab.press_in(css("#face-{index}"), "space") }
   }
+}
+
+// Answers a part to mark, and returns the features that the verdict has a row for.
+pub fn mark_rightly(tab: BrowserTab, may_have_no_trap: Bool = false) -> ignorable List<Text> {
+  expect tab.is_visible("Tap every trapped face")
+  mark_every_trap(tab)
+  open_mold(tab)
+  expect tab.texts(css(".tally .missed, .tally .false_alarm")) == ["0 missed", "0 marked but free"]
+  expect may_have_no_trap or tab.is_visible("You found every trap")
+  tab.texts(css(".outcomes strong"))
+}
+
+// Asks to be shown an answer, and waits for its verdict.
+pub fn be_shown(tab: BrowserTab) {
+  tab.click("Show me")
+  wait(2s)
+}
+
+pub fn click_start_over(tab: BrowserTab) {
+  for label in ["Logbook", "Start over", "Forget it all"] { tab.click(label) }
 }
 
 // The name of each kind that's listed as coming back, and then the twist that's due.
@@ -125,9 +146,18 @@ pub fn level(tab: BrowserTab) -> Text? {
   tab.attribute(css(`.levels [aria-pressed="true"]`), "aria-label")
 }
 
-// Finds the directions that work from the drawing, with the model.
+// The part that his saved progress deals, which is the one on the page until he answers.
+fn saved_part(tab: BrowserTab) -> Puzzle {
+  dealt_by(tab.stored(:local, "progress") else panic("no progress is saved"))
+}
+
+// The directions that the model finds to work. The drawing is rounded, which could misjudge a wall
+// that's exactly along the pull, so this goes by the exact corners, and checks that they're drawn.
 pub fn working_directions(tab: BrowserTab) -> List<Int> {
-  corners = polygon(tab, ".plastic")
+  (puzzle, drawn) = (saved_part(tab), polygon(tab, ".plastic"))
+  corners = puzzle.part.outline.corners().map(it => Frame.around(puzzle).place(Vector.of(it)))
+  expect drawn.size == corners.size
+  for i, corner in corners { expect (drawn[i] - corner).length() < 0.01 }
   List.filled_by(181, n => n - 90).filter(swing => frees_part(corners, F64(swing)))
 }
 
@@ -161,8 +191,7 @@ pub fn choose(tab: BrowserTab, choices: [Choice]) {
 
 // A right answer about the slides of the part that his saved progress deals.
 pub fn right_choices(tab: BrowserTab) -> List<Choice> {
-  saved = tab.stored(:local, "progress") else panic("no progress is saved")
-  puzzle = json.decode<Progress>(saved).next_puzzle()
+  puzzle = saved_part(tab)
   surfaces = puzzle.surfaces()
   undercuts_of(surfaces).map(it => right_choice(puzzle, surfaces, it))
 }

@@ -1,6 +1,8 @@
 import test_tabs { BrowserTab, css, open_tab, wait }
 import ./features { Kind }
-import ./helpers { groove_traps, mark_every_trap, open_mold, open_with, polygon, tap_first_part }
+import ./helpers {
+  counts, groove_traps, logbook_rows, mark_rightly, open_mold, open_with, polygon, tap_first_part,
+}
 
 with test_tabs
 
@@ -16,21 +18,18 @@ test "the logbook counts each trap that was met, and each that was missed" {
   tab = open_tab("/")
   tap_first_part(tab, groove_traps)
   open_mold(tab)
-  tab.click("Logbook")
-  expect tab.texts(css(".stats dd")) == ["1", "0", "0"]
-  expect tab.texts(css(".logbook tbody tr")) == ["Snap hook 1 1 turned", "Groove 1 0 no"]
+  expect counts(tab) == ["1", "0", "0"]
+  expect logbook_rows(tab) == ["Snap hook 1 1 turned", "Groove 1 0 no"]
 }
 
 test "the best run outlasts a mistake" {
   tab = open_tab("/")
   for is_right in [true, true, false, true] {
-    if is_right { mark_every_trap(tab) }
-    open_mold(tab)
+    if is_right { mark_rightly(tab) } else { open_mold(tab) }
     tab.click("Next part")
   }
 
-  tab.click("Logbook")
-  expect tab.texts(css(".stats dd")) == ["4", "3", "2"]
+  expect counts(tab) == ["4", "3", "2"]
 }
 
 test "starting over asks first, and then goes back to the first part" {

@@ -1,16 +1,10 @@
 import random
 import test_tabs { BrowserTab, css, open_blank_tab, open_tab, wait }
 import ./helpers {
-  coming_back, drawn_angle, groove_traps, mark_every_trap, open_mold, polygon, tap_first_part,
+  coming_back, drawn_angle, groove_traps, mark_rightly, open_mold, polygon, tap_first_part,
 }
 
 with test_tabs
-
-fn answer_rightly(tab: BrowserTab) {
-  mark_every_trap(tab)
-  open_mold(tab)
-  expect tab.texts(css(".tally .missed, .tally .false_alarm")) == ["0 missed", "0 marked but free"]
-}
 
 test "a missed hook comes back turned, shrunk and tucked away, and then leaves the list" {
   tab = open_tab("/")
@@ -20,8 +14,7 @@ test "a missed hook comes back turned, shrunk and tucked away, and then leaves t
     expect coming_back(tab) == ["Snap hook", twist.name]
     expect tab.count(css(".coming-back .done")) == passed
     tab.click("Next part")
-    answer_rightly(tab)
-    expect tab.texts(css(".outcomes strong")).has("Snap hook, {twist.title}")
+    expect mark_rightly(tab).has("Snap hook, {twist.title}")
   }
 
   expect coming_back(tab).is_empty()
@@ -33,8 +26,7 @@ test "a missed hook follows him to another level" {
   open_mold(tab)
   tab.click("On the slant, 0 of 3 stars")
   expect coming_back(tab) == ["Snap hook", "turned"]
-  answer_rightly(tab)
-  expect tab.texts(css(".outcomes strong")).has("Snap hook, turned")
+  expect mark_rightly(tab).has("Snap hook, turned")
 }
 
 test "three right answers earn three stars and the next level" {
@@ -42,7 +34,7 @@ test "three right answers earn three stars and the next level" {
   for number in 1..=3 {
     expect tab.is_visible("Part {number}") and tab.count(css(".earned")) == number - 1
     expect tab.count(css(".promotion")) == 0
-    answer_rightly(tab)
+    mark_rightly(tab)
     if number < 3 { tab.click("Next part") }
   }
 
@@ -56,7 +48,7 @@ test "on slanted parts, the page's verdict is the one that the drawing calls for
   tab = open_tab("/")
   tab.click("On the slant, 0 of 3 stars")
   for _ in 0..3 {
-    answer_rightly(tab)
+    mark_rightly(tab, may_have_no_trap: true)
     tab.click("Next part")
   }
 }

@@ -1,7 +1,7 @@
 import test_tabs { BrowserTab, css, open_blank_tab, open_tab, wait }
 import ./helpers {
-  coming_back, counts, hook_is_due, level, logbook_rows, mark_every_trap, open_mold, open_with,
-  polygon,
+  click_start_over, coming_back, counts, hook_is_due, level, logbook_rows, mark_rightly, offer,
+  open_mold, open_with, polygon,
 }
 import ./vector { Vector }
 
@@ -16,14 +16,6 @@ fn practice(tab: BrowserTab, feature: Str) {
 fn practicing(tab: BrowserTab) -> List<Text> { tab.texts(css(".practicing p")) }
 
 fn part(tab: BrowserTab) -> List<Vector> { polygon(tab, ".plastic") }
-
-// Returns the features that the verdict has a row for.
-fn answer_rightly(tab: BrowserTab) -> List<Text> {
-  mark_every_trap(tab)
-  open_mold(tab)
-  expect tab.is_visible("You found every trap")
-  tab.texts(css(".outcomes strong"))
-}
 
 test "a beginner can choose any of the ten features, and his answer counts as usual" {
   tab = open_tab("/")
@@ -40,7 +32,7 @@ test "a beginner can choose any of the ten features, and his answer counts as us
   expect part(tab) != first and practicing(tab) == ["Practicing: Dovetail"]
   expect counts(tab) == ["0", "0", "0"]
 
-  expect answer_rightly(tab).has("Dovetail") and level(tab) == "Straight pull, 1 of 3 stars"
+  expect mark_rightly(tab).has("Dovetail") and level(tab) == "Straight pull, 1 of 3 stars"
   expect logbook_rows(tab).has("Dovetail 1 0 no")
 }
 
@@ -51,7 +43,7 @@ test "practice goes up with him through three levels, and ends at the fourth" {
   for title in ["Straight pull", "Hidden traps", "On the slant"] {
     for stars in 0..3 {
       expect level(tab) == "{title}, {stars} of 3 stars"
-      expect practicing(tab) == ["Practicing: Dovetail"] and answer_rightly(tab).has("Dovetail")
+      expect practicing(tab) == ["Practicing: Dovetail"] and mark_rightly(tab).has("Dovetail")
       tab.click("Next part")
     }
   }
@@ -97,13 +89,12 @@ test "from a direction, practice takes him to the slant, and it ends when he goe
   // Another browser answers the same part, so that this one keeps its two stars.
   other = open_with(tab.stored(:local, "progress") else "", browser: "other")
   expect part(other) == part(tab)
-  other.type("Opening direction", "35")
-  open_mold(other)
+  offer(other, 35)
   expect other.has_text(css(".brief p"), "from 30° right to 39° right works")
 
   practice(tab, "Rib")
   expect level(tab) == "On the slant, 0 of 3 stars" and tab.is_visible("Tap every trapped face")
-  expect tab.is_visible("Better direction, 2 of 3 stars") and answer_rightly(tab).has("Rib")
+  expect tab.is_visible("Better direction, 2 of 3 stars") and mark_rightly(tab).has("Rib")
 
   tab.click("Side actions, 0 of 3 stars")
   expect practicing(tab).is_empty() and tab.is_visible("Can a slide free it?")
@@ -114,7 +105,7 @@ test "starting over ends practice" {
   tab = open_tab("/")
   first = part(tab)
   practice(tab, "T-slot")
-  for label in ["Logbook", "Start over", "Forget it all"] { tab.click(label) }
+  click_start_over(tab)
   expect part(tab) == first and practicing(tab).is_empty()
   tab.reload()
   expect part(tab) == first and practicing(tab).is_empty()
@@ -123,7 +114,7 @@ test "starting over ends practice" {
 test "a missed feature comes back beside the one that he practices" {
   tab = open_with(hook_is_due)
   practice(tab, "Stud")
-  rows = answer_rightly(tab)
+  rows = mark_rightly(tab)
   expect rows.has("Stud") and rows.has("Snap hook, turned")
   expect coming_back(tab) == ["Snap hook", "shrunk"]
 }
@@ -175,7 +166,7 @@ test "he can practice when nothing can be saved" {
   tab = open_tab("/")
   tab.set_storage_full(true)
   practice(tab, "Barbs")
-  expect practicing(tab) == ["Practicing: Barbs"] and answer_rightly(tab).has("Barbs")
+  expect practicing(tab) == ["Practicing: Barbs"] and mark_rightly(tab).has("Barbs")
 }
 
 test "practice can be started and stopped with the keys" {

@@ -1,6 +1,6 @@
 import test_tabs { css, open_tab, wait }
 import ./helpers {
-  choose, drawn_line, open_mold, on_first_part, open_side_actions, polygon, rotation, to_left,
+  choose, drawn_line, on_first_part, open_mold, open_side_actions, polygon, rotation, to_left,
   to_right,
 }
 import ./vector { Vector }

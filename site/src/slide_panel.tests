@@ -1,7 +1,7 @@
 import test_tabs { BrowserTab, css, open_blank_tab, wait }
 import ./helpers {
-  choose, chosen, coming_back, logbook_rows, open_mold, open_side_actions, open_with, polygon,
-  to_left, to_right, offer, tap_first_part, hook_traps, groove_traps,
+  be_shown, choose, chosen, click_start_over, coming_back, groove_traps, hook_traps, logbook_rows,
+  offer, open_mold, open_side_actions, open_with, polygon, tap_first_part, to_left, to_right,
 }
 import ./model { slides_out }
 import ./shapes { part_for_slides, saved_for_slides }
@@ -115,7 +115,7 @@ test "the part is the very first until he has answered it, and again after start
   for label in ["Straight pull, 0 of 3 stars", "Side actions, 1 of 3 stars"] { tab.click(label) }
   expect tab.is_visible(question) and not is_first_part(tab)
 
-  for label in ["Logbook", "Start over", "Forget it all"] { tab.click(label) }
+  click_start_over(tab)
   marked = polygon(tab, ".plastic")
   tab.click("Side actions, 0 of 3 stars")
   expect tab.is_visible(question) and polygon(tab, ".plastic") == marked
@@ -123,8 +123,7 @@ test "the part is the very first until he has answered it, and again after start
 
 test "the third star for a direction moves him up, to slides on the first part" {
   tab = open_with(`{"seed":1,"level":"master","answered":2,"right":2,"stars":[["master",2]]}`)
-  tab.type("Opening direction", "35")
-  open_mold(tab)
+  offer(tab, 35)
   expect tab.has_text(css(".brief p"), "from 30° right to 39° right works")
   expect tab.texts(css(".promotion")) == ["Three stars. You move up to Side actions."]
   tab.click("Next part")
@@ -134,8 +133,7 @@ test "the third star for a direction moves him up, to slides on the first part" 
 test "someone who already had three stars for directions stays where he was" {
   tab = open_with(`{"seed":1,"level":"master","answered":3,"right":3,"stars":[["master",3]]}`)
   expect tab.count(css(".afresh")) == 0 and tab.is_visible("Side actions, 0 of 3 stars")
-  tab.type("Opening direction", "35")
-  open_mold(tab)
+  offer(tab, 35)
   expect tab.has_text(css(".brief p"), "from 30° right to 39° right works")
   tab.click("Next part")
   expect tab.attribute("Better direction, 3 of 3 stars", "aria-pressed") == "true"
@@ -296,8 +294,7 @@ test "if every choice is wrong, he's shown the slide nearest to level for each" 
   choose(tab, List.filled(4, :no_slide))
   open_mold(tab)
   expect tab.texts(css(".panel h2")) == ["4 choices are wrong"]
-  tab.click("Show me")
-  wait(2s)
+  be_shown(tab)
   expect tab.texts(css(".outcomes span")) == ["Shown", "Shown", "Shown", "Shown"]
   expect tab.texts(css(".choice")) == [
     "Slide to the left, level.",
@@ -312,8 +309,7 @@ test "being shown an answer keeps a right slide, even one that's between the mar
   choose(tab, [to_left(0), to_left(40)])
   open_mold(tab)
   expect tab.texts(css(".panel h2")) == ["1 choice is wrong"]
-  tab.click("Show me")
-  wait(2s)
+  be_shown(tab)
   expect tab.texts(css(".outcomes span")) == ["Shown", "Correct"]
   expect tab.texts(css(".choice")) == ["No slide.", "Slide to the left, 40° up."]
 }

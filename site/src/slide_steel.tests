@@ -1,6 +1,7 @@
 import test_tabs { BrowserTab, css, wait }
 import ./helpers {
-  choose, on_first_part, open_mold, open_side_actions, open_with, polygon, to_left, to_right,
+  be_shown, choose, on_first_part, open_mold, open_side_actions, open_with, polygon, to_left,
+  to_right,
 }
 import ./shapes { saved_for_slides }
 
@@ -36,8 +37,7 @@ test "a bad slide stays in its undercut, and the halves catch there too" {
   expect tab.count(css("#slide-1 .stuck")) == 1 and tab.count(css(".withdrawn")) == 0
   expect catches(tab) == ["hook", "groove"]
 
-  tab.click("Show me")
-  wait(2s)
+  be_shown(tab)
   expect tab.count(css(".stuck")) == 0 and catches(tab) == ["hook"]
 }
 
@@ -48,8 +48,7 @@ test "if slides free every undercut, neither half catches" {
   open_mold(tab)
   expect tab.count(css(".pocket")) == count and tab.count(css(".slide")) == 0
 
-  tab.click("Show me")
-  wait(2s)
+  be_shown(tab)
   expect tab.count(css(".withdrawn")) == count and tab.count(css(".caught, .pocket")) == 0
 }
 

@@ -1,8 +1,8 @@
 // What earns a star at the last two levels, where some of the parts are only to mark.
 import test_tabs { BrowserTab, css, wait }
 import ./helpers {
-  choose, coming_back, counts, level, mark_every_trap, offer, open_mold, open_with, right_choices,
-  working_directions,
+  be_shown, choose, coming_back, counts, level, mark_rightly, offer, open_mold, open_with,
+  right_choices, working_directions,
 }
 
 with test_tabs
@@ -10,25 +10,13 @@ with test_tabs
 const earned_by_direction = "Stars here are earned by a direction that's right the first time."
 const earned_by_slides = "Stars here are earned by slides that are right the first time."
 
-fn be_shown_and_go_on(tab: BrowserTab) {
-  tab.click("Show me")
-  wait(2s)
-  tab.click("Next part")
-}
-
-fn mark_rightly(tab: BrowserTab) {
-  expect tab.is_visible("Tap every trapped face")
-  mark_every_trap(tab)
-  open_mold(tab)
-  expect tab.is_visible("You found every trap")
-}
-
 test "three wrong directions earn no star, however well he marks the parts between them" {
   set_time_limit(120s)
   tab = open_with(`{"seed":1,"level":"master"}`)
   for _ in 0..3 {
     offer(tab, -1)
-    be_shown_and_go_on(tab)
+    be_shown(tab)
+    tab.click("Next part")
     mark_rightly(tab)
     expect level(tab) == "Better direction, 0 of 3 stars" and tab.is_visible(earned_by_direction)
     tab.click("Next part")
@@ -55,7 +43,8 @@ test "right marks at \"Side actions\" count and move a feature on, but only slid
   tab = open_with(`{"seed":1,"level":"side"}`)
   choose(tab, [:no_slide, :no_slide])
   open_mold(tab)
-  be_shown_and_go_on(tab)
+  be_shown(tab)
+  tab.click("Next part")
   mark_rightly(tab)
   expect coming_back(tab) == ["Groove", "shrunk"] and counts(tab) == ["2", "1", "1"]
   expect level(tab) == "Side actions, 0 of 3 stars" and tab.is_visible(earned_by_slides)
