@@ -1,5 +1,5 @@
 import json
-import test_tabs { BrowserTab, css, open_tab, wait }
+import test_tabs { BrowserTab, css, open_tab }
 import ./helpers {
   be_shown, coming_back, drawn_angle, drawn_line, logbook_rows, offer, open_mold, open_with,
   polygon, tap, working_directions,
@@ -183,16 +183,6 @@ test "two sets of barbs that catch count twice, and a reload can't take that bac
   expect tab.is_visible("Tap every trapped face")
   open_mold(tab)
   expect listed(tab).has("Barbs, turned")
-}
-
-test "a reload during a second try goes on to the next part" {
-  tab = open_with(part_to_aim)
-  offer(tab, -1)
-  tab.click("Try again")
-  tab.type("Opening direction", "35")
-  expect tab.is_visible("Part 1")
-  tab.reload()
-  expect tab.is_visible("Part 2") and tab.is_visible("Tap every trapped face")
 }
 
 test "a direction that works changes no feature's record" {

@@ -3,7 +3,6 @@ import json { Json }
 import ./aiming { Swing }
 import ./puzzle { Puzzle }
 import ./slide_marking { Choices }
-import ./survey { survey }
 import ./undercuts { undercuts_of }
 
 // `seed` is the one that dealt the part.

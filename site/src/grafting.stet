@@ -1,7 +1,7 @@
 // Finds somewhere on a part to grow a feature.
 import random { Rng }
 import ./fairness { is_roomy }
-import ./parts { Graft, Part, margin }
+import ./parts { Graft, margin }
 import ./puzzle { Puzzle }
 
 const tries = 16

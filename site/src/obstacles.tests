@@ -2,7 +2,7 @@ import ./pull { Way }
 import ./puzzle { first_puzzle }
 import ./shapes { part_for_slides }
 import ./slides { all_slides, frees }
-import ./survey { heading, survey }
+import ./survey { heading }
 import ./undercuts { undercuts_of }
 
 test "a level slide from under the hook meets the rib's flank, as high as the hook's underside" {

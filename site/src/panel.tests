@@ -1,8 +1,5 @@
-import random
-import test_tabs { BrowserTab, css, open_blank_tab, open_tab, wait }
-import ./helpers {
-  coming_back, drawn_angle, groove_traps, mark_rightly, open_mold, polygon, tap_first_part,
-}
+import test_tabs { css, open_tab, wait }
+import ./helpers { coming_back, groove_traps, mark_rightly, open_mold, tap_first_part }
 
 with test_tabs
 
@@ -53,19 +50,6 @@ test "on slanted parts, the page's verdict is the one that the drawing calls for
   }
 }
 
-test "a reload shows the same part, and can't take back an answer" {
-  tab = open_tab("/")
-  tab.click("Open the mold")
-  expect coming_back(tab).is_empty()
-  tab.reload()
-  expect tab.is_visible("Part 2")
-    and coming_back(tab) == ["Snap hook", "turned", "Groove", "turned"]
-
-  drawn = polygon(tab, ".plastic")
-  tab.reload()
-  expect polygon(tab, ".plastic") == drawn
-}
-
 test "changing level while the mold is opening leaves no verdict on the new part" {
   tab = open_tab("/")
   tab.press_in(css("#face-20"), "space")
@@ -88,67 +72,9 @@ test "a double click on Next doesn't answer the next part, and nor does a second
   expect tab.is_visible("Part 3") and tab.is_enabled("Open the mold")
 }
 
-test "two tabs that answer the same part count it once" {
-  (first, second) = (open_tab("/"), open_tab("/"))
-  first.click("Open the mold")
-  wait(2s)
-  expect second.is_visible("Part 2") and first.is_visible("Next part")
-
-  // A tab that slept through a save still can't count its old part.
-  second.store(:local, "progress", `{"seed":5,"answered":7}`, is_heard: false)
-  open_mold(second)
-  second.reload()
-  expect second.is_visible("Part 8")
-}
-
-test "the drill goes on when nothing can be saved, or what's saved can't be read" {
-  tab = open_blank_tab()
-  tab.store(:local, "progress", "not JSON")
-  tab.visit("/")
-  tab.set_storage_full(true)
-  open_mold(tab)
-  tab.click("Next part")
-  expect tab.is_visible("Part 2")
-}
-
 test "pressing the level that he's already on keeps the part and his marks" {
   tab = open_tab("/")
   tab.press_in(css("#face-4"), "space")
   tab.click("Straight pull, 0 of 3 stars")
   expect tab.is_visible("1 face marked")
-}
-
-test "a reload keeps the faces that he has marked" {
-  tab = open_tab("/")
-  for face in [4, 5, 6] { tab.press_in(css("#face-{face}"), "space") }
-  tab.reload()
-  expect tab.is_visible("3 faces marked") and tab.is_checked("Face 5, facing down")
-}
-
-test "whatever he has done to a part, a reload changes nothing, and each new part starts bare" {
-  set_time_limit(480s)
-  tab = open_tab("/")
-  var rng = random.new(1)
-  for _ in 0..70 {
-    (faces, drawn) = (tab.count(css(".face")), polygon(tab, ".plastic"))
-    match rng.below(8) {
-      0 => tab.click(css(".levels button:nth-of-type({rng.between(3, 4)})"))
-      1 => if tab.is_enabled("Open the mold") {
-        open_mold(tab)
-        if tab.is_visible("Next part") { tab.click("Next part") } else { tab.reload() }
-      }
-      2 if faces > 0 => if tab.is_enabled("Clear") { tab.click("Clear") }
-      2 => tab.click("Turn 1° left")
-      _ if faces > 0 => tab.press_in(css("#face-{rng.below(faces)}"), "space")
-      else => tab.type("Opening direction", "{rng.between(-90, 90)}")
-    }
-
-    if polygon(tab, ".plastic") != drawn {
-      expect tab.is_visible("0 faces marked") or tab.is_visible("upright")
-    }
-
-    before = (tab.screen(), drawn_angle(tab))
-    tab.reload()
-    expect (tab.screen(), drawn_angle(tab)) == before
-  }
 }

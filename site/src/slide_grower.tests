@@ -1,7 +1,5 @@
 import ./frame { Frame, extent }
 import ./model { cross_within, slides_out, stopped_width, strokes_from }
-import ./parts { Part }
-import ./puzzle { first_puzzle }
 import ./shapes { part_for_slides, puzzle_of, rectangle, slides_that_work }
 import ./slides { Side, working_slides }
 import ./solutions { spreads_of }

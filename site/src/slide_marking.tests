@@ -1,6 +1,6 @@
 import ./features { Kind }
 import ./geometry { points }
-import ./parts { Graft, Part }
+import ./parts { Graft }
 import ./progress { Progress }
 import ./puzzle { Twist, first_puzzle }
 import ./shapes { puzzle_of, rectangle }

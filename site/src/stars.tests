@@ -1,5 +1,5 @@
 // What earns a star at the last two levels, where some of the parts are only to mark.
-import test_tabs { BrowserTab, css, wait }
+import test_tabs { css }
 import ./helpers {
   be_shown, choose, coming_back, counts, level, mark_rightly, offer, open_mold, open_with,
   right_choices, working_directions,

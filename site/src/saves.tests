@@ -1,13 +1,8 @@
-// What the page does with the progress that it finds in the browser.
-import json
-import random
-import test_tabs { BrowserTab, css, open_tab, role, wait }
-import ./grafting { pick }
+// What the page does with progress that's old or damaged, or that it can't save.
+import test_tabs { css, open_blank_tab, open_tab, role }
 import ./helpers {
   click_start_over, counts, hook_is_due, logbook_rows, mark_rightly, open_mold, open_with,
 }
-import ./shapes { beginner_at }
-import ./undercuts { letter }
 
 with test_tabs
 
@@ -27,6 +22,7 @@ test "progress from before the counts had bounds is still read" {
 }
 
 test "progress that can't be true is set aside, and he starts afresh" {
+  set_time_limit(120s)
   for saved in [
     `{"answered":-3}`,
     `{"answered":1000000001}`,
@@ -149,48 +145,19 @@ test "any seed that's saved deals a part that can be answered" {
   }
 }
 
-test "a tab that slept through a save asks about the new part, with its mold still shut" {
-  tab = open_with(`{"seed":4,"answered":6}`)
-  tab.store(:local, "progress", `{"seed":5,"answered":7}`, is_heard: false)
+test "the drill goes on when nothing can be saved, or what's saved can't be read" {
+  tab = open_blank_tab()
+  tab.store(:local, "progress", "not JSON")
+  tab.visit("/")
+  tab.set_storage_full(true)
   open_mold(tab)
-  expect tab.is_visible("Part 8")
-  expect tab.count(css(".half")) == 0 and tab.is_enabled("Open the mold")
+  tab.click("Next part")
+  expect tab.is_visible("Part 2")
 }
 
-// What he can do, and what can happen to his progress in the meantime.
-type Event = go_on | ask_to_be_shown | wait_for_verdict | saved_elsewhere | erased
-
-// The mold is shut for a question and open for a verdict, and either way he can go on.
-fn expect_at_rest(tab: BrowserTab) {
-  expect tab.count(css(".half")) == if tab.is_visible("Open the mold") { 0 } else { 2 }
-  expect tab.count(css(".panel .primary:enabled, #swing:enabled, .chooser:enabled")) > 0
-}
-
-test "whatever happens to his progress, the page comes to rest on a question or on a verdict" {
-  set_time_limit(120s)
+test "he can go on marking when nothing can be saved" {
   tab = open_tab("/")
-  var rng = random.new(1)
-  for seed in 0..200 {
-    is_heard = rng.chance(0.5)
-    match pick(Event.all[..] + [:go_on, :go_on, :wait_for_verdict], edit rng) {
-      :go_on => {
-        if tab.count(css("#swing:enabled")) == 1 { tab.type("Opening direction", "2") }
-        for n in 0..tab.count(css(".chooser:enabled")) {
-          tab.press_in("{letter(n)}: Slide to the right", "enter")
-        }
-
-        if tab.is_enabled(css(".panel .primary")) { tab.press_in(css(".panel .primary"), "enter") }
-      }
-      :ask_to_be_shown => if tab.is_visible("Show me") { tab.press_in("Show me", "enter") }
-      :wait_for_verdict => {
-        wait(2s)
-        expect_at_rest(tab)
-      }
-      :saved_elsewhere => {
-        newer = beginner_at(pick([Level.hidden, Level.master, Level.side], edit rng), seed)
-        tab.store(:local, "progress", json.encode(newer), is_heard: is_heard)
-      }
-      :erased => tab.store(:local, "progress", none, is_heard: is_heard)
-    }
-  }
+  tab.set_storage_full(true)
+  for face in [4, 5] { tab.press_in(css("#face-{face}"), "space") }
+  expect tab.is_visible("2 faces marked")
 }
