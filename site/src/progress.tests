@@ -1,6 +1,7 @@
 import ./aiming { Swing }
 import ./marking { caught_at, grade }
 import ./puzzle { Twist }
+import ./shapes { beginner_at, dealt_by }
 
 fn miss(kind: Kind) -> Outcome {
   Outcome { feature: 0, kind, heading: 0, twist: none, trapped: 2, missed: 1 }
@@ -175,6 +176,22 @@ test "progress that dealt a part whose slides don't cross still deals it" {
   seeds = List.filled_by(400, seed => seed).filter(seed => not crossed.has(seed))
   saves = seeds.map(seed => Progress { seed, level: :side, has_answered_slides: true })
   expect fingerprint(saves.map(it => it.next_puzzle())) == 595720489
+}
+
+// The number comes from the version of the page in which each grower had its own loop.
+test "progress that was saved during practice deals the same parts" {
+  set_time_limit(120s)
+  puzzles = List.filled_by(90, seed => {
+    (level, kind) = (Level.all[seed % 3], Kind.all[seed % 10])
+    var progress = beginner_at(level, 0)
+    progress.start_practice(kind, 0)
+    misses = List.filled_by(seed / 30, i => miss(Kind.all[(seed / 3 + 4 * i) % 10]))
+    progress.record(:mark, false, misses, free_marks: 0, next_seed: seed)
+    progress.next_puzzle()
+  })
+
+  stock = Kind.all.map(kind => dealt_by("\{\"practice\":\"{kind.name}\"}"))
+  expect fingerprint(puzzles + stock) == 514630496
 }
 
 // The rows of the verdict on a part, if he marks nothing.
