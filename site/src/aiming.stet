@@ -4,7 +4,7 @@ import random { Rng }
 import ./bodies { Body }
 import ./faces { has_trap, leaves_mold }
 import ./features { Kind }
-import ./grafting { grown_somewhere, pick }
+import ./grafting { filled, pick }
 import ./parts { Graft }
 import ./pull { Pull }
 import ./puzzle { Puzzle }
@@ -83,17 +83,16 @@ pub fn grow_for_aiming(edit rng: Rng) -> Puzzle? {
 fn grown_toward(secret: Int, edit rng: Rng) -> Puzzle? {
   body = pick(Body.all, edit rng)
   turn = 90 * rng.below(4)
-  var puzzle = Puzzle { part: body.made(edit rng), task: :aim, tilt: -turn, turn }
-  if not has_leeway(puzzle, secret) { return none }
+  bare = Puzzle { part: body.made(edit rng), task: :aim, tilt: -turn, turn }
+  if not has_leeway(bare, secret) { return none }
 
-  for _ in 0..8 * feature_count {
-    graft = Graft { kind: pick(kinds, edit rng), lean: rng.between(-7, 7) }
-    if puzzle.part.features.count(feature => feature.kind == graft.kind) >= 2 { continue }
-    puzzle = grown_somewhere(puzzle, graft, edit rng, it => has_leeway(it, secret)) else continue
-    if puzzle.part.features.size == feature_count { return puzzle }
-  }
+  filled(bare, feature_count, 8 * feature_count, edit rng, leaning_graft, it => {
+    has_leeway(it, secret)
+  })
+}
 
-  none
+fn leaning_graft(edit rng: Rng) -> Graft {
+  Graft { kind: pick(kinds, edit rng), lean: rng.between(-7, 7) }
 }
 
 fn has_leeway(puzzle: Puzzle, secret: Int) -> Bool {

@@ -1,6 +1,7 @@
 // Whether a part can be judged by eye and marked with a finger. One that can't is never shown.
 import ./outline { Outline }
 import ./pull { Pull }
+import ./puzzle { Puzzle }
 import ./survey { Surface, heading }
 import ./vector { Line, Vector }
 
@@ -11,6 +12,13 @@ const narrowest_gap = 11.0
 const least_slant = 0.139
 
 const least_miss = 5.0
+
+// The part's faces, or none if they can't all be judged by eye under its pull.
+pub fn readable_surfaces(puzzle: Puzzle) -> List<Surface>? {
+  if has_close_call(puzzle.part.outline, puzzle.pull()) { return none }
+  surfaces = puzzle.surfaces()
+  if is_readable(surfaces, puzzle.pull()) { surfaces } else { none }
+}
 
 // No corner comes close to an edge that isn't its own, so there are no slits or thin skins.
 pub fn is_roomy(outline: Outline) -> Bool {

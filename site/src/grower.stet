@@ -3,9 +3,9 @@
 import random { Rng }
 import ./bodies { Body }
 import ./faces { leaves_mold }
-import ./fairness { blames_every_trap, has_close_call, is_readable, is_roomy }
+import ./fairness { blames_every_trap, has_close_call, is_readable, is_roomy, readable_surfaces }
 import ./features { Kind }
-import ./grafting { grown_somewhere, pick }
+import ./grafting { filled, grown_somewhere, pick }
 import ./levels { Level }
 import ./parts { Graft }
 import ./puzzle { Heading, Puzzle, Return, Twist }
@@ -24,6 +24,9 @@ const chance_of_no_trap = 0.12
 
 // A feature that comes back turned faces at least this many degrees from where it was missed.
 const least_turn = 60
+
+// What has to trap a part for it to be dealt. In practice, that's a feature of one kind.
+type Trap = nothing | anything | feature(Kind)
 
 // The part passed every check of fairness, and no trap on it can be missed without a feature to
 // bring back.
@@ -95,18 +98,13 @@ pub fn grow_for_marking(
     not leaves_mold(puzzle.part.outline, puzzle.pull())
   }
 
-  may_be_free = due.is_empty() and practice is none and level != :straight
-  is_free = may_be_free and rng.chance(chance_of_no_trap)
+  trap = trap_to_grow(level, due, practice, edit rng)
   for attempt in 0..attempts {
     wanted = due[..min(due.size, if attempt < attempts_at_a_pair { 2 } else { 1 })]
-    var seeded = grown_around(wanted, level, edit rng) else continue
-    spec unfilled = seeded
-    if practice is some(kind) { seeded = with_feature(seeded, kind, edit rng) else continue }
-    puzzle = filled(seeded, level, is_free, edit rng)
-    if practice is some(kind) and not is_trapped_by(puzzle, kind) { continue }
-    is_full = puzzle.part.features.size >= level.feature_count
-    if is_full and leaves_mold(puzzle.part.outline, puzzle.pull()) == is_free {
-      proof returns_are_kept(puzzle, unfilled, due, wanted.size)
+    seeded = grown_around(wanted, trap, level, edit rng) else continue
+    puzzle = filled_out(seeded, trap, level, edit rng) else continue
+    if is_trapped_by(puzzle, trap) {
+      proof returns_are_kept(puzzle, seeded, due, wanted.size)
       return puzzle
     }
   }
@@ -114,7 +112,14 @@ pub fn grow_for_marking(
   none
 }
 
-fn grown_around(wanted: [Standing], level: Level, edit rng: Rng) -> Puzzle? {
+fn trap_to_grow(level: Level, due: [Standing], practice: Kind?, edit rng: Rng) -> Trap {
+  if practice is some(kind) { return :feature(kind) }
+  may_be_free = due.is_empty() and level != :straight
+  if may_be_free and rng.chance(chance_of_no_trap) { :nothing } else { :anything }
+}
+
+// A body with just the features that the part has to have.
+fn grown_around(wanted: [Standing], trap: Trap, level: Level, edit rng: Rng) -> Puzzle? {
   claim if result is some(puzzle) {
     is_sound(puzzle) and puzzle.returns.size == wanted.size and are_disguised(puzzle, wanted)
   }
@@ -129,7 +134,7 @@ fn grown_around(wanted: [Standing], level: Level, edit rng: Rng) -> Puzzle? {
     puzzle = try brought_back(puzzle, standing, edit rng)
   }
 
-  puzzle
+  if trap is :feature(kind) { with_feature(puzzle, kind, edit rng) } else { puzzle }
 }
 
 // A body with no features, which leaves the mold as it is.
@@ -182,37 +187,43 @@ fn with_feature(take puzzle: Puzzle, kind: Kind, edit rng: Rng) -> Puzzle? {
   grown_somewhere(puzzle, Graft { kind }, edit rng, is_fair)
 }
 
-fn is_trapped_by(puzzle: Puzzle, kind: Kind) -> Bool {
-  claim result == has_as_trap(puzzle, kind)
-
-  puzzle.surfaces()
-    .any(surface => surface.blame is some(feature) and puzzle.part.features[feature].kind == kind)
-}
-
-fn filled(take start: Puzzle, level: Level, is_free: Bool, edit rng: Rng) -> Puzzle {
+// Adds features of the level's own kinds, until the part has the level's number.
+fn filled_out(start: Puzzle, trap: Trap, level: Level, edit rng: Rng) -> Puzzle? {
   proved require is_sound(start)
-  claim is_sound(result) and builds_on(result, old start) and result.returns == old start.returns
-
-  var puzzle = start
-  for _ in 0..3 * level.feature_count {
-    if puzzle.part.features.size >= level.feature_count { break }
-    kind = pick(level.kinds(), edit rng)
-    if puzzle.part.features.count(feature => feature.kind == kind) >= 2 { continue }
-
-    grown = grown_somewhere(puzzle, Graft { kind }, edit rng, candidate => {
-      (not is_free or leaves_mold(candidate.part.outline, candidate.pull())) and is_fair(candidate)
-    })
-
-    puzzle = grown else continue
+  claim if result is some(full) {
+    is_sound(full)
+      and builds_on(full, start)
+      and full.returns == start.returns
+      and not full.part.features.is_empty()
   }
 
-  puzzle
+  filled(
+    start,
+    level.feature_count,
+    3 * level.feature_count,
+    edit rng,
+    dice => Graft { kind: pick(level.kinds(), edit dice) },
+    it => (trap != :nothing or leaves_mold(it.part.outline, it.pull())) and is_fair(it),
+  )
+}
+
+fn is_trapped_by(puzzle: Puzzle, trap: Trap) -> Bool {
+  claim if trap is :feature(kind) { result == has_as_trap(puzzle, kind) }
+  claim if result {
+    leaves_mold(puzzle.part.outline, puzzle.pull()) == (trap == :nothing)
+  }
+
+  match trap {
+    :nothing => leaves_mold(puzzle.part.outline, puzzle.pull())
+    :anything => not leaves_mold(puzzle.part.outline, puzzle.pull())
+    :feature(kind) => puzzle.surfaces().any(surface => {
+      surface.blame is some(feature) and puzzle.part.features[feature].kind == kind
+    })
+  }
 }
 
 // The part can be read, and each feature that has come back is a trap again.
 fn is_fair(puzzle: Puzzle) -> Bool {
-  if has_close_call(puzzle.part.outline, puzzle.pull()) { return false }
-  surfaces = puzzle.surfaces()
-  is_readable(surfaces, puzzle.pull())
+  readable_surfaces(puzzle) is some(surfaces)
     and puzzle.returns.all(it => surfaces.any(surface => surface.blame == it.feature))
 }

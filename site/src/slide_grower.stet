@@ -1,9 +1,9 @@
 // Grows parts whose undercuts he has to free with slides.
 import random { Rng }
 import ./bodies { Body }
-import ./fairness { has_close_call, is_readable, is_roomy }
+import ./fairness { has_close_call, is_readable, is_roomy, readable_surfaces }
 import ./features { Kind }
-import ./grafting { grown_somewhere, pick }
+import ./grafting { filled, pick }
 import ./parts { Graft }
 import ./puzzle { Puzzle }
 import ./slide_paths { has_no_crossing, slides_can_cross }
@@ -65,30 +65,23 @@ fn grown(edit rng: Rng) -> Puzzle? {
 
   body = pick(Body.all, edit rng)
   turn = pick(turns, edit rng)
-  var puzzle = Puzzle { part: body.made(edit rng), task: :slide, tilt: -turn, turn }
-  if not is_easy_to_read(puzzle) { return none }
+  bare = Puzzle { part: body.made(edit rng), task: :slide, tilt: -turn, turn }
+  if not is_uncluttered(bare) { return none }
 
-  for _ in 0..3 * feature_count {
-    kind = pick(Kind.all, edit rng)
-    if puzzle.part.features.count(feature => feature.kind == kind) >= 2 { continue }
-    puzzle = grown_somewhere(puzzle, Graft { kind }, edit rng, is_easy_to_read) else continue
-    if puzzle.part.features.size == feature_count { return puzzle }
-  }
-
-  none
+  filled(bare, feature_count, 3 * feature_count, edit rng, any_graft, is_uncluttered)
 }
 
-fn is_easy_to_read(puzzle: Puzzle) -> Bool {
-  if has_close_call(puzzle.part.outline, puzzle.pull()) { return false }
-  surfaces = puzzle.surfaces()
-  is_readable(surfaces, puzzle.pull()) and undercuts_of(surfaces).size <= most_undercuts
+fn any_graft(edit rng: Rng) -> Graft { Graft { kind: pick(Kind.all, edit rng) } }
+
+fn is_uncluttered(puzzle: Puzzle) -> Bool {
+  readable_surfaces(puzzle) is some(surfaces) and undercuts_of(surfaces).size <= most_undercuts
 }
 
 // Its undercuts don't all need the same thing, so he can't earn a star by always saying "No slide",
 // or by always giving a level one. Each slide is judged alone, so any that work have to go
 // together.
 fn is_worth_asking(puzzle: Puzzle) -> Bool {
-  if not is_roomy(puzzle.part.outline) or not is_easy_to_read(puzzle) { return false }
+  if not is_roomy(puzzle.part.outline) or not is_uncluttered(puzzle) { return false }
   surfaces = puzzle.surfaces()
   needs = undercuts_of(surfaces).map(it => need_of(puzzle, surfaces, it))
   needs.all(it => it is not none)
