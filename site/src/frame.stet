@@ -1,4 +1,5 @@
 // Fits a part onto the stage, a square whose middle is at 0, 0.
+import ./outline { Outline }
 import ./puzzle { Puzzle }
 import ./vector { Line, Vector }
 
@@ -27,6 +28,13 @@ pub fn Frame.place(self, point: Vector) -> Vector { (point - @center).turned(@tu
 pub fn Frame.place_line(self, line: Line) -> Line {
   Line { from: @place(line.from), to: @place(line.to) }
 }
+
+pub fn Frame.place_corners(self, outline: Outline) -> List<Vector> {
+  outline.corners().map(corner => @place(Vector.of(corner)))
+}
+
+// The same fit, turned so that a pull at this tilt on the part's grid points straight up.
+pub fn Frame.with_upright_pull(self, tilt: Int) -> Frame { Frame { ..self, turn: -tilt } }
 
 // The least and the greatest of some numbers.
 pub fn extent(values: [F64]) -> (F64, F64) {

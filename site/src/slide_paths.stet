@@ -1,9 +1,9 @@
 // The room that slides take up on their way out of the mold. It's measured on the stage, since the
 // mold is only as large as it's drawn.
-import ./frame { Frame, extent }
+import ./frame { Frame }
+import ./mold_box { MoldBox }
 import ./puzzle { Puzzle }
 import ./slides { Slide, frees, working_slides }
-import ./steel { wall }
 import ./survey { Surface }
 import ./undercuts { Undercut, undercuts_of }
 import ./vector { Line, Vector }
@@ -17,9 +17,6 @@ data Sweep { corners: List<Vector>, bounds: List<Bound> }
 
 // A line through a point, and a step of 1 from it into the sweep.
 data Bound { through: Vector, inward: Vector }
-
-// The top left and the bottom right of the mold while it's shut.
-data Mold { low: Vector, high: Vector }
 
 // No two slides that work, for different undercuts, have paths that overlap inside the mold.
 pub spec fn has_no_crossing(puzzle: Puzzle, surfaces: [Surface]) -> Bool {
@@ -74,38 +71,19 @@ fn can_meet(puzzle: Puzzle, surfaces: [Surface], one: Undercut, other: Undercut)
 // A wall that the slide runs along sweeps nothing.
 fn path_of(puzzle: Puzzle, surfaces: [Surface], undercut: Undercut, slide: Slide) -> List<Sweep> {
   (frame, toward) = (Frame.around(puzzle), Vector.heading(slide.heading()))
-  mold = Mold.around(surfaces.map(it => frame.place(it.line.from)))
+  mold = MoldBox.around(puzzle.part.outline, puzzle.tilt, frame)
   faces = undercut.among(surfaces).map(it => frame.place_line(it.line))
   faces.filter(face => face.outward().dot(toward) > hair).map(face => sweep(face, toward, mold))
 }
 
-fn Mold.around(part: [Vector]) -> Mold {
-  ((left, right), (top, bottom)) = (extent(part.map(it => it.x)), extent(part.map(it => it.y)))
-  Mold {
-    low: Vector { x: left - wall, y: top - wall },
-    high: Vector { x: right + wall, y: bottom + wall },
-  }
-}
-
-fn Mold.corners(self) -> List<Vector> {
-  [@low, Vector { x: @high.x, y: @low.y }, @high, Vector { x: @low.x, y: @high.y }]
-}
-
-// Where steel leaves the mold, by its side, its top or its bottom.
-fn Mold.exit(self, start: Vector, toward: Vector) -> Vector {
-  sideways = if toward.x > 0.0 { @high.x - start.x } else { start.x - @low.x }
-  upright = if toward.y > 0.0 { @high.y - start.y } else { start.y - @low.y }
-  start + toward * min(sideways / toward.x.abs(), upright / toward.y.abs())
-}
-
-fn sweep(face: Line, toward: Vector, mold: Mold) -> Sweep {
+fn sweep(face: Line, toward: Vector, mold: MoldBox) -> Sweep {
   bounds: List<Bound> = [
     Bound { through: face.from, inward: toward.turned(90) },
     Bound { through: face.to, inward: toward.turned(-90) },
     Bound { through: face.from, inward: face.outward() },
   ]
 
-  ends = [face.from, face.to].flat_map(end => [end, mold.exit(end, toward)])
+  ends = [face.from, face.to].flat_map(end => [end, end + toward * mold.way_out([end], toward)])
   Sweep {
     corners: ends + mold.corners().filter(it => bounds.all(bound => bound.admits(it))),
     bounds,

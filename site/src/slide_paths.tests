@@ -1,7 +1,7 @@
 import ./puzzle { first_puzzle }
 import ./shapes { puzzle_of }
 
-const square = Mold { low: Vector {}, high: Vector { x: 100.0, y: 100.0 } }
+const square = MoldBox { low: Vector {}, high: Vector { x: 100.0, y: 100.0 } }
 
 // The path of a face that's 10 high and looks to the right, from its top at (x, y).
 fn path_from(x: F64, y: F64, rise: Int) -> List<Sweep> {

@@ -95,7 +95,7 @@ pub view Stage() {
 }
 
 view Plastic() {
-  live corners = drill.puzzle.part.outline.corners().map(it => drill.frame.place(Vector.of(it)))
+  live corners = drill.frame.place_corners(drill.puzzle.part.outline)
 
   // While he aims, the hatching carries the lanes on through the plastic, to sight along.
   live hatch_angle = if drill.puzzle.task == :aim { 0 } else { 52 }

@@ -1,13 +1,11 @@
 // The shapes of the two halves of the mold, in a drawing that's turned so that the pull is upright.
 import ./faces { Face }
-import ./frame { Frame, extent }
+import ./frame { Frame }
+import ./mold_box { MoldBox }
 import ./outline { Outline }
 import ./pull { Pull, Way }
 import ./survey { Surface }
 import ./vector { Vector }
-
-// The least steel that there is round the part.
-pub const wall = 34.0
 
 // `block` is the steel that can leave. Each pocket is steel that the part has locked in.
 pub data Half { key way: Way, block: List<Vector>, pockets: List<List<Vector>> }
@@ -21,19 +19,29 @@ pub fn halves(
   frame: Frame,
   freed: [Face] = [],
 ) -> List<Half> {
-  upright = Frame { ..frame, turn: -tilt }
-  corners = outline.corners().map(corner => upright.place(Vector.of(corner)))
+  upright = frame.with_upright_pull(tilt)
+  (corners, box) = (upright.place_corners(outline), MoldBox.around(outline, tilt, frame))
   placed = surfaces
     .filter(surface => not freed.has(surface.face))
     .map(surface => Surface { ..surface, line: upright.place_line(surface.line) })
   (left, right) = parting_corners(outline, Pull.at(tilt))
 
   // The outline runs clockwise, so the forward half has the edges from the left round to the right.
-  [half(:forward, left, right, placed, corners), half(:backward, right, left, placed, corners)]
+  [
+    half(:forward, left, right, placed, corners, box),
+    half(:backward, right, left, placed, corners, box),
+  ]
 }
 
 // The half that touches the outline from corner `first` round to corner `last`.
-fn half(way: Way, first: Size, last: Size, surfaces: [Surface], corners: [Vector]) -> Half {
+fn half(
+  way: Way,
+  first: Size,
+  last: Size,
+  surfaces: [Surface],
+  corners: [Vector],
+  box: MoldBox,
+) -> Half {
   count = corners.size
   own = surfaces
     .filter(it => (it.face.edge - first).floor_mod(count) < (last - first).floor_mod(count))
@@ -42,7 +50,7 @@ fn half(way: Way, first: Size, last: Size, surfaces: [Surface], corners: [Vector
 
   // A pocket may begin right at the parting line, where no free face would give the block a corner.
   (start, end) = (corners[first], corners[last])
-  block = [start] + cavity + [end] + outside(way, end, start, corners)
+  block = [start] + cavity + [end] + outside(way, end, start, box)
   Half { way, block, pockets: pockets_along(own) }
 }
 
@@ -60,14 +68,17 @@ fn parting_corners(outline: Outline, pull: Pull) -> (Size, Size) {
 }
 
 // The way round the outside of a half, from the parting line at one side back to the other.
-fn outside(way: Way, from: Vector, to: Vector, corners: [Vector]) -> List<Vector> {
-  (top, bottom) = extent(corners.map(corner => corner.y))
-  (reach, back) = if way == :forward { (wall, top - wall) } else { (-wall, bottom + wall) }
+fn outside(way: Way, from: Vector, to: Vector, box: MoldBox) -> List<Vector> {
+  (first_side, back, last_side) = match way {
+    :forward => (box.high.x, box.low.y, box.low.x)
+    :backward => (box.low.x, box.high.y, box.high.x)
+  }
+
   [
-    Vector { x: from.x + reach, y: from.y },
-    Vector { x: from.x + reach, y: back },
-    Vector { x: to.x - reach, y: back },
-    Vector { x: to.x - reach, y: to.y },
+    Vector { x: first_side, y: from.y },
+    Vector { x: first_side, y: back },
+    Vector { x: last_side, y: back },
+    Vector { x: last_side, y: to.y },
   ]
 }
 

@@ -1,6 +1,8 @@
+import ./frame { extent }
 import ./helpers { area }
 import ./levels { Level }
 import ./model { is_deep_in_plastic }
+import ./mold_box { wall }
 import ./puzzle { first_puzzle }
 import ./shapes { beginner_at, part_of }
 import ./survey { survey }
