@@ -14,7 +14,7 @@ pub view Catches() {
 }
 
 // Every direction that works, as a sector on each side of the dial.
-pub view Spread() {
+pub view WorkingDirections() {
   rim = drill.workable.map(swing => Vector.heading(swing) * dial_radius)
 
   for turn in [0, 180] {

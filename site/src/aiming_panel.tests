@@ -50,7 +50,7 @@ test "a direction that works is accepted, and the page names all that do" {
 test "the first and the last direction that work each earn a star, and a degree more doesn't" {
   set_time_limit(120s)
   for seed in 0..3 {
-    saved = json.encode(beginner_at(:master, seed))
+    saved = json.encode(beginner_at(:direction, seed))
     answers = working_directions(open_with(saved, browser: "{seed}"))
     [first, .., last] = answers else panic("several directions work")
     for swing in [first - 1, first, last, last + 1] {

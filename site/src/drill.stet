@@ -12,8 +12,9 @@ import ./pull { Pull }
 import ./slide_marking { Choices, SlideReport, grade_slides }
 import ./slides { Choice }
 import ./solutions { right_choice }
-import ./survey { heading, survey }
+import ./survey { survey }
 import ./undercuts { Undercut, undercuts_of }
+import ./vector { Vector }
 
 // How long the halves take to catch. The verdict waits for that.
 const time_to_catch = 1.2s
@@ -120,7 +121,7 @@ pub live in_the_way: List<List<Obstacle>> = List.filled_by(@undercuts.size, posi
   if @slide_report?.wrong.has(undercut) != true { return [] }
   some(:slide(slide)) = @choices.get(position) else return []
   faces = undercut.among(@surfaces).map(it => it.line)
-  obstacles(@puzzle.part.outline, faces, heading(slide.pull(@puzzle), :forward))
+  obstacles(@puzzle.part.outline, faces, Vector.along(slide.pull(@puzzle), :forward))
 })
 
 task resume_after_reload { resume_draft() }

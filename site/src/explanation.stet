@@ -2,7 +2,7 @@
 import ./compass { direction_name }
 import ./drill
 import ./pull { Way }
-import ./survey { Surface, first_hit, heading, steel_beside }
+import ./survey { Surface, first_hit, steel_beside }
 import ./vector { Vector }
 
 // A way that leads straight into the plastic still gets a path this long, so that it can be seen.
@@ -17,7 +17,7 @@ pub view Paths(surface: Surface) {
 
 view SteelPath(surface: Surface, way: Way) {
   start = steel_beside(surface.line)
-  hit = first_hit(drill.puzzle.part.outline, start, heading(drill.pull, way))
+  hit = first_hit(drill.puzzle.part.outline, start, Vector.along(drill.pull, way))
   from = drill.frame.place(start)
   length = if hit is some(found) {
     max((drill.frame.place(found.at) - from).length(), stub_length)

@@ -119,10 +119,10 @@ const screens: List<(Int, Int)> = [
 
 test "on any screen, the caption is whole and clear of that circle, and the drawing keeps still" {
   set_time_limit(240s)
-  level = each(Level.slanted, Level.master, Level.side)
+  level = each(Level.slanted, Level.direction, Level.side)
 
   tab = open_with(json.encode(beginner_at(level, 1)))
-  if level == :master { tab.type("Opening direction", "-45") }
+  if level == :direction { tab.type("Opening direction", "-45") }
   if level == :side { choose(tab, [:no_slide, :no_slide]) }
   stages = screens.map(((width, height)) => {
     tab.resize(width, height)
@@ -148,6 +148,6 @@ test "on any screen, the caption is whole and clear of that circle, and the draw
   }
 
   expect said.size >= 4
-  expect level != :master
+  expect level != :direction
     or said.has("Free: its steel leaves with the half that goes down and right.")
 }

@@ -2,7 +2,7 @@
 import ./outline { Outline }
 import ./pull { Pull }
 import ./puzzle { Puzzle }
-import ./survey { Surface, heading }
+import ./survey { Surface }
 import ./vector { Line, Vector }
 
 const shortest_face = 13.0
@@ -46,7 +46,7 @@ pub fn is_readable(surfaces: [Surface], pull: Pull) -> Bool {
 
   surfaces.all(surface => {
     (face, line) = (surface.face, surface.line)
-    slant = heading(pull, :forward).cross(line.span()).abs() / line.length()
+    slant = Vector.along(pull, :forward).cross(line.span()).abs() / line.length()
     line.length() >= shortest_face
       and (face.low == face.high or slant >= least_slant)
       and (surface.blame is not none or not surface.is_trapped())
@@ -63,7 +63,7 @@ pub fn has_close_call(outline: Outline, pull: Pull) -> Bool {
     if not is_tip { continue }
 
     for wall in walls {
-      miss = heading(pull, :forward).cross(Vector.of(edge.to) - Vector.of(wall.from))
+      miss = Vector.along(pull, :forward).cross(Vector.of(edge.to) - Vector.of(wall.from))
       if miss.abs() < least_miss { return true }
     }
   }

@@ -9,14 +9,15 @@ pub table Level | title: Str         | task: Task | feature_count: Int | turn_st
   straight      | "Straight pull"    | :mark      | 3                  | 180
   hidden        | "Hidden traps"     | :mark      | 4                  | 90
   slanted       | "On the slant"     | :mark      | 5                  | 15
-  master        | "Better direction" | :aim       | 5                  | 15
+  direction     | "Better direction" | :aim       | 5                  | 15
   side          | "Side actions"     | :slide     | 5                  | 15
 }
 
-pub Level is Json
+// Saves have the name from when this was the last level.
+pub Level is Json { direction as "master" }
 
-// Only these levels ask for nothing but marks.
-pub fn Level.allows_practice(self) -> Bool { self is :straight | :hidden | :slanted }
+// A part for practice is always one to mark.
+pub fn Level.allows_practice(self) -> Bool { @task == :mark }
 
 pub fn Level.kinds(self) -> List<Kind> {
   if self == :straight { [:hook, :rib, :groove, :lip, :notch] } else { Kind.all }
@@ -27,6 +28,6 @@ pub fn Level.tilts(self) -> List<Int> {
   match self {
     :straight => [0]
     :hidden => [0, 0, 90]
-    :slanted | :master | :side => [0, 90, 45, 135, 30, 150]
+    :slanted | :direction | :side => [0, 90, 45, 135, 30, 150]
   }
 }

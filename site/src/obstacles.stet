@@ -1,4 +1,4 @@
-// What's in a slide's way, for the drawing. No verdict depends on it.
+// What's in a slide's way, to draw and to name. Whether the slide works doesn't depend on it.
 import ./outline { Outline }
 import ./survey { first_hit, steel_beside }
 import ./vector { Line, Vector }

@@ -2,7 +2,6 @@ import ./pull { Way }
 import ./puzzle { first_puzzle }
 import ./shapes { part_for_slides }
 import ./slides { all_slides, frees }
-import ./survey { heading }
 import ./undercuts { undercuts_of }
 
 test "a level slide from under the hook meets the rib's flank, as high as the hook's underside" {
@@ -28,7 +27,7 @@ test "on grown parts, something is found in the way of just the slides that are 
     for undercut in undercuts_of(surfaces) {
       faces = undercut.among(surfaces).map(it => it.line)
       for slide in all_slides() {
-        found = obstacles(puzzle.part.outline, faces, heading(slide.pull(puzzle), Way.forward))
+        found = obstacles(puzzle.part.outline, faces, Vector.along(slide.pull(puzzle), Way.forward))
         expect found.is_empty() == frees(puzzle, surfaces, undercut, slide)
       }
     }

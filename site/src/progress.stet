@@ -15,7 +15,7 @@ import ./standing { Standing }
 pub const stars_to_pass = 3
 
 // `seed` decides the next part, so a reload shows the same one. It's none until he has begun.
-// `has_just_aimed` says that his last answer aimed the mold or its slides, and wasn't marks.
+// `was_last_round_advanced` says that he was last asked for a direction or for slides.
 // `practice` is the feature that he has asked to have on every part.
 pub type Progress {
   pub readonly seed: Int? = none,
@@ -26,7 +26,7 @@ pub type Progress {
   pub readonly streak: Int = 0,
   pub readonly best_streak: Int = 0,
   pub readonly standings: List<Standing> = [],
-  pub readonly has_just_aimed: Bool = false,
+  pub readonly was_last_round_advanced: Bool = false,
   pub readonly has_answered_slides: Bool = false,
   pub readonly practice: Kind? = none,
 }
@@ -49,7 +49,8 @@ pub type Progress {
   claim every method except [record] { @standings == old @standings }
   claim every method except [record, earn_star] { @stars == old @stars }
 
-pub Progress is Json
+// Saves have the name from before there were slides.
+pub Progress is Json { was_last_round_advanced as "has_just_aimed" }
 
 pub fn Progress.new() -> Progress { Progress {} }
 
@@ -71,10 +72,10 @@ pub fn Progress.due(self) -> List<Standing> {
 // The last two levels have their own tasks, which take turns with marking while anything has to
 // come back.
 fn Progress.next_task(self) -> Task {
-  claim if result == :aim { @level == :master }
+  claim if result == :aim { @level == :direction }
   claim if result == :slide { @level == :side }
 
-  if @has_just_aimed and not @due().is_empty() { :mark } else { @level.task }
+  if @was_last_round_advanced and not @due().is_empty() { :mark } else { @level.task }
 }
 
 // The drill's very first part, which can be asked about in two ways.
@@ -165,7 +166,7 @@ pub fn Progress.record(
   }
 
   // He never passes one of the last two levels without showing what it teaches.
-  claim @stars_at(:master) == old @stars_at(:master) or (task == :aim and is_right)
+  claim @stars_at(:direction) == old @stars_at(:direction) or (task == :aim and is_right)
   claim @stars_at(:side) == old @stars_at(:side) or (task == :slide and is_right)
 
   // A right answer to the level's own task earns a star there, and only the last moves him up.
@@ -183,12 +184,12 @@ pub fn Progress.record(
   }
 
   // Practice only ends if he moves up to one of the last two levels.
-  claim @practice == if @level is :master | :side { none } else { old @practice }
+  claim @practice == if @level is :direction | :side { none } else { old @practice }
 
   round = counted_on(@answered)
   standings = Kind.all.map(kind => @standing(kind).after(outcomes, free_marks, round))
   asked = @next_task()
-  @has_just_aimed = asked != :mark
+  @was_last_round_advanced = asked != :mark
   if asked == :slide { @has_answered_slides = true }
   (@answered, @seed, @standings) = (round, some(next_seed), standings)
   @streak = if is_right { counted_on(@streak) } else { 0 }
@@ -213,7 +214,7 @@ fn Progress.move_to(edit self, level: Level) {
 }
 
 pub fn Progress.choose_level(edit self, level: Level, next_seed: Int) {
-  spec practice = if level is :master | :side { none } else { old @practice }
+  spec practice = if level is :direction | :side { none } else { old @practice }
   claim identical(self, Progress { ..old self, level, practice, seed: next_seed })
 
   @move_to(level)
@@ -222,7 +223,7 @@ pub fn Progress.choose_level(edit self, level: Level, next_seed: Int) {
 
 // No count and no star changes. If he's already practicing this kind, he keeps his part too.
 pub fn Progress.start_practice(edit self, kind: Kind, next_seed: Int) {
-  spec level = if old @level is :master | :side { Level.slanted } else { old @level }
+  spec level = if old @level is :direction | :side { Level.slanted } else { old @level }
   claim if old @practice == kind {
     identical(self, old self)
   } else {

@@ -54,7 +54,7 @@ test "progress that's saved and read back gives the same part" (
 }
 
 test "the fourth level asks for directions, and takes turns with marking while something is due" {
-  var progress = Progress { level: :master, seed: 1 }, tasks = List<Task>()
+  var progress = Progress { level: :direction, seed: 1 }, tasks = List<Task>()
   for outcomes in [List<Outcome>(), [], [miss(:hook)], [], [], []] {
     tasks.push(progress.next_puzzle().task)
     progress.record(tasks[tasks.size - 1], false, outcomes, free_marks: 0, next_seed: tasks.size)
@@ -92,7 +92,7 @@ test "the last level asks for slides, and takes turns with marking while somethi
 }
 
 test "marking at the last level doesn't use up the first part, which is kept for slides" {
-  var progress = Progress { level: :master, seed: 1 }
+  var progress = Progress { level: :direction, seed: 1 }
   progress.record(:aim, false, [miss(:hook)], free_marks: 0, next_seed: 2)
   progress.choose_level(:side, 3)
   expect progress.next_puzzle().task == :mark
@@ -116,7 +116,7 @@ test "after any direction, the next part has a kind that caught, turned from the
   seed: u32,
   swing: Swing,
 ) {
-  var progress = Progress { seed: Int(seed), level: :master }
+  var progress = Progress { seed: Int(seed), level: :direction }
   caught = caught_at(progress.next_puzzle(), swing)
   progress.record(:aim, false, caught, free_marks: 0, next_seed: Int(seed) + 1)
   next = progress.next_puzzle()
@@ -154,7 +154,7 @@ test "progress that was saved before there was practice deals the same parts" {
       })
 
       saved = """
-        \{"seed":{seed},"level":"{level.name}","standings":[{due.join(",")}],
+        \{"seed":{seed},"level":{json.encode(level)},"standings":[{due.join(",")}],
         "has_just_aimed":{seed % 3 == 0},"has_answered_slides":true}
         """
       json.decode<Progress>(saved).next_puzzle()

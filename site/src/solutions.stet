@@ -1,6 +1,6 @@
 // What he's told about an undercut once the answer is right or shown.
 import ./puzzle { Puzzle }
-import ./slides { Choice, Rise, Side, Slide, frees, is_right, working_slides }
+import ./slides { Choice, Rise, Side, Slide, degrees_per_mark, frees, is_right, working_slides }
 import ./survey { Surface }
 import ./undercuts { Undercut }
 
@@ -43,12 +43,14 @@ fn gathered(slides: [Slide]) -> List<Spread> {
   spreads
 }
 
-// The choice that he's shown. If slides work, it's the multiple of 15° that's nearest to level.
+// The choice that he's shown. If slides work, it's the one on a mark that's nearest to level.
 pub fn right_choice(puzzle: Puzzle, surfaces: [Surface], undercut: Undercut) -> Choice {
   claim is_right(puzzle, surfaces, undercut, result)
 
   working = working_slides(puzzle, surfaces, undercut)
-  :slide(working.min_by(it => (it.rise % 15 != 0, it.rise.abs())) else return :no_slide)
+  :slide(
+    working.min_by(it => (it.rise % degrees_per_mark != 0, it.rise.abs())) else return :no_slide
+  )
 }
 
 test "slides are gathered into spreads, which end at a gap or a change of side" {

@@ -1,6 +1,6 @@
 // The drawing: the part in cross section, on a dial that shows which way the mold opens.
 import ./aiming { swing_toward }
-import ./aiming_layer { Catches, Spread }
+import ./aiming_layer { Catches, WorkingDirections }
 import ./dial { Dial, Lanes, Straightedge }
 import ./drill
 import ./explanation { Caption, Paths }
@@ -71,7 +71,7 @@ pub view Stage() {
       on.click={if face_under(event) is some(face) { drill.choose(face) }}
     >
       <Lanes angle={drill.angle}/>
-      if drill.is_solved { <Spread/> }
+      if drill.is_solved { <WorkingDirections/> }
       <Plastic/>
       if drill.phase != :asking { <Mold/><Slides/> }
       <Dial angle={drill.angle} can_turn={drill.is_aiming}/>

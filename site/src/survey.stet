@@ -90,7 +90,7 @@ fn blame_for(face: Face, line: Line, part: Part, pull: Pull) -> Size? {
   if part.owners[face.edge] is some(owner) { return owner }
 
   start = steel_beside(line)
-  var hits = Way.all.filter_map(way => first_hit(part.outline, start, heading(pull, way)))
+  var hits = Way.all.filter_map(way => first_hit(part.outline, start, Vector.along(pull, way)))
   hits.sort_by(hit => (hit.at - start).length())
   hits.filter_map(hit => part.owners[hit.edge]).first()
 }
@@ -98,11 +98,6 @@ fn blame_for(face: Face, line: Line, part: Part, pull: Pull) -> Size? {
 // A speck of the steel that touches a face. It's a hair off the middle, so that its path doesn't
 // run exactly through a corner.
 pub fn steel_beside(line: Line) -> Vector { line.at(0.50003) + line.outward() * 0.0001 }
-
-pub fn heading(pull: Pull, way: Way) -> Vector {
-  forward = Vector { x: F64(pull.x), y: F64(pull.y) }
-  forward / if way == :forward { forward.length() } else { -forward.length() }
-}
 
 pub fn first_hit(outline: Outline, start: Vector, toward: Vector) -> Hit? {
   var hits = List<Hit>()

@@ -105,8 +105,8 @@ test "steel runs into the part just where its face is blocked" (degrees: u8) {
   (part, pull) = (first_puzzle().part, Pull.at(degrees))
   for surface in survey(part, pull) {
     start = steel_beside(surface.line)
-    forward = first_hit(part.outline, start, heading(pull, :forward))
-    backward = first_hit(part.outline, start, heading(pull, :backward))
+    forward = first_hit(part.outline, start, Vector.along(pull, :forward))
+    backward = first_hit(part.outline, start, Vector.along(pull, :backward))
     expect (forward is not none) == surface.face.blocked.forward
     expect (backward is not none) == surface.face.blocked.backward
   }

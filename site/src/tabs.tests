@@ -52,7 +52,7 @@ test "two tabs share their choices of slide, and a reload keeps them" {
 
 test "a second try in one tab leaves the next part's draft alone" {
   // Only the body catches in this direction, so the next part asks for a direction too.
-  first = open_with(json.encode(beginner_at(:master, 35)))
+  first = open_with(json.encode(beginner_at(:direction, 35)))
   second = open_tab("/")
   offer(first, -44)
   first.click("Try again")
@@ -63,7 +63,7 @@ test "a second try in one tab leaves the next part's draft alone" {
 }
 
 test "a second try in one tab leaves the next part's marks alone" {
-  first = open_with(json.encode(beginner_at(:master, 1)))
+  first = open_with(json.encode(beginner_at(:direction, 1)))
   second = open_tab("/")
   offer(first, 1)
   first.click("Try again")
@@ -123,7 +123,7 @@ test "whatever happens to his progress, the page comes to rest on a question or 
         expect_at_rest(tab)
       }
       :saved_elsewhere => {
-        newer = beginner_at(pick([Level.hidden, Level.master, Level.side], edit rng), seed)
+        newer = beginner_at(pick([Level.hidden, Level.direction, Level.side], edit rng), seed)
         tab.store(:local, "progress", json.encode(newer), is_heard: is_heard)
       }
       :erased => tab.store(:local, "progress", none, is_heard: is_heard)

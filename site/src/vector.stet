@@ -1,5 +1,8 @@
-// Positions and lines in floating point, for measuring and drawing. No verdict depends on these.
+// Positions and lines in floating point, for measuring and drawing. Whether a face is trapped, or a
+// slide frees it, never depends on these. Which feature a face is put down to does, and so do the
+// checks that a grown part has to pass.
 import ./geometry { Edge, Point }
+import ./pull { Pull, Way }
 
 pub data Vector { x: F64 = 0.0, y: F64 = 0.0 }
 pub Vector is vector
@@ -10,6 +13,12 @@ pub fn Vector.of(point: Point) -> Vector { Vector { x: F64(point.x), y: F64(poin
 
 // A step of 1, this many degrees clockwise from straight up.
 pub fn Vector.heading(degrees: Int) -> Vector { Vector { y: -1.0 }.turned(degrees) }
+
+// A step of 1, in the direction that one half of the mold goes.
+pub fn Vector.along(pull: Pull, way: Way) -> Vector {
+  forward = Vector { x: F64(pull.x), y: F64(pull.y) }
+  forward / if way == :forward { forward.length() } else { -forward.length() }
+}
 
 pub fn Vector.length(self) -> F64 { @x.hypot(@y) }
 pub fn Vector.dot(self, other: Vector) -> F64 { @x * other.x + @y * other.y }
