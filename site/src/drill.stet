@@ -1,6 +1,7 @@
 // The state of the drill.
 import storage
 import ./aiming { Swing, workable_swings, works }
+import ./dealer { next_puzzle }
 import ./draft { Draft }
 import ./features { Kind }
 import ./frame { Frame }
@@ -72,7 +73,7 @@ pub var was_shown = false
 pub var choices: Choices = Map()
 pub var corrected = List<Undercut>()
 
-pub live puzzle = @dealt.next_puzzle()
+pub live puzzle = next_puzzle(@dealt)
 pub live frame = Frame.around(@puzzle)
 pub live tilt = @puzzle.tilt + @swing
 pub live pull = Pull.at(@tilt)

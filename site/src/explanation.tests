@@ -1,5 +1,6 @@
 import json
 import test_tabs { BoundingBox, css, open_tab }
+import ./dealer { next_puzzle }
 import ./frame { Frame }
 import ./helpers {
   choose, drawn_angle, drawn_line, faces_with, number, on_first_part, open_mold, open_with, polygon,
@@ -105,7 +106,7 @@ test "on a phone, the caption is whole and covers none of the part, whichever fa
 const reach = 246.0
 
 test "every part lies within the same circle" (seed: Int, level: Level) {
-  puzzle = beginner_at(level, seed).next_puzzle()
+  puzzle = next_puzzle(beginner_at(level, seed))
   corners = puzzle.part.outline.corners().map(it => Frame.around(puzzle).place(Vector.of(it)))
   expect corners.all(it => it.length() < reach + 0.001)
 }

@@ -1,6 +1,7 @@
 import json
 import random
 import test_tabs { BrowserTab, css, open_tab }
+import ./dealer { next_puzzle }
 import ./frame { Frame }
 import ./helpers { choose, number, offer, open_mold, open_with }
 import ./levels { Level }
@@ -65,7 +66,7 @@ test "whatever a mouse can find out about a face, the keyboard can, at every lev
   set_time_limit(480s)
   for level in Level.all {
     progress = beginner_at(level, 1)
-    (tab, puzzle) = (open_with(json.encode(progress), browser: level.name), progress.next_puzzle())
+    (tab, puzzle) = (open_with(json.encode(progress), browser: level.name), next_puzzle(progress))
 
     // While he aims there are no faces yet, and the hatching gives everyone lines to sight along.
     swing = if puzzle.task == :aim { 10 } else { 0 }

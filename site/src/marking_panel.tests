@@ -1,5 +1,6 @@
 import json
 import test_tabs { BrowserTab, css, open_tab }
+import ./dealer { next_puzzle }
 import ./faces { leaves_mold }
 import ./helpers {
   coming_back, faces_with, groove_traps, hook_is_due, hook_traps, is_at, logbook_rows, open_mold,
@@ -50,7 +51,7 @@ test "nothing gives the traps away before the mold opens, and marks can't be cha
 
 test "when a part has no trap, marking nothing is right, and both halves glide away" {
   free = List.filled_by(40, seed => beginner_at(:hidden, seed)).first_where(progress => {
-    puzzle = progress.next_puzzle()
+    puzzle = next_puzzle(progress)
     leaves_mold(puzzle.part.outline, puzzle.pull())
   })
 

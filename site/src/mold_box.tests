@@ -1,3 +1,4 @@
+import ./dealer { next_puzzle }
 import ./levels { Level }
 import ./shapes { beginner_at }
 import ./steel { halves }
@@ -13,7 +14,7 @@ test "the halves that are drawn reach each corner of the box, and stay inside it
   level: Level,
   seed: u32,
 ) {
-  puzzle = beginner_at(level, seed).next_puzzle()
+  puzzle = next_puzzle(beginner_at(level, seed))
   (outline, frame) = (puzzle.part.outline, Frame.around(puzzle))
   box = MoldBox.around(outline, puzzle.tilt, frame)
   steel = halves(outline, puzzle.tilt, puzzle.surfaces(), frame).flat_map(it => it.block)

@@ -1,14 +1,10 @@
-// All that's remembered about the apprentice, and which part he's given next.
+// All that's remembered about the apprentice.
 import json { Json }
-import random
-import ./aiming { asks_for_better, grow_for_aiming, has_one_spread }
 import ./counts { counted_on, largest_count }
 import ./features { Kind }
-import ./grower { brings_back, grow_for_marking, has_as_trap, is_fit_to_mark }
 import ./levels { Level }
 import ./marking { Outcome }
-import ./puzzle { Puzzle, Task, first_puzzle }
-import ./slide_grower { asks_for_slides, grow_for_slides }
+import ./puzzle { Task }
 import ./standing { Standing }
 
 // Each right answer to a level's own task earns a star there, and this many move him up.
@@ -71,63 +67,11 @@ pub fn Progress.due(self) -> List<Standing> {
 
 // The last two levels have their own tasks, which take turns with marking while anything has to
 // come back.
-fn Progress.next_task(self) -> Task {
+pub fn Progress.next_task(self) -> Task {
   claim if result == :aim { @level == :direction }
   claim if result == :slide { @level == :side }
 
   if @was_last_round_advanced and not @due().is_empty() { :mark } else { @level.task }
-}
-
-// The drill's very first part, which can be asked about in two ways.
-fn Progress.first_part(self) -> Puzzle {
-  Puzzle { ..first_puzzle(), task: if @next_task() == :slide { :slide } else { :mark } }
-}
-
-// What he's dealt if no part is grown from his seed. The first part won't do for practice, which
-// has a stock part for each kind. Those never vary, and a test grows all ten.
-fn Progress.stand_in(self) -> Puzzle {
-  claim if @practice is none { identical(result, @first_part()) }
-
-  kind = @practice else return @first_part()
-  var rng = random.new(0)
-  grow_for_marking(:straight, [], edit rng, practice: kind) else panic("each kind has a stock part")
-}
-
-// He meets slides on a part that he knows.
-fn Progress.is_new_to_slides(self) -> Bool { @next_task() == :slide and not @has_answered_slides }
-
-pub fn Progress.next_puzzle(self) -> Puzzle {
-  // Unless he has yet to begin, or growing fails, the part has all that its grower claims.
-  claim identical(result, @stand_in()) or match @next_task() {
-    :mark => is_fit_to_mark(result) and brings_back(result, @due())
-    :aim => asks_for_better(result) and has_one_spread(result)
-    :slide => asks_for_slides(result)
-  }
-
-  // Whatever is due, and even if growing fails, he gets the feature that he's practicing.
-  claim if @practice is some(kind) { is_fit_to_mark(result) and has_as_trap(result, kind) }
-
-  claim if @is_new_to_slides() { identical(result, Puzzle { ..first_puzzle(), task: :slide }) }
-
-  // Nothing else is a reason to deal the first part again.
-  claim @seed is none
-    or @is_new_to_slides()
-    or grow_for_marking returned none
-    or grow_for_aiming returned none
-    or grow_for_slides returned none
-    or grow_for_marking returned some(result)
-    or grow_for_aiming returned some(result)
-    or grow_for_slides returned some(result)
-
-  if @is_new_to_slides() { return @first_part() }
-  var rng = random.new(@seed else return @stand_in())
-  grown = match @next_task() {
-    :mark => grow_for_marking(@level, @due(), edit rng, practice: @practice)
-    :aim => grow_for_aiming(edit rng)
-    :slide => grow_for_slides(edit rng)
-  }
-
-  grown else @stand_in()
 }
 
 // `task` is what the part asked of him. It isn't always `next_task`, since the part that stands in

@@ -1,7 +1,10 @@
 // Parts for the tests of the rules: made by hand from corners, or dealt from a seed.
 import json
+import ./dealer { next_puzzle }
+import ./features { Kind }
 import ./geometry { points }
 import ./levels { Level }
+import ./marking { Outcome }
 import ./outline { Outline }
 import ./parts { Graft, Part }
 import ./progress { Progress }
@@ -43,7 +46,7 @@ pub fn saved_for_slides(seed: Int) -> Text {
   "\{\"seed\":{seed},\"level\":\"side\",\"has_answered_slides\":true}"
 }
 
-pub fn dealt_by(saved: Str) -> Puzzle { json.decode<Progress>(saved).next_puzzle() }
+pub fn dealt_by(saved: Str) -> Puzzle { next_puzzle(json.decode<Progress>(saved)) }
 
 pub fn part_for_slides(seed: Int) -> Puzzle {
   puzzle = dealt_by(saved_for_slides(seed))
@@ -55,4 +58,9 @@ pub fn part_for_slides(seed: Int) -> Puzzle {
 pub fn slides_that_work(puzzle: Puzzle) -> List<List<Slide>> {
   surfaces = puzzle.surfaces()
   undercuts_of(surfaces).map(it => working_slides(puzzle, surfaces, it))
+}
+
+// A feature of this kind, with one of its two trapped faces left unmarked.
+pub fn miss(kind: Kind) -> Outcome {
+  Outcome { feature: 0, kind, heading: 0, twist: none, trapped: 2, missed: 1 }
 }

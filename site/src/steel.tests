@@ -1,3 +1,4 @@
+import ./dealer { next_puzzle }
 import ./frame { extent }
 import ./helpers { area }
 import ./levels { Level }
@@ -46,7 +47,7 @@ test "under any pull, the steel and the part fill the mold exactly" (degrees: u8
 test "on grown parts, the steel fills the mold, and each block can leave without touching the part" {
   set_time_limit(120s)
   for seed in 0..48 {
-    puzzle = beginner_at(Level.all[seed % Level.all.size], seed).next_puzzle()
+    puzzle = next_puzzle(beginner_at(Level.all[seed % Level.all.size], seed))
     (outline, surfaces) = (puzzle.part.outline, puzzle.surfaces())
     corners = outline.corners().map(it => Vector.of(it).turned(-puzzle.tilt))
     (left, right) = extent(corners.map(corner => corner.x))
