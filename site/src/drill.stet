@@ -8,8 +8,8 @@ import ./frame { Frame }
 import ./levels { Level }
 import ./marking { Outcome, Report, caught_at, grade }
 import ./obstacles { Obstacle, obstacles }
-import ./progress { Progress }
 import ./pull { Pull }
+import ./saves { saved_progress }
 import ./slide_marking { Choices, SlideReport, grade_slides }
 import ./slides { Choice }
 import ./solutions { right_choice }
@@ -26,7 +26,7 @@ const time_for_slides = 750ms
 pub type Phase = asking | opening | opened
 
 // If he goes on in another tab, this one follows, so that no part is counted twice.
-live saved = storage.slot("progress", Progress(), on.outside_change: deal())
+live saved = saved_progress(on.outside_change: deal())
 
 // A save that fails is reported when he answers, and not at every mark.
 live saved_draft =
@@ -38,12 +38,7 @@ pub var dealt = @saved.value
 // His progress as it's shown. An answer is saved as soon as it's given, but shows with its verdict.
 pub var progress = @saved.value
 
-var has_started_over = false
-
-// He's at the first part because what's saved can't be read. A tab that was open before the damage
-// still has his progress, and goes on with it.
-pub live has_lost_progress =
-  @saved.is_unreadable and @saved.value.seed is none and not @has_started_over
+pub live has_lost_progress = @saved.is_lost
 
 var has_verdict = false
 
@@ -232,10 +227,10 @@ pub fn choose_level(level: Level) {
 
 pub fn start_practice(kind: Kind) {
   seed = new_seed()
-  @saved.change(it => it.start_practice(kind, seed))
+  has_changed = @saved.change(it => it.start_practice(kind, seed))
 
   // If he was already practicing it, the part stays, with his marks or its verdict.
-  if @saved.value.seed == seed { deal() }
+  if has_changed { deal() }
 }
 
 pub fn stop_practice() {
@@ -245,18 +240,9 @@ pub fn stop_practice() {
 }
 
 pub fn start_over() {
-  @has_started_over = true
-  @saved.set(Progress())
-  if @saved.is_unreadable { set_unread_text_aside() }
+  @saved.erase()
   @saved_draft.set(Draft {})
   deal()
-}
-
-// The slot does this whenever it saves. But fresh progress already stands in for text that it can't
-// read, so starting over gives it nothing to save.
-fn set_unread_text_aside() {
-  text = Storage.get(:local, "progress") else return
-  if Storage.set(:local, "progress.unread", text) { _ = Storage.set(:local, "progress", none) }
 }
 
 pub fn deal() {

@@ -165,8 +165,11 @@ pub fn Progress.choose_level(edit self, level: Level, next_seed: Int) {
   @seed = next_seed
 }
 
-// No count and no star changes. If he's already practicing this kind, he keeps his part too.
-pub fn Progress.start_practice(edit self, kind: Kind, next_seed: Int) {
+// No count and no star changes. If he's already practicing this kind, he keeps his part too, and it
+// returns false.
+pub fn Progress.start_practice(edit self, kind: Kind, next_seed: Int) -> ignorable Bool {
+  claim result == (old @practice != kind)
+
   spec level = if old @level is :direction | :side { Level.slanted } else { old @level }
   claim if old @practice == kind {
     identical(self, old self)
@@ -174,9 +177,10 @@ pub fn Progress.start_practice(edit self, kind: Kind, next_seed: Int) {
     identical(self, Progress { ..old self, level, practice: kind, seed: next_seed })
   }
 
-  if @practice == kind { return }
+  if @practice == kind { return false }
   if not @level.allows_practice() { @level = :slanted }
   (@practice, @seed) = (some(kind), some(next_seed))
+  true
 }
 
 pub fn Progress.stop_practice(edit self, next_seed: Int) {
