@@ -2,9 +2,25 @@
 import ./aiming { Swing }
 import ./drill
 import ./marking { caught_at }
+import ./panel { NextButton, OpenButton, Panel, SecondTryButtons }
 import ./thumbnail { Thumbnail }
 
-pub view AimingPrompt() {
+pub view AimingPanel() {
+  <Panel>
+    if drill.phase == :opened { <AimingResult/> } else { <AimingPrompt/> }
+    view buttons() {
+      if drill.phase != :opened {
+        <OpenButton is_ready={drill.swing != 0} on.open={drill.open_mold()}/>
+      } else if drill.is_solved {
+        <NextButton/>
+      } else {
+        <SecondTryButtons controls="swing" on.give_up={drill.show_answer()}/>
+      }
+    }
+  </Panel>
+}
+
+view AimingPrompt() {
   <div id="brief" class="brief">
     <h2>"Find a better direction"</h2>
     <p>
@@ -36,7 +52,7 @@ pub view AimingPrompt() {
 
 fn nudge(degrees: Int) { drill.aim(Swing.of(drill.swing + degrees) else return) }
 
-pub view AimingResult() {
+view AimingResult() {
   <div id="brief" class="brief" class.right={drill.is_solved}>
     if drill.is_solved and drill.workable is [first, .., last] {
       <h2>

@@ -3,8 +3,7 @@ import icons { Icon }
 import widgets/dialog
 import ./level_picker { LevelPicker }
 import ./logbook { Logbook }
-import ./panel { Panel }
-import ./stage { Stage }
+import ./rounds { Round }
 
 view Page() {
   var shows_logbook = false
@@ -17,7 +16,7 @@ view Page() {
         <Icon name={icons.notebook_text}/>"Logbook"
       </button>
     </header>
-    <main><Stage/><Panel/></main>
+    <main><Round/></main>
     if @shows_logbook { <Logbook on.close={@shows_logbook = false}/> }
     <dialog.ConfirmDialog/>
   </div>

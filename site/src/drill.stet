@@ -98,19 +98,6 @@ pub live slide_report: SlideReport? = if @puzzle.task == :slide and @phase != :a
 pub live has_slides = @choices.any((_, choice) => choice is :slide(_))
 pub live freed = if @slide_report is some(judged) { judged.freed } else { [] }
 
-pub live can_open = @phase == :asking and match @puzzle.task {
-  :mark => true
-  :aim => @swing != 0
-  :slide => @choices.size == @undercuts.size
-}
-
-// The verdict is in, and there's nothing to try again.
-pub live is_done = @phase == :opened and match @puzzle.task {
-  :mark => true
-  :aim => @is_solved
-  :slide => @slide_report?.is_perfect() == true
-}
-
 // For each undercut, what's in the way of a slide that didn't withdraw.
 pub live in_the_way: List<List<Obstacle>> = List.filled_by(@undercuts.size, position => {
   undercut = @undercuts[position]
@@ -124,9 +111,9 @@ task resume_after_reload { resume_draft() }
 
 pub fn point_at(face: Size?) { @current = face }
 
-// Marks a face or takes its mark off. Once the mold is open, it only picks the face to explain.
-pub fn choose(face: Size) {
-  if @phase != :asking or @puzzle.task != :mark { return point_at(face) }
+// Marks a face or takes its mark off.
+pub fn toggle(face: Size) {
+  if @phase != :asking { return }
   if @marks.has(face) { @marks.swap_remove(face) } else { @marks.add(face) }
   save_draft()
 }

@@ -1,17 +1,16 @@
-// The faces that are laid over the part's outline. The keyboard can go to each, and on a part to
-// mark, each is a checkbox. The pointer is left to the stage, which finds the nearest one.
+// The faces that are laid over the part's outline. The keyboard can go to each. The pointer is left
+// to the stage, which finds the nearest one.
 import widgets/list_keys
 import ./compass { direction_name }
 import ./dial { Straightedge }
 import ./drill
 import ./marking { Verdict }
 
-pub view Faces() {
+// If it's given `marks`, each face is a checkbox. There are no `verdicts` until the mold is open.
+pub view Faces(marks: Set<Size>? = none, verdicts: [Verdict] = [], on.toggle: Size) {
   // Only one face is a stop for Tab, and the arrows go on from there.
   var tab_stop: Size = 0
   var has_focus = false
-
-  live is_marking = drill.puzzle.task == :mark
 
   fn move_focus(event: KeyEvent) {
     move =
@@ -23,25 +22,30 @@ pub view Faces() {
     Window.focus("face-{next}")
   }
 
+  fn press_space(event: KeyEvent, face: Size) {
+    if event.repeat { return }
+    if drill.phase == :asking { on.toggle(face) } else { drill.point_at(face) }
+  }
+
   if @has_focus and drill.phase == :asking and drill.lines.get(@tab_stop) is some(line) {
     <Straightedge through={line.at(0.5)} angle={drill.angle}/>
   }
   <g class="faces" on.keydown={move_focus(event)}>
     for index, line in drill.lines key index {
-      verdict = drill.report?.verdicts.get(index)
+      (is_marked, verdict) = (marks?.has(index), verdicts.get(index))
       <line
         id="face-{index}"
         class="face {verdict?.name else "unjudged"}"
-        class.marked={drill.marks.has(index)}
+        class.marked={is_marked == true}
         class.current={drill.current == index or (@has_focus and @tab_stop == index)}
         x1={line.from.x}
         y1={line.from.y}
         x2={line.to.x}
         y2={line.to.y}
-        role={if @is_marking { "checkbox" } else { "img" }}
-        aria-checked={if @is_marking { drill.marks.has(index) } else { none }}
+        role={if marks is not none { "checkbox" } else { "img" }}
+        aria-checked={is_marked}
         aria-label="Face {index + 1}, facing {direction_name(line.outward())}{spoken(verdict)}"
-        aria-readonly={if @is_marking { verdict is not none } else { none }}
+        aria-readonly={if marks is not none { verdict is not none } else { none }}
         tabindex={if index == min(@tab_stop, drill.lines.size - 1) { 0 } else { -1 }}
         on.focus={
           (@tab_stop, @has_focus) = (index, true)
@@ -51,7 +55,7 @@ pub view Faces() {
           @has_focus = false
           drill.point_at(none)
         }
-        on.keydown.space.prevent={if not event.repeat { drill.choose(index) }}
+        on.keydown.space.prevent={press_space(event, index)}
       />
     }
     for index, line in drill.lines key index {

@@ -2,11 +2,27 @@
 import ./drill
 import ./features { lesson }
 import ./marking { Outcome, Report }
+import ./panel { NextButton, OpenButton, Panel }
 import ./primer { Primer }
 import ./progress { stars_to_pass }
 import ./thumbnail { Thumbnail }
 
-pub view MarkingPrompt() {
+pub view MarkingPanel() {
+  <Panel>
+    if drill.report is some(report) { <MarkingResult report={report}/> } else { <MarkingPrompt/> }
+    view buttons() {
+      if drill.phase == :opened {
+        <NextButton/>
+      } else {
+        can_clear = drill.phase == :asking and not drill.marks.is_empty()
+        <OpenButton on.open={drill.open_mold()}/>
+        <button disabled={not can_clear} on.click={drill.clear_marks()}>"Clear"</button>
+      }
+    }
+  </Panel>
+}
+
+view MarkingPrompt() {
   <div id="brief" class="brief">
     <h2>"Tap every trapped face"</h2>
     <p>
@@ -24,7 +40,7 @@ pub view MarkingPrompt() {
   </p>
 }
 
-pub view MarkingResult(report: Report) {
+view MarkingResult(report: Report) {
   <div id="brief" class="brief" class.right={report.is_perfect()}>
     <h2>{headline(report)}</h2>
     <p>

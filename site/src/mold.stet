@@ -1,19 +1,20 @@
 // The two halves of the mold as they open. The motion is all in mold.css: a half that's free glides
 // away, and one that's locked strains against the part until its pockets tear off.
 import ./drill
+import ./faces { Face }
 import ./frame { svg_points }
 import ./steel { Half, halves }
 
-pub view Mold() {
-  live freed = drill.freed.flat_map(it => it.among(drill.surfaces)).map(it => it.face)
+// Slides have already taken away the steel beside the `freed` faces.
+pub view Mold(freed: [Face] = [], waits_for_slides: Bool = false) {
   live both =
-    halves(drill.puzzle.part.outline, drill.tilt, drill.surfaces, drill.frame, freed: @freed)
+    halves(drill.puzzle.part.outline, drill.tilt, drill.surfaces, drill.frame, freed: freed)
 
   <defs>
     <Hatching id="steel-forward" angle={-45}/>
     <Hatching id="steel-backward" angle={45}/>
   </defs>
-  <g class="mold" class.after-slides={drill.has_slides} transform="rotate({drill.angle})">
+  <g class="mold" class.after-slides={waits_for_slides} transform="rotate({drill.angle})">
     for half in @both { <MoldHalf half={half}/> }
   </g>
 }

@@ -1,14 +1,34 @@
-// What's drawn on the stage in a round where he frees undercuts with slides.
+// The drawing for a round in which he frees undercuts with slides.
 import ./callouts { Callout, callouts, letter_radius }
 import ./drill
+import ./face_layer { Faces }
 import ./frame { svg_points }
+import ./mold { Mold }
+import ./slide_steel { Slides }
 import ./slides { Slide }
+import ./stage { Drawing, Guides, Plastic }
 import ./undercuts { letter }
 
 live placed = callouts(drill.undercuts, drill.surfaces, drill.frame)
 
+pub view SlideDrawing() {
+  live freed = drill.freed.flat_map(it => it.among(drill.surfaces)).map(it => it.face)
+
+  <Drawing>
+    <Plastic/>
+    if drill.phase != :asking {
+      <Mold freed={@freed} waits_for_slides={drill.has_slides}/>
+      <Slides/>
+    }
+    <Guides/>
+    <Undercuts/>
+    if drill.phase != :asking { <Obstacles/> }
+    if drill.phase == :opened { <Faces/> }
+  </Drawing>
+}
+
 // Each undercut is highlighted and lettered, and has an arrow if he has given it a slide.
-pub view Undercuts() {
+view Undercuts() {
   <g class="undercuts">
     for position, callout in @placed key position {
       is_wrong =
@@ -26,7 +46,7 @@ pub view Undercuts() {
 }
 
 // A band from each slide that catches to what's in its way, which is picked out.
-pub view Obstacles() {
+view Obstacles() {
   <g class="obstacles">
     for index, obstacle in drill.in_the_way.flat_map(it => it) key index {
       (start, end) = (drill.frame.place_line(obstacle.start), drill.frame.place_line(obstacle.end))

@@ -1,6 +1,7 @@
 // The panel for a round in which he frees undercuts with slides.
 import ./drill
 import ./obstacles { Obstacle }
+import ./panel { NextButton, OpenButton, Panel, SecondTryButtons }
 import ./parts { Part }
 import ./slide_marking { SlideReport, features_of }
 import ./slides { Choice, Rise, Side, Slide, degrees_per_mark }
@@ -8,7 +9,27 @@ import ./solutions { Spread, spreads_of }
 import ./thumbnail { Thumbnail }
 import ./undercuts { Undercut, letter }
 
-pub view SlidePrompt() {
+pub view SlidePanel() {
+  <Panel>
+    if drill.phase == :opened and drill.slide_report is some(report) {
+      <SlideResult report={report}/>
+    } else {
+      <SlidePrompt/>
+    }
+    view buttons() {
+      if drill.phase != :opened {
+        is_ready = drill.choices.size == drill.undercuts.size
+        <OpenButton is_ready={is_ready} on.open={drill.open_mold()}/>
+      } else if drill.slide_report?.is_perfect() == true {
+        <NextButton/>
+      } else {
+        <SecondTryButtons controls="choices" on.give_up={drill.show_answer()}/>
+      }
+    }
+  </Panel>
+}
+
+view SlidePrompt() {
   <div id="brief" class="brief"><h2>"Can a slide free it?"</h2></div>
   <div id="choices" class="choices" tabindex="-1" role="group" aria-label="Your choices">
     for position in 0..drill.undercuts.size { <Chooser position={position}/> }
@@ -96,7 +117,7 @@ view Tilter(position: Size, slide: Slide) {
   </div>
 }
 
-pub view SlideResult(report: SlideReport) {
+view SlideResult(report: SlideReport) {
   <div id="brief" class="brief" class.right={report.is_perfect()}>
     if report.is_perfect() {
       <h2>

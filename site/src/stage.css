@@ -22,8 +22,6 @@ svg {
 }
 
 svg.on-face { cursor: pointer }
-svg.aiming { cursor: grab; touch-action: none }
-svg.aiming:active { cursor: grabbing }
 
 .resin { fill: var(--plastic) }
 .resin-hatch { stroke: #00000024; stroke-width: 1.2 }

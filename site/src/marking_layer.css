@@ -1,0 +1,1 @@
+.can-mark { cursor: pointer }
