@@ -1,5 +1,6 @@
 // The drawing for a round in which he aims the mold.
 import ./aiming { swing_toward }
+import ./aiming_round
 import ./drill
 import ./face_layer { Faces }
 import ./frame { dial_radius, stage_point, svg_points }
@@ -12,7 +13,7 @@ const dead_zone = 24.0
 
 fn turn_dial(event: PointerEvent) {
   point = stage_point(event)
-  if point.length() > dead_zone { drill.aim(swing_toward(point.degrees())) }
+  if point.length() > dead_zone { aiming_round.aim(swing_toward(point.degrees())) }
 }
 
 pub view AimingDrawing() {
@@ -36,13 +37,13 @@ pub view AimingDrawing() {
     on.pointerup={let_go(event)}
     on.pointercancel={let_go(event)}
   >
-    if drill.is_solved { <WorkingDirections/> }
+    if drill.phase == :opened and aiming_round.report.is_perfect { <WorkingDirections/> }
 
     // The hatching carries the lanes on through the plastic, to sight along.
     <Plastic hatch_angle={0}/>
     if drill.phase != :asking { <Mold/> }
     <Guides can_turn={drill.phase == :asking}/>
-    if drill.phase == :opened or drill.swing == 0 { <Catches/> }
+    if drill.phase == :opened or aiming_round.swing == 0 { <Catches/> }
 
     // While he aims, the places where edges are split would tell him whether it still catches.
     if drill.phase == :opened { <Faces/> }
@@ -61,7 +62,7 @@ view Catches() {
 
 // Every direction that works, as a sector on each side of the dial.
 view WorkingDirections() {
-  rim = drill.workable.map(swing => Vector.heading(swing) * dial_radius)
+  rim = aiming_round.workable.map(swing => Vector.heading(swing) * dial_radius)
 
   for turn in [0, 180] {
     <g class="spread" transform="rotate({turn})">

@@ -1,26 +1,34 @@
 // The panel for a round in which he aims the mold.
 import ./aiming { Swing }
+import ./aiming_round
 import ./drill
-import ./marking { caught_at }
+import ./marking { Outcome }
 import ./panel { NextButton, OpenButton, Panel, SecondTryButtons }
 import ./thumbnail { Thumbnail }
+import ./aiming_marking { DirectionReport }
 
 pub view AimingPanel() {
   <Panel>
-    if drill.phase == :opened { <AimingResult/> } else { <AimingPrompt/> }
+    if drill.phase == :opened {
+      <AimingResult report={aiming_round.report}/>
+    } else {
+      <AimingPrompt/>
+    }
     view buttons() {
       if drill.phase != :opened {
-        <OpenButton is_ready={drill.swing != 0} on.open={drill.open_mold()}/>
-      } else if drill.is_solved {
+        <OpenButton is_ready={aiming_round.is_ready} on.open={aiming_round.open_mold()}/>
+      } else if aiming_round.report.is_perfect {
         <NextButton/>
       } else {
-        <SecondTryButtons controls="swing" on.give_up={drill.show_answer()}/>
+        <SecondTryButtons controls="swing" on.give_up={aiming_round.show_answer()}/>
       }
     }
   </Panel>
 }
 
 view AimingPrompt() {
+  (swing, is_locked) = (aiming_round.swing, drill.phase != :asking)
+
   <div id="brief" class="brief">
     <h2>"Find a better direction"</h2>
     <p>
@@ -30,57 +38,55 @@ view AimingPrompt() {
   </div>
   <div class="swing">
     <label for="swing">"Opening direction"</label>
-    <output for="swing">{in_words(drill.swing)}</output>
-    <button aria-label="Turn 1° left" disabled={not drill.is_aiming} on.click={nudge(-1)}>
-      "−"
-    </button>
+    <output for="swing">{in_words(swing)}</output>
+    <button aria-label="Turn 1° left" disabled={is_locked} on.click={nudge(-1)}>"−"</button>
     <input
       id="swing"
       type="range"
       min="-90"
       max="90"
-      aria-valuetext={in_words(drill.swing)}
-      disabled={not drill.is_aiming}
-      value={drill.swing}
-      on.input={drill.aim(value)}
+      aria-valuetext={in_words(swing)}
+      disabled={is_locked}
+      value={swing}
+      on.input={aiming_round.aim(value)}
     />
-    <button aria-label="Turn 1° right" disabled={not drill.is_aiming} on.click={nudge(1)}>
-      "+"
-    </button>
+    <button aria-label="Turn 1° right" disabled={is_locked} on.click={nudge(1)}>"+"</button>
   </div>
 }
 
-fn nudge(degrees: Int) { drill.aim(Swing.of(drill.swing + degrees) else return) }
+fn nudge(degrees: Int) {
+  aiming_round.aim(Swing.of(aiming_round.swing + degrees) else return)
+}
 
-view AimingResult() {
-  <div id="brief" class="brief" class.right={drill.is_solved}>
-    if drill.is_solved and drill.workable is [first, .., last] {
+view AimingResult(report: DirectionReport) {
+  offered = in_words(aiming_round.swing)
+
+  <div id="brief" class="brief" class.right={report.is_perfect}>
+    if report.is_perfect and aiming_round.workable is [first, .., last] {
       <h2>
         if drill.was_shown { "This way, it leaves the mold" } else { "It leaves the mold" }
       </h2>
       <p>
-        "At {in_words(drill.swing)}, nothing holds the steel. Every direction from "
+        "At {offered}, nothing holds the steel. Every direction from "
         "{in_words(first)} to {in_words(last)} works, as the green on the dial shows."
       </p>
     } else {
       trapped = drill.surfaces.count(surface => surface.is_trapped())
       <h2>"It still catches"</h2>
       <p>
-        "At {in_words(drill.swing)}, the steel is locked against {trapped} faces. Look for the "
+        "At {offered}, the steel is locked against {trapped} faces. Look for the "
         "feature that allows the least choice, and start from there."
       </p>
     }
   </div>
-  <WhatCaught/>
+  <WhatCaught caught={report.outcomes}/>
 }
 
-view WhatCaught() {
-  live caught = caught_at(drill.puzzle, drill.swing)
-
-  if @caught.is_empty() { return }
+view WhatCaught(caught: [Outcome]) {
+  if caught.is_empty() { return }
   <h3>"What caught"</h3>
   <ul class="outcomes">
-    for outcome in @caught key outcome.feature {
+    for outcome in caught key outcome.feature {
       <li><strong><Thumbnail kind={outcome.kind}/>{outcome.kind.title}</strong></li>
     }
   </ul>

@@ -2,9 +2,10 @@ import json
 import ./aiming { Swing }
 import ./features { Kind }
 import ./levels { Level }
-import ./marking { Outcome, caught_at, grade }
+import ./marking { Outcome, grade }
 import ./puzzle { Twist }
 import ./shapes { beginner_at, dealt_by, miss, part_for_slides }
+import ./aiming_marking
 
 test "each seed deals a new shape, with no kind on it more than twice" {
   var shapes = Set<List<(Int, Int)>>()
@@ -22,7 +23,7 @@ test "after any direction, the next part has a kind that caught, turned from the
   swing: Swing,
 ) {
   var progress = beginner_at(:direction, seed)
-  caught = caught_at(next_puzzle(progress), swing)
+  caught = aiming_marking.caught_at(next_puzzle(progress), swing)
   progress.record(:aim, false, caught, free_marks: 0, next_seed: Int(seed) + 1)
   next = next_puzzle(progress)
   expect next.returns.is_empty() == caught.is_empty() and (next.task == :aim) == caught.is_empty()

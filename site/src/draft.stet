@@ -1,11 +1,11 @@
-// An answer that he hasn't given yet, which is saved so that a reload doesn't lose it.
+// The answer that he's making. It's saved until he gives it, so that a reload doesn't lose it.
 import json { Json }
 import ./aiming { Swing }
 import ./puzzle { Puzzle }
 import ./slide_marking { Choices }
 import ./undercuts { undercuts_of }
 
-// `seed` is the one that dealt the part.
+// `seed` is the one that dealt the part. Each kind of round uses just one of the other fields.
 pub data Draft {
   seed: Int? = none,
   marks: List<Size> = [],

@@ -1,8 +1,6 @@
-// Marks the apprentice's answer.
-import ./aiming { Swing, works }
+// Marks his answer in a round that asks for the trapped faces.
 import ./fairness { blames_every_trap }
 import ./features { Kind }
-import ./pull { Pull }
 import ./puzzle { Heading, Puzzle, Twist }
 import ./survey { Surface, survey }
 
@@ -102,26 +100,6 @@ pub proof fn no_miss_is_lost(puzzle: Puzzle, surfaces: [Surface], marks: Set<Siz
   claim any it in grade(puzzle, surfaces, marks).outcomes {
     it.missed > 0 and it.feature == surfaces[i].blame and it.describes(puzzle)
   }
-}
-
-// The features that catch in the direction that he chose. Each is a trap that he missed, just as if
-// he had left its faces unmarked.
-pub fn caught_at(puzzle: Puzzle, swing: Swing) -> List<Outcome> {
-  spec surfaces = survey(puzzle.part, Pull.at(puzzle.tilt + swing))
-
-  // Each feature that a trapped face is put down to is listed once, as a miss, and no other is.
-  claim every index in 0..puzzle.part.features.size {
-    (any it in result { it.feature == index })
-      == any surface in surfaces { surface.is_trapped() and surface.blame == index }
-  }
-
-  claim every i in 1..result.size { result[i - 1].feature < result[i].feature }
-  claim every it in result { it.missed > 0 and it.describes(puzzle) }
-
-  // A direction that works never counts against him.
-  claim if works(puzzle, swing) { result.is_empty() }
-
-  grade(puzzle, survey(puzzle.part, Pull.at(puzzle.tilt + swing)), Set<Size>()).outcomes
 }
 
 // The outcome has its own feature's kind and heading, and a twist only if that feature came back.

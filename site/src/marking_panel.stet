@@ -2,6 +2,7 @@
 import ./drill
 import ./features { lesson }
 import ./marking { Outcome, Report }
+import ./marking_round
 import ./panel { NextButton, OpenButton, Panel }
 import ./primer { Primer }
 import ./progress { stars_to_pass }
@@ -9,14 +10,18 @@ import ./thumbnail { Thumbnail }
 
 pub view MarkingPanel() {
   <Panel>
-    if drill.report is some(report) { <MarkingResult report={report}/> } else { <MarkingPrompt/> }
+    if drill.phase == :opened {
+      <MarkingResult report={marking_round.report}/>
+    } else {
+      <MarkingPrompt/>
+    }
     view buttons() {
       if drill.phase == :opened {
         <NextButton/>
       } else {
-        can_clear = drill.phase == :asking and not drill.marks.is_empty()
-        <OpenButton on.open={drill.open_mold()}/>
-        <button disabled={not can_clear} on.click={drill.clear_marks()}>"Clear"</button>
+        can_clear = drill.phase == :asking and not marking_round.marks.is_empty()
+        <OpenButton on.open={marking_round.open_mold()}/>
+        <button disabled={not can_clear} on.click={marking_round.clear()}>"Clear"</button>
       }
     }
   </Panel>
@@ -34,7 +39,7 @@ view MarkingPrompt() {
     </p>
   </div>
   <Primer/>
-  <p class="count" role="status">"{drill.marks.size.with_noun("face", "faces")} marked"</p>
+  <p class="count" role="status">"{marking_round.marks.size.with_noun("face", "faces")} marked"</p>
   <p class="keys">
     "With a keyboard, Tab to the part, go round it with the arrows, and mark with Space."
   </p>

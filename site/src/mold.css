@@ -20,7 +20,7 @@
 .pocket { animation: strain 2.6s }
 .heat { fill: #e8f1fa; opacity: 0.35; animation: heat 2.6s }
 
-/* Any slides move first. drill.stet holds the verdict back for as long. */
+/* Any slides move first. slide_round.stet holds the verdict back for as long. */
 .after-slides .half :is(.block, .pocket, .heat) { animation-delay: 0.75s; animation-fill-mode: backwards }
 
 @keyframes appear { from { opacity: 0 } }

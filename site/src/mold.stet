@@ -14,7 +14,14 @@ pub view Mold(freed: [Face] = [], waits_for_slides: Bool = false) {
     <Hatching id="steel-forward" angle={-45}/>
     <Hatching id="steel-backward" angle={45}/>
   </defs>
-  <g class="mold" class.after-slides={waits_for_slides} transform="rotate({drill.angle})">
+
+  // The mold is already open when he asks to be shown, so the key starts its motion again.
+  <g
+    class="mold"
+    key={drill.was_shown}
+    class.after-slides={waits_for_slides}
+    transform="rotate({drill.angle})"
+  >
     for half in @both { <MoldHalf half={half}/> }
   </g>
 }

@@ -4,20 +4,21 @@ import ./drill
 import ./face_layer { Faces }
 import ./frame { svg_points }
 import ./mold { Mold }
+import ./slide_round
 import ./slide_steel { Slides }
 import ./slides { Slide }
 import ./stage { Drawing, Guides, Plastic }
 import ./undercuts { letter }
 
-live placed = callouts(drill.undercuts, drill.surfaces, drill.frame)
+live placed = callouts(slide_round.undercuts, drill.surfaces, drill.frame)
 
 pub view SlideDrawing() {
-  live freed = drill.freed.flat_map(it => it.among(drill.surfaces)).map(it => it.face)
+  live freed = slide_round.report.freed.flat_map(it => it.among(drill.surfaces)).map(it => it.face)
 
   <Drawing>
     <Plastic/>
     if drill.phase != :asking {
-      <Mold freed={@freed} waits_for_slides={drill.has_slides}/>
+      <Mold freed={@freed} waits_for_slides={slide_round.has_slides}/>
       <Slides/>
     }
     <Guides/>
@@ -31,13 +32,13 @@ pub view SlideDrawing() {
 view Undercuts() {
   <g class="undercuts">
     for position, callout in @placed key position {
-      is_wrong =
-        drill.phase == :opened and drill.slide_report?.wrong.has(drill.undercuts[position]) == true
+      undercut = slide_round.undercuts[position]
+      is_wrong = drill.phase == :opened and slide_round.report.wrong.has(undercut)
       <g id="undercut-{position}" class="undercut" class.wrong={is_wrong}>
-        if drill.is_choosing { <polygon points={svg_points(callout.corners)}/> }
+        if drill.phase == :asking { <polygon points={svg_points(callout.corners)}/> }
         <polyline points={svg_points(callout.corners)}/>
         <Letter name={letter(position)} callout={callout}/>
-        if drill.choices.get(position) is some(:slide(slide)) {
+        if slide_round.choices.get(position) is some(:slide(slide)) {
           <SlideArrow slide={slide} callout={callout}/>
         }
       </g>
@@ -48,7 +49,7 @@ view Undercuts() {
 // A band from each slide that catches to what's in its way, which is picked out.
 view Obstacles() {
   <g class="obstacles">
-    for index, obstacle in drill.in_the_way.flat_map(it => it) key index {
+    for index, obstacle in slide_round.in_the_way.flat_map(it => it) key index {
       (start, end) = (drill.frame.place_line(obstacle.start), drill.frame.place_line(obstacle.end))
       <polygon points={svg_points([start.from, start.to, end.to, end.from])}/>
       <line x1={end.from.x} y1={end.from.y} x2={end.to.x} y2={end.to.y}/>
@@ -70,7 +71,7 @@ view SlideArrow(slide: Slide, callout: Callout) {
     class="slide-arrow"
     transform="translate({callout.middle.x} {callout.middle.y}) rotate({slide.heading()})"
   >
-    if drill.is_choosing { <line y1="-60" y2="-1200"/> }
+    if drill.phase == :asking { <line y1="-60" y2="-1200"/> }
     <path d="M0 -62 L12 -42 H3.5 V0 H-3.5 V-42 H-12 Z"/>
   </g>
 }

@@ -4,6 +4,7 @@ import ./obstacles { Obstacle }
 import ./panel { NextButton, OpenButton, Panel, SecondTryButtons }
 import ./parts { Part }
 import ./slide_marking { SlideReport, features_of }
+import ./slide_round
 import ./slides { Choice, Rise, Side, Slide, degrees_per_mark }
 import ./solutions { Spread, spreads_of }
 import ./thumbnail { Thumbnail }
@@ -11,19 +12,18 @@ import ./undercuts { Undercut, letter }
 
 pub view SlidePanel() {
   <Panel>
-    if drill.phase == :opened and drill.slide_report is some(report) {
-      <SlideResult report={report}/>
+    if drill.phase == :opened {
+      <SlideResult report={slide_round.report}/>
     } else {
       <SlidePrompt/>
     }
     view buttons() {
       if drill.phase != :opened {
-        is_ready = drill.choices.size == drill.undercuts.size
-        <OpenButton is_ready={is_ready} on.open={drill.open_mold()}/>
-      } else if drill.slide_report?.is_perfect() == true {
+        <OpenButton is_ready={slide_round.is_ready} on.open={slide_round.open_mold()}/>
+      } else if slide_round.report.is_perfect() {
         <NextButton/>
       } else {
-        <SecondTryButtons controls="choices" on.give_up={drill.show_answer()}/>
+        <SecondTryButtons controls="choices" on.give_up={slide_round.show_answer()}/>
       }
     }
   </Panel>
@@ -32,7 +32,7 @@ pub view SlidePanel() {
 view SlidePrompt() {
   <div id="brief" class="brief"><h2>"Can a slide free it?"</h2></div>
   <div id="choices" class="choices" tabindex="-1" role="group" aria-label="Your choices">
-    for position in 0..drill.undercuts.size { <Chooser position={position}/> }
+    for position in 0..slide_round.undercuts.size { <Chooser position={position}/> }
   </div>
 
   // These come after the choices, so that on a phone the first of them is in sight.
@@ -47,12 +47,12 @@ view SlidePrompt() {
 
 view Chooser(position: Size) {
   live name = letter(position)
-  live choice = drill.choices.get(position)
+  live choice = slide_round.choices.get(position)
   live slide: Slide? = if @choice is some(:slide(chosen)) { chosen } else { none }
 
   // A new slide starts level, and pressing the side that it's already on leaves its tilt alone.
   fn choose_side(side: Side) {
-    if @slide?.side != side { drill.choose_for(position, :slide(Slide { side })) }
+    if @slide?.side != side { slide_round.choose(position, :slide(Slide { side })) }
     Window.scroll_into_view("chooser-{position}")
   }
 
@@ -60,7 +60,7 @@ view Chooser(position: Size) {
     id="chooser-{position}"
     class="chooser"
     aria-label="Undercut {@name}"
-    disabled={not drill.is_choosing}
+    disabled={drill.phase != :asking}
   >
     <span class="letter" aria-hidden="true">{@name}</span>
     <div class="options">
@@ -76,7 +76,7 @@ view Chooser(position: Size) {
       <button
         aria-label="{@name}: No slide can free it"
         aria-pressed={@choice == Choice.no_slide}
-        on.click={drill.choose_for(position, :no_slide)}
+        on.click={slide_round.choose(position, :no_slide)}
       >
         "No slide can free it"
       </button>
@@ -90,7 +90,7 @@ view Tilter(position: Size, slide: Slide) {
 
   fn tilt_to(degrees: Int) {
     rise = Rise.of(degrees) else return
-    drill.choose_for(position, :slide(Slide { ..slide, rise }))
+    slide_round.choose(position, :slide(Slide { ..slide, rise }))
   }
 
   <div class="tilter">
@@ -128,7 +128,7 @@ view SlideResult(report: SlideReport) {
     }
   </div>
   <ul class="outcomes">
-    for position, undercut in drill.undercuts key position {
+    for position, undercut in slide_round.undercuts key position {
       <UndercutRow position={position} undercut={undercut} report={report}/>
     }
   </ul>
@@ -136,9 +136,9 @@ view SlideResult(report: SlideReport) {
 
 view UndercutRow(position: Size, undercut: Undercut, report: SlideReport) {
   live is_wrong = report.wrong.has(undercut)
-  live was_shown = drill.corrected.has(undercut)
-  live blockers = names_of(drill.in_the_way.get(position) else [], drill.puzzle.part)
-  choice = drill.choices.get(position) else return
+  live was_shown = slide_round.was_corrected(position)
+  live blockers = names_of(slide_round.in_the_way.get(position) else [], drill.puzzle.part)
+  choice = slide_round.choices.get(position) else return
 
   <li class.missed={@is_wrong} class.shown={@was_shown}>
     <div>

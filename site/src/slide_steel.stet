@@ -3,6 +3,7 @@
 import ./drill
 import ./frame { svg_points }
 import ./mold_box { MoldBox }
+import ./slide_round
 import ./slides { Slide }
 import ./undercuts { Undercut }
 import ./vector { Vector }
@@ -11,9 +12,10 @@ import ./vector { Vector }
 const shank_length = 44.0
 
 pub view Slides() {
-  <g class="slides">
-    for position, undercut in drill.undercuts key position {
-      if drill.choices.get(position) is some(:slide(slide)) {
+  // The key starts the motion again, as it does for the halves.
+  <g class="slides" key={drill.was_shown}>
+    for position, undercut in slide_round.undercuts key position {
+      if slide_round.choices.get(position) is some(:slide(slide)) {
         <SlideSteel position={position} undercut={undercut} slide={slide}/>
       }
     }
@@ -26,7 +28,7 @@ view SlideSteel(position: Size, undercut: Undercut, slide: Slide) {
   pocket = corners.map(it => it.turned(-slide.heading()))
 
   <g id="slide-{position}" transform="rotate({slide.heading()})">
-    if drill.freed.has(undercut) {
+    if slide_round.report.freed.has(undercut) {
       shank = [pocket[pocket.size - 1], pocket[0]].map(it => it - Vector { y: shank_length })
       mold = MoldBox.around(drill.puzzle.part.outline, drill.tilt, drill.frame)
       <polygon

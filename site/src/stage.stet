@@ -41,11 +41,13 @@ pub view Drawing(children: view(), ...svg) {
     drill.point_at(none)
   }
 
+  // With a handler for `pointerdown`, it follows a pointer that's dragged past its edges.
   <svg
     id="stage"
     viewBox="-320 -320 640 640"
     role="presentation"
     class.on-face={@has_answered and drill.current is not none}
+    on.pointerdown={}
     on.pointermove={follow(event)}
     on.pointerleave={leave(event)}
     on.click={if @has_answered and face_under(event) is some(face) { drill.point_at(face) }}
