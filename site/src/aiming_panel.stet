@@ -3,7 +3,8 @@ import ./aiming { Swing }
 import ./aiming_round
 import ./drill
 import ./marking { Outcome }
-import ./panel { NextButton, OpenButton, Panel, SecondTryButtons }
+import ./outcomes { Outcomes }
+import ./panel { Brief, NextButton, OpenButton, Panel, SecondTryButtons }
 import ./thumbnail { Thumbnail }
 import ./aiming_marking { DirectionReport }
 
@@ -29,13 +30,13 @@ pub view AimingPanel() {
 view AimingPrompt() {
   (swing, is_locked) = (aiming_round.swing, drill.phase != :asking)
 
-  <div id="brief" class="brief">
+  <Brief>
     <h2>"Find a better direction"</h2>
     <p>
       "Opened straight up and down, the mold catches on this part. Drag an arrow round until "
       "nothing would be trapped. Any direction that works is right."
     </p>
-  </div>
+  </Brief>
   <div class="swing">
     <label for="swing">"Opening direction"</label>
     <output for="swing">{in_words(swing)}</output>
@@ -61,7 +62,7 @@ fn nudge(degrees: Int) {
 view AimingResult(report: DirectionReport) {
   offered = in_words(aiming_round.swing)
 
-  <div id="brief" class="brief" class.right={report.is_perfect}>
+  <Brief is_right={report.is_perfect}>
     if report.is_perfect and aiming_round.workable is [first, .., last] {
       <h2>
         if drill.was_shown { "This way, it leaves the mold" } else { "It leaves the mold" }
@@ -78,18 +79,18 @@ view AimingResult(report: DirectionReport) {
         "feature that allows the least choice, and start from there."
       </p>
     }
-  </div>
+  </Brief>
   <WhatCaught caught={report.outcomes}/>
 }
 
 view WhatCaught(caught: [Outcome]) {
   if caught.is_empty() { return }
   <h3>"What caught"</h3>
-  <ul class="outcomes">
+  <Outcomes>
     for outcome in caught key outcome.feature {
       <li><strong><Thumbnail kind={outcome.kind}/>{outcome.kind.title}</strong></li>
     }
-  </ul>
+  </Outcomes>
 }
 
 fn in_words(swing: Swing) -> Text {

@@ -4,6 +4,6 @@
 
 .dial circle, .dial line { fill: none; stroke: #8fc1ee; stroke-opacity: 0.35 }
 
-.arrow path { fill: var(--pull); stroke: #0e1925; stroke-width: 3; stroke-linejoin: round }
-.arrow circle { fill: #1b2d40; stroke: var(--marked); stroke-width: 2 }
+.arrow path { fill: var(--pull); stroke: var(--stage); stroke-width: 3; stroke-linejoin: round }
+.arrow circle { fill: var(--control); stroke: var(--marked); stroke-width: 2 }
 .arrow .turn { fill: none; stroke: var(--marked); stroke-linecap: round }

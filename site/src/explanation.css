@@ -15,7 +15,7 @@
   padding: 0.2rem 0.7rem;
   border: solid var(--line);
   border-width: 0 0 1px 1px;
-  background: #0b131ce6;
+  background: color-mix(in srgb, var(--backdrop) 90%, transparent);
   font-size: 0.85rem;
   line-height: 1.2;
   text-align: center;

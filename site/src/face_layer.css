@@ -20,7 +20,7 @@
   .face.missed { animation: none }
 }
 
-.joint { fill: #0e1925; stroke: #ffe6bd; stroke-width: 1.2 }
+.joint { fill: var(--stage); stroke: #ffe6bd; stroke-width: 1.2 }
 
 @container (max-width: 32rem) {
   .joint { r: 3.8; stroke-width: 2 }

@@ -12,7 +12,7 @@ button {
 }
 
 button:hover { color: var(--foreground) }
-button[aria-pressed="true"] { background: #1b2d40; color: var(--foreground) }
+button[aria-pressed="true"] { background: var(--control); color: var(--foreground) }
 
 .stars { color: #7a8da3; font-size: 0.8rem; letter-spacing: 1px }
 .earned { color: var(--plastic) }

@@ -3,7 +3,8 @@ import ./drill
 import ./features { lesson }
 import ./marking { Outcome, Report }
 import ./marking_round
-import ./panel { NextButton, OpenButton, Panel }
+import ./outcomes { Outcomes }
+import ./panel { Brief, NextButton, OpenButton, Panel }
 import ./primer { Primer }
 import ./progress { stars_to_pass }
 import ./thumbnail { Thumbnail }
@@ -28,7 +29,7 @@ pub view MarkingPanel() {
 }
 
 view MarkingPrompt() {
-  <div id="brief" class="brief">
+  <Brief>
     <h2>"Tap every trapped face"</h2>
     <p>
       "Two steel halves pull away along the arrows. A face is trapped when the part blocks it "
@@ -37,7 +38,7 @@ view MarkingPrompt() {
         " Some parts have no trap at all."
       }
     </p>
-  </div>
+  </Brief>
   <Primer/>
   <p class="count" role="status">"{marking_round.marks.size.with_noun("face", "faces")} marked"</p>
   <p class="keys">
@@ -46,7 +47,7 @@ view MarkingPrompt() {
 }
 
 view MarkingResult(report: Report) {
-  <div id="brief" class="brief" class.right={report.is_perfect()}>
+  <Brief is_right={report.is_perfect()}>
     <h2>{headline(report)}</h2>
     <p>
       if report.outcomes.is_empty() {
@@ -56,13 +57,13 @@ view MarkingResult(report: Report) {
       }
     </p>
     if report.is_perfect() { <HowStarsAreEarned/> }
-  </div>
+  </Brief>
   <ul class="tally">
     <li class="found"><strong>"{report.count(:found)}"</strong>" found"</li>
     <li class="missed"><strong>"{report.count(:missed)}"</strong>" missed"</li>
     <li class="false_alarm"><strong>"{report.count(:false_alarm)}"</strong>" marked but free"</li>
   </ul>
-  <ul class="outcomes">
+  <Outcomes>
     for outcome in report.outcomes key outcome.feature {
       first_miss = report.outcomes.first_where(it => it.kind == outcome.kind and it.missed > 0)
       <OutcomeRow
@@ -71,7 +72,7 @@ view MarkingResult(report: Report) {
         is_held={report.is_held(outcome)}
       />
     }
-  </ul>
+  </Outcomes>
 }
 
 // Right marks earn no star at the last two levels, so he's told what does.

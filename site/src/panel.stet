@@ -32,6 +32,11 @@ pub view Panel(children: view(), buttons: view()) {
   </aside>
 }
 
+// The question or the verdict, in a heading and a few sentences.
+pub view Brief(is_right: Bool = false, children: view()) {
+  <div id="brief" class="brief" class.right={is_right}>children()</div>
+}
+
 pub view OpenButton(is_ready: Bool = true, on.open) {
   is_disabled = drill.phase != :asking or not is_ready
 

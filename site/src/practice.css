@@ -8,14 +8,14 @@
   gap: 0;
   min-height: 2.75rem;
   padding: 0 0.35rem;
-  background: #1b2d40;
+  background: var(--control);
   font-size: 0.8rem;
 }
 
 .kinds button:hover { background: #27405a }
-.kinds button[aria-pressed="true"] { background: #323534; color: #ffd695; box-shadow: inset 0 0 0 1px var(--plastic) }
+.kinds button[aria-pressed="true"] { background: #323534; color: var(--notice); box-shadow: inset 0 0 0 1px var(--plastic) }
 
 /* It's tucked in close, so that on a phone the question or the verdict is still in sight below it. */
 .practicing { display: flex; align-items: center; justify-content: space-between; gap: 0.5rem; margin-block: -0.5rem -0.75rem }
-.practicing p { display: flex; align-items: center; line-height: 1.2; color: #ffd695; font-weight: 600 }
+.practicing p { display: flex; align-items: center; line-height: 1.2; color: var(--notice); font-weight: 600 }
 .practicing button { flex: none; min-height: 2.75rem }

@@ -10,7 +10,7 @@
   height: 1.75rem;
   border-radius: 50%;
   background: var(--marked);
-  color: #0b131c;
+  color: var(--backdrop);
   font-weight: 700;
 }
 
@@ -30,7 +30,7 @@
 .options { display: flex; gap: 0.25rem }
 .options button { flex: none; min-height: 2.75rem; padding: 0 0.4rem; font-size: 0.8rem; line-height: 1.15 }
 .options button:last-child { flex: 1; min-width: 0; white-space: normal }
-.options button[aria-pressed="true"] { background: var(--marked); color: #0b131c }
+.options button[aria-pressed="true"] { background: var(--marked); color: var(--backdrop) }
 
 .tilter { grid-column: 1 / 3; display: flex; align-items: center; gap: 0.4rem }
 .tilter button { flex: none; width: 2.75rem; height: 2.75rem; font-size: 1.2rem }
@@ -55,8 +55,8 @@
 /* Whatever is scrolled into view stops clear of the main button. */
 .chooser, .chooser :is(button, input) { scroll-margin-bottom: 5rem }
 
-.outcomes li > div { align-items: center; gap: 0.55rem }
-.missed .letter { background: #ff8593 }
-.outcomes .shown span { color: var(--muted-foreground) }
-.outcomes .solution { color: var(--foreground) }
-.outcomes .features { flex: 1; flex-wrap: wrap; justify-content: start; gap: 0 0.75rem }
+.row-title { align-items: center; gap: 0.55rem }
+.missed .letter { background: var(--pale-missed) }
+.shown span { color: var(--muted-foreground) }
+.solution { color: var(--foreground) }
+.features { flex: 1; flex-wrap: wrap; justify-content: start; gap: 0 0.75rem }

@@ -1,7 +1,8 @@
 // The panel for a round in which he frees undercuts with slides.
 import ./drill
 import ./obstacles { Obstacle }
-import ./panel { NextButton, OpenButton, Panel, SecondTryButtons }
+import ./outcomes { Outcomes }
+import ./panel { Brief, NextButton, OpenButton, Panel, SecondTryButtons }
 import ./parts { Part }
 import ./slide_marking { SlideReport, features_of }
 import ./slide_round
@@ -30,7 +31,7 @@ pub view SlidePanel() {
 }
 
 view SlidePrompt() {
-  <div id="brief" class="brief"><h2>"Can a slide free it?"</h2></div>
+  <Brief><h2>"Can a slide free it?"</h2></Brief>
   <div id="choices" class="choices" tabindex="-1" role="group" aria-label="Your choices">
     for position in 0..slide_round.undercuts.size { <Chooser position={position}/> }
   </div>
@@ -118,7 +119,7 @@ view Tilter(position: Size, slide: Slide) {
 }
 
 view SlideResult(report: SlideReport) {
-  <div id="brief" class="brief" class.right={report.is_perfect()}>
+  <Brief is_right={report.is_perfect()}>
     if report.is_perfect() {
       <h2>
         if drill.was_shown { "This is a right answer" } else { "Every choice is right" }
@@ -126,12 +127,12 @@ view SlideResult(report: SlideReport) {
     } else {
       <h2>"{report.wrong.size.with_noun("choice is", "choices are")} wrong"</h2>
     }
-  </div>
-  <ul class="outcomes">
+  </Brief>
+  <Outcomes>
     for position, undercut in slide_round.undercuts key position {
       <UndercutRow position={position} undercut={undercut} report={report}/>
     }
-  </ul>
+  </Outcomes>
 }
 
 view UndercutRow(position: Size, undercut: Undercut, report: SlideReport) {
@@ -141,7 +142,7 @@ view UndercutRow(position: Size, undercut: Undercut, report: SlideReport) {
   choice = slide_round.choices.get(position) else return
 
   <li class.missed={@is_wrong} class.shown={@was_shown}>
-    <div>
+    <div class="row-title">
       <b class="letter">{letter(position)}</b>
       " "
       <div class="features">

@@ -1,7 +1,7 @@
 .slides { pointer-events: none; animation: appear 0.3s }
 
 /* The halves wait for this, and start at 1.32s. The view gives the place where a slide ends up. */
-.slide { fill: #b9cde0; stroke: #0e1925; stroke-width: 1.5; stroke-linejoin: round }
+.slide { fill: #b9cde0; stroke: var(--stage); stroke-width: 1.5; stroke-linejoin: round }
 .withdrawn { opacity: 0.75; animation: withdraw 1.3s }
 .stuck { opacity: 0; animation: stick 1.6s }
 

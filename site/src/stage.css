@@ -5,7 +5,7 @@
   container-type: size;
   overflow: hidden;
   outline: none;
-  background: radial-gradient(circle at center, #17293b 0, #0e1925 70%);
+  background: radial-gradient(circle at center, #17293b 0, var(--stage) 70%);
 
   /* High contrast would take this background away, and leave pale lines on white. */
   forced-color-adjust: none;
