@@ -1,12 +1,12 @@
 // The panel for a round in which he aims the mold.
 import ./aiming { Swing }
+import ./aiming_marking { DirectionReport }
 import ./aiming_round
 import ./drill
 import ./marking { Outcome }
 import ./outcomes { Outcomes }
 import ./panel { Brief, NextButton, OpenButton, Panel, SecondTryButtons }
 import ./thumbnail { Thumbnail }
-import ./aiming_marking { DirectionReport }
 
 pub view AimingPanel() {
   <Panel>
