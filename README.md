@@ -50,9 +50,9 @@ the first part, or in practice a stock part with your feature, and neither bring
 
 ### Judging an answer
 
-Parts lie on a grid of whole numbers, so judging them involves no rounding. Turning degrees into a
-direction on that grid is exact at multiples of 45°, and otherwise within 0.01°, which is only
-tested.
+Parts lie on a grid of whole numbers, so what's trapped is found without rounding. Turning degrees
+into a direction on that grid is exact at multiples of 45°, and otherwise within 0.01°, which is
+only tested.
 
 1. **A face is trapped exactly when the part blocks it both ways along the pull,** and marks are
    right exactly when they're on the trapped faces. Steel may run along a wall that's exactly
